@@ -1,0 +1,111 @@
+// The speed track: how fast a cabin moves at each place on the station's rail.
+//
+// All the rules count in whole millimeters and milliseconds, so that they can be proved exactly.
+
+pub const rail_length = 44_000
+
+// The least distance between two points, which keeps each one easy to pick up.
+pub const point_spacing = 500
+
+// A cabin always creeps, since one that stopped would never leave.
+pub const slowest = 100
+pub const fastest = 6000
+pub const slowest_cable = 2000
+
+// Millimeters along the rail from where a cabin lets go of the cable.
+pub type Place = Int where 0 <= it <= rail_length
+
+// Millimeters a second.
+pub type Speed = Int where slowest <= it <= fastest
+pub type CableSpeed = Int where slowest_cable <= it <= fastest
+
+pub data Point { place: Place, speed: Speed }
+
+// The two ends aren't among the points. They're always at the cable's speed, so no track can have
+// a cabin grip a cable that's moving faster or slower than it is.
+pub type Track { pub cable: CableSpeed, pub readonly points: List<Point> }
+  claim every point in @points { point_spacing <= point.place <= rail_length - point_spacing }
+  claim every i in 1..@points.size { @points[i - 1].place + point_spacing <= @points[i].place }
+
+// Leaves out any point that's too near an end, or one that's listed before it.
+pub fn Track.new(cable: CableSpeed, points: [Point]) -> Track {
+  var track = Track { cable, points: [] }
+  for point in points { _ = track.add(point) }
+  track
+}
+
+// The points, with an end before and after them.
+pub fn Track.outline(self) -> List<Point> {
+  claim result.size == @points.size + 2
+  claim result[0] == Point { place: 0, speed: @cable }
+  claim result[result.size - 1] == Point { place: rail_length, speed: @cable }
+  claim every i in 1..result.size { result[i - 1].place < result[i].place }
+
+  var outline: List<Point> = [Point { place: 0, speed: @cable }]
+  outline.extend(@points)
+  outline.push(Point { place: rail_length, speed: @cable })
+  outline
+}
+
+// A cabin speeds up or slows down steadily between two points, so it's the square of its speed that
+// changes evenly with distance. Beyond either end, it's on the cable.
+pub fn Track.speed_at(self, place: Int) -> F64 {
+  outline = @outline()
+  next = outline.partition_point(point => point.place <= place)
+  if next == 0 or next == outline.size { return F64(@cable) }
+
+  (from, to) = (outline[next - 1], outline[next])
+  share = F64(place - from.place) / F64(to.place - from.place)
+  (F64(from.speed).powi(2) * (1.0 - share) + F64(to.speed).powi(2) * share).sqrt()
+}
+
+// The first and last places that a point could have between the points `before` and `after`. An
+// index that's outside the list stands for an end of the rail.
+fn Track.room_between(self, before: Int, after: Int) -> (Int, Int) {
+  low = @points.get(before)?.place else 0
+  high = @points.get(after)?.place else rail_length
+  (low + point_spacing, high - point_spacing)
+}
+
+// Returns the new point's index, or none if it would be too near another point or an end.
+pub fn Track.add(edit self, point: Point) -> Int? {
+  claim if result is none { identical(self, old self) }
+  claim if result is some(index) {
+    @points == (old @points)[..index] + [point] + (old @points)[index..]
+  }
+
+  index = @points.find_where(other => other.place > point.place) else @points.size
+  (low, high) = @room_between(index - 1, index)
+  if not (low <= point.place <= high) { return none }
+  @points.insert(index, point)
+  index
+}
+
+// Moves a point as near to `place` as it can go without passing its neighbors.
+pub fn Track.move(edit self, index: Size, place: Int, speed: Speed) {
+  require index < @points.size
+
+  claim @points.size == old @points.size and @points[index].speed == speed
+  claim every i in 0..@points.size { i == index or @points[i] == (old @points)[i] }
+
+  (low, high) = @room_between(index - 1, index + 1)
+  @points[index] = Point { place: place.clamp(low, high), speed }
+}
+
+pub fn Track.remove(edit self, index: Size) {
+  require index < @points.size
+
+  _ = @points.remove(index)
+}
+
+// The middle of the longest stretch that has no point in it.
+pub fn Track.roomiest_place(self) -> Place {
+  outline = @outline()
+  var best = 1
+  for i in 2..outline.size {
+    length = outline[i].place - outline[i - 1].place
+    if length > outline[best].place - outline[best - 1].place { best = i }
+  }
+
+  (outline[best - 1].place + outline[best].place) / 2
+}
