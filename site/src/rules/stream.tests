@@ -1,0 +1,46 @@
+import ./track { CableSpeed, Point, Track, plain_track }
+
+test "two minutes into a plain track, cabins 8 to 13 are in the station" {
+  motion = Motion(plain_track())
+  stream = Stream { interval: 10_000, now: 120_000 }
+  inside = stream.cabins(motion, 0, motion.duration)
+  expect inside.map(cabin => cabin.number) == [8, 9, 10, 11, 12, 13]
+  expect inside.map(cabin => cabin.place) == [30_222, 26_222, 22_222, 18_222, 14_222, 0]
+  expect stream.tally(motion) == Tally { arrived: 13, inside: 6, left: 7 }
+}
+
+test "a cabin has left from the moment that it grips the cable" {
+  motion = Motion(plain_track())
+  expect Stream { interval: 60_000, now: 58_889 }.tally(motion).left == 0
+  expect Stream { interval: 60_000, now: 58_890 }.tally(motion).left == 1
+}
+
+test "someone who watches the station sees a queue" (
+  cable: CableSpeed,
+  points: List<Point>,
+  interval: Interval,
+) {
+  motion = Motion(Track(cable, points))
+  var queue = List<Int>(), arrived = 0
+  for now in 0..150_000 by 1500 {
+    stream = Stream { interval, now }
+    inside = stream.cabins(motion, 0, motion.duration).map(cabin => cabin.number)
+
+    // The shortest way through takes longer than a step, so every cabin is seen.
+    while inside.has(arrived + 1) {
+      arrived += 1
+      queue.push(arrived)
+    }
+
+    while queue.size > inside.size { _ = queue.remove(0) }
+
+    expect inside == queue
+    expect stream.tally(motion) == Tally { arrived, inside: queue.size, left: arrived - queue.size }
+  }
+}
+
+test "the next time at an age skips cabin 1, which has nothing ahead of it" {
+  expect Stream { interval: 10_000, now: 0 }.next_time_at(4000) == 14_000
+  expect Stream { interval: 10_000, now: 54_000 }.next_time_at(4000) == 54_000
+  expect Stream { interval: 10_000, now: 54_001 }.next_time_at(4000) == 64_000
+}
