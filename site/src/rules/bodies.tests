@@ -1,0 +1,76 @@
+import ./track { Place }
+
+const usual = Layout { radius: 3000, model: :medium }
+
+test "on a straight, the gap is the spacing less a cabin's length" {
+  expect gap_between(usual, 5000, 8000) == 900
+  expect gap_between(usual, 35_000, 37_100) == 0
+  expect gap_between(usual, 5000, 7000) == -100
+}
+
+test "in the bend, the gap is between the inner corners" {
+  // At 4 m apart each is turned 2/3 of a radian from the middle: 2 × (2 sin ⅔ - 1.05 cos ⅔).
+  expect gap_between(usual, 20_000, 24_000) == 823
+
+  // The spacing that leaves 0.7 m on a straight isn't enough here.
+  expect gap_between(usual, 5000, 7800) == 700
+  expect gap_between(usual, 20_600, 23_400) < 0
+}
+
+test "cabins that pass each other are apart by the lanes' spacing less their width" {
+  expect passing_gap(usual) == 4000
+  expect gap_between(usual, 5000, 39_000) == 4000
+}
+
+// Spots all round a body's edge, with the corners among them and less than 30 mm between.
+fn edge_of(layout: Layout, place: Int) -> List<Spot> {
+  pose = layout.pose_at(place)
+  (length, width) = (F64(layout.model.length), F64(layout.model.width))
+  var spots = List<Spot>()
+  for step in 0..=100 {
+    share = F64(step) / 100.0 - 0.5
+    for side in [-0.5, 0.5] {
+      spots.push(pose.offset(share * length, side * width))
+      spots.push(pose.offset(side * length, share * width))
+    }
+  }
+
+  spots
+}
+
+type NearBend = Int where 12_000 <= it <= 28_000
+type Spacing = Int where 0 <= it <= 9000
+
+test "the gap is what a ruler finds between the two outlines" (
+  layout: Layout,
+  place: NearBend,
+  spacing: Spacing,
+) {
+  var nearest = F64.infinity()
+  other_edge = edge_of(layout, place + spacing)
+  for spot in edge_of(layout, place) {
+    for other in other_edge { nearest = min(nearest, spot.distance_to(other)) }
+  }
+
+  // Outlines that cross are no distance apart. The ruler reads up to 20 mm long, between its spots.
+  gap = F64(max(gap_between(layout, place, place + spacing), 0))
+  expect gap - 0.5 <= nearest <= gap + 20.0
+}
+
+test "the gap is the same from either cabin" (layout: Layout, first: Place, second: Place) {
+  expect gap_between(layout, first, second) == gap_between(layout, second, first)
+}
+
+// This is why it's enough to measure from each cabin to the next, and why a longer interval is
+// never worse than a shorter one.
+test "a cabin that's further ahead is no nearer, until it's as far as one that passes" {
+  layout = Layout { radius: each(2500, 3000, 3700, 4500), model: each(Model.all) }
+  for place in 5000..30_000 by 250 {
+    var widest = 0
+    for ahead in place..50_000 by 100 {
+      gap = gap_between(layout, place, ahead).clamp(0, passing_gap(layout))
+      expect gap >= widest
+      widest = gap
+    }
+  }
+}

@@ -1,0 +1,63 @@
+// The station and its cabins as they're seen from above, in millimeters. The origin is the center
+// of the bend, and y points down. Cabins come in along the bottom, turn round the right-hand end,
+// and leave along the top.
+import math { pi }
+import ./track { rail_length }
+
+// A cabin's length is along the rail. Its doorway is in the middle of its outer side.
+pub table Model | seats: Int | length: Size | width: Size | doorway: u16 {
+  small         | 6          | 1700         | 1700        | 800
+  medium        | 10         | 2100         | 2000        | 1000
+  large         | 15         | 2700         | 2300        | 1400
+}
+
+pub const tightest_radius = 2500
+pub const widest_radius = 4500
+
+pub type Radius = Int where tightest_radius <= it <= widest_radius
+
+// The rail is equally long at any radius, so a wider bend has shorter straights, and everything
+// that's been placed on the rail stays where it was.
+pub data Layout { radius: Radius, model: Model }
+
+// A place, and a direction of length 1.
+pub data Pose { x: F64, y: F64, ahead_x: F64, ahead_y: F64 }
+pub data Spot { x: F64, y: F64 }
+
+pub fn Layout.bend_start(self) -> F64 { (F64(rail_length) - pi * F64(@radius)) / 2.0 }
+pub fn Layout.bend_end(self) -> F64 { F64(rail_length) - @bend_start() }
+
+// A cabin hangs from its middle, and points along the rail.
+pub fn Layout.pose_at(self, place: Int) -> Pose {
+  (along, radius) = (F64(place), F64(@radius))
+  if along <= @bend_start() {
+    return Pose { x: along - @bend_start(), y: radius, ahead_x: 1.0, ahead_y: 0.0 }
+  }
+
+  if along >= @bend_end() {
+    return Pose { x: @bend_end() - along, y: -radius, ahead_x: -1.0, ahead_y: 0.0 }
+  }
+
+  turned = (along - @bend_start()) / radius
+  (sine, cosine) = (turned.sin(), turned.cos())
+  Pose { x: radius * sine, y: radius * cosine, ahead_x: cosine, ahead_y: -sine }
+}
+
+// The spot that's this far ahead of a pose, and this far toward the outside of the station.
+pub fn Pose.offset(self, ahead: F64, outward: F64) -> Spot {
+  Spot {
+    x: @x + ahead * @ahead_x - outward * @ahead_y,
+    y: @y + ahead * @ahead_y + outward * @ahead_x,
+  }
+}
+
+// The reverse of `offset`.
+pub fn Pose.locate(self, spot: Spot) -> (F64, F64) {
+  (x, y) = (spot.x - @x, spot.y - @y)
+  (x * @ahead_x + y * @ahead_y, y * @ahead_x - x * @ahead_y)
+}
+
+pub fn Spot.distance_to(self, other: Spot) -> F64 {
+  (x, y) = (other.x - @x, other.y - @y)
+  (x * x + y * y).sqrt()
+}
