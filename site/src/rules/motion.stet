@@ -85,15 +85,21 @@ pub fn Motion.place_at(self, age: Age) -> Int { @on_cable(age) + @on_rail(age) }
 
 // The first millisecond at which a cabin has reached a place.
 pub fn Motion.age_at(self, place: NearPlace) -> Age {
-  claim @place_at(result - 1) < place <= @place_at(result)
+  claim every age: Age { (age >= result) == (@place_at(age) >= place) }
+  claim -200_000 <= result <= 700_000
 
   // The cable moves more than a millimeter each millisecond, so the answer is between these.
   var early = min(place, 0) - 1, late = @duration + max(place, 0)
   while late - early > 1 {
-    invariant early < late and @place_at(early) < place <= @place_at(late)
+    invariant -200_000 <= early < late <= 700_000
+    invariant @place_at(early) < place <= @place_at(late)
 
     middle = early + (late - early) / 2
     if @place_at(middle) < place { early = middle } else { late = middle }
+  }
+
+  prove every age: Age { (age >= late) == (@place_at(age) >= place) } by {
+    if age >= late { never_rolls_back(self, late, age) } else { never_rolls_back(self, age, early) }
   }
 
   late
