@@ -1,6 +1,7 @@
 // The speed track: how fast a cabin moves at each place on the station's rail.
 //
 // All the rules count in whole millimeters and milliseconds, so that they can be proved exactly.
+import json { Json }
 
 pub const rail_length = 44_000
 
@@ -26,6 +27,8 @@ pub data Point { place: Place, speed: Speed }
 pub type Track { pub cable: CableSpeed, pub readonly points: List<Point> }
   claim every point in @points { point_spacing <= point.place <= rail_length - point_spacing }
   claim every i in 1..@points.size { @points[i - 1].place + point_spacing <= @points[i].place }
+
+pub Track is Json
 
 // Leaves out any point that's too near an end, or one that's listed before it.
 pub fn Track.new(cable: CableSpeed, points: [Point]) -> Track {

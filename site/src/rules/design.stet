@@ -1,0 +1,86 @@
+// Everything that a planner chooses, and the handles by which they move it along the rail.
+import json { Json }
+import ./boarding { Doors, Platform, door_spacing, shortest_platform }
+import ./geometry { Layout }
+import ./stream { Interval }
+import ./track { Track, fastest, rail_length, slowest, slowest_cable }
+
+pub const least_clearance = 100
+pub const most_clearance = 1000
+pub const least_boarding = 5000
+pub const most_boarding = 90_000
+
+pub type Clearance = Int where least_clearance <= it <= most_clearance
+pub type BoardingTime = Int where least_boarding <= it <= most_boarding
+
+pub data Design {
+  track: Track,
+  doors: Doors,
+  platform: Platform,
+  layout: Layout,
+  interval: Interval,
+  clearance: Clearance,
+  boarding_needed: BoardingTime,
+}
+
+pub Design is Json
+
+pub type Handle =
+  | cable_in
+  | point(Size)
+  | cable_out
+  | doors_open
+  | doors_close
+  | platform_start
+  | platform_end
+
+// This is none for a point that the design doesn't have.
+pub fn Design.place_of(self, handle: Handle) -> Int? {
+  match handle {
+    :cable_in => 0
+    :point(index) => (try @track.points.get(index)).place
+    :cable_out => rail_length
+    :doors_open => @doors.open_at
+    :doors_close => @doors.close_at
+    :platform_start => @platform.start
+    :platform_end => @platform.end
+  }
+}
+
+// This is none for a handle that isn't on the speed track.
+pub fn Design.speed_of(self, handle: Handle) -> Int? {
+  match handle {
+    :cable_in | :cable_out => @track.cable
+    :point(index) => (try @track.points.get(index)).speed
+    else => none
+  }
+}
+
+// Takes a handle as near to a place as it can go. The ends of the rail stay where they are.
+pub fn Design.set_place(edit self, handle: Handle, place: Int) {
+  claim never panics
+
+  match handle {
+    :cable_in | :cable_out => {}
+    :point(index) => if @track.points.get(index) is some(point) {
+      @track.move(index, place, point.speed)
+    }
+    :doors_open => @doors.open_at = place.clamp(0, @doors.close_at - door_spacing)
+    :doors_close => @doors.close_at = place.clamp(@doors.open_at + door_spacing, rail_length)
+    :platform_start => @platform.start = place.clamp(0, @platform.end - shortest_platform)
+    :platform_end => @platform.end = place.clamp(@platform.start + shortest_platform, rail_length)
+  }
+}
+
+// Takes a handle as near to a speed as it can go. Both ends have the speed of the one cable.
+pub fn Design.set_speed(edit self, handle: Handle, speed: Int) {
+  claim never panics
+
+  match handle {
+    :cable_in | :cable_out => @track.cable = speed.clamp(slowest_cable, fastest)
+    :point(index) => if @track.points.get(index) is some(point) {
+      @track.move(index, point.place, speed.clamp(slowest, fastest))
+    }
+    else => {}
+  }
+}

@@ -1,0 +1,33 @@
+import ./examples { Example }
+
+test "the doors and the platform keep their ends in order" {
+  var design = Example.everyday.design()
+  design.set_place(:doors_open, 40_000)
+  design.set_place(:platform_end, 0)
+  expect design.place_of(:doors_open) == 28_500 and design.place_of(:platform_end) == 15_000
+  design.set_place(:doors_close, 99_000)
+  design.set_place(:platform_start, -5)
+  expect design.place_of(:doors_close) == 44_000 and design.place_of(:platform_start) == 0
+}
+
+test "either end sets the speed of the cable, and neither can be moved" {
+  var design = Example.everyday.design()
+  design.set_speed(:cable_out, 0)
+  design.set_place(:cable_in, 3000)
+  expect design.speed_of(:cable_in) == 2000 and design.place_of(:cable_in) == 0
+}
+
+test "a point can't be stopped, and one that's gone is ignored" {
+  var design = Example.everyday.design()
+  design.set_speed(:point(2), 900)
+  expect design == Example.everyday.design() and design.place_of(:point(2)) is none
+  design.set_speed(:point(1), 0)
+  expect design.speed_of(:point(1)) == 100
+}
+
+test "a design reads back from JSON, unless its points have been put out of order" {
+  design = each(Example.all).design()
+  expect json.try_decode<Design>(json.encode(design)) == design
+  tampered = json.encode(Example.everyday.design()).replace("12000", "33000")
+  expect json.try_decode<Design>(tampered) is none
+}
