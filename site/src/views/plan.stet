@@ -1,0 +1,157 @@
+// The station from above, with the stream of cabins running through it.
+import ../editor
+import ../playback
+import ../rules/bodies
+import ../rules/geometry { Layout }
+import ../rules/stream { Cabin }
+import ../rules/track { rail_length }
+import ./cabin { CabinPicture }
+import ./sketch { across, along, beside, cm, pair }
+import ./units { gap_text }
+
+const platform_depth = 1700
+
+// This much of the cable is drawn, which is more than the widest window shows.
+const cable_length = 50_000
+
+live layout = editor.design.layout
+
+// How far outside the rail the platform begins and ends. It leaves room for the cabins' outer
+// corners, which swing out in the bend.
+live swing = F64(@layout.radius + @layout.model.width / 2).hypot(F64(@layout.model.length / 2))
+live edge = @swing.ceil().to_int_clamped() - @layout.radius
+live back = @edge + platform_depth
+
+pub view Plan() {
+  live reach = cm(F64(@layout.radius + @back + 1250))
+  live left = -cm(@layout.bend_start()) - 300.0
+
+  <svg
+    class="plan"
+    viewBox="{@left} {-@reach} {@reach - @left + 90.0} {2.0 * @reach}"
+    preserveAspectRatio="xMaxYMid meet"
+    role="img"
+    aria-label="The station from above"
+  >
+    <path class="hall" d="{along(@layout, 0, rail_length, @back + 150)} Z"/>
+    <Platform/>
+    <Cable/>
+    <Rail/>
+    <Cabins/>
+  </svg>
+}
+
+view Platform() {
+  live platform = editor.design.platform
+  live doors = editor.design.doors
+
+  <path
+    class="deck"
+    d={along(@layout, @platform.start, @platform.end, @edge + platform_depth / 2)}
+    stroke-width={platform_depth / 10}
+  />
+  <path class="deck-edge" d={along(@layout, @platform.start, @platform.end, @edge + 90)}/>
+  if editor.report.boarding_stretch() is some((from, to)) {
+    <path class="boarding-stretch" d={along(@layout, from, to, @edge + 500)}/>
+  }
+  <DoorMark place={@doors.open_at} label="Open"/>
+  <DoorMark place={@doors.close_at} label="Close"/>
+}
+
+view DoorMark(place: Int, label: Str) {
+  <g class="door-mark">
+    <path d={across(@layout, place, @edge, @back - 600)}/>
+    <g transform="translate({pair(beside(@layout, place, @back - 420))})">
+      <rect x="-72" y="-29" width="144" height="58" rx="29"/>
+      <text>{label}</text>
+    </g>
+  </g>
+}
+
+// The cable runs on under the rail to a wheel, and never slows.
+view Cable() {
+  live radius = cm(F64(@layout.radius))
+  live entrance = -cm(@layout.bend_start())
+  live far = @entrance - cm(F64(cable_length))
+  live wheel = @radius - cm(F64(@layout.model.width)) / 2.0 - 55.0
+  live hub = @entrance + 850.0
+  live path = "M {@far} {@radius} H {@entrance} L {@hub} {@wheel} A {@wheel} {@wheel} 0 0 0 {@hub} {-@wheel} L {@entrance} {-@radius} H {@far}"
+  live paid_out = cm(F64(playback.stream.now) * F64(editor.design.track.cable) / 1000.0)
+
+  <g
+    class="wheel"
+    transform="translate({@hub} 0) rotate({-(@paid_out / @wheel).to_degrees().floor_mod(360.0)})"
+  >
+    <circle r={@wheel - 10.0}/>
+    for turn in [0, 60, 120] {
+      <path d="M {10.0 - @wheel} 0 H {@wheel - 10.0}" transform="rotate({turn})"/>
+    }
+    <circle class="hub" r="20"/>
+  </g>
+  <path class="cable" d={@path}/>
+  <path class="strands" d={@path} stroke-dashoffset={-@paid_out.floor_mod(300.0)}/>
+}
+
+view Rail() {
+  <path class="rail" d={along(@layout, 0, rail_length, 0)}/>
+  <path class="seconds" d={sketch.second_ticks(@layout, editor.report.motion)}/>
+  for meters in 0..=rail_length / 1000 by 4 {
+    <text
+      class="distance"
+      transform="translate({pair(beside(@layout, meters * 1000, @back + 750))})"
+    >
+      "{meters} m"
+    </text>
+  }
+  <text class="note" transform="translate({pair(beside(@layout, 300, @edge + 850))})">
+    "Lets go of the cable →"
+  </text>
+  <text class="note" transform="translate({pair(beside(@layout, rail_length - 300, @edge + 850))})">
+    "← Grips it again"
+  </text>
+}
+
+view Cabins() {
+  live motion = editor.report.motion
+  live margin = cable_length * 1000 / editor.design.track.cable
+  live cabins = playback.stream.cabins(@motion, -@margin, @motion.duration + @margin)
+
+  // Each gap is behind the cabin that has the same index.
+  live gaps = gaps_between(@layout, @cabins)
+  live clearance = editor.design.clearance
+
+  for i, cabin in @cabins {
+    nearest = min(@gaps.get(i - 1) else @clearance, @gaps.get(i) else @clearance)
+    <CabinPicture cabin={cabin} is_too_close={nearest < @clearance}/>
+  }
+  if @gaps.min() is some(least)
+      and least < bodies.passing_gap(@layout)
+      and @gaps.find(least) is some(i) {
+    <Ruler ahead={@cabins[i].place} behind={@cabins[i + 1].place} gap={least}/>
+  }
+}
+
+fn gaps_between(station: Layout, cabins: [Cabin]) -> List<Int> {
+  var gaps = List<Int>()
+  for i in 1..cabins.size {
+    gaps.push(bodies.gap_between(station, cabins[i].place, cabins[i - 1].place))
+  }
+
+  gaps
+}
+
+// Measures the tightest gap that there is at this moment.
+view Ruler(ahead: Int, behind: Int, gap: Int) {
+  live span = bodies.shortest_span(@layout.model, @layout.pose_at(behind), @layout.pose_at(ahead))
+  live label_at = beside(@layout, (ahead + behind) / 2, -@edge - 1050)
+
+  <g class="ruler" class.too-close={gap < editor.design.clearance}>
+    if gap > 0 { <path d="M {pair(@span.from)} L {pair(@span.to)}"/> }
+    <g transform="translate({pair(@label_at)})">
+      <rect x="-88" y="-31" width="176" height="62" rx="31"/>
+      <text>
+        if gap < 0 { "Crash" } else { {gap_text(gap)} }
+      </text>
+    </g>
+  </g>
+}

@@ -1,0 +1,24 @@
+// Writes the rules' thousandths as a person reads them.
+
+// The digits that don't fit are dropped, so a figure that's just under a limit never seems to meet
+// it.
+pub fn rounded_down(thousandths: Int, places: Int) -> Text {
+  step = 10.pow(3 - places)
+  (F64(thousandths.floor_div(step) * step) / 1000.0).to_fixed(places)
+}
+
+// This is for a figure that has to stay under a limit.
+pub fn rounded_up(thousandths: Int, places: Int) -> Text {
+  step = 10.pow(3 - places)
+  rounded_down(thousandths.ceil_div(step) * step, places)
+}
+
+pub fn place_text(millimeters: Int) -> Text { "{rounded_down(millimeters + 50, 1)} m" }
+pub fn gap_text(millimeters: Int) -> Text { "{rounded_down(millimeters, 2)} m" }
+pub fn time_text(milliseconds: Int) -> Text { "{rounded_down(milliseconds, 1)} s" }
+pub fn speed_text(speed: Int) -> Text { "{rounded_up(speed, 2)} m/s" }
+
+expect gap_text(499) == "0.49 m" and gap_text(500) == "0.50 m"
+expect time_text(24_999) == "24.9 s"
+expect speed_text(501) == "0.51 m/s" and speed_text(500) == "0.50 m/s"
+expect place_text(28_999) == "29.0 m"
