@@ -25,6 +25,12 @@
 .masthead h1 { display: flex; align-items: center; gap: 0.5rem; margin: 0; font-size: 1.2rem; }
 .masthead h1 svg { width: 1.3em; height: 1.3em; color: var(--primary-text); }
 
+main { display: grid; grid-template-columns: minmax(0, 1fr) 25rem; gap: 0.75rem; }
+
+@media (width < 62rem) {
+  main { grid-template-columns: minmax(0, 1fr); }
+}
+
 .panel {
   min-width: 0;
   padding: 0.75rem 1rem;

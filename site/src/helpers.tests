@@ -8,3 +8,11 @@ pub fn open_paused(address: Str = "/") -> BrowserTab {
 }
 
 pub fn text_of(tab: BrowserTab, selector: Str) -> Text { tab.texts(css(selector)).join(" | ") }
+
+pub fn load_example(tab: BrowserTab, title: Str) {
+  tab.click("Examples")
+  tab.click(title)
+}
+
+// The tightest gap, the boarding time and the most cabins an hour.
+pub fn figures(tab: BrowserTab) -> List<Text> { tab.texts(css(".figure strong")) }

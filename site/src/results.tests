@@ -1,0 +1,69 @@
+import test_tabs { css, open_tab, wait }
+import ./helpers { figures, load_example, open_paused, text_of }
+
+with test_tabs
+
+// The sums behind these figures are in rules/survey.tests and rules/report.tests.
+test "the everyday design's results" {
+  tab = open_paused()
+  expect figures(tab) == ["0.82 m", "34.5 s", "400"]
+  expect text_of(tab, ".results .badge") == "Every check passes"
+  expect text_of(tab, "#gap p").starts_with("It's in the bend, at ")
+  expect text_of(tab, "#boarding p")
+    == "The doors are fully open at the platform from 15.2 m to 29.0 m. You need 25.0 s."
+  expect text_of(tab, "#capacity p")
+    == "That's one every 9.0 s, or 4,000 seats. You're sending 360. Send one every 9.0 s"
+  expect tab.texts(css(".results li")) == [
+    "The doors are shut away from the platform.",
+    "People board at up to 0.40 m/s.",
+    "Speed changes by up to 1.04 m/s².",
+  ]
+}
+
+test "sending the most cabins keeps the clearance, and can be undone and redone" {
+  tab = open_paused()
+  expect tab.is_disabled("Undo") and tab.is_disabled("Redo")
+  tab.click("Send one every 9.0 s")
+
+  // They're now 3.6 m apart: 2 × (2 sin 0.6 - 1.05 cos 0.6) = 0.525.
+  expect figures(tab) == ["0.52 m", "34.5 s", "400"]
+  expect text_of(tab, "#capacity p").ends_with("You're sending 400.")
+  expect text_of(tab, ".tally").starts_with("9 arrived")
+  tab.click("Undo")
+  expect figures(tab)[0] == "0.82 m" and tab.is_disabled("Undo")
+  tab.click("Redo")
+  expect figures(tab)[0] == "0.52 m" and tab.is_disabled("Redo")
+}
+
+test "cabins whose corners meet in the bend are reported and marked" {
+  tab = open_paused()
+  expect tab.count(css(".cabin.too-close")) == 0
+  load_example(tab, "Puzzle: the pinched bend")
+
+  // The bend needs 3.566 m, which takes 10.2 s at 0.35 m/s.
+  expect figures(tab) == ["Crash", "39.8 s", "352"]
+  expect text_of(tab, ".results .badge") == "1 problem to mend"
+  expect text_of(tab, "#gap.bad p").starts_with("The bodies overlap in the bend")
+  tab.click("Show me")
+  expect text_of(tab, ".ruler.too-close") == "Crash"
+  expect tab.count(css(".cabin.too-close")) >= 2
+}
+
+test "late doors lose boarding time, and are open past the platform" {
+  tab = open_paused()
+  load_example(tab, "Puzzle: the late doors")
+
+  // They're fully open from 27 m, and the doorway reaches the platform's end at 30.5 m.
+  expect text_of(tab, "#boarding.bad strong") == "8.7 s"
+  expect text_of(tab, ".results li.bad") == "The doors aren't shut by the platform's end."
+  expect text_of(tab, ".results .badge") == "2 problems to mend"
+}
+
+test "Show me pauses the preview on the gap that's reported" {
+  tab = open_tab("/")
+  load_example(tab, each("Everyday", "Rush hour", "Step-free"))
+  tab.click("Show me")
+  wait(3s)
+  expect text_of(tab, ".ruler") == figures(tab)[0]
+  expect tab.is_visible("Play")
+}

@@ -1,0 +1,161 @@
+// The three figures that a design is judged by, and its other checks.
+import icons { Icon }
+import ../editor
+import ../playback
+import ../rules/geometry { Layout }
+import ../rules/report { Check, comfortable_acceleration, hardest_acceleration, walking_pace }
+import ../rules/stream
+import ../rules/survey { cabins_an_hour }
+import ../rules/track { rail_length }
+import ./units { gap_text, place_text, rounded_up, speed_text, time_text }
+
+live found = editor.report
+
+pub view Results() {
+  live failures = @found.failures().size
+
+  <section class="panel results" aria-label="Results">
+    <header>
+      <h2>"Results"</h2>
+      <span role="status" class="badge" class.success={@failures == 0} class.danger={@failures > 0}>
+        if @failures == 0 {
+          "Every check passes"
+        } else {
+          "{@failures.with_noun("problem", "problems")} to mend"
+        }
+      </span>
+    </header>
+    <Gap/>
+    <Boarding/>
+    <Capacity/>
+    <ul>
+      <Finding check={:doors} text={doors_finding()}/>
+      <Finding check={:pace} text={pace_finding()}/>
+      <Finding check={:comfort} text={comfort_finding()}/>
+    </ul>
+  </section>
+}
+
+view Figure(id: HtmlName, label: Str, amount: Str, is_bad: Bool, children: view()) {
+  <div class="figure" id={id} class.bad={is_bad}>
+    <h3>{label}</h3>
+    <strong>{amount}</strong>
+    <p>children()</p>
+  </div>
+}
+
+view Gap() {
+  live gap = @found.tightest.gap
+  live needed = gap_text(editor.design.clearance)
+
+  <Figure
+    id="gap"
+    label="Tightest gap"
+    amount={if @gap < 0 { "Crash" } else { gap_text(@gap) }}
+    is_bad={not @found.passes(:gap)}
+  >
+    if @found.tightest.reading is some(reading) {
+      if @gap < 0 { "The bodies overlap " } else { "It's " }
+      "{whereabouts(editor.design.layout, reading.place)}. You need {@needed}. "
+      <button
+        class="link"
+        on.click={
+          playback.show_age(reading.age)
+          Window.scroll_into_view("preview")
+        }
+      >
+        "Show me"
+      </button>
+    } else {
+      "It's between cabins that pass in opposite directions. You need {@needed}."
+    }
+  </Figure>
+}
+
+fn whereabouts(layout: Layout, place: Int) -> Text {
+  if place < 0 { return "at the entrance" }
+  if place > rail_length { return "at the exit" }
+  part = if F64(place) < layout.bend_start() {
+    "on the way in"
+  } else if F64(place) <= layout.bend_end() {
+    "in the bend"
+  } else {
+    "on the way out"
+  }
+
+  "{part}, at {place_text(place)}"
+}
+
+view Boarding() {
+  <Figure
+    id="boarding"
+    label="Boarding time"
+    amount={time_text(@found.boarding_time())}
+    is_bad={not @found.passes(:boarding)}
+  >
+    if @found.boarding_stretch() is some((from, to)) {
+      "The doors are fully open at the platform from {place_text(from)} to {place_text(to)}. "
+    } else if @found.timing.fully_open().duration() == 0 {
+      "The doors start to close before they're fully open. "
+    } else {
+      "The doors are never fully open beside the platform. "
+    }
+    "You need {time_text(editor.design.boarding_needed)}."
+  </Figure>
+}
+
+view Capacity() {
+  live running = cabins_an_hour(editor.design.interval)
+  live quickest = max(@found.shortest_interval, stream.shortest_interval)
+  live seats = @found.most_cabins() * editor.design.layout.model.seats
+
+  <Figure
+    id="capacity"
+    label="Most cabins an hour"
+    amount={@found.most_cabins().with_commas()}
+    is_bad={false}
+  >
+    "That's one every {time_text(@found.shortest_interval)}, or {@seats.with_commas()} seats. "
+    "You're sending {@running.with_commas()}. "
+    if @quickest != editor.design.interval {
+      <button class="link" on.click={set_interval(@quickest)}>
+        "Send one every {time_text(@quickest)}"
+      </button>
+    }
+  </Figure>
+}
+
+fn set_interval(interval: Int) {
+  editor.adjust(design => design.interval = interval)
+  editor.settle()
+}
+
+view Finding(check: Check, text: Str) {
+  live is_bad = not @found.passes(check)
+
+  <li id="check-{check.name}" class.bad={@is_bad}>
+    <Icon name={if @is_bad { icons.triangle_alert } else { icons.check }}/>
+    {text}
+  </li>
+}
+
+fn doors_finding() -> Str {
+  match (@found.timing.opens_early(), @found.timing.shuts_late()) {
+    (false, false) => "The doors are shut away from the platform."
+    (true, false) => "The doors start to open before the platform."
+    (false, true) => "The doors aren't shut by the platform's end."
+    (true, true) => "The doors are open both before and after the platform."
+  }
+}
+
+fn pace_finding() -> Text {
+  speed = @found.boarding_speed() else return "Nobody boards, so there's no pace to check."
+  if @found.passes(:pace) { return "People board at up to {speed_text(speed)}." }
+  "People board at {speed_text(speed)}. Keep it to {speed_text(walking_pace)}."
+}
+
+fn comfort_finding() -> Text {
+  hardest = "{rounded_up(hardest_acceleration(editor.design.track), 2)} m/s²"
+  if @found.passes(:comfort) { return "Speed changes by up to {hardest}." }
+  "Speed changes by {hardest}. Keep it to {rounded_up(comfortable_acceleration, 2)}."
+}
