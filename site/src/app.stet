@@ -2,6 +2,7 @@ import icons { Icon }
 import widgets/tooltips
 import ./views/preview { Preview }
 import ./views/results { Results }
+import ./views/settings { Settings }
 import ./views/toolbar { Toolbar }
 
 view Page() {
@@ -13,6 +14,7 @@ view Page() {
     <main>
       <Preview/>
       <Results/>
+      <Settings/>
     </main>
     <tooltips.Tooltips/>
   </div>

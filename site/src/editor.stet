@@ -24,11 +24,14 @@ pub fn settle() {
   @settled = @design
 }
 
-pub fn load(take other: Design) {
+// Makes a change as a step of its own.
+pub fn apply(change: fn(edit Design)) {
   settle()
-  @design = other
+  change(edit @design)
   settle()
 }
+
+pub fn load(other: Design) { apply(it => it = other) }
 
 pub fn step_back() {
   settle()

@@ -125,10 +125,7 @@ view Capacity() {
   </Figure>
 }
 
-fn set_interval(interval: Int) {
-  editor.adjust(design => design.interval = interval)
-  editor.settle()
-}
+fn set_interval(interval: Int) { editor.apply(design => design.interval = interval) }
 
 view Finding(check: Check, text: Str) {
   live is_bad = not @found.passes(check)

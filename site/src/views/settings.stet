@@ -1,0 +1,91 @@
+// The parts of a design that aren't placed on the rail.
+import ../editor
+import ../rules/boarding { quickest_doors, slowest_doors }
+import ../rules/design { Design, least_boarding, least_clearance, most_boarding, most_clearance }
+import ../rules/geometry { Model, tightest_radius, widest_radius }
+import ../rules/stream { longest_interval, shortest_interval }
+import ../rules/survey { interval_step }
+import ./units { gap_text, place_text, time_text }
+
+table Setting | label: Str        | least: Int        | most: Int        | step: Int {
+  interval    | "Interval"        | shortest_interval | longest_interval | interval_step
+  radius      | "Bend radius"     | tightest_radius   | widest_radius    | 100
+  travel      | "Door movement"   | quickest_doors    | slowest_doors    | 100
+  clearance   | "Gap needed"      | least_clearance   | most_clearance   | 50
+  boarding    | "Boarding needed" | least_boarding    | most_boarding    | 1000
+}
+
+fn Setting.amount(self, design: Design) -> Int {
+  match self {
+    :interval => design.interval
+    :radius => design.layout.radius
+    :travel => design.doors.travel
+    :clearance => design.clearance
+    :boarding => design.boarding_needed
+  }
+}
+
+fn Setting.set(self, edit design: Design, amount: Int) {
+  match self {
+    :interval => design.interval = amount
+    :radius => design.layout.radius = amount
+    :travel => design.doors.travel = amount
+    :clearance => design.clearance = amount
+    :boarding => design.boarding_needed = amount
+  }
+}
+
+fn Setting.describe(self, amount: Int) -> Text {
+  match self {
+    :radius => place_text(amount)
+    :clearance => gap_text(amount)
+    :interval | :travel | :boarding => time_text(amount)
+  }
+}
+
+pub view Settings() {
+  <section class="panel settings" aria-label="Settings">
+    <h2>"Line and station"</h2>
+    <Slider setting={:interval}/>
+    <div class="setting">
+      <label for="model">"Cabin"</label>
+      <select
+        id="model"
+        value={editor.design.layout.model}
+        on.change={editor.apply(design => design.layout.model = value)}
+      >
+        for model in Model.all {
+          <option value={model.name}>
+            "{model.seats} seats, {place_text(model.length)} × {place_text(model.width)}"
+          </option>
+        }
+      </select>
+    </div>
+    <Slider setting={:radius}/>
+    <Slider setting={:travel}/>
+    <h2>"Your limits"</h2>
+    <Slider setting={:clearance}/>
+    <Slider setting={:boarding}/>
+  </section>
+}
+
+// The whole of a drag is one step to undo.
+view Slider(setting: Setting) {
+  live amount = setting.amount(editor.design)
+
+  <div class="setting">
+    <label for="setting-{setting.name}">{setting.label}</label>
+    <input
+      type="range"
+      id="setting-{setting.name}"
+      min={setting.least}
+      max={setting.most}
+      step={setting.step}
+      value={@amount}
+      aria-valuetext={setting.describe(@amount)}
+      on.input={editor.adjust(design => setting.set(edit design, value))}
+      on.change={editor.settle()}
+    />
+    <span class="amount">{setting.describe(@amount)}</span>
+  </div>
+}
