@@ -40,3 +40,10 @@ main { display: grid; grid-template-columns: minmax(0, 1fr) 25rem; gap: 0.75rem;
 }
 
 .panel h2 { margin: 0; font-size: 1rem; }
+
+/* A cabin has the same color in the plan and on the chart. */
+.paint-0 { --paint: #0f9aa8; }
+.paint-1 { --paint: #f0a020; }
+.paint-2 { --paint: #3c78dc; }
+.paint-3 { --paint: #9a68d8; }
+.paint-4 { --paint: #6aa83a; }

@@ -1,5 +1,6 @@
 import icons { Icon }
 import widgets/tooltips
+import ./views/chart { Chart }
 import ./views/preview { Preview }
 import ./views/results { Results }
 import ./views/settings { Settings }
@@ -14,6 +15,7 @@ view Page() {
     <main>
       <Preview/>
       <Results/>
+      <Chart/>
       <Settings/>
     </main>
     <tooltips.Tooltips/>

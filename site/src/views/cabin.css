@@ -1,8 +1,3 @@
-.paint-0 { --paint: #0f9aa8; }
-.paint-1 { --paint: #f0a020; }
-.paint-2 { --paint: #3c78dc; }
-.paint-3 { --paint: #9a68d8; }
-.paint-4 { --paint: #6aa83a; }
 .cabin.too-close { --paint: var(--bad); }
 
 .body { fill: var(--paint); }

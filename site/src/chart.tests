@@ -1,0 +1,53 @@
+import test_tabs { BrowserTab, css }
+import ./helpers { load_example, open_paused }
+
+with test_tabs
+
+fn path_of(tab: BrowserTab, selector: Str) -> Text { tab.attribute(css(selector), "d") else "" }
+
+fn style_of(tab: BrowserTab, selector: Str) -> Text {
+  tab.attribute(css(selector), "style") else ""
+}
+
+// Across, each figure is a percentage of 44 m. A speed v is 100 - 100 √(v / 6.8) percent down.
+test "the curve runs from the cable's speed through each point" {
+  tab = open_paused()
+  braking = path_of(tab, ".under + .leg")
+  expect braking.starts_with("M 0 14.25 L ") and braking.ends_with(" L 27.27 75.75")
+
+  // Halfway there, the speed is √((5² + 0.4²) / 2) = 3.547 m/s.
+  expect braking.contains(" L 13.64 27.78 L ")
+  expect path_of(tab, ".leg:nth-of-type(4)").ends_with(" L 100 14.25")
+}
+
+test "the cabins in the station hang from the curve" {
+  tab = open_paused()
+  expect tab.texts(css(".bead")) == ["4", "5", "6", "7", "8", "9"]
+  expect tab.attribute(css(".bead", text: "6"), "style") == "left: 50.5%; top: 75.75%;"
+}
+
+test "the doors, the platform and the boarding stretch are drawn where they are" {
+  tab = open_paused()
+
+  // The doors open from 14 m to 15.2 m, and close from 29 m to 30.2 m.
+  doors = path_of(tab, ".opening")
+  expect doors.starts_with("M 31.82 100 ") and doors.ends_with(" 68.64 100 Z")
+  expect doors.contains(" 34.55 0 L 65.91 0 ")
+  expect style_of(tab, ".lanes .deck") == "left: 29.55%; width: 40.91%;"
+  expect style_of(tab, ".boarding-bar") == "left: 34.55%; width: 31.36%;"
+  expect style_of(tab, ".bend") == "left: 39.29%; width: 21.42%;"
+}
+
+// The lane runs from 2.5 m at its top to -0.4 m at its bottom.
+test "the gap is drawn at 1.9 m on the straights, and 0.82 m in the bend" {
+  tab = open_paused()
+
+  // With cabins at 12.5 m and 16.5 m, and then at 20 m and 24 m:
+  expect path_of(tab, ".gap-line").contains(" 32.95 20.7 ")
+  expect path_of(tab, ".gap-line").contains(" 50 57.8 ")
+  expect style_of(tab, ".pinch").ends_with("top: 57.8%;")
+  expect style_of(tab, ".limit") == "top: 69%;"
+  expect tab.count(css(".harsh")) == 0
+  load_example(tab, "Puzzle: the pinched bend")
+  expect tab.count(css(".pinch.harsh")) == 1
+}

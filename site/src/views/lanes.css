@@ -1,0 +1,90 @@
+.lane { position: relative; }
+.speeds { flex: 1 0 auto; height: clamp(11rem, 22vh, 22rem); }
+.thin { height: 1.6rem; }
+.gaps { height: 3.75rem; border-block: 1px solid var(--border); }
+
+svg { position: absolute; inset: 0; width: 100%; height: 100%; }
+path { fill: none; stroke-linejoin: round; vector-effect: non-scaling-stroke; }
+
+.gridline { position: absolute; inset-inline: 0; border-top: 1px solid var(--border); }
+
+.gridline span, .name {
+  position: absolute;
+  right: calc(100% + 0.8rem);
+  color: var(--muted-foreground);
+  font-size: 0.75rem;
+  white-space: nowrap;
+  translate: 0 -50%;
+}
+
+.name { top: 50%; color: var(--foreground); font-weight: 600; }
+
+.under { fill: var(--primary); opacity: 0.1; }
+.leg { stroke: var(--primary-text); stroke-width: 3; }
+.leg.harsh { stroke: var(--bad); }
+
+.bead {
+  position: absolute;
+  min-width: 1.1rem;
+  padding-inline: 2px;
+  border: 1.5px solid var(--paint);
+  border-radius: 4px;
+  background: color-mix(in oklab, var(--paint) 20%, var(--card));
+  font-size: 0.7rem;
+  font-weight: 700;
+  line-height: 1.3;
+  text-align: center;
+  translate: -50% 0.6rem;
+  pointer-events: none;
+}
+
+/* Each bead hangs from the curve, as a cabin does from its rail. */
+.bead::before {
+  content: "";
+  position: absolute;
+  bottom: 100%;
+  left: 50%;
+  height: 0.6rem;
+  border-left: 1.5px solid var(--paint);
+}
+
+.opening { --ink: var(--door); fill: var(--ink); fill-opacity: 0.25; stroke: var(--ink); }
+.opening.harsh { --ink: var(--bad); }
+
+.deck { position: absolute; inset-block: 0; background: var(--deck); }
+.boarding-bar { position: absolute; inset-block: 25%; background: var(--good); opacity: 0.55; }
+
+.limit { border-top: 1px dashed var(--steel); }
+.limit small { position: absolute; bottom: 0; left: 0.25rem; color: var(--muted-foreground); font-size: 0.7rem; }
+.gap-line { stroke: var(--foreground); stroke-width: 1.5; }
+.shortfall { fill: var(--bad); opacity: 0.45; }
+
+.pinch {
+  position: absolute;
+  width: 9px;
+  height: 9px;
+  border-radius: 50%;
+  background: var(--foreground);
+  translate: -50% -50%;
+}
+
+.pinch.harsh { background: var(--bad); }
+
+.bend { position: absolute; inset-block: 0 1.5rem; background: var(--steel); opacity: 0.12; }
+
+.bend-name {
+  position: absolute;
+  left: 50%;
+  color: var(--muted-foreground);
+  font-size: 0.75rem;
+  translate: -50% 1.2rem;
+}
+
+.axis { position: relative; height: 1.1rem; color: var(--muted-foreground); font-size: 0.75rem; }
+.axis span { position: absolute; white-space: nowrap; translate: -50% -0.2rem; }
+.axis i { font-style: normal; }
+
+@media (width < 40rem) {
+  .axis span:not(:last-child) i { display: none; }
+  .axis span:last-child { translate: -25% -0.2rem; }
+}

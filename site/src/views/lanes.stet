@@ -1,0 +1,123 @@
+// The lanes of the chart, which all share the rail as their horizontal axis.
+import ../editor
+import ../playback
+import ../rules/report { acceleration, comfortable_acceleration }
+import ../rules/track { rail_length }
+import ./curves
+import ./scales { x_of, y_of }
+import ./units { gap_text }
+
+const speed_marks = [100, 250, 500, 1000, 2000, 3000, 4000, 6000]
+
+live found = editor.report
+
+view Drawing(children: view()) {
+  <svg viewBox="0 0 100 100" preserveAspectRatio="none" aria-hidden="true">children()</svg>
+}
+
+pub view SpeedLane() {
+  live track = editor.design.track
+  live outline = @track.outline()
+  live curve = curves.whole_speed_curve(@track)
+
+  <div class="lane speeds" id="speed-lane">
+    for speed in speed_marks {
+      <div class="gridline" style.top="{y_of(F64(speed))}%">
+        <span>"{F64(speed) / 1000.0} m/s"</span>
+      </div>
+    }
+    <Drawing>
+      <path class="under" d="M 0 100 L {@curve} L 100 100"/>
+      for i in 1..@outline.size {
+        (from, to) = (@outline[i - 1], @outline[i])
+        <path
+          class="leg"
+          class.harsh={acceleration(from, to) > comfortable_acceleration}
+          d="M {curves.speed_curve(@track, from, to)}"
+        />
+      }
+    </Drawing>
+    <Beads/>
+  </div>
+}
+
+// The preview's cabins, riding along the curve.
+view Beads() {
+  live track = editor.design.track
+
+  for cabin in playback.stream.cabins(@found.motion, 0, @found.motion.duration) {
+    <span
+      class="bead paint-{cabin.number % 5}"
+      aria-hidden="true"
+      style.left="{x_of(cabin.place)}%"
+      style.top="{y_of(@track.speed_at(cabin.place))}%"
+    >
+      {cabin.number}
+    </span>
+  }
+}
+
+view Bar(from: Int, to: Int, ...div) {
+  <div style.left="{x_of(from)}%" style.width="{x_of(to - from)}%" ...></div>
+}
+
+pub view DoorLane() {
+  <div class="lane thin">
+    <span class="name">"Doors"</span>
+    <Drawing>
+      <path class="opening" class.harsh={not @found.passes(:doors)} d={curves.door_shape(@found)}/>
+    </Drawing>
+  </div>
+}
+
+pub view PlatformLane() {
+  <div class="lane thin">
+    <span class="name">"Platform"</span>
+    <Bar class="deck" from={editor.design.platform.start} to={editor.design.platform.end}/>
+    if @found.boarding_stretch() is some((from, to)) {
+      <Bar class="boarding-bar" from={from} to={to}/>
+    }
+  </div>
+}
+
+pub view GapLane() {
+  live clearance = editor.design.clearance
+  live limit = curves.gap_y(@found, @clearance)
+
+  <div class="lane gaps">
+    <span class="name">"Gap"</span>
+    <div class="gridline limit" style.top="{@limit}%">
+      <small>"{gap_text(@clearance)} needed"</small>
+    </div>
+    <Drawing>
+      <path
+        class="shortfall"
+        d="M -50 {@limit} L {curves.gap_curve(@found, @clearance)} L 150 {@limit}"
+      />
+      <path class="gap-line" d="M {curves.gap_curve(@found, Int.max_value())}"/>
+    </Drawing>
+    if @found.tightest.reading is some(reading) {
+      <span
+        class="pinch"
+        class.harsh={not @found.passes(:gap)}
+        style.left="{x_of(reading.place.clamp(0, rail_length))}%"
+        style.top="{curves.gap_y(@found, reading.gap)}%"
+      ></span>
+    }
+  </div>
+}
+
+pub view Bend() {
+  live start = editor.design.layout.bend_start().round().to_int_clamped()
+
+  <Bar class="bend" from={@start} to={rail_length - @start}/>
+  <span class="bend-name">"The bend"</span>
+}
+
+pub view Axis() {
+  <div class="axis" aria-hidden="true">
+    for meters in 0..=rail_length / 1000 by 4 {
+      <span style.left="{x_of(meters * 1000)}%">{meters}<i>" m"</i></span>
+    }
+  </div>
+}
