@@ -1,5 +1,6 @@
 import icons { Icon }
 import widgets/tooltips
+import ./editor
 import ./views/chart { Chart }
 import ./views/preview { Preview }
 import ./views/results { Results }
@@ -7,7 +8,7 @@ import ./views/settings { Settings }
 import ./views/toolbar { Toolbar }
 
 view Page() {
-  <div class="page">
+  <div class="page" on.keydown.escape={editor.cancel()}>
     <header class="masthead">
       <h1><Icon name={icons.cable_car}/>"Cabins Through the Station"</h1>
       <Toolbar/>

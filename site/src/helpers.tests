@@ -16,3 +16,8 @@ pub fn load_example(tab: BrowserTab, title: Str) {
 
 // The tightest gap, the boarding time and the most cabins an hour.
 pub fn figures(tab: BrowserTab) -> List<Text> { tab.texts(css(".figure strong")) }
+
+// Where a handle says that it is.
+pub fn reading(tab: BrowserTab, handle: Str) -> Text {
+  tab.attribute(handle, "aria-description") else ""
+}

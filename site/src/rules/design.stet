@@ -3,7 +3,7 @@ import json { Json }
 import ./boarding { Doors, Platform, door_spacing, shortest_platform }
 import ./geometry { Layout }
 import ./stream { Interval }
-import ./track { Track, fastest, rail_length, slowest, slowest_cable }
+import ./track { Point, Track, fastest, rail_length, slowest, slowest_cable }
 
 pub const least_clearance = 100
 pub const most_clearance = 1000
@@ -25,20 +25,43 @@ pub data Design {
 
 pub Design is Json
 
+// A `level` is the stretch from a point to the next, where the two have the same speed.
 pub type Handle =
   | cable_in
   | point(Size)
+  | level(Size)
   | cable_out
   | doors_open
   | doors_close
   | platform_start
   | platform_end
 
-// This is none for a point that the design doesn't have.
+// A level that's shorter than this has no room for a handle between its points.
+const shortest_level = 2500
+
+fn Design.level(self, index: Size) -> (Point, Point)? {
+  (from, to) = (try @track.points.get(index), try @track.points.get(index + 1))
+  if from.speed != to.speed or to.place - from.place < shortest_level { return none }
+  (from, to)
+}
+
+// The handles on the speed track, from its start to its end.
+pub fn Design.track_handles(self) -> List<Handle> {
+  var handles: List<Handle> = [:cable_in]
+  for index in 0..@track.points.size {
+    handles.push(:point(index))
+    if @level(index) is not none { handles.push(:level(index)) }
+  }
+
+  handles + [:cable_out]
+}
+
+// This is none for a handle that the design doesn't have.
 pub fn Design.place_of(self, handle: Handle) -> Int? {
   match handle {
     :cable_in => 0
     :point(index) => (try @track.points.get(index)).place
+    :level(index) => @level(index).map(((from, to)) => (from.place + to.place) / 2)
     :cable_out => rail_length
     :doors_open => @doors.open_at
     :doors_close => @doors.close_at
@@ -52,16 +75,17 @@ pub fn Design.speed_of(self, handle: Handle) -> Int? {
   match handle {
     :cable_in | :cable_out => @track.cable
     :point(index) => (try @track.points.get(index)).speed
+    :level(index) => (try @level(index)).0.speed
     else => none
   }
 }
 
-// Takes a handle as near to a place as it can go. The ends of the rail stay where they are.
+// Takes a handle as near to a place as it can go. The ends and the levels only move up and down.
 pub fn Design.set_place(edit self, handle: Handle, place: Int) {
   claim never panics
 
   match handle {
-    :cable_in | :cable_out => {}
+    :cable_in | :level(_) | :cable_out => {}
     :point(index) => if @track.points.get(index) is some(point) {
       @track.move(index, place, point.speed)
     }
@@ -80,6 +104,10 @@ pub fn Design.set_speed(edit self, handle: Handle, speed: Int) {
     :cable_in | :cable_out => @track.cable = speed.clamp(slowest_cable, fastest)
     :point(index) => if @track.points.get(index) is some(point) {
       @track.move(index, point.place, speed.clamp(slowest, fastest))
+    }
+    :level(index) => if @level(index) is some((from, to)) {
+      @track.move(index, from.place, speed.clamp(slowest, fastest))
+      @track.move(index + 1, to.place, speed.clamp(slowest, fastest))
     }
     else => {}
   }

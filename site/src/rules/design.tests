@@ -31,3 +31,12 @@ test "a design reads back from JSON, unless its points have been put out of orde
   tampered = json.encode(Example.everyday.design()).replace("12000", "33000")
   expect json.try_decode<Design>(tampered) is none
 }
+
+test "a level stretch has a handle, which moves both of its points" {
+  var design = Example.everyday.design()
+  expect design.track_handles() == [:cable_in, :point(0), :level(0), :point(1), :cable_out]
+  design.set_speed(:level(0), 300)
+  expect design.speed_of(:point(0)) == 300 and design.speed_of(:point(1)) == 300
+  design.set_speed(:point(1), 310)
+  expect design.track_handles() == [:cable_in, :point(0), :point(1), :cable_out]
+}

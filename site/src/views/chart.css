@@ -9,3 +9,6 @@
   margin-inline: 4rem 0.75rem;
   user-select: none;
 }
+
+header { display: flex; flex-wrap: wrap; align-items: center; gap: 0.25rem 1rem; }
+header p { margin: 0; color: var(--muted-foreground); }

@@ -23,6 +23,10 @@ path { fill: none; stroke-linejoin: round; vector-effect: non-scaling-stroke; }
 .leg { stroke: var(--primary-text); stroke-width: 3; }
 .leg.harsh { stroke: var(--bad); }
 
+/* This is a wide, unseen copy of the curve, which makes it easy to press. */
+.reach { stroke: transparent; stroke-width: 20; cursor: copy; pointer-events: stroke; }
+.speeds { touch-action: none; }
+
 .bead {
   position: absolute;
   min-width: 1.1rem;

@@ -4,6 +4,8 @@ import ../playback
 import ../rules/report { acceleration, comfortable_acceleration }
 import ../rules/track { rail_length }
 import ./curves
+import ./dragging
+import ./handles { Knob }
 import ./scales { x_of, y_of }
 import ./units { gap_text }
 
@@ -36,8 +38,17 @@ pub view SpeedLane() {
           d="M {curves.speed_curve(@track, from, to)}"
         />
       }
+      <path
+        class="reach"
+        d="M {@curve}"
+        on.pointerdown={dragging.draw_point(event)}
+        on.pointermove={}
+      />
     </Drawing>
     <Beads/>
+    for handle in editor.design.track_handles() key handles.id_of(handle) {
+      <Knob handle={handle}/>
+    }
   </div>
 }
 
@@ -67,6 +78,8 @@ pub view DoorLane() {
     <Drawing>
       <path class="opening" class.harsh={not @found.passes(:doors)} d={curves.door_shape(@found)}/>
     </Drawing>
+    <Knob handle={:doors_open}/>
+    <Knob handle={:doors_close}/>
   </div>
 }
 
@@ -77,6 +90,8 @@ pub view PlatformLane() {
     if @found.boarding_stretch() is some((from, to)) {
       <Bar class="boarding-bar" from={from} to={to}/>
     }
+    <Knob handle={:platform_start}/>
+    <Knob handle={:platform_end}/>
   </div>
 }
 

@@ -1,0 +1,123 @@
+import test_tabs { BrowserTab, css, open_blank_tab }
+import ./helpers { figures, open_paused, reading, text_of }
+
+with test_tabs
+
+fn open_wide() -> BrowserTab {
+  tab = open_paused()
+  tab.resize(1440, 1000)
+  tab
+}
+
+// The pixel of the speed lane that's at this many meters, and meters a second.
+fn pixel(tab: BrowserTab, place: F64, speed: F64) -> (F64, F64) {
+  lane = tab.bounding_box(css("#speed-lane"))
+  (lane.width * place / 44.0, lane.height * (1.0 - (speed / 6.8).sqrt()))
+}
+
+fn point_at(tab: BrowserTab, place: F64, speed: F64) {
+  (x, y) = pixel(tab, place, speed)
+  tab.point_at(css("#speed-lane"), x, y)
+}
+
+fn press_at(tab: BrowserTab, place: F64, speed: F64) {
+  point_at(tab, place, speed)
+  tab.pointer_down()
+}
+
+fn drag_to(tab: BrowserTab, handle: Str, place: F64, speed: F64) {
+  tab.hover(handle)
+  tab.pointer_down()
+  point_at(tab, place, speed)
+  tab.pointer_up()
+}
+
+test "the results follow a drag, and all of it is one step to undo" {
+  tab = open_wide()
+  press_at(tab, 22.0, 0.4)
+  point_at(tab, 22.0, 0.3)
+  expect figures(tab) == ["0.07 m", "47.0 s", "302"]
+  point_at(tab, 25.0, 0.5)
+  tab.pointer_up()
+  point_at(tab, 22.0, 2.0)
+  expect reading(tab, "Point 1") == "12.0 m, 0.50 m/s"
+  expect figures(tab) == ["1.54 m", "27.0 s", "500"]
+  tab.click("Undo")
+  expect figures(tab) == ["0.82 m", "34.5 s", "400"] and tab.is_disabled("Undo")
+}
+
+test "a point can't be dragged past its neighbor, or down to a stop" {
+  tab = open_wide()
+  drag_to(tab, "Point 1", 40.0, 0.0)
+  expect reading(tab, "Point 1") == "31.5 m, 0.10 m/s"
+}
+
+test "braking too hard turns that leg red" {
+  tab = open_wide()
+  drag_to(tab, "Point 1", 6.0, 0.4)
+  expect tab.count(css(".leg.harsh")) == 1
+  expect text_of(tab, ".results li.bad") == "Speed changes by 2.07 m/s². Keep it to 1.50."
+}
+
+test "pressing the curve adds a point and picks it up, as one step" {
+  tab = open_wide()
+  press_at(tab, 18.0, 0.4)
+  expect reading(tab, "Point 2") == "18.0 m, 0.40 m/s"
+  point_at(tab, 20.0, 0.8)
+  tab.pointer_up()
+  expect reading(tab, "Point 2") == "20.0 m, 0.80 m/s"
+  expect text_of(tab, ".results li.bad") == "People board at 0.80 m/s. Keep it to 0.50 m/s."
+  tab.click("Undo")
+  expect tab.count(css(".knob.point")) == 2 and tab.is_disabled("Undo")
+  expect tab.count(css(".knob.selected")) == 0
+}
+
+test "the doors, the platform and the cable are dragged too" {
+  tab = open_wide()
+  drag_to(tab, "Doors open", 18.0, 0.0)
+  drag_to(tab, "Platform end", 27.5, 0.0)
+  drag_to(tab, "Cable out", 30.0, 4.0)
+  expect reading(tab, "Cable in") == "4.00 m/s"
+
+  // The doors are fully open from 19.2 m, and the doorway leaves the platform at 27 m.
+  expect figures(tab)[1] == "19.5 s"
+}
+
+test "a click selects a handle, and doesn't move it" {
+  tab = open_wide()
+  press_at(tab, 12.3, 0.45)
+  point_at(tab, 12.37, 0.45)
+  tab.pointer_up()
+  expect text_of(tab, ".knob.selected") == "12.0 m, 0.40 m/s"
+  expect tab.is_disabled("Undo")
+}
+
+test "Escape puts back a drag, and lets go" {
+  tab = open_wide()
+  press_at(tab, each(12.0, 18.0), 0.4)
+  point_at(tab, 16.0, 2.0)
+  expect figures(tab)[1] != "34.5 s"
+  tab.press("escape")
+  point_at(tab, 15.0, 3.0)
+  tab.pointer_up()
+  expect figures(tab) == ["0.82 m", "34.5 s", "400"] and tab.is_disabled("Undo")
+  expect tab.count(css(".knob.point")) == 2
+}
+
+test "a second finger doesn't take over, and an interrupted touch changes nothing" {
+  tab = open_blank_tab()
+  tab.add_touch_screen()
+  tab.resize(1440, 1000)
+  tab.visit("/")
+  tab.click("Pause")
+  lane = css("#speed-lane")
+  (first, second, target) = (pixel(tab, 12.0, 0.4), pixel(tab, 32.0, 0.4), pixel(tab, 10.0, 0.3))
+  tab.finger_down(lane, first.0, first.1)
+  tab.finger_move(lane, target.0, target.1)
+  tab.finger_down(lane, second.0, second.1, finger: 2)
+  tab.finger_move(lane, second.0 + 50.0, 20.0, finger: 2)
+  expect reading(tab, "Point 1") == "10.0 m, 0.30 m/s"
+  expect reading(tab, "Point 2") == "32.0 m, 0.40 m/s"
+  tab.cancel_touch()
+  expect reading(tab, "Point 1") == "12.0 m, 0.40 m/s" and tab.is_disabled("Undo")
+}

@@ -1,0 +1,99 @@
+// Moving the chart's handles with a pointer.
+import page
+import ../editor
+import ../rules/design { Handle }
+import ../rules/track { Point }
+import ./scales
+
+// A press that moves fewer pixels than this only selects.
+const slack = 3.0
+
+// The handle moves by as much as the pointer does, so it doesn't jump if it's held off center.
+data Drag {
+  handle: Handle,
+  pointer: Int,
+  gesture: Int,
+  pressed_at: (F64, F64),
+  handle_at: (F64, F64),
+  has_moved: Bool = false,
+}
+
+var latest: Drag? = none
+
+live current = if @latest is some(drag) and drag.gesture == editor.gestures_ended {
+  @latest
+} else {
+  none
+}
+
+// Where the pointer is, in percentages of the speed lane, and how large that is.
+fn locate(event: PointerEvent) -> ((F64, F64), page.Rect)? {
+  lane = try page.rect("#speed-lane")
+  (
+    (
+      (event.client_x - lane.x) * 100.0 / lane.width,
+      (event.client_y - lane.y) * 100.0 / lane.height,
+    ),
+    lane,
+  )
+}
+
+// A second finger can't start a drag while the first has one.
+fn can_start(event: PointerEvent) -> Bool {
+  event.button == 0 and (@current?.pointer else event.id) == event.id
+}
+
+fn hold(handle: Handle, event: PointerEvent) {
+  (pressed_at, _) = locate(event) else return
+  place = editor.design.place_of(handle) else return
+  speed = editor.design.speed_of(handle) else 0
+  handle_at = (scales.x_of(place), scales.y_of(F64(speed)))
+  @latest = Drag {
+    handle,
+    pointer: event.id,
+    gesture: editor.gestures_ended,
+    pressed_at,
+    handle_at,
+  }
+}
+
+pub fn grab(handle: Handle, event: PointerEvent) {
+  if not can_start(event) { return }
+  editor.settle()
+  editor.select(handle)
+  hold(handle, event)
+}
+
+// Adds a point on the curve, and picks it up.
+pub fn draw_point(event: PointerEvent) {
+  if not can_start(event) { return }
+  ((x, _), _) = locate(event) else return
+  place = scales.place_at(x)
+  speed = scales.round_speed(editor.design.track.speed_at(place))
+  if not editor.begin_with_point(Point { place, speed }) { return }
+  if editor.selected is some(handle) { hold(handle, event) }
+}
+
+pub fn follow(event: PointerEvent) {
+  drag = @current else return
+  if drag.pointer != event.id { return }
+  ((x, y), lane) = locate(event) else return
+  (across, down) = (x - drag.pressed_at.0, y - drag.pressed_at.1)
+  pixels = (across * lane.width).hypot(down * lane.height) / 100.0
+  if not drag.has_moved and pixels < slack { return }
+
+  @latest = Drag { ..drag, has_moved: true }
+  editor.adjust(design => {
+    design.set_place(drag.handle, scales.place_at(drag.handle_at.0 + across))
+    design.set_speed(drag.handle, scales.speed_at(drag.handle_at.1 + down))
+  })
+}
+
+pub fn release(event: PointerEvent) {
+  if @current?.pointer == event.id { editor.settle() }
+}
+
+// The browser has taken the pointer away, so the planner never chose where the handle was left.
+pub fn interrupt(event: PointerEvent) {
+  if @current?.pointer == event.id { editor.cancel() }
+}
