@@ -1,14 +1,16 @@
 import icons { Icon }
+import widgets/toasts
 import widgets/tooltips
-import ./editor
+import ./commands
 import ./views/chart { Chart }
+import ./views/help { Help }
 import ./views/preview { Preview }
 import ./views/results { Results }
 import ./views/settings { Settings }
 import ./views/toolbar { Toolbar }
 
 view Page() {
-  <div class="page" on.keydown.escape={editor.cancel()}>
+  <div class="page" on.keydown={commands.press(event)}>
     <header class="masthead">
       <h1><Icon name={icons.cable_car}/>"Cabins Through the Station"</h1>
       <Toolbar/>
@@ -19,6 +21,8 @@ view Page() {
       <Chart/>
       <Settings/>
     </main>
+    if commands.shows_help { <Help/> }
+    <toasts.ToastList/>
     <tooltips.Tooltips/>
   </div>
 }

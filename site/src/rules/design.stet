@@ -36,6 +36,9 @@ pub type Handle =
   | platform_start
   | platform_end
 
+// The ends and the levels only move up and down.
+pub fn Handle.can_slide(self) -> Bool { self is not (:cable_in | :level(_) | :cable_out) }
+
 // A level that's shorter than this has no room for a handle between its points.
 const shortest_level = 2500
 
@@ -80,7 +83,7 @@ pub fn Design.speed_of(self, handle: Handle) -> Int? {
   }
 }
 
-// Takes a handle as near to a place as it can go. The ends and the levels only move up and down.
+// Takes a handle as near to a place as it can go.
 pub fn Design.set_place(edit self, handle: Handle, place: Int) {
   claim never panics
 

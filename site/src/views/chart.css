@@ -1,14 +1,23 @@
-.chart { display: flex; flex-direction: column; gap: 0.5rem; }
+.chart {
+  container-type: inline-size;
+  display: grid;
+  grid-template: "title tools" auto "lanes lanes" 1fr / auto minmax(0, 1fr);
+  gap: 0.25rem 1.25rem;
+}
+
+h2 { grid-area: title; align-self: center; }
+.tools { grid-area: tools; }
 
 .lanes {
   position: relative;
   display: flex;
-  flex: 1;
+  grid-area: lanes;
   flex-direction: column;
   gap: 0.4rem;
   margin-inline: 4rem 0.75rem;
   user-select: none;
 }
 
-header { display: flex; flex-wrap: wrap; align-items: center; gap: 0.25rem 1rem; }
-header p { margin: 0; color: var(--muted-foreground); }
+@container (width < 44rem) {
+  .tools { grid-area: 3 / 1 / auto / -1; }
+}

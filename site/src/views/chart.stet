@@ -1,12 +1,11 @@
 // The speed track, above the doors, the platform and the gap that go with it.
 import ./dragging
+import ./inspector { Inspector }
 import ./lanes { Axis, Bend, DoorLane, GapLane, PlatformLane, SpeedLane }
 
 pub view Chart() {
   <section class="panel chart" aria-label="Speed track">
-    <header>
-      <h2>"Speed track"</h2><p>"Drag any handle, or press on the curve to add a point."</p>
-    </header>
+    <h2>"Speed track"</h2>
     <div
       class="lanes"
       on.pointermove={dragging.follow(event)}
@@ -20,5 +19,6 @@ pub view Chart() {
       <GapLane/>
       <Axis/>
     </div>
+    <div class="tools"><Inspector/></div>
   </section>
 }

@@ -3,6 +3,7 @@ import page
 import ../editor
 import ../rules/design { Handle }
 import ../rules/track { Point }
+import ./handles
 import ./scales
 
 // A press that moves fewer pixels than this only selects.
@@ -71,7 +72,8 @@ pub fn draw_point(event: PointerEvent) {
   place = scales.place_at(x)
   speed = scales.round_speed(editor.design.track.speed_at(place))
   if not editor.begin_with_point(Point { place, speed }) { return }
-  if editor.selected is some(handle) { hold(handle, event) }
+  handle = editor.selected else return
+  hold(handle, event)
 }
 
 pub fn follow(event: PointerEvent) {
@@ -90,7 +92,12 @@ pub fn follow(event: PointerEvent) {
 }
 
 pub fn release(event: PointerEvent) {
-  if @current?.pointer == event.id { editor.settle() }
+  drag = @current else return
+  if drag.pointer != event.id { return }
+  editor.settle()
+
+  // A point that has just been drawn can then be moved or removed by the keys.
+  Window.focus(handles.id_of(drag.handle))
 }
 
 // The browser has taken the pointer away, so the planner never chose where the handle was left.

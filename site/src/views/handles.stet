@@ -2,7 +2,7 @@
 import ../editor
 import ../rules/design { Handle }
 import ./dragging
-import ./scales { x_of, y_of }
+import ./scales { place_step, speed_step, x_of, y_of }
 import ./units { place_text, speed_text }
 
 pub fn name_of(handle: Handle) -> Text {
@@ -18,7 +18,7 @@ pub fn name_of(handle: Handle) -> Text {
   }
 }
 
-pub fn id_of(handle: Handle) -> Text { name_of(handle).lower_ascii().replace(" ", "-") }
+pub fn id_of(handle: Handle) -> HtmlName { "handle-{name_of(handle).replace(" ", "-")}" }
 
 fn kind_of(handle: Handle) -> Literal {
   match handle {
@@ -36,6 +36,40 @@ fn reading_of(handle: Handle) -> Text {
   if handle is :point(_) { "{place}, {speed_text(speed)}" } else { speed_text(speed) }
 }
 
+pub fn remove_point(index: Size) {
+  editor.apply(design => design.track.remove(index))
+  editor.select(none)
+  Window.focus("speed-lane")
+}
+
+fn slide(handle: Handle, steps: Int) {
+  place = editor.design.place_of(handle) else return
+  editor.apply(design => design.set_place(handle, place + steps * place_step))
+}
+
+fn speed_up(handle: Handle, steps: Int) {
+  speed = editor.design.speed_of(handle) else return
+
+  // The step is that of the speeds being entered, so that Down takes back what Up did.
+  step = speed_step(if steps > 0 { speed } else { speed - 1 })
+  editor.apply(design => design.set_speed(handle, speed + steps * step))
+}
+
+fn press(handle: Handle, event: KeyEvent) {
+  if event.ctrl or event.alt or event.meta { return }
+  steps = if event.shift { 10 } else { 1 }
+  match event.key {
+    "ArrowLeft" => slide(handle, -steps)
+    "ArrowRight" => slide(handle, steps)
+    "ArrowUp" => speed_up(handle, steps)
+    "ArrowDown" => speed_up(handle, -steps)
+    "Delete" | "Backspace" => if handle is :point(index) { remove_point(index) }
+    else => return
+  }
+
+  event.prevent_default()
+}
+
 pub view Knob(handle: Handle) {
   live x = x_of(editor.design.place_of(handle) else 0)
   live y = editor.design.speed_of(handle).map(speed => y_of(F64(speed))) else 50.0
@@ -44,12 +78,15 @@ pub view Knob(handle: Handle) {
   <button
     class="plain knob {kind_of(handle)}"
     class.selected={@is_selected}
+    id={id_of(handle)}
     aria-label={name_of(handle)}
     aria-description={reading_of(handle)}
     style.left="{@x}%"
     style.top="{@y}%"
     on.pointerdown={dragging.grab(handle, event)}
     on.pointermove={}
+    on.focus={editor.select(handle)}
+    on.keydown={press(handle, event)}
   >
     if @is_selected { <span class="reading">{reading_of(handle)}</span> }
   </button>

@@ -1,5 +1,5 @@
 .lane { position: relative; }
-.speeds { flex: 1 0 auto; height: clamp(11rem, 22vh, 22rem); }
+.speeds { flex: 1 0 auto; height: clamp(11rem, 22vh, 22rem); outline: none; touch-action: none; }
 .thin { height: 1.6rem; }
 .gaps { height: 3.75rem; border-block: 1px solid var(--border); }
 
@@ -25,7 +25,6 @@ path { fill: none; stroke-linejoin: round; vector-effect: non-scaling-stroke; }
 
 /* This is a wide, unseen copy of the curve, which makes it easy to press. */
 .reach { stroke: transparent; stroke-width: 20; cursor: copy; pointer-events: stroke; }
-.speeds { touch-action: none; }
 
 .bead {
   position: absolute;

@@ -22,7 +22,7 @@ pub view SpeedLane() {
   live outline = @track.outline()
   live curve = curves.whole_speed_curve(@track)
 
-  <div class="lane speeds" id="speed-lane">
+  <div class="lane speeds" id="speed-lane" tabindex="-1">
     for speed in speed_marks {
       <div class="gridline" style.top="{y_of(F64(speed))}%">
         <span>"{F64(speed) / 1000.0} m/s"</span>

@@ -1,6 +1,7 @@
 // The buttons at the top of the page.
 import icons { Icon }
 import widgets/menus
+import ../commands
 import ../editor
 import ../rules/examples { Example }
 
@@ -31,6 +32,14 @@ pub view Toolbar() {
       on.click={editor.step_forward()}
     >
       <Icon name={icons.redo_2}/>
+    </button>
+    <button
+      class="ghost icon"
+      aria-label="How it works"
+      data-tip="How it works"
+      on.click={commands.open_help()}
+    >
+      <Icon name={icons.circle_question_mark}/>
     </button>
   </div>
 }

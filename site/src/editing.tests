@@ -1,0 +1,90 @@
+import test_tabs { css, open_tab }
+import ./helpers { figures, open_paused, reading, text_of }
+
+with test_tabs
+
+test "the arrows move a handle, and Shift moves it further" {
+  tab = open_paused()
+  tab.press_in("Point 1", "left")
+  tab.press("shift+up")
+  tab.press("down")
+  expect reading(tab, "Point 1") == "11.9 m, 0.49 m/s"
+  tab.press_in("Doors close", "shift+left")
+  tab.press("right")
+  tab.press("up")
+  expect reading(tab, "Doors close") == "28.1 m"
+}
+
+test "typed numbers are rounded, and one that's out of reach goes as near as it can" {
+  tab = open_paused()
+  tab.focus("Point 2")
+  tab.type("Place", "33.27")
+  tab.type("Speed", "0.456")
+  tab.press("enter")
+  expect reading(tab, "Point 2") == "33.3 m, 0.46 m/s"
+  expect tab.count(css(".toast")) == 0
+  tab.type("Place", "3")
+  tab.type("Speed", "99999999999999999999")
+  tab.press("enter")
+  expect (tab.value("Place"), tab.value("Speed")) == ("12.5", "6")
+  expect tab.is_visible("The nearest that it can go is 12.5 m.")
+  expect tab.is_visible("The nearest speed that it can have is 6.00 m/s.")
+}
+
+test "a field that's left blank or holds nonsense changes nothing" {
+  tab = open_paused()
+  tab.focus("Point 1")
+  tab.type("Speed", each("", "fast", "NaN"))
+  tab.focus("Doors open")
+  expect reading(tab, "Point 1") == "12.0 m, 0.40 m/s" and tab.is_disabled("Undo")
+}
+
+test "a half-typed number goes to its own handle, and not to the next that's selected" {
+  tab = open_paused()
+  tab.focus("Doors open")
+  tab.type("Place", "16")
+  tab.focus("Doors close")
+  expect reading(tab, "Doors open") == "16.0 m" and tab.value("Place") == "29"
+  expect figures(tab)[1] == "29.5 s"
+}
+
+test "a point is added in the longest stretch, and pressing Delete twice removes only that one" {
+  tab = open_paused()
+  tab.click("Add a point")
+  expect tab.is_focused("Point 2") and reading(tab, "Point 2") == "22.0 m, 0.40 m/s"
+  expect figures(tab) == ["0.82 m", "34.5 s", "400"]
+  tab.press("delete")
+  tab.press("delete")
+  expect tab.count(css(".knob.point")) == 2 and reading(tab, "Point 2") == "32.0 m, 0.40 m/s"
+}
+
+test "with every point removed, the cabins fly through" {
+  tab = open_paused()
+  for _ in 0..2 {
+    tab.focus("Point 1")
+    tab.click("Remove this point")
+  }
+
+  // 15 m at 5 m/s is just the 3 s that the doors take. The bend needs 3.566 m, or 0.71 s.
+  expect figures(tab) == ["4.00 m", "0.0 s", "4,500"]
+  expect text_of(tab, "#gap p").starts_with("It's between cabins that pass in opposite directions.")
+  expect text_of(tab, "#boarding p")
+    .starts_with("The doors start to close before they're fully open.")
+  tab.click("Send one every 2.0 s")
+  expect text_of(tab, "#capacity p").ends_with("You're sending 1,800.")
+}
+
+test "the page's keys do what the help says" {
+  tab = open_tab("/")
+  tab.press("p")
+  expect tab.is_visible("Play")
+  tab.press_in("Doors open", "shift+right")
+  tab.press("ctrl+z")
+  expect figures(tab)[1] == "34.5 s"
+  tab.press("ctrl+shift+z")
+  expect figures(tab)[1] == "32.0 s"
+  tab.press("?")
+  expect tab.count(css("dialog")) == 1
+  tab.press("escape")
+  expect tab.count(css("dialog")) == 0
+}

@@ -1,0 +1,38 @@
+// Explains the page and its figures.
+import widgets/dialog
+import widgets/shortcuts
+import ../commands
+
+pub view Help() {
+  <dialog.Dialog class="help" aria-label="How it works" on.close={commands.close_help()}>
+    <h2>"How it works"</h2>
+    <p>
+      "Each cabin lets go of the cable, follows the speed track that you draw, and grips the cable "
+      "again. Slowing them down gives people longer to board, but bunches the cabins together."
+    </p>
+    <dl class="terms">
+      <dt>"Tightest gap"</dt>
+      <dd>
+        "The least distance between two cabin bodies. In the bend their inner corners swing "
+        "together, so try going a little faster there."
+      </dd>
+      <dt>"Boarding time"</dt>
+      <dd>
+        "How long the doors are fully open with the whole doorway beside the platform. That stretch "
+        "is green. The passengers just illustrate it: a cabin fills in the time that you say is needed."
+      </dd>
+      <dt>"Most cabins an hour"</dt>
+      <dd>
+        "What you get at the shortest interval that keeps the gap you need, in tenths of a second."
+      </dd>
+      <dt>"The other checks"</dt>
+      <dd>"These are rules of thumb, and don't come from a safety standard."</dd>
+    </dl>
+    <h3>"Keys"</h3>
+    <p>
+      "Tab to a handle and move it with the arrows, or ten times as far with Shift. Delete removes a point."
+    </p>
+    <shortcuts.Sheet commands={commands.all}/>
+    <footer><button class="primary" on.click={commands.close_help()}>"Close"</button></footer>
+  </dialog.Dialog>
+}
