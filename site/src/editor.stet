@@ -1,17 +1,24 @@
-// The design that's on the screen, and its history.
+// The design that's on the screen, its history, and the copy that's saved.
 //
 // A gesture changes the design many times, and then `settle`s, which makes it one step to undo.
+import json
+import router
+import storage
 import extra/undo
+import widgets/toasts
 import ./rules/design { Design, Handle }
 import ./rules/examples { Example }
 import ./rules/report { Report }
 import ./rules/track { Point }
 
-pub var design = Example.everyday.design()
+live saved =
+  storage.slot("design", Example.everyday.design(), on.outside_change: follow_other_tab())
+
+pub var design = @saved.value
 pub live report = Report(@design)
 
 // The design as it was before the gesture that's under way.
-var settled = Example.everyday.design()
+var settled = @saved.value
 var history = undo.History<Design>.new()
 
 var chosen: Handle? = none
@@ -37,6 +44,7 @@ pub fn settle() {
   if @design == @settled { return }
   @history.record(@settled)
   @settled = @design
+  save()
 }
 
 pub fn cancel() { replace_with(@settled) }
@@ -65,14 +73,16 @@ pub fn load(other: Design) {
 
 pub fn step_back() {
   settle()
-  @history.undo(edit @settled)
+  if not @history.undo(edit @settled) { return }
   replace_with(@settled)
+  save()
 }
 
 pub fn step_forward() {
   settle()
-  @history.redo(edit @settled)
+  if not @history.redo(edit @settled) { return }
   replace_with(@settled)
+  save()
 }
 
 // Points are known by their order, so with more or fewer of them, the selection could mean another.
@@ -81,4 +91,37 @@ fn replace_with(take other: Design) {
   @design = other
   @settled = @design
   @gestures_ended += 1
+}
+
+fn save() {
+  @saved.set(@design)
+  leave_link()
+}
+
+// Undo would erase the other tab's work, so the history goes.
+fn follow_other_tab() {
+  replace_with(@saved.value)
+  @history.clear()
+  leave_link()
+}
+
+pub live link: Href = "?design={json.encode(@design)}"
+
+// The address would otherwise bring back the shared design at the next reload.
+fn leave_link() {
+  if router.query("design") is not none { router.replace("?") }
+}
+
+// Just looking at someone's design doesn't save it over one's own.
+task open_link {
+  text = router.query("design") else return
+  shared = json.try_decode<Design>(text) else {
+    toasts.show("That link's design couldn't be read, so this is your own.", kind: :error)
+    return
+  }
+
+  if shared == @design { return }
+  @history.record(@design)
+  replace_with(shared)
+  toasts.show("This is a shared design. Undo brings back your own.")
 }

@@ -1,9 +1,22 @@
 // The buttons at the top of the page.
+import browser
 import icons { Icon }
 import widgets/menus
+import widgets/toasts
 import ../commands
 import ../editor
 import ../rules/examples { Example }
+
+action copy_link() {
+  skip if running
+
+  address = URL(editor.link, window.location.href).href
+  if await Clipboard.write(address) {
+    toasts.show("A link to this design is on your clipboard.", kind: :success)
+  } else {
+    toasts.show("This browser wouldn't copy the link.", kind: :error)
+  }
+}
 
 pub view Toolbar() {
   <div class="row end toolbar">
@@ -15,6 +28,7 @@ pub view Toolbar() {
         </menus.MenuItem>
       }
     </menus.Menu>
+    <button class="ghost" on.click={copy_link()}><Icon name={icons.link}/>"Copy link"</button>
     <button
       class="ghost icon"
       aria-label="Undo"
