@@ -4,6 +4,7 @@ import widgets/tooltips
 import ./commands
 import ./views/chart { Chart }
 import ./views/help { Help }
+import ./views/journey { Journey }
 import ./views/preview { Preview }
 import ./views/results { Results }
 import ./views/settings { Settings }
@@ -20,6 +21,7 @@ view Page() {
       <Results/>
       <Chart/>
       <Settings/>
+      <Journey/>
     </main>
     if commands.shows_help { <Help/> }
     <toasts.ToastList/>

@@ -48,5 +48,8 @@ pub fn scrub(time: Int) {
   pause_at(@stream.now - @stream.now % @stream.interval + time)
 }
 
-// Pauses when a cabin is next this old.
-pub fn show_age(age: Age) { pause_at(@stream.next_time_at(age)) }
+// Pauses when a cabin is next this old, and brings the preview into sight.
+pub fn show_age(age: Age) {
+  pause_at(@stream.next_time_at(age))
+  Window.scroll_into_view("preview")
+}

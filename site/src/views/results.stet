@@ -57,15 +57,7 @@ view Gap() {
     if @found.tightest.reading is some(reading) {
       if @gap < 0 { "The bodies overlap " } else { "It's " }
       "{whereabouts(editor.design.layout, reading.place)}. You need {@needed}. "
-      <button
-        class="link"
-        on.click={
-          playback.show_age(reading.age)
-          Window.scroll_into_view("preview")
-        }
-      >
-        "Show me"
-      </button>
+      <button class="link" on.click={playback.show_age(reading.age)}>"Show me"</button>
     } else {
       "It's between cabins that pass in opposite directions. You need {@needed}."
     }
