@@ -9,6 +9,7 @@ import ./views/preview { Preview }
 import ./views/results { Results }
 import ./views/settings { Settings }
 import ./views/toolbar { Toolbar }
+import ./views/trails { Trails }
 
 view Page() {
   <div class="page" on.keydown={commands.press(event)}>
@@ -22,6 +23,7 @@ view Page() {
       <Chart/>
       <Settings/>
       <Journey/>
+      <Trails/>
     </main>
     if commands.shows_help { <Help/> }
     <toasts.ToastList/>

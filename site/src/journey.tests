@@ -36,3 +36,14 @@ test "choosing a moment pauses the preview there" {
   tab.click("Boarding starts")
   expect tab.attribute(css(".cabin.boarding", text: "8"), "transform") == "translate(-208.8 300)"
 }
+
+test "each cabin's trail starts when it let go, and is thick while people board" {
+  tab = open_paused()
+  expect tab.count(css(".trail")) == 9
+  expect tab.attribute(css(".trail:first-child"), "transform") == "translate(0 80)"
+  expect tab.attribute(css(".trail:last-child"), "transform") == "translate(0 0)"
+
+  // Boarding goes from 15.2 m at 12.445 s to 29 m at 46.945 s.
+  thick = tab.attribute(css(".trail:first-child .thick"), "d") else ""
+  expect thick.starts_with("M 34.55 -12.445 ") and thick.ends_with(" 65.91 -46.945")
+}

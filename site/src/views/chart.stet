@@ -17,7 +17,7 @@ pub view Chart() {
       <DoorLane/>
       <PlatformLane/>
       <GapLane/>
-      <Axis/>
+      <Axis step={4}/>
     </div>
     <div class="tools"><Inspector/></div>
   </section>

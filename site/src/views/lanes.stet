@@ -129,9 +129,10 @@ pub view Bend() {
   <span class="bend-name">"The bend"</span>
 }
 
-pub view Axis() {
+// `step` is in meters.
+pub view Axis(step: Int) {
   <div class="axis" aria-hidden="true">
-    for meters in 0..=rail_length / 1000 by 4 {
+    for meters in 0..=rail_length / 1000 by step {
       <span style.left="{x_of(meters * 1000)}%">{meters}<i>" m"</i></span>
     }
   </div>
