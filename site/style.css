@@ -23,9 +23,17 @@
 
 .masthead { display: flex; flex-wrap: wrap; align-items: center; gap: 0.5rem 1rem; padding: 0.6rem 0; }
 .masthead h1 { display: flex; align-items: center; gap: 0.5rem; margin: 0; font-size: 1.2rem; }
+.masthead > p { margin: 0; color: var(--muted-foreground); }
 .masthead h1 svg { width: 1.3em; height: 1.3em; color: var(--primary-text); }
 
 main { display: grid; grid-template-columns: minmax(0, 1fr) 25rem; gap: 0.75rem; }
+
+.column { display: flex; flex-direction: column; gap: 0.75rem; }
+.column > * { flex: 1 1 auto; }
+
+@media (width < 75rem) {
+  .masthead > p { display: none; }
+}
 
 @media (width < 62rem) {
   main { grid-template-columns: minmax(0, 1fr); }
@@ -47,3 +55,5 @@ main { display: grid; grid-template-columns: minmax(0, 1fr) 25rem; gap: 0.75rem;
 .paint-2 { --paint: #3c78dc; }
 .paint-3 { --paint: #9a68d8; }
 .paint-4 { --paint: #6aa83a; }
+
+.journey tr { --row-background: var(--card); }

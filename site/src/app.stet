@@ -1,3 +1,4 @@
+// An editor for the speed track of a cable car station. Its rules are in rules/.
 import icons { Icon }
 import widgets/toasts
 import widgets/tooltips
@@ -15,13 +16,12 @@ view Page() {
   <div class="page" on.keydown={commands.press(event)}>
     <header class="masthead">
       <h1><Icon name={icons.cable_car}/>"Cabins Through the Station"</h1>
+      <p>"Slow the cabins for boarding, without letting them bunch too close."</p>
       <Toolbar/>
     </header>
     <main>
-      <Preview/>
-      <Results/>
-      <Chart/>
-      <Settings/>
+      <div class="column"><Preview/><Chart/></div>
+      <div class="column"><Results/><Settings/></div>
       <Journey/>
       <Trails/>
     </main>

@@ -27,7 +27,7 @@ test "typed numbers are rounded, and one that's out of reach goes as near as it 
   tab.type("Speed", "99999999999999999999")
   tab.press("enter")
   expect (tab.value("Place"), tab.value("Speed")) == ("12.5", "6")
-  expect tab.is_visible("The nearest that it can go is 12.5 m.")
+  expect tab.is_visible("The nearest that it can go is 12.5\u{a0}m.")
   expect tab.is_visible("The nearest speed that it can have is 6.00 m/s.")
 }
 
@@ -70,7 +70,7 @@ test "with every point removed, the cabins fly through" {
   expect text_of(tab, "#gap p").starts_with("It's between cabins that pass in opposite directions.")
   expect text_of(tab, "#boarding p")
     .starts_with("The doors start to close before they're fully open.")
-  tab.click("Send one every 2.0 s")
+  tab.click("Send one every 2.0\u{a0}s")
   expect text_of(tab, "#capacity p").ends_with("You're sending 1,800.")
 }
 

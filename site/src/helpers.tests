@@ -17,7 +17,7 @@ pub fn load_example(tab: BrowserTab, title: Str) {
 // The tightest gap, the boarding time and the most cabins an hour.
 pub fn figures(tab: BrowserTab) -> List<Text> { tab.texts(css(".figure strong")) }
 
-// Where a handle says that it is.
+// Where a handle says that it is, with plain spaces, as the tab gives any other text.
 pub fn reading(tab: BrowserTab, handle: Str) -> Text {
-  tab.attribute(handle, "aria-description") else ""
+  (tab.attribute(handle, "aria-description") else "").replace("\u{a0}", " ")
 }

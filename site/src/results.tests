@@ -23,7 +23,7 @@ test "the everyday design's results" {
 test "sending the most cabins keeps the clearance, and can be undone and redone" {
   tab = open_paused()
   expect tab.is_disabled("Undo") and tab.is_disabled("Redo")
-  tab.click("Send one every 9.0 s")
+  tab.click("Send one every 9.0\u{a0}s")
 
   // They're now 3.6 m apart: 2 × (2 sin 0.6 - 1.05 cos 0.6) = 0.525.
   expect figures(tab) == ["0.52 m", "34.5 s", "400"]
@@ -43,7 +43,9 @@ test "cabins whose corners meet in the bend are reported and marked" {
   // The bend needs 3.566 m, which takes 10.2 s at 0.35 m/s.
   expect figures(tab) == ["Crash", "39.8 s", "352"]
   expect text_of(tab, ".results .badge") == "1 problem to mend"
-  expect text_of(tab, "#gap.bad p").starts_with("The bodies overlap in the bend")
+
+  // The corners cross by 0.076 m, which is 0.068 m square to either body.
+  expect text_of(tab, "#gap.bad p").starts_with("They overlap by 0.07 m in the bend")
   tab.click("Show me")
   expect text_of(tab, ".ruler.too-close") == "Crash"
   expect tab.count(css(".cabin.too-close")) >= 2

@@ -24,7 +24,7 @@ test "a wider bend leaves more room" {
 
 test "smaller cabins leave more room, and have fewer seats" {
   tab = open_paused()
-  tab.type("Cabin", "6 seats, 1.7 m × 1.7 m")
+  tab.type("Cabin", "small")
 
   // 2 × (2.15 sin ⅔ - 0.85 cos ⅔) = 1.323, and 0.5 m takes 2.91 m of the bend, or 7.27 s.
   expect figures(tab) == ["1.32 m", "34.5 s", "493"]

@@ -5,7 +5,8 @@ import ./geometry { Layout, Model, Pose, Spot }
 // The shortest line from one body to another.
 pub data Span { from: Spot, to: Spot, length: F64 }
 
-const corners: List<(F64, F64)> = [(0.5, 0.5), (0.5, -0.5), (-0.5, 0.5), (-0.5, -0.5)]
+// The inner corners come first, so that they're the ones drawn when there's a tie.
+const corners: List<(F64, F64)> = [(0.5, -0.5), (-0.5, -0.5), (0.5, 0.5), (-0.5, 0.5)]
 
 // The gap between cabins at two places on the rail, to the nearest millimeter. If they overlap it's
 // negative, and says how far they'd have to be moved to part them.

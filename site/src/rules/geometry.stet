@@ -57,6 +57,10 @@ pub fn Pose.locate(self, spot: Spot) -> (F64, F64) {
   (x * @ahead_x + y * @ahead_y, y * @ahead_x - x * @ahead_y)
 }
 
+pub fn Spot.halfway_to(self, other: Spot) -> Spot {
+  Spot { x: (@x + other.x) / 2.0, y: (@y + other.y) / 2.0 }
+}
+
 pub fn Spot.distance_to(self, other: Spot) -> F64 {
   (x, y) = (other.x - @x, other.y - @y)
   (x * x + y * y).sqrt()

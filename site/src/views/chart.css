@@ -1,4 +1,5 @@
 .chart {
+  position: relative;
   container-type: inline-size;
   display: grid;
   grid-template: "title tools" auto "lanes lanes" 1fr / auto minmax(0, 1fr);
@@ -19,5 +20,6 @@ h2 { grid-area: title; align-self: center; }
 }
 
 @container (width < 44rem) {
+  h2 { margin-bottom: 0.5rem; }
   .tools { grid-area: 3 / 1 / auto / -1; }
 }

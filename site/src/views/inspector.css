@@ -4,10 +4,11 @@
 
 p { margin: 0; color: var(--muted-foreground); }
 strong { white-space: nowrap; }
-label { display: flex; flex: none; width: 6rem; font-weight: 400; }
+label { display: flex; flex: none; width: 6.5rem; font-weight: 400; }
 input { min-width: 0; }
 
+/* In a narrow panel this is under the chart, and its button goes up beside the title. */
 @container (width < 44rem) {
-  .inspector { flex-wrap: wrap; align-content: start; height: 4.5rem; }
-  p, strong { flex: 1 0 calc(100% - 9rem); width: 0; }
+  .inspector > button:last-child { position: absolute; top: 0.5rem; right: 1rem; }
+  strong { overflow: hidden; text-overflow: ellipsis; }
 }

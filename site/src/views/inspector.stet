@@ -29,7 +29,7 @@ view Fields(handle: Handle) {
         value={F64(place) / 1000.0}
         on.change={enter_place(handle, value)}
       />
-      "m"
+      <span>"m"</span>
     </label>
   }
   if editor.design.speed_of(handle) is some(speed) {
@@ -40,7 +40,7 @@ view Fields(handle: Handle) {
         value={F64(speed) / 1000.0}
         on.change={enter_speed(handle, value)}
       />
-      "m/s"
+      <span>"m/s"</span>
     </label>
   }
   if handle is :point(index) {

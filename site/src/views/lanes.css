@@ -55,7 +55,19 @@ path { fill: none; stroke-linejoin: round; vector-effect: non-scaling-stroke; }
 .opening.harsh { --ink: var(--bad); }
 
 .deck { position: absolute; inset-block: 0; background: var(--deck); }
-.boarding-bar { position: absolute; inset-block: 25%; background: var(--good); opacity: 0.55; }
+.boarding-bar {
+  position: absolute;
+  inset-block: 15%;
+  overflow: hidden;
+  background: var(--good);
+  color: var(--card);
+  font-size: 0.7rem;
+  font-weight: 600;
+  line-height: 1.12rem;
+  text-align: center;
+  text-overflow: ellipsis;
+  white-space: nowrap;
+}
 
 .limit { border-top: 1px dashed var(--steel); }
 .limit small { position: absolute; bottom: 0; left: 0.25rem; color: var(--muted-foreground); font-size: 0.7rem; }

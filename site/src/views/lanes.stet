@@ -7,7 +7,7 @@ import ./curves
 import ./dragging
 import ./handles { Knob }
 import ./scales { x_of, y_of }
-import ./units { gap_text }
+import ./units { gap_text, time_text }
 
 const speed_marks = [100, 250, 500, 1000, 2000, 3000, 4000, 6000]
 
@@ -68,8 +68,8 @@ view Beads() {
   }
 }
 
-view Bar(from: Int, to: Int, ...div) {
-  <div style.left="{x_of(from)}%" style.width="{x_of(to - from)}%" ...></div>
+view Bar(from: Int, to: Int, label: Str = "", ...div) {
+  <div style.left="{x_of(from)}%" style.width="{x_of(to - from)}%" ...>{label}</div>
 }
 
 pub view DoorLane() {
@@ -88,7 +88,12 @@ pub view PlatformLane() {
     <span class="name">"Platform"</span>
     <Bar class="deck" from={editor.design.platform.start} to={editor.design.platform.end}/>
     if @found.boarding_stretch() is some((from, to)) {
-      <Bar class="boarding-bar" from={from} to={to}/>
+      <Bar
+        class="boarding-bar"
+        label="{time_text(@found.boarding_time())} to board"
+        from={from}
+        to={to}
+      />
     }
     <Knob handle={:platform_start}/>
     <Knob handle={:platform_end}/>

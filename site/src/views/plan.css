@@ -2,7 +2,7 @@
   display: block;
   flex: 1 1 auto;
   width: 100%;
-  height: clamp(13rem, 38vh, 32rem);
+  height: min(clamp(15rem, 40vh, 34rem), 52vw);
   background: var(--ground);
   user-select: none;
 }
@@ -33,11 +33,20 @@ text { font-size: 40px; text-anchor: middle; dominant-baseline: central; }
 .distance, .note { fill: var(--muted-foreground); }
 .note { font-size: 44px; text-anchor: start; }
 
+.selection { fill: none; stroke: var(--primary-text); stroke-width: 12; }
+
 .ruler {
   --ink: var(--foreground);
 
   &.too-close { --ink: var(--bad); }
   path { stroke: var(--ink); stroke-width: 9; }
+  .leader { stroke-width: 3; stroke-dasharray: 8 8; }
   rect { fill: var(--ink); }
   text { fill: var(--card); font-weight: 700; }
+}
+
+/* On a phone the whole plan is small, so its labels are drawn larger. */
+@media (width < 40rem) {
+  .distance, .note { font-size: 72px; }
+  .door-mark rect, .door-mark text, .ruler rect, .ruler text { scale: 1.6; }
 }

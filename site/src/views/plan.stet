@@ -6,6 +6,7 @@ import ../rules/geometry { Layout }
 import ../rules/stream { Cabin }
 import ../rules/track { rail_length }
 import ./cabin { CabinPicture }
+import ./scenery { City }
 import ./sketch { across, along, beside, cm, pair }
 import ./units { gap_text }
 
@@ -33,11 +34,13 @@ pub view Plan() {
     role="img"
     aria-label="The station from above"
   >
+    <City edge={-cm(@layout.bend_start()) - 130.0}/>
     <path class="hall" d="{along(@layout, 0, rail_length, @back + 150)} Z"/>
     <Platform/>
     <Cable/>
     <Rail/>
     <Cabins/>
+    <Selection/>
   </svg>
 }
 
@@ -126,7 +129,7 @@ view Cabins() {
   }
   if @gaps.min() is some(least)
       and least < bodies.passing_gap(@layout)
-      and @gaps.find(least) is some(i) {
+      and @gaps.find_last_where(gap => gap == least) is some(i) {
     <Ruler ahead={@cabins[i].place} behind={@cabins[i + 1].place} gap={least}/>
   }
 }
@@ -140,13 +143,23 @@ fn gaps_between(station: Layout, cabins: [Cabin]) -> List<Int> {
   gaps
 }
 
+// A ring round the place on the rail that's selected in the chart.
+view Selection() {
+  if editor.selected is some(handle) and editor.design.place_of(handle) is some(place) {
+    <circle class="selection" r="48" transform="translate({pair(beside(@layout, place, 0))})"/>
+  }
+}
+
 // Measures the tightest gap that there is at this moment.
 view Ruler(ahead: Int, behind: Int, gap: Int) {
   live span = bodies.shortest_span(@layout.model, @layout.pose_at(behind), @layout.pose_at(ahead))
   live label_at = beside(@layout, (ahead + behind) / 2, -@edge - 1050)
 
   <g class="ruler" class.too-close={gap < editor.design.clearance}>
-    if gap > 0 { <path d="M {pair(@span.from)} L {pair(@span.to)}"/> }
+    if gap > 0 {
+      <path class="leader" d="M {pair(@label_at)} L {pair(@span.from.halfway_to(@span.to))}"/>
+      <path d="M {pair(@span.from)} L {pair(@span.to)}"/>
+    }
     <g transform="translate({pair(@label_at)})">
       <rect x="-88" y="-31" width="176" height="62" rx="31"/>
       <text>

@@ -7,7 +7,7 @@ import ../rules/report { Check, comfortable_acceleration, hardest_acceleration, 
 import ../rules/stream
 import ../rules/survey { cabins_an_hour }
 import ../rules/track { rail_length }
-import ./units { gap_text, place_text, rounded_up, speed_text, time_text }
+import ./units { gap_text, overlap_text, place_text, rounded_up, speed_text, time_text }
 
 live found = editor.report
 
@@ -55,7 +55,7 @@ view Gap() {
     is_bad={not @found.passes(:gap)}
   >
     if @found.tightest.reading is some(reading) {
-      if @gap < 0 { "The bodies overlap " } else { "It's " }
+      if @gap < 0 { "They overlap by {overlap_text(@gap)} " } else { "It's " }
       "{whereabouts(editor.design.layout, reading.place)}. You need {@needed}. "
       <button class="link" on.click={playback.show_age(reading.age)}>"Show me"</button>
     } else {
@@ -133,7 +133,7 @@ fn doors_finding() -> Str {
     (false, false) => "The doors are shut away from the platform."
     (true, false) => "The doors start to open before the platform."
     (false, true) => "The doors aren't shut by the platform's end."
-    (true, true) => "The doors are open both before and after the platform."
+    (true, true) => "The doors open too early, and shut too late."
   }
 }
 
