@@ -1,5 +1,7 @@
+import json
 import test_tabs { css, open_tab }
-import ./helpers { open_paused }
+import ./helpers { figures, open_paused, text_of }
+import ./rules/design { Design }
 
 with test_tabs
 
@@ -24,4 +26,14 @@ test "clicking and typing at random breaks nothing" {
   tab = open_tab("/")
   tab.set_frame_rate(2)
   tab.run_random_steps(60)
+}
+
+test "any design can be drawn, and its tally counts the cabins on the chart" (design: Design) {
+  set_time_limit(2m)
+  tab = open_paused()
+  tab.store(:local, "design", json.encode(design))
+  tab.reload()
+  expect figures(tab).size == 3 and tab.count(css(".journey tbody tr")) >= 5
+  expect tab.count(css(".knob.point")) == design.track.points.size
+  expect text_of(tab, ".tally").contains("= {tab.count(css(".bead"))} inside")
 }

@@ -1,3 +1,4 @@
+import random
 import ./geometry { Model }
 import ./stream { Interval, Stream }
 import ./track { CableSpeed, Point, Track, plain_track }
@@ -94,3 +95,27 @@ test "every interval from the shortest up keeps the clearance, and none below it
 }
 
 type Tenths = Int where 1 <= it <= 600
+
+// Generated tracks tend to be gentle. These lurch between a crawl and a sprint, which is where a
+// close moment could hide between two marks.
+fn lurching_track(seed: Int) -> Track {
+  var rng = random.new(seed)
+  points = List.filled_by(5 + rng.below(60), _ => {
+    speed = if rng.below(3) == 0 { 100 + rng.below(5900) } else { 100 + rng.below(500) }
+    Point { place: rng.below(44_000), speed }
+  })
+
+  Track(2000 + rng.below(4000), points)
+}
+
+test "on a lurching track, no millisecond is tighter than the reported gap" {
+  set_time_limit(2m)
+  seed = each(0..60)
+  layout = Layout { radius: 2500 + seed * 37 % 2000, model: Model.all[seed % 3] }
+  motion = Motion(lurching_track(seed))
+  survey = Survey(layout, motion)
+  interval = survey.shortest_interval(500)
+  var least = Int.max_value()
+  for age in -interval..=motion.duration { least = min(least, survey.read(age, interval).gap) }
+  expect survey.tightest(interval).gap - least <= 5
+}
