@@ -21,3 +21,9 @@ pub fn figures(tab: BrowserTab) -> List<Text> { tab.texts(css(".figure strong"))
 pub fn reading(tab: BrowserTab, handle: Str) -> Text {
   (tab.attribute(handle, "aria-description") else "").replace("\u{a0}", " ")
 }
+
+pub fn enter(tab: BrowserTab, handle: Str, field: Str, amount: Str) {
+  tab.focus(handle)
+  tab.type(field, amount)
+  tab.press("enter")
+}

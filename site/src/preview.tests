@@ -1,4 +1,4 @@
-import test_tabs { css, open_blank_tab, open_tab, wait }
+import test_tabs { BrowserTab, css, open_blank_tab, open_tab, wait }
 import ./helpers { open_paused, text_of }
 
 with test_tabs
@@ -58,4 +58,28 @@ test "the preview starts paused for someone who has asked for less motion" {
   tab.set_reduced_motion(true)
   tab.visit("/")
   expect tab.is_visible("Play")
+}
+
+test "a cabin is drawn at the size and angle that its gaps are measured by" {
+  tab = open_paused()
+  sixth = ".cabin:nth-child(4 of .cabin)"
+  expect tab.attribute(css("{sixth} .turned"), "transform") == "rotate(-94.24)"
+  body = css("{sixth} .body")
+  expect (tab.attribute(body, "width"), tab.attribute(body, "height")) == (some("210"), some("200"))
+}
+
+fn ends_of(tab: BrowserTab, selector: Str) -> Text {
+  corners = (tab.attribute(css(selector), "d") else "").split_text(" L ").list()
+  "{corners[0]} to {corners[corners.size - 1]}"
+}
+
+// The bend starts at 17.288 m, and the corners of the cabins swing out to 4.136 m from its center.
+test "the platform, the boarding stretch and the door movements are where the design has them" {
+  tab = open_paused()
+  expect ends_of(tab, ".deck-edge") == "M -428.8 422.6 to -428.8 -422.6"
+  expect ends_of(tab, ".boarding-stretch") == "M -208.8 463.6 to -228.7 -463.6"
+  expect ends_of(tab, ".door-mark:nth-child(1 of .door-mark) path")
+    == "M -328.8 413.6 to -328.8 523.6"
+  expect ends_of(tab, ".door-mark:nth-child(2 of .door-mark) path")
+    == "M -228.8 -413.6 to -228.8 -523.6"
 }

@@ -1,5 +1,5 @@
 import test_tabs { css, open_tab, wait }
-import ./helpers { figures, load_example, open_paused, text_of }
+import ./helpers { enter, figures, load_example, open_paused, text_of }
 
 with test_tabs
 
@@ -68,4 +68,31 @@ test "Show me pauses the preview on the gap that's reported" {
   wait(3s)
   expect text_of(tab, ".ruler") == figures(tab)[0]
   expect tab.is_visible("Play")
+}
+
+test "each way of misplacing the doors is named" {
+  tab = open_paused()
+  enter(tab, "Platform start", "Place", "14")
+  expect text_of(tab, "#check-doors.bad") == "The doors start to open before the platform."
+  enter(tab, "Platform end", "Place", "30")
+  expect text_of(tab, "#check-doors.bad") == "The doors open too early, and shut too late."
+  enter(tab, "Doors open", "Place", "20")
+  enter(tab, "Platform end", "Place", "21")
+  expect figures(tab)[1] == "0.0 s" and tab.count(css(".boarding-bar")) == 0
+  expect text_of(tab, "#boarding p")
+    .starts_with("The doors are never fully open beside the platform.")
+}
+
+test "a tight gap on a straight is placed on the right one" {
+  tab = open_paused()
+  load_example(tab, "Step-free")
+
+  // They're 18 s × 0.2 m/s apart, and 2.7 m long.
+  expect figures(tab)[0] == "0.90 m"
+  expect text_of(tab, "#gap p").starts_with("It's on the way in, at 8.8 m.")
+  enter(tab, "Points 5 and 6", "Speed", "0.19")
+
+  // On paper that leaves 0.72 m. The leg's time is rounded up, which costs the gap a millimeter.
+  expect figures(tab)[0] == "0.71 m"
+  expect text_of(tab, "#gap p").starts_with("It's on the way out")
 }
