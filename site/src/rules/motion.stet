@@ -33,8 +33,6 @@ fn Leg.progress(self, time: Elapsed) -> Int {
 
   claim 0 <= result <= (@from_speed + @to_speed) * @duration
 
-  prove time * (2 * @duration - time) <= @duration * @duration
-  prove time * time <= @duration * @duration
   (@from_speed * (time * (2 * @duration - time)) + @to_speed * (time * time)) / @duration
 }
 
@@ -57,8 +55,6 @@ pub fn Motion.new(track: Track) -> Motion {
   outline = track.outline()
   var legs = List<Leg>(), duration: Elapsed = 0
   for i in 1..outline.size {
-    invariant legs.size <= outline[i - 1].place
-
     next = Leg(duration, outline[i - 1], outline[i])
     duration += next.duration
     legs.push(next)
@@ -112,7 +108,6 @@ pub proof fn never_rolls_back(motion: Motion, earlier: Age, later: Age) {
   claim motion.place_at(earlier) <= motion.place_at(later)
 
   rail_never_rolls_back(motion, earlier, later)
-  prove motion.on_cable(earlier) <= motion.on_cable(later)
 }
 
 proof fn rail_never_rolls_back(motion: Motion, earlier: Age, later: Age) {
@@ -123,8 +118,6 @@ proof fn rail_never_rolls_back(motion: Motion, earlier: Age, later: Age) {
   prove every leg in motion.legs { leg.covered(earlier) <= leg.covered(later) } by {
     leg_never_rolls_back(leg, earlier, later)
   }
-
-  sum_le(motion.legs, leg => Int(leg.covered(earlier)), leg => Int(leg.covered(later)))
 }
 
 proof fn leg_never_rolls_back(leg: Leg, earlier: Age, later: Age) {

@@ -74,8 +74,9 @@ pub fn Survey.shortest_interval(self, clearance: Int) -> Lead {
 
   var too_short = 0, long_enough = longest_interval
   while long_enough - too_short > interval_step {
-    invariant 0 <= too_short < long_enough <= longest_interval
     invariant too_short % interval_step == 0 and long_enough % interval_step == 0
+
+    // The prover can find these two itself, but they say what the search keeps true.
     invariant too_short == 0 or @tightest(too_short).gap < clearance
     invariant long_enough == longest_interval or @tightest(long_enough).gap >= clearance
 
