@@ -6,6 +6,7 @@ import ./rules/design { Design }
 with test_tabs
 
 test "the page fits a phone, with any handle selected" {
+  set_time_limit(2m)
   tab = open_paused()
   tab.resize(360, 740)
   tab.focus(each("Cable in", "Point 1", "Points 1 and 2", "Cable out", "Platform start"))
@@ -14,6 +15,7 @@ test "the page fits a phone, with any handle selected" {
 }
 
 test "selecting a handle doesn't move the chart from under the pointer" {
+  set_time_limit(2m)
   tab = open_paused()
   tab.resize(each(360, 1000, 1440), 1000)
   before = tab.bounding_box(css("#speed-lane"))

@@ -55,6 +55,7 @@ path { fill: none; stroke-linejoin: round; vector-effect: non-scaling-stroke; }
 .opening.harsh { --ink: var(--bad); }
 
 .deck { position: absolute; inset-block: 0; background: var(--deck); }
+/* In a short bar, the words that don't fit wrap out of sight, and leave the time. */
 .boarding-bar {
   position: absolute;
   inset-block: 15%;
@@ -65,8 +66,6 @@ path { fill: none; stroke-linejoin: round; vector-effect: non-scaling-stroke; }
   font-weight: 600;
   line-height: 1.12rem;
   text-align: center;
-  text-overflow: ellipsis;
-  white-space: nowrap;
 }
 
 .limit { border-top: 1px dashed var(--steel); }
