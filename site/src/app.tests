@@ -1,5 +1,5 @@
 import json
-import test_tabs { css, open_tab }
+import test_tabs { css, open_blank_tab, open_tab }
 import ./helpers { figures, open_paused, text_of }
 import ./rules/design { Design }
 
@@ -32,9 +32,9 @@ test "clicking and typing at random breaks nothing" {
 
 test "any design can be drawn, and its tally counts the cabins on the chart" (design: Design) {
   set_time_limit(2m)
-  tab = open_paused()
+  tab = open_blank_tab()
   tab.store(:local, "design", json.encode(design))
-  tab.reload()
+  tab.visit("/")
   expect figures(tab).size == 3 and tab.count(css(".journey tbody tr")) >= 5
   expect tab.count(css(".knob.point")) == design.track.points.size
   expect text_of(tab, ".tally").contains("= {tab.count(css(".bead"))} inside")
