@@ -1,6 +1,6 @@
 // Where a cabin is at each moment of its way through the station. A cabin's age is the number of
 // milliseconds since it let go of the cable, and is negative before that.
-import ./track { CableSpeed, Place, Point, Speed, Track, rail_length }
+import ./track { Place, Point, Speed, Track, rail_length }
 
 pub type Age = Int where -1_000_000_000 <= it <= 1_000_000_000
 
@@ -22,10 +22,14 @@ data Leg {
 fn Leg.new(begins_at: Elapsed, from: Point, to: Point) -> Leg {
   require from.place < to.place
 
+  claim result.begins_at == begins_at and result.joins(from, to)
+
   length = to.place - from.place
   duration = (2000 * length).ceil_div(from.speed + to.speed)
   Leg { begins_at, duration, length, from_speed: from.speed, to_speed: to.speed }
 }
+
+spec fn Leg.ends_at(self) -> Int { @begins_at + @duration }
 
 // This is u·t + a·t² / 2, in units that keep it whole.
 fn Leg.progress(self, time: Elapsed) -> Int {
@@ -47,25 +51,46 @@ fn Leg.covered(self, age: Age) -> Place {
   @length * @progress(time) / ((@from_speed + @to_speed) * @duration)
 }
 
-pub type Motion { cable: CableSpeed, legs: List<Leg>, pub readonly duration: Elapsed }
+// The leg has the two points' speeds, and takes as long as it would at their mean, rounded up.
+spec fn Leg.joins(self, from: Point, to: Point) -> Bool {
+  @length == to.place - from.place
+    and @from_speed == from.speed
+    and @to_speed == to.speed
+    and (@duration - 1) * (from.speed + to.speed) < 2000 * @length
+    and 2000 * @length <= @duration * (from.speed + to.speed)
+}
+
+pub type Motion { pub readonly track: Track, legs: List<Leg>, pub readonly duration: Elapsed }
   // This shows that adding up the legs can't overflow.
   claim @legs.size <= rail_length
+  // There's a leg from each point of the track to the next, and each begins as the last one ends.
+  claim @legs.size == @track.points.size + 1
+  claim every i, leg in @legs { leg.joins(@track.corner(i), @track.corner(i + 1)) }
+  claim @legs[0].begins_at == 0
+  claim every i in 1..@legs.size { @legs[i].begins_at == @legs[i - 1].ends_at() }
+  claim @duration == @legs[@legs.size - 1].ends_at()
 
 pub fn Motion.new(track: Track) -> Motion {
+  claim result.track == track
+
   outline = track.outline()
   var legs = List<Leg>(), duration: Elapsed = 0
   for i in 1..outline.size {
+    invariant legs.size == i - 1
+    invariant every k, leg in legs { leg.joins(track.corner(k), track.corner(k + 1)) }
+    invariant duration == if i == 1 { 0 } else { legs[i - 2].ends_at() }
+
     next = Leg(duration, outline[i - 1], outline[i])
     duration += next.duration
     legs.push(next)
   }
 
-  Motion { cable: track.cable, legs, duration }
+  Motion { track, legs, duration }
 }
 
 // How far a cabin is beyond the nearer end of the rail, which is negative before it arrives.
 fn Motion.on_cable(self, age: Age) -> Int {
-  (@cable * (min(age, 0) + max(age - @duration, 0))).floor_div(1000)
+  (@track.cable * (min(age, 0) + max(age - @duration, 0))).floor_div(1000)
 }
 
 fn Motion.on_rail(self, age: Age) -> Int {
@@ -108,6 +133,74 @@ pub proof fn never_rolls_back(motion: Motion, earlier: Age, later: Age) {
   claim motion.place_at(earlier) <= motion.place_at(later)
 
   rail_never_rolls_back(motion, earlier, later)
+}
+
+// A cabin is on the rail from when it lets go of the cable until its journey's time is up.
+pub proof fn on_the_rail_for_its_duration(motion: Motion, age: Age) {
+  claim (motion.place_at(age) >= 0) == (age >= 0)
+  claim (motion.place_at(age) >= rail_length) == (age >= motion.duration)
+
+  last = motion.legs.size - 1
+  on_leg(motion, 0, 0)
+  on_leg(motion, last, motion.duration - 1)
+  on_leg(motion, last, motion.duration)
+  short_of_the_end(motion.legs[last], motion.duration - 1)
+  if age >= 0 { never_rolls_back(motion, 0, age) } else { rail_never_rolls_back(motion, age, 0) }
+  if age >= motion.duration {
+    never_rolls_back(motion, motion.duration, age)
+  } else {
+    never_rolls_back(motion, age, motion.duration - 1)
+  }
+}
+
+proof fn short_of_the_end(leg: Leg, age: Age) {
+  require leg.length > 0 and age < leg.ends_at()
+
+  claim leg.covered(age) < leg.length
+
+  if age > leg.begins_at {
+    time = age - leg.begins_at
+    prove time * (2 * leg.duration - time) < leg.duration * leg.duration
+    prove time * time < leg.duration * leg.duration
+    prove leg.progress(time) < (leg.from_speed + leg.to_speed) * leg.duration
+  }
+}
+
+// While a cabin is on a leg, the legs before it are all behind it, and those after it all ahead.
+proof fn on_leg(motion: Motion, index: Size, age: Age) {
+  require index < motion.legs.size
+  require motion.legs[index].begins_at <= age <= motion.legs[index].ends_at()
+
+  claim motion.place_at(age) == motion.track.corner(index).place + motion.legs[index].covered(age)
+
+  legs_in_order(motion, 0, index)
+  legs_in_order(motion, index, motion.legs.size - 1)
+  first_legs_covered(motion, index, age, motion.legs.size)
+}
+
+proof fn first_legs_covered(motion: Motion, index: Size, age: Age, count: Size) {
+  require index < motion.legs.size and count <= motion.legs.size
+  require motion.legs[index].begins_at <= age <= motion.legs[index].ends_at()
+
+  claim motion.legs[..count].sum(leg => Int(leg.covered(age)))
+    == if count <= index {
+      motion.track.corner(count).place
+    } else {
+      motion.track.corner(index).place + motion.legs[index].covered(age)
+    }
+
+  if count > 0 {
+    first_legs_covered(motion, index, age, count - 1)
+    legs_in_order(motion, min(index, count - 1), max(index, count - 1))
+  }
+}
+
+proof fn legs_in_order(motion: Motion, earlier: Size, later: Size) {
+  require earlier <= later < motion.legs.size
+
+  claim earlier == later or motion.legs[earlier].ends_at() <= motion.legs[later].begins_at
+
+  if earlier < later { legs_in_order(motion, earlier, later - 1) }
 }
 
 proof fn rail_never_rolls_back(motion: Motion, earlier: Age, later: Age) {

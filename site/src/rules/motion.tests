@@ -1,4 +1,4 @@
-import ./track { plain_track, rail_length }
+import ./track { CableSpeed, plain_track }
 
 test "a plain track takes the time that schoolbook formulas give" {
   motion = Motion(plain_track())

@@ -3,7 +3,8 @@
 //
 // A cabin is never stored, but is worked out from the clock. So there's no list for an edit or a
 // skipped frame to drop one from, or add one to twice.
-import ./motion { Age, Motion, never_rolls_back }
+import ./motion { Age, Motion, never_rolls_back, on_the_rail_for_its_duration }
+import ./track { rail_length }
 
 pub const shortest_interval = 2000
 pub const longest_interval = 60_000
@@ -64,6 +65,22 @@ pub fn Stream.cabins(self, motion: Motion, youngest: Age, too_old: Age) -> List<
   cabins
 }
 
+// The cabins that are on the rail, with the first to arrive first.
+pub fn Stream.inside(self, motion: Motion) -> List<Cabin> {
+  claim every cabin in result { 0 <= cabin.place < rail_length }
+
+  // They're just the ones that the tally counts, each of them once.
+  claim result.size == @tally(motion).inside
+  claim every i, cabin in result { cabin.number == @tally(motion).left + 1 + i }
+
+  cabins = @cabins(motion, 0, motion.duration)
+  prove every cabin in cabins { 0 <= cabin.place < rail_length } by {
+    on_the_rail_for_its_duration(motion, cabin.age)
+  }
+
+  cabins
+}
+
 pub fn Stream.tally(self, motion: Motion) -> Tally {
   claim result.arrived == result.inside + result.left and result.inside >= 0
 
@@ -75,14 +92,44 @@ pub fn Stream.tally(self, motion: Motion) -> Tally {
     }
   }
 
+  // A cabin is counted by where it is: as inside just while it's on the rail, and then as left.
+  claim every number: Int {
+    every age: Age {
+      if number >= 1 and age == @age_of(number) {
+        (result.left < number <= result.arrived) == (0 <= motion.place_at(age) < rail_length)
+          and (number <= result.left) == (motion.place_at(age) >= rail_length)
+      }
+    }
+  }
+
+  prove every age: Age {
+    (motion.place_at(age) >= 0) == (age >= 0)
+      and (motion.place_at(age) >= rail_length) == (age >= motion.duration)
+  } by {
+    on_the_rail_for_its_duration(motion, age)
+  }
+
   arrived = @count_aged(0)
   left = @count_aged(motion.duration)
   Tally { arrived, inside: arrived - left, left }
 }
 
+// As the clock runs on, no cabin that has left comes back, and none stays beyond its journey's
+// time.
+pub proof fn every_cabin_leaves_for_good(motion: Motion, earlier: Stream, later: Stream) {
+  require earlier.interval == later.interval and earlier.now <= later.now
+
+  claim later.tally(motion).left >= earlier.tally(motion).left
+  claim later.tally(motion).arrived >= earlier.tally(motion).arrived
+  claim if later.now >= earlier.now + motion.duration {
+    later.tally(motion).left >= earlier.tally(motion).arrived
+  }
+}
+
 // The first time from now at which a cabin is just this old, and has another ahead of it.
 pub fn Stream.next_time_at(self, age: Age) -> Size {
   claim result >= @now and (result - age) % @interval == 0 and result - age >= @interval
+  claim result - @interval < @now or result - age == @interval
 
   age + max((@now - age).ceil_div(@interval), 1) * @interval
 }

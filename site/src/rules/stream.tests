@@ -3,7 +3,7 @@ import ./track { CableSpeed, Point, Track, plain_track }
 test "two minutes into a plain track, cabins 8 to 13 are in the station" {
   motion = Motion(plain_track())
   stream = Stream { interval: 10_000, now: 120_000 }
-  inside = stream.cabins(motion, 0, motion.duration)
+  inside = stream.inside(motion)
   expect inside.map(cabin => cabin.number) == [8, 9, 10, 11, 12, 13]
   expect inside.map(cabin => cabin.place) == [30_222, 26_222, 22_222, 18_222, 14_222, 0]
   expect stream.tally(motion) == Tally { arrived: 13, inside: 6, left: 7 }
@@ -24,7 +24,7 @@ test "someone who watches the station sees a queue" (
   var queue = List<Int>(), arrived = 0
   for now in 0..150_000 by 1500 {
     stream = Stream { interval, now }
-    inside = stream.cabins(motion, 0, motion.duration).map(cabin => cabin.number)
+    inside = stream.inside(motion).map(cabin => cabin.number)
 
     // The shortest way through takes longer than a step, so every cabin is seen.
     while inside.has(arrived + 1) {

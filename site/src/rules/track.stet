@@ -37,12 +37,20 @@ pub fn Track.new(cable: CableSpeed, points: [Point]) -> Track {
   track
 }
 
+// The corners of the curve that's drawn: the entrance, each of the points, and then the exit.
+pub spec fn Track.corner(self, index: Int) -> Point {
+  if index <= 0 { return Point { place: 0, speed: @cable } }
+  if index > @points.size { return Point { place: rail_length, speed: @cable } }
+  @points[index - 1]
+}
+
 // The points, with an end before and after them.
 pub fn Track.outline(self) -> List<Point> {
   claim result.size == @points.size + 2
   claim result[0] == Point { place: 0, speed: @cable }
   claim result[result.size - 1] == Point { place: rail_length, speed: @cable }
   claim every i in 1..result.size { result[i - 1].place < result[i].place }
+  claim every i, point in result { point == @corner(i) }
 
   var outline: List<Point> = [Point { place: 0, speed: @cable }]
   outline.extend(@points)

@@ -56,7 +56,7 @@ pub view SpeedLane() {
 view Beads() {
   live track = editor.design.track
 
-  for cabin in playback.stream.cabins(@found.motion, 0, @found.motion.duration) {
+  for cabin in playback.stream.inside(@found.motion) {
     <span
       class="bead paint-{cabin.number % 5}"
       aria-hidden="true"
