@@ -2,6 +2,8 @@
 // milliseconds since it let go of the cable, and is negative before that.
 import ./track { Place, Point, Speed, Track, rail_length }
 
+part proofs/motion
+
 pub type Age = Int where -1_000_000_000 <= it <= 1_000_000_000
 
 // The slowest track takes 440 seconds, and each leg is rounded up by less than a millisecond.
@@ -153,81 +155,33 @@ pub proof fn on_the_rail_for_its_duration(motion: Motion, age: Age) {
   }
 }
 
-proof fn short_of_the_end(leg: Leg, age: Age) {
-  require leg.length > 0 and age < leg.ends_at()
+// A cabin moves as the track was drawn. From each point to the next, it takes as long as a steady
+// change of speed would, rounded up to the millisecond. All the way, it's where u·t + a·t² / 2 puts
+// it, or less than 8 mm short of that, for the rounding.
+pub proof fn moves_as_drawn(motion: Motion, index: Size, age: Age) {
+  require index <= motion.track.points.size
 
-  claim leg.covered(age) < leg.length
+  spec from = motion.track.corner(index)
+  spec to = motion.track.corner(index + 1)
+  spec begins = motion.age_at(from.place)
+  spec duration = motion.age_at(to.place) - begins
+  claim (duration - 1) * (from.speed + to.speed) < 2000 * (to.place - from.place)
+  claim duration * (from.speed + to.speed) >= 2000 * (to.place - from.place)
 
-  if age > leg.begins_at {
-    time = age - leg.begins_at
-    prove time * (2 * leg.duration - time) < leg.duration * leg.duration
-    prove time * time < leg.duration * leg.duration
-    prove leg.progress(time) < (leg.from_speed + leg.to_speed) * leg.duration
+  // `ideal` is the formula's millimeters, times 2000 × duration so that it's whole.
+  spec time = age - begins
+  spec gone = motion.place_at(age) - from.place
+  spec ideal = 2 * duration * from.speed * time + (to.speed - from.speed) * time * time
+  claim if 0 <= time <= duration {
+    2000 * duration * gone <= ideal < 2000 * duration * (gone + 8)
   }
-}
 
-// While a cabin is on a leg, the legs before it are all behind it, and those after it all ahead.
-proof fn on_leg(motion: Motion, index: Size, age: Age) {
-  require index < motion.legs.size
-  require motion.legs[index].begins_at <= age <= motion.legs[index].ends_at()
-
-  claim motion.place_at(age) == motion.track.corner(index).place + motion.legs[index].covered(age)
-
-  legs_in_order(motion, 0, index)
-  legs_in_order(motion, index, motion.legs.size - 1)
-  first_legs_covered(motion, index, age, motion.legs.size)
-}
-
-proof fn first_legs_covered(motion: Motion, index: Size, age: Age, count: Size) {
-  require index < motion.legs.size and count <= motion.legs.size
-  require motion.legs[index].begins_at <= age <= motion.legs[index].ends_at()
-
-  claim motion.legs[..count].sum(leg => Int(leg.covered(age)))
-    == if count <= index {
-      motion.track.corner(count).place
-    } else {
-      motion.track.corner(index).place + motion.legs[index].covered(age)
-    }
-
-  if count > 0 {
-    first_legs_covered(motion, index, age, count - 1)
-    legs_in_order(motion, min(index, count - 1), max(index, count - 1))
+  leg = motion.legs[index]
+  reaches_corner(motion, index)
+  reaches_corner(motion, index + 1)
+  prove begins == leg.begins_at and duration == leg.duration
+  if 0 <= time <= duration {
+    on_leg(motion, index, age)
+    near_the_formula(leg, from, to, time)
   }
-}
-
-proof fn legs_in_order(motion: Motion, earlier: Size, later: Size) {
-  require earlier <= later < motion.legs.size
-
-  claim earlier == later or motion.legs[earlier].ends_at() <= motion.legs[later].begins_at
-
-  if earlier < later { legs_in_order(motion, earlier, later - 1) }
-}
-
-proof fn rail_never_rolls_back(motion: Motion, earlier: Age, later: Age) {
-  require earlier <= later
-
-  claim motion.on_rail(earlier) <= motion.on_rail(later)
-
-  prove every leg in motion.legs { leg.covered(earlier) <= leg.covered(later) } by {
-    leg_never_rolls_back(leg, earlier, later)
-  }
-}
-
-proof fn leg_never_rolls_back(leg: Leg, earlier: Age, later: Age) {
-  require earlier <= later
-
-  claim leg.covered(earlier) <= leg.covered(later)
-
-  if leg.begins_at < earlier and later < leg.begins_at + leg.duration {
-    progress_grows(leg, earlier - leg.begins_at, later - leg.begins_at)
-  }
-}
-
-proof fn progress_grows(leg: Leg, earlier: Elapsed, later: Elapsed) {
-  require earlier <= later <= leg.duration
-
-  claim leg.progress(earlier) <= leg.progress(later)
-
-  prove earlier * (2 * leg.duration - earlier) <= later * (2 * leg.duration - later)
-  prove earlier * earlier <= later * later
 }
