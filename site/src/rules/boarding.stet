@@ -1,5 +1,5 @@
 // When a cabin's doors move, and how long people have to board it.
-import ./motion { Age, Motion }
+import ./motion { Age, Motion, on_the_rail_for_its_duration }
 import ./track { Place }
 
 pub const shortest_platform = 2000
@@ -32,29 +32,46 @@ pub fn Period.duration(self) -> Int {
 // beside the platform.
 pub data Timing { opens: Age, closes: Age, travel: Travel, beside: Period }
 
-// These two say what the words mean, from nothing but where the cabin is.
-spec fn is_fully_open(motion: Motion, doors: Doors, age: Age) -> Bool {
-  motion.place_at(age - doors.travel) >= doors.open_at and motion.place_at(age) < doors.close_at
+// These say what the words mean, from nothing but where the cabin is.
+pub spec fn is_fully_open(motion: Motion, doors: Doors, age: Age) -> Bool {
+  age >= 0
+    and motion.place_at(age - doors.travel) >= doors.open_at
+    and motion.place_at(age) < doors.close_at
 }
 
-spec fn is_beside(motion: Motion, platform: Platform, doorway: u16, age: Age) -> Bool {
+pub spec fn is_beside(motion: Motion, platform: Platform, doorway: u16, age: Age) -> Bool {
   middle = motion.place_at(age)
   2 * platform.start <= 2 * middle - doorway and 2 * middle + doorway <= 2 * platform.end
+}
+
+// From when the doors start to open until they've finished closing. That takes their whole time,
+// or as long as they've been opening if that's less.
+pub spec fn is_ajar(motion: Motion, doors: Doors, age: Age) -> Bool {
+  (opens, closes) = (motion.age_at(doors.open_at), motion.age_at(doors.close_at))
+  opens <= age < closes + min(doors.travel, closes - opens)
 }
 
 pub fn Timing.new(motion: Motion, doors: Doors, platform: Platform, doorway: u16) -> Timing {
   // A moment counts for boarding just when the doors are fully open beside the platform.
   claim every age: Age {
-    if age >= 0 {
-      result.boarding().has(age)
-        == (is_fully_open(motion, doors, age) and is_beside(motion, platform, doorway, age))
-    }
+    result.boarding().has(age)
+      == (is_fully_open(motion, doors, age) and is_beside(motion, platform, doorway, age))
   }
 
   claim every age: Age {
     result.beside.has(age) == is_beside(motion, platform, doorway, age)
   }
 
+  claim every age: Age {
+    (result.opens <= age < result.shut()) == is_ajar(motion, doors, age)
+  }
+
+  // The doors aren't drawn open at any other time.
+  claim every age: Age {
+    if result.opening(age) > 0 { is_ajar(motion, doors, age) }
+  }
+
+  proof on_the_rail_for_its_duration(motion, -1)
   half = Int(doorway).ceil_div(2)
   Timing {
     opens: motion.age_at(doors.open_at),

@@ -1,7 +1,7 @@
 // The figures for a design, and whether it passes each check.
-import ./boarding { Timing }
+import ./boarding { Timing, is_ajar, is_beside, is_fully_open }
 import ./design { Design }
-import ./motion { Motion }
+import ./motion { Age, Motion, never_rolls_back }
 import ./survey { Reading, Survey, Tightest, cabins_an_hour }
 import ./track { Point, Track }
 
@@ -11,16 +11,29 @@ pub const comfortable_acceleration = 1500
 
 pub type Check = gap | boarding | doors | pace | comfort
 
-pub data Report {
-  design: Design,
-  motion: Motion,
-  timing: Timing,
-  tightest: Tightest,
-  profile: List<Reading>,
-  shortest_interval: Int,
+// Only this file can make or change a report, so all that the page shows is of the one design.
+pub type Report {
+  pub readonly design: Design,
+  pub readonly motion: Motion,
+  pub readonly timing: Timing,
+  pub readonly tightest: Tightest,
+  pub readonly profile: List<Reading>,
+  pub readonly shortest_interval: Int,
+}
+  claim @motion.track == @design.track
+  claim @timing == Timing(@motion, @design.doors, @design.platform, @design.layout.model.doorway)
+
+spec fn Report.is_at_platform(self, age: Age) -> Bool {
+  is_beside(@motion, @design.platform, @design.layout.model.doorway, age)
+}
+
+spec fn Report.can_board(self, age: Age) -> Bool {
+  is_fully_open(@motion, @design.doors, age) and @is_at_platform(age)
 }
 
 pub fn Report.new(design: Design) -> Report {
+  claim result.design == design
+
   motion = Motion(design.track)
   survey = Survey(design.layout, motion)
   Report {
@@ -33,14 +46,40 @@ pub fn Report.new(design: Design) -> Report {
   }
 }
 
-pub fn Report.boarding_time(self) -> Int { @timing.boarding().duration() }
+pub fn Report.boarding_time(self) -> Int {
+  // People can board for just this many milliseconds in a row, and at no other time.
+  spec start = @timing.boarding().from
+  claim result >= 0
+  claim every age: Age { @can_board(age) == (start <= age < start + result) }
+
+  @timing.boarding().duration()
+}
+
 pub fn Report.most_cabins(self) -> Int { cabins_an_hour(@shortest_interval) }
 
 // The first and last places at which people can board, if they can at all.
 pub fn Report.boarding_stretch(self) -> (Int, Int)? {
+  claim (result is none) == (@boarding_time() == 0)
+  claim if result is some((from, to)) {
+    (every age: Age {
+      if @can_board(age) { from <= @motion.place_at(age) <= to }
+    })
+      and (any age: Age { @can_board(age) and @motion.place_at(age) == from })
+      and (any age: Age { @can_board(age) and @motion.place_at(age) == to })
+  }
+
   period = @timing.boarding()
   if period.duration() == 0 { return none }
-  (@motion.place_at(period.from), @motion.place_at(period.to - 1))
+  (from, to) = (@motion.place_at(period.from), @motion.place_at(period.to - 1))
+  prove @can_board(period.from) and @can_board(period.to - 1)
+  prove every age: Age {
+    if period.has(age) { from <= @motion.place_at(age) <= to }
+  } by {
+    never_rolls_back(@motion, period.from, age)
+    never_rolls_back(@motion, age, period.to - 1)
+  }
+
+  (from, to)
 }
 
 // The top speed while people board. It's at an end of that stretch, or at a point within it.
@@ -71,6 +110,20 @@ pub fn hardest_acceleration(track: Track) -> Int {
 }
 
 pub fn Report.passes(self, check: Check) -> Bool {
+  claim if check == :boarding { result == (@boarding_time() >= @design.boarding_needed) }
+
+  // Doors that pass are never even ajar away from the platform.
+  claim if check == :doors and result {
+    every age: Age {
+      if is_ajar(@motion, @design.doors, age) { @is_at_platform(age) }
+    }
+  }
+
+  // Doors that fail are away from it as they start to open, or in their last moment of closing.
+  claim if check == :doors and not result {
+    not @is_at_platform(@timing.opens) or not @is_at_platform(@timing.shut() - 1)
+  }
+
   match check {
     :gap => @tightest.gap >= @design.clearance
     :boarding => @boarding_time() >= @design.boarding_needed
@@ -80,4 +133,8 @@ pub fn Report.passes(self, check: Check) -> Bool {
   }
 }
 
-pub fn Report.failures(self) -> List<Check> { Check.all.filter(check => not @passes(check)) }
+pub fn Report.failures(self) -> List<Check> {
+  claim every check: Check { result.has(check) == not @passes(check) }
+
+  Check.all.filter(check => not @passes(check))
+}

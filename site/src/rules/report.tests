@@ -1,4 +1,6 @@
+import ./boarding { Doors }
 import ./examples { Example }
+import ./geometry { Model }
 
 test "the examples pass every check, but for the faults that the puzzles are about" {
   failures = Example.all.map(example => Report(example.design()).failures())
@@ -47,4 +49,25 @@ test "a design that just meets its limits passes" {
   expect Report(design).failures() == []
   expect Report(Design { ..design, clearance: 824, boarding_needed: 34_501 }).failures()
     == [:gap, :boarding]
+}
+
+test "a wider doorway has less time beside the platform" {
+  (model, doorway) = each((Model.small, 800), (Model.medium, 1000), (Model.large, 1400))
+  var design = Example.everyday.design()
+  design.layout.model = model
+  design.doors = Doors { open_at: 0, close_at: 44_000, travel: 3000 }
+
+  // The platform is 18 m long, and a meter takes 2.5 s. The last millimeter takes 3 ms.
+  expect Report(design).boarding_time() == (18_000 - doorway) * 5 / 2 + 3
+}
+
+test "doors that clear the platform's start with a small cabin don't with a large one" {
+  var design = Example.everyday.design()
+  design.doors.open_at = 13_500
+  passes = Model.all.map(model => {
+    design.layout.model = model
+    Report(design).passes(:doors)
+  })
+
+  expect passes == [true, true, false]
 }
