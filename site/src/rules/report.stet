@@ -82,27 +82,49 @@ pub fn Report.boarding_stretch(self) -> (Int, Int)? {
   (from, to)
 }
 
-// The top speed while people board. It's at an end of that stretch, or at a point within it.
+// The top speed while people board, rounded up.
 pub fn Report.boarding_speed(self) -> Int? {
-  (from, to) = try @boarding_stretch()
-  track = @design.track
-  var top = max(track.speed_at(from), track.speed_at(to)).round().to_int_clamped()
-  for point in track.points {
-    if from <= point.place <= to { top = max(top, point.speed) }
+  claim (result is none) == (@boarding_time() == 0)
+  claim if result is some(top) and @boarding_stretch() is some((from, to)) {
+    every limit: u16 { (limit >= top) == @design.track.keeps_to(limit, from, to) }
   }
 
-  top
+  (from, to) = try @boarding_stretch()
+  @design.track.top_speed(from, to)
 }
 
 // How hard a cabin brakes or speeds up between two points, rounded up.
 pub fn acceleration(from: Point, to: Point) -> Int {
+  require from.place < to.place
+
+  claim every limit: u32 { (limit >= result) == is_gentle_between(from, to, limit) }
+
   (to.speed * to.speed - from.speed * from.speed).abs().ceil_div(2 * (to.place - from.place))
 }
 
+// Whether v² = u² + 2·a·s holds between two points with an `a` that's within the limit.
+spec fn is_gentle_between(from: Point, to: Point, limit: Int) -> Bool {
+  (to.speed * to.speed - from.speed * from.speed).abs() <= 2 * limit * (to.place - from.place)
+}
+
+spec fn is_gentle(track: Track, limit: Int) -> Bool {
+  every i in 0..=track.points.size {
+    is_gentle_between(track.corner(i), track.corner(i + 1), limit)
+  }
+}
+
 pub fn hardest_acceleration(track: Track) -> Int {
+  claim every limit: u32 { (limit >= result) == is_gentle(track, limit) }
+
   outline = track.outline()
   var hardest = 0
   for i in 1..outline.size {
+    invariant every limit: u32 {
+      (limit >= hardest) == every k in 0..i - 1 {
+        is_gentle_between(track.corner(k), track.corner(k + 1), limit)
+      }
+    }
+
     hardest = max(hardest, acceleration(outline[i - 1], outline[i]))
   }
 
@@ -123,6 +145,22 @@ pub fn Report.passes(self, check: Check) -> Bool {
   claim if check == :doors and not result {
     not @is_at_platform(@timing.opens) or not @is_at_platform(@timing.shut() - 1)
   }
+
+  claim if check == :pace and @boarding_stretch() is some((from, to)) {
+    result == @design.track.keeps_to(walking_pace, from, to)
+  }
+
+  claim if check == :pace and @boarding_time() == 0 { result }
+
+  // If the pace passes, nobody ever steps into a cabin at a place where it's too fast.
+  claim if check == :pace and result {
+    every age: Age {
+      place = @motion.place_at(age)
+      if @can_board(age) { @design.track.keeps_to(walking_pace, place, place) }
+    }
+  }
+
+  claim if check == :comfort { result == is_gentle(@design.track, comfortable_acceleration) }
 
   match check {
     :gap => @tightest.gap >= @design.clearance

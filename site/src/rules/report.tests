@@ -71,3 +71,33 @@ test "doors that clear the platform's start with a small cabin don't with a larg
 
   expect passes == [true, true, false]
 }
+
+test "the pace is checked at both ends of the boarding stretch" {
+  var design = Example.everyday.design()
+
+  // Boarding ends at 29 m, halfway from 0.4 m/s to 0.8 m/s: √((0.4² + 0.8²) / 2) = 0.6325.
+  _ = design.track.add(Point { place: 26_000, speed: 400 })
+  design.set_speed(:point(2), 800)
+  expect Report(design).boarding_speed() == 633 and not Report(design).passes(:pace)
+
+  // Now it starts at 15 m, where the doorway reaches the platform, halfway through braking.
+  design.track = Track(5000, [
+    Point { place: 12_000, speed: 800 },
+    Point { place: 18_000, speed: 400 },
+    Point { place: 32_000, speed: 400 },
+  ])
+  design.doors.open_at = 0
+  design.platform.start = 14_500
+  expect Report(design).boarding_speed() == 633 and not Report(design).passes(:pace)
+}
+
+test "a pace that's a hair over the limit fails, and one that's on it passes" {
+  var design = Example.everyday.design()
+  design.set_speed(:level(0), 500)
+  expect Report(design).boarding_speed() == 500 and Report(design).passes(:pace)
+
+  // Boarding ends 0.1 m into a rise of 10 mm/s over 3.1 m, at 500.3 mm/s.
+  _ = design.track.add(Point { place: 28_900, speed: 500 })
+  design.set_speed(:point(2), 510)
+  expect Report(design).boarding_speed() == 501 and not Report(design).passes(:pace)
+}

@@ -70,6 +70,75 @@ pub fn Track.speed_at(self, place: Int) -> F64 {
   (F64(from.speed).powi(2) * (1.0 - share) + F64(to.speed).powi(2) * share).sqrt()
 }
 
+// Whether the speed at a place between two points is within a limit. This is `speed_at`'s formula,
+// squared and multiplied out so that it's exact.
+spec fn is_within(from: Point, to: Point, place: Int, limit: Int) -> Bool {
+  from.speed * from.speed * (to.place - place) + to.speed * to.speed * (place - from.place)
+    <= limit * limit * (to.place - from.place)
+}
+
+spec fn piece_keeps_to(from: Point, to: Point, limit: Int, start: Int, end: Int) -> Bool {
+  every place in max(start, from.place)..=min(end, to.place) { is_within(from, to, place, limit) }
+}
+
+// Whether the track is drawn no faster than a limit, all the way from one place to another.
+pub spec fn Track.keeps_to(self, limit: Int, start: Int, end: Int) -> Bool {
+  every i in 0..=@points.size {
+    piece_keeps_to(@corner(i), @corner(i + 1), limit, start, end)
+  }
+}
+
+// The speed at a place between two points, rounded up.
+fn speed_between(from: Point, to: Point, place: Int) -> Speed {
+  require from.place <= place <= to.place and from.place < to.place
+
+  claim every limit: u16 { (limit >= result) == is_within(from, to, place, limit) }
+
+  length = to.place - from.place
+  weighted =
+    from.speed * from.speed * (to.place - place) + to.speed * to.speed * (place - from.place)
+  square = weighted.ceil_div(length)
+  root = (square - 1).isqrt()
+  prove every limit: u16 { (limit > root) == (limit * limit >= square) }
+  prove every limit: u16 {
+    (limit * limit >= square) == (limit * limit * length >= weighted)
+  }
+
+  root + 1
+}
+
+// The top speed on the rail from one place to another, rounded up. Between two points the speed
+// only rises or only falls, so it's enough to look at the ends of each piece.
+pub fn Track.top_speed(self, start: Int, end: Int) -> Int {
+  claim every limit: u16 { (limit >= result) == @keeps_to(limit, start, end) }
+
+  outline = @outline()
+  var top = 0
+  for i in 1..outline.size {
+    invariant every limit: u16 {
+      (limit >= top) == every k in 0..i - 1 {
+        piece_keeps_to(@corner(k), @corner(k + 1), limit, start, end)
+      }
+    }
+
+    top = max(top, top_speed_between(outline[i - 1], outline[i], start, end))
+  }
+
+  top
+}
+
+fn top_speed_between(from: Point, to: Point, start: Int, end: Int) -> Int {
+  require from.place < to.place
+
+  claim every limit: u16 {
+    (limit >= result) == piece_keeps_to(from, to, limit, start, end)
+  }
+
+  (first, last) = (max(start, from.place), min(end, to.place))
+  if first > last { return 0 }
+  max(speed_between(from, to, first), speed_between(from, to, last))
+}
+
 // The first and last places that a point could have between the points `before` and `after`. An
 // index that's outside the list stands for an end of the rail.
 fn Track.room_between(self, before: Int, after: Int) -> (Int, Int) {

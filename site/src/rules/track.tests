@@ -44,3 +44,12 @@ test "the roomiest place is in the middle of the longest stretch" {
   track.remove(1)
   expect track.roomiest_place() == 28_000
 }
+
+test "the top speed at one place is the curve's speed there, rounded up" (
+  cable: CableSpeed,
+  points: List<Point>,
+  place: Place,
+) {
+  track = Track(cable, points)
+  expect -1e-6 <= F64(track.top_speed(place, place)) - track.speed_at(place) < 1.0
+}
