@@ -12,7 +12,7 @@ pub table Example | title: Str                 | summary: Str {
   late_doors      | "Puzzle: the late doors"   | "A long, slow platform, and hardly time to board"
 }
 
-fn track_through(cable: Int, points: [(Place, Speed)]) -> Track {
+pub fn track_through(cable: Int, points: [(Place, Speed)]) -> Track {
   Track(cable, points.map(((place, speed)) => Point { place, speed }))
 }
 

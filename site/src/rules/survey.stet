@@ -22,11 +22,39 @@ pub data Reading { age: Age, place: Int, gap: Int }
 // `reading` is none.
 pub data Tightest { gap: Int, reading: Reading? }
 
-pub type Survey { layout: Layout, motion: Motion, mark_ages: List<Age> }
+pub type Survey { layout: Layout, motion: Motion, mark_ages: List<Age>, extra_ages: List<Age> }
 
 pub fn Survey.new(layout: Layout, motion: Motion) -> Survey {
   mark_ages = List.filled_by(rail_length / mark_spacing + 1, i => motion.age_at(i * mark_spacing))
-  Survey { layout, motion, mark_ages }
+  extra_ages = ages_at_bend(layout, motion) + ages_of_changing_speed(motion)
+  Survey { layout, motion, mark_ages, extra_ages }
+}
+
+// A cabin starts and stops turning all at once, which puts a sharp corner in the gap.
+fn ages_at_bend(layout: Layout, motion: Motion) -> List<Age> {
+  start = layout.bend_start().round().to_int_clamped(0, rail_length)
+  [motion.age_at(start), motion.age_at(rail_length - start)]
+}
+
+// A slow cabin can change its speed so much between two marks that the gap dips and recovers. So
+// it's also measured often enough that it never strays 0.5 mm from where a steady speed would put
+// it.
+fn ages_of_changing_speed(motion: Motion) -> List<Age> {
+  outline = motion.track.outline()
+  var ages = List<Age>()
+  for i in 1..outline.size {
+    change = (outline[i].speed - outline[i - 1].speed).abs()
+    if change == 0 { continue }
+
+    // In a time t, it strays by a·t² / 8.
+    (begins, ends) = (motion.age_at(outline[i - 1].place), motion.age_at(outline[i].place))
+    step = (4000 * (ends - begins) / change).isqrt()
+    for age in begins..ends by step {
+      if motion.place_at(age + step) - motion.place_at(age) < mark_spacing { ages.push(age) }
+    }
+  }
+
+  ages
 }
 
 fn Survey.read(self, age: Age, lead: Lead) -> Reading {
@@ -40,7 +68,7 @@ fn tighter(take best: Reading, take other: Reading) -> Reading {
 
 fn Survey.closest_at_marks(self, lead: Lead) -> Reading {
   var best = @read(0, lead)
-  for age in @mark_ages {
+  for age in @mark_ages + @extra_ages {
     best = tighter(best, @read(age, lead))
     best = tighter(best, @read(age - lead, lead))
   }

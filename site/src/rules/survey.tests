@@ -1,4 +1,5 @@
 import random
+import ./examples { track_through }
 import ./geometry { Model }
 import ./stream { Interval, Stream }
 import ./track { CableSpeed, Point, Track, plain_track }
@@ -108,6 +109,15 @@ fn lurching_track(seed: Int) -> Track {
   Track(2000 + rng.below(4000), points)
 }
 
+fn gap_by_the_millisecond(survey: Survey, interval: Lead) -> Int {
+  var least = Int.max_value()
+  for age in -interval..=survey.motion.duration {
+    least = min(least, survey.read(age, interval).gap)
+  }
+
+  least
+}
+
 test "on a lurching track, no millisecond is tighter than the reported gap" {
   set_time_limit(2m)
   seed = each(0..60)
@@ -115,7 +125,42 @@ test "on a lurching track, no millisecond is tighter than the reported gap" {
   motion = Motion(lurching_track(seed))
   survey = Survey(layout, motion)
   interval = survey.shortest_interval(500)
-  var least = Int.max_value()
-  for age in -interval..=motion.duration { least = min(least, survey.read(age, interval).gap) }
-  expect survey.tightest(interval).gap - least <= 5
+  expect survey.tightest(interval).gap - gap_by_the_millisecond(survey, interval) <= 5
+}
+
+// A search found these. In each, one cabin brakes hard as the next speeds up, so the gap dips
+// between two marks, while another moment is a little tighter than the marks on either side.
+test "a dip in the gap between two marks is found" {
+  (radius, model, interval, track) = each(
+    (
+      4200,
+      Model.large,
+      2100,
+      track_through(2700, [
+        (500, 1000), (1100, 890), (2000, 6000), (30_500, 6000), (31_300, 100), (31_800, 5950),
+        (32_700, 100), (33_400, 2400), (34_100, 100), (35_000, 6000), (35_500, 100), (36_200, 5500),
+      ]),
+    ),
+    (
+      3300,
+      Model.large,
+      2400,
+      track_through(2050, [
+        (500, 6000), (1200, 250), (1700, 610), (2200, 6000), (2800, 2700), (3400, 300),
+        (3900, 6000),
+        (4600, 100), (5500, 3400),
+      ]),
+    ),
+    (
+      2800,
+      Model.small,
+      2400,
+      track_through(5150, [
+        (16_100, 2550), (17_300, 100), (18_000, 2650), (18_900, 200), (19_400, 2650), (20_500, 100),
+        (21_200, 2650), (22_200, 100), (22_900, 5650),
+      ]),
+    ),
+  )
+  survey = Survey(Layout { radius, model }, Motion(track))
+  expect survey.tightest(interval).gap - gap_by_the_millisecond(survey, interval) <= 1
 }
