@@ -1,5 +1,5 @@
 // When a cabin's doors move, and how long people have to board it.
-import ./motion { Age, Motion, on_the_rail_for_its_duration }
+import ./motion { Age, Motion, NearAge, on_the_rail_for_its_duration }
 import ./track { Place }
 
 pub const shortest_platform = 2000
@@ -30,7 +30,7 @@ pub fn Period.duration(self) -> Int {
 
 // `opens` and `closes` are when those movements start, and `beside` is while the whole doorway is
 // beside the platform.
-pub data Timing { opens: Age, closes: Age, travel: Travel, beside: Period }
+pub data Timing { opens: NearAge, closes: NearAge, travel: Travel, beside: Period }
 
 // These say what the words mean, from nothing but where the cabin is.
 pub spec fn is_fully_open(motion: Motion, doors: Doors, age: Age) -> Bool {
@@ -103,6 +103,8 @@ pub fn Timing.boarding(self) -> Period {
   claim every age: Age {
     if result.has(age) { @opening(age) == @travel and @beside.has(age) }
   }
+
+  claim never panics
 
   open = @fully_open()
   Period { from: max(open.from, @beside.from), to: min(open.to, @beside.to) }

@@ -11,10 +11,24 @@ const corners: List<(F64, F64)> = [(0.5, -0.5), (-0.5, -0.5), (0.5, 0.5), (-0.5,
 // The gap between cabins at two places on the rail, to the nearest millimeter. If they overlap it's
 // negative, and says how far they'd have to be moved to part them.
 pub fn gap_between(layout: Layout, first: Int, second: Int) -> Int {
+  claim result == gap_for_claims(layout, first, second)
+
+  unrounded_gap(layout, first, second).round().to_int() else panic("a gap is a finite number")
+}
+
+// A claim can't rely on a function that might panic, so this is the one that claims name.
+pub spec fn gap_for_claims(layout: Layout, first: Int, second: Int) -> Int {
+  opaque
+
+  unrounded_gap(layout, first, second).round().to_int() else 0
+}
+
+fn unrounded_gap(layout: Layout, first: Int, second: Int) -> F64 {
+  claim never panics
+
   (a, b) = (layout.pose_at(first), layout.pose_at(second))
   apart = max(distance_beyond_sides(layout.model, a, b), distance_beyond_sides(layout.model, b, a))
-  gap = if apart <= 0.0 { apart } else { shortest_span(layout.model, a, b).length }
-  gap.round().to_int() else panic("a gap is a finite number")
+  if apart <= 0.0 { apart } else { shortest_span(layout.model, a, b).length }
 }
 
 // The gap between two cabins that pass each other in opposite directions.

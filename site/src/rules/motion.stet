@@ -12,6 +12,9 @@ type Elapsed = Int where 0 <= it <= 500_000
 // A place on the rail, or on the cable near it.
 pub type NearPlace = Int where -100_000 <= it <= 100_000
 
+// The age of a cabin that's at such a place.
+pub type NearAge = Int where -200_000 <= it <= 700_000
+
 // The stretch between two points of the track, on which the acceleration is steady.
 data Leg {
   begins_at: Elapsed,
@@ -107,9 +110,8 @@ fn Motion.on_rail(self, age: Age) -> Int {
 pub fn Motion.place_at(self, age: Age) -> Int { @on_cable(age) + @on_rail(age) }
 
 // The first millisecond at which a cabin has reached a place.
-pub fn Motion.age_at(self, place: NearPlace) -> Age {
+pub fn Motion.age_at(self, place: NearPlace) -> NearAge {
   claim every age: Age { (age >= result) == (@place_at(age) >= place) }
-  claim -200_000 <= result <= 700_000
 
   // The cable moves more than a millimeter each millisecond, so the answer is between these.
   var early = min(place, 0) - 1, late = @duration + max(place, 0)

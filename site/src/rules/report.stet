@@ -19,9 +19,14 @@ pub type Report {
   pub readonly tightest: Tightest,
   pub readonly profile: List<Reading>,
   pub readonly shortest_interval: Int,
+  survey: Survey,
 }
   claim @motion.track == @design.track
   claim @timing == Timing(@motion, @design.doors, @design.platform, @design.layout.model.doorway)
+  claim @survey.layout == @design.layout and @survey.motion == @motion
+  claim @tightest == @survey.tightest(@design.interval)
+  claim @survey.is_tightest(@tightest, @design.interval)
+  claim @shortest_interval == @survey.shortest_interval(@design.clearance)
 
 spec fn Report.is_at_platform(self, age: Age) -> Bool {
   is_beside(@motion, @design.platform, @design.layout.model.doorway, age)
@@ -43,6 +48,7 @@ pub fn Report.new(design: Design) -> Report {
     tightest: survey.tightest(design.interval),
     profile: survey.profile(design.interval),
     shortest_interval: survey.shortest_interval(design.clearance),
+    survey,
   }
 }
 
@@ -55,7 +61,16 @@ pub fn Report.boarding_time(self) -> Int {
   @timing.boarding().duration()
 }
 
-pub fn Report.most_cabins(self) -> Int { cabins_an_hour(@shortest_interval) }
+pub fn Report.most_cabins(self) -> Int {
+  // It's the whole cabins in an hour, at an interval that keeps the clearance at every mark. With a
+  // tenth of a second less, there's a moment when two cabins are too close.
+  spec interval = @shortest_interval
+  claim result * interval <= 3_600_000 < (result + 1) * interval
+  claim interval == 60_000 or @survey.keeps_at_marks(@design.clearance, interval)
+  claim interval == 100 or @survey.comes_within(@design.clearance, interval - 100)
+
+  cabins_an_hour(@shortest_interval)
+}
 
 // The first and last places at which people can board, if they can at all.
 pub fn Report.boarding_stretch(self) -> (Int, Int)? {
@@ -132,6 +147,14 @@ pub fn hardest_acceleration(track: Track) -> Int {
 }
 
 pub fn Report.passes(self, check: Check) -> Bool {
+  // A gap that passes is kept at every mark, and one that fails really is too tight at some moment.
+  claim if check == :gap and result { @survey.keeps_at_marks(@design.clearance, @design.interval) }
+  claim if check == :gap and not result {
+    @survey.comes_within(@design.clearance, @design.interval)
+  }
+
+  claim if check == :gap { result == (@tightest.gap >= @design.clearance) }
+
   claim if check == :boarding { result == (@boarding_time() >= @design.boarding_needed) }
 
   // Doors that pass are never even ajar away from the platform.

@@ -2,7 +2,7 @@
 // Every pair in the stream does just what this one does, so one pair speaks for them all.
 import ./bodies
 import ./geometry { Layout }
-import ./motion { Age, Motion }
+import ./motion { Age, Motion, NearAge }
 import ./stream { longest_interval }
 import ./track { rail_length }
 
@@ -22,16 +22,58 @@ pub data Reading { age: Age, place: Int, gap: Int }
 // `reading` is none.
 pub data Tightest { gap: Int, reading: Reading? }
 
-pub type Survey { layout: Layout, motion: Motion, mark_ages: List<Age>, extra_ages: List<Age> }
+pub type Survey {
+  pub readonly layout: Layout,
+  pub readonly motion: Motion,
+  mark_ages: List<NearAge>,
+  extra_ages: List<NearAge>,
+}
+  claim @mark_ages.size == rail_length / mark_spacing + 1
+  claim every i, age in @mark_ages { age == @motion.age_at(i * mark_spacing) }
+
+// The gap between the bodies of a cabin that's this old and the one that's `lead` older.
+spec fn Survey.gap_at(self, age: Age, lead: Lead) -> Int {
+  bodies.gap_for_claims(@layout, @motion.place_at(age), @motion.place_at(age + lead))
+}
+
+spec fn Survey.is_true(self, reading: Reading, lead: Lead) -> Bool {
+  reading.age.abs() <= 1_000_000 and reading.gap == @gap_at(reading.age, lead)
+}
+
+// Whether a pair is at least `gap` apart whenever either of them passes a 5 cm mark.
+pub spec fn Survey.keeps_at_marks(self, gap: Int, lead: Lead) -> Bool {
+  every mark in 0..=rail_length / 50 {
+    age = @motion.age_at(50 * mark)
+    @gap_at(age, lead) >= gap and @gap_at(age - lead, lead) >= gap
+  }
+}
+
+// Whether there's a moment at which a pair is less than `gap` apart.
+pub spec fn Survey.comes_within(self, gap: Int, lead: Lead) -> Bool {
+  any age in -1_000_000..=1_000_000 { @gap_at(age, lead) < gap }
+}
+
+// It's a gap that two cabins really have, and there's none tighter at any mark, or in passing.
+pub spec fn Survey.is_tightest(self, found: Tightest, lead: Lead) -> Bool {
+  passing = bodies.passing_gap(@layout)
+  is_real = match found.reading {
+    some(reading) => reading.gap == found.gap and @is_true(reading, lead)
+    none => found.gap == passing
+  }
+
+  is_real and found.gap <= passing and @keeps_at_marks(found.gap, lead)
+}
 
 pub fn Survey.new(layout: Layout, motion: Motion) -> Survey {
+  claim result.layout == layout and result.motion == motion
+
   mark_ages = List.filled_by(rail_length / mark_spacing + 1, i => motion.age_at(i * mark_spacing))
   extra_ages = ages_at_bend(layout, motion) + ages_of_changing_speed(motion)
   Survey { layout, motion, mark_ages, extra_ages }
 }
 
 // A cabin starts and stops turning all at once, which puts a sharp corner in the gap.
-fn ages_at_bend(layout: Layout, motion: Motion) -> List<Age> {
+fn ages_at_bend(layout: Layout, motion: Motion) -> List<NearAge> {
   start = layout.bend_start().round().to_int_clamped(0, rail_length)
   [motion.age_at(start), motion.age_at(rail_length - start)]
 }
@@ -39,9 +81,9 @@ fn ages_at_bend(layout: Layout, motion: Motion) -> List<Age> {
 // A slow cabin can change its speed so much between two marks that the gap dips and recovers. So
 // it's also measured often enough that it never strays 0.5 mm from where a steady speed would put
 // it.
-fn ages_of_changing_speed(motion: Motion) -> List<Age> {
+fn ages_of_changing_speed(motion: Motion) -> List<NearAge> {
   outline = motion.track.outline()
-  var ages = List<Age>()
+  var ages = List<NearAge>()
   for i in 1..outline.size {
     change = (outline[i].speed - outline[i - 1].speed).abs()
     if change == 0 { continue }
@@ -58,6 +100,8 @@ fn ages_of_changing_speed(motion: Motion) -> List<Age> {
 }
 
 fn Survey.read(self, age: Age, lead: Lead) -> Reading {
+  claim result.age == age and result.gap == @gap_at(age, lead)
+
   (behind, ahead) = (@motion.place_at(age), @motion.place_at(age + lead))
   Reading { age, place: (behind + ahead) / 2, gap: bodies.gap_between(@layout, behind, ahead) }
 }
@@ -67,8 +111,17 @@ fn tighter(take best: Reading, take other: Reading) -> Reading {
 }
 
 fn Survey.closest_at_marks(self, lead: Lead) -> Reading {
+  claim @is_true(result, lead) and @keeps_at_marks(result.gap, lead)
+  claim result.age.abs() <= 700_000
+
+  ages = @mark_ages + @extra_ages
   var best = @read(0, lead)
-  for age in @mark_ages + @extra_ages {
+  for i, age in ages {
+    invariant @is_true(best, lead)
+    invariant every k in 0..i {
+      best.gap <= min(@gap_at(ages[k], lead), @gap_at(ages[k] - lead, lead))
+    }
+
     best = tighter(best, @read(age, lead))
     best = tighter(best, @read(age - lead, lead))
   }
@@ -78,16 +131,30 @@ fn Survey.closest_at_marks(self, lead: Lead) -> Reading {
 
 // The closest moment is usually between two marks, so this homes in on it, down to the millisecond.
 fn Survey.closest_near(self, start: Reading, lead: Lead) -> Reading {
+  proved require @is_true(start, lead) and start.age.abs() <= 700_000
+
+  claim @is_true(result, lead) and result.gap <= start.gap
+
   var best = start
-  for step in [64, 8, 1] {
+  for round, step in [64, 8, 1] {
+    invariant @is_true(best, lead) and best.gap <= start.gap
+    invariant best.age.abs() <= 700_000 + 512 * round
+
     center = best.age
-    for i in -8..=8 { best = tighter(best, @read(center + i * step, lead)) }
+    for i in -8..9 {
+      invariant @is_true(best, lead) and best.gap <= start.gap
+      invariant (best.age - center).abs() <= 512
+
+      best = tighter(best, @read(center + i * step, lead))
+    }
   }
 
   best
 }
 
 pub fn Survey.tightest(self, lead: Lead) -> Tightest {
+  claim @is_tightest(result, lead)
+
   closest = @closest_near(@closest_at_marks(lead), lead)
   passing = bodies.passing_gap(@layout)
   if closest.gap >= passing { return Tightest { gap: passing, reading: none } }
@@ -100,9 +167,19 @@ pub fn Survey.shortest_interval(self, clearance: Int) -> Lead {
   claim result == longest_interval or @tightest(result).gap >= clearance
   claim result == interval_step or @tightest(result - interval_step).gap < clearance
 
+  // The same two, by where the cabins are.
+  claim result == longest_interval or @keeps_at_marks(clearance, result)
+  claim result == interval_step
+    or clearance > bodies.passing_gap(@layout)
+    or @comes_within(clearance, result - interval_step)
+
   var too_short = 0, long_enough = longest_interval
   while long_enough - too_short > interval_step {
     invariant too_short % interval_step == 0 and long_enough % interval_step == 0
+    invariant long_enough == longest_interval or @keeps_at_marks(clearance, long_enough)
+    invariant too_short == 0
+      or clearance > bodies.passing_gap(@layout)
+      or @comes_within(clearance, too_short)
 
     // The prover can find these two itself, but they say what the search keeps true.
     invariant too_short == 0 or @tightest(too_short).gap < clearance
