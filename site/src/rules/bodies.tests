@@ -1,3 +1,4 @@
+import ./geometry { Radius }
 import ./track { Place }
 
 const usual = Layout { radius: 3000, model: :medium }
@@ -16,6 +17,25 @@ test "in the bend, the gap is between the inner corners" {
   expect gap_between(usual, 5000, 7800) == 700
   expect gap_between(usual, 20_600, 23_400) < 0
 }
+
+// The sizes are written out here, so that this doesn't share them with the code.
+test "every size of cabin has the gaps that the formulas give, in any bend" (
+  radius: Radius,
+  spacing: InBend,
+) {
+  (model, length, width) =
+    each((Model.small, 1700, 1700), (Model.medium, 2100, 2000), (Model.large, 2700, 2300))
+  layout = Layout { radius, model }
+  expect gap_between(layout, 1000, 1000 + spacing) == spacing - length
+  expect passing_gap(layout) == 2 * radius - width
+
+  turn = F64(spacing) / F64(2 * radius)
+  corners = F64(2 * radius - width) * turn.sin() - F64(length) * turn.cos()
+  gap = gap_between(layout, 22_000 - spacing / 2, 22_000 - spacing / 2 + spacing)
+  expect if corners < 0.0 { gap <= 0 } else { F64(gap).is_near(corners, 0.501) }
+}
+
+type InBend = Int where 2000 <= it <= 7000
 
 test "cabins that pass each other are apart by the lanes' spacing less their width" {
   expect passing_gap(usual) == 4000

@@ -1,5 +1,6 @@
 import random
-import ./examples { track_through }
+import ./design { Clearance, least_clearance, most_clearance }
+import ./examples { Example, track_through }
 import ./geometry { Model }
 import ./stream { Interval, Stream }
 import ./track { CableSpeed, Point, Track, plain_track }
@@ -36,6 +37,21 @@ test "the longest interval suits the slowest track, in the tightest bend" {
   track = Track(2000, [Point { place: 500, speed: 100 }, Point { place: 43_500, speed: 100 }])
   layout = Layout { radius: 2500, model: each(Model.all) }
   expect Survey(layout, Motion(track)).tightest(longest_interval).gap >= 1000
+}
+
+test "the longest interval keeps any clearance, on any track" (
+  layout: Layout,
+  cable: CableSpeed,
+  points: List<Point>,
+  is_crawling: Bool,
+) {
+  track = Track(cable, points.map(point => if is_crawling {
+    Point { ..point, speed: 100 }
+  } else {
+    point
+  }))
+
+  expect Survey(layout, Motion(track)).tightest(longest_interval).gap >= most_clearance
 }
 
 // Watches the preview's own stream for one interval, and measures between every two cabins.
@@ -88,11 +104,13 @@ test "every interval from the shortest up keeps the clearance, and none below it
   cable: CableSpeed,
   points: List<Point>,
   tenths: Tenths,
+  clearance: Clearance,
 ) {
   set_time_limit(2m)
   survey = Survey(layout, Motion(Track(cable, points)))
   interval = tenths * interval_step
-  expect (survey.tightest(interval).gap >= 500) == (interval >= survey.shortest_interval(500))
+  expect (survey.tightest(interval).gap >= clearance)
+    == (interval >= survey.shortest_interval(clearance))
 }
 
 type Tenths = Int where 1 <= it <= 600
@@ -124,8 +142,23 @@ test "on a lurching track, no millisecond is tighter than the reported gap" {
   layout = Layout { radius: 2500 + seed * 37 % 2000, model: Model.all[seed % 3] }
   motion = Motion(lurching_track(seed))
   survey = Survey(layout, motion)
-  interval = survey.shortest_interval(500)
+  interval = survey.shortest_interval(each(least_clearance, 500, most_clearance))
   expect survey.tightest(interval).gap - gap_by_the_millisecond(survey, interval) <= 5
+}
+
+// A generated interval is seldom next to the shortest, where a slip would show. This tries them
+// all.
+test "each interval keeps every clearance that a shorter one does, and the search finds the first" {
+  set_time_limit(2m)
+  seed = each(0..20)
+  layout = Layout { radius: 2500 + seed * 370 % 2000, model: Model.all[seed % 3] }
+  track = Example.all.get(seed)?.design().track else lurching_track(seed)
+  survey = Survey(layout, Motion(track))
+  gaps = List.filled_by(600, i => survey.tightest((i + 1) * 100).gap.clamp(0, most_clearance))
+  expect gaps == gaps.sorted()
+  for clearance in least_clearance..=most_clearance by 50 {
+    expect survey.shortest_interval(clearance) == (gaps.count(gap => gap < clearance) + 1) * 100
+  }
 }
 
 // A search found these. In each, one cabin brakes hard as the next speeds up, so the gap dips
