@@ -83,3 +83,14 @@ test "the platform, the boarding stretch and the door movements are where the de
   expect ends_of(tab, ".door-mark:nth-child(2 of .door-mark) path")
     == "M -228.8 -413.6 to -228.8 -523.6"
 }
+
+test "both cabins of each pair that's closer than the gap that's needed are marked" {
+  tab = open_paused()
+  expect tab.count(css(".cabin.too-close")) == 0 and tab.count(css(".ruler.too-close")) == 0
+
+  // Cabins 5, 6 and 7 are in the bend, 0.82 m apart. Cabins 4 and 8 are on the straights, and have
+  // more than a meter.
+  tab.type("Gap needed", "850")
+  expect tab.texts(css(".cabin.too-close text")) == ["5", "6", "7"]
+  expect text_of(tab, ".ruler.too-close") == "0.82 m"
+}

@@ -2,8 +2,7 @@
 import ../editor
 import ../playback
 import ../rules/bodies
-import ../rules/geometry { Layout }
-import ../rules/stream { Cabin }
+import ../rules/lineup { Lineup }
 import ../rules/track { rail_length }
 import ./cabin { CabinPicture }
 import ./scenery { City }
@@ -118,29 +117,14 @@ view Cabins() {
   live motion = editor.report.motion
   live margin = cable_length * 1000 / editor.design.track.cable
   live cabins = playback.stream.cabins(@motion, -@margin, @motion.duration + @margin)
+  live lineup = Lineup(@layout, @cabins)
 
-  // Each gap is behind the cabin that has the same index.
-  live gaps = gaps_between(@layout, @cabins)
-  live clearance = editor.design.clearance
-
-  for i, cabin in @cabins {
-    nearest = min(@gaps.get(i - 1) else @clearance, @gaps.get(i) else @clearance)
-    <CabinPicture cabin={cabin} is_too_close={nearest < @clearance}/>
+  for i, cabin in @lineup.cabins {
+    <CabinPicture cabin={cabin} is_too_close={@lineup.is_too_close(i, editor.design.clearance)}/>
   }
-  if @gaps.min() is some(least)
-      and least < bodies.passing_gap(@layout)
-      and @gaps.find_last_where(gap => gap == least) is some(i) {
-    <Ruler ahead={@cabins[i].place} behind={@cabins[i + 1].place} gap={least}/>
+  if @lineup.tightest() is some(closest) {
+    <Ruler ahead={closest.ahead} behind={closest.behind} gap={closest.gap}/>
   }
-}
-
-fn gaps_between(station: Layout, cabins: [Cabin]) -> List<Int> {
-  var gaps = List<Int>()
-  for i in 1..cabins.size {
-    gaps.push(bodies.gap_between(station, cabins[i].place, cabins[i - 1].place))
-  }
-
-  gaps
 }
 
 // A ring round the place on the rail that's selected in the chart.

@@ -1,0 +1,46 @@
+import ./design { Design }
+import ./motion { Motion }
+import ./stream { Stream }
+
+// They're on a straight and 2.1 m long, so each gap is their spacing less that.
+fn lineup_at(places: [Int]) -> Lineup {
+  cabins = List.filled_by(places.size, i => Cabin { number: i + 1, age: 0, place: places[i] })
+  Lineup(Layout { radius: 3000, model: :medium }, cabins)
+}
+
+fn marks(lineup: Lineup, clearance: Int) -> List<Bool> {
+  List.filled_by(lineup.cabins.size, i => lineup.is_too_close(i, clearance))
+}
+
+test "both cabins of a close pair are marked, and a gap that's just enough isn't" {
+  lineup = lineup_at([15_000, 12_000, 9500, 6900])
+  expect marks(lineup, 500) == [false, true, true, false]
+  expect marks(lineup, 501) == [false, true, true, true]
+  expect lineup.tightest() == Pair { ahead: 12_000, behind: 9500, gap: 400 }
+}
+
+test "with no two cabins near each other, there's nothing to measure" {
+  expect lineup_at([]).tightest() is none
+  expect lineup_at([5000]).tightest() is none and marks(lineup_at([5000]), 500) == [false]
+  expect lineup_at([9000, 2900]).tightest() is none
+}
+
+test "a cabin is marked just when it's too close to any other, next to it or not" (
+  design: Design,
+  now: u16,
+) {
+  motion = Motion(design.track)
+  cabins = Stream { interval: design.interval, now: 8 * Int(now) }.cabins(
+    motion,
+    -20_000,
+    motion.duration + 20_000,
+  )
+  expected = cabins.map(
+    cabin => cabins.any(
+      other => other != cabin
+        and bodies.gap_between(design.layout, cabin.place, other.place) < design.clearance
+    )
+  )
+
+  expect marks(Lineup(design.layout, cabins), design.clearance) == expected
+}
