@@ -83,9 +83,24 @@ pub fn Design.speed_of(self, handle: Handle) -> Int? {
   }
 }
 
+// These are the parts of a design that have no handle.
+spec fn has_same_settings(a: Design, b: Design) -> Bool {
+  a.doors.travel == b.doors.travel
+    and a == Design { ..b, track: a.track, doors: a.doors, platform: a.platform }
+}
+
 // Takes a handle as near to a place as it can go.
 pub fn Design.set_place(edit self, handle: Handle, place: Int) {
   claim never panics
+
+  // Nothing else moves, and no speed changes. A level is left out, since it follows its points.
+  claim has_same_settings(self, old self)
+  claim every other: Handle {
+    if other is not :level(_) {
+      @speed_of(other) == (old self).speed_of(other)
+        and (other == handle or @place_of(other) == (old self).place_of(other))
+    }
+  }
 
   match handle {
     :cable_in | :level(_) | :cable_out => {}
@@ -102,6 +117,20 @@ pub fn Design.set_place(edit self, handle: Handle, place: Int) {
 // Takes a handle as near to a speed as it can go. Both ends have the speed of the one cable.
 pub fn Design.set_speed(edit self, handle: Handle, speed: Int) {
   claim never panics
+
+  // Nothing moves along the rail, and only that handle's points change their speed.
+  claim has_same_settings(self, old self)
+  claim every other: Handle {
+    if other is not :level(_) { @place_of(other) == (old self).place_of(other) }
+  }
+
+  claim handle is (:cable_in | :cable_out) or @track.cable == old @track.cable
+  claim every i, point in @track.points {
+    handle == :point(i)
+      or handle == :level(i)
+      or (i > 0 and handle == :level(i - 1))
+      or point == (old @track.points)[i]
+  }
 
   match handle {
     :cable_in | :cable_out => @track.cable = speed.clamp(slowest_cable, fastest)

@@ -149,6 +149,9 @@ fn Track.room_between(self, before: Int, after: Int) -> (Int, Int) {
 
 // Returns the new point's index, or none if it would be too near another point or an end.
 pub fn Track.add(edit self, point: Point) -> Int? {
+  spec has_room = point_spacing <= point.place <= rail_length - point_spacing
+    and every other in old @points { (other.place - point.place).abs() >= point_spacing }
+  claim (result is not none) == has_room and @cable == old @cable
   claim if result is none { identical(self, old self) }
   claim if result is some(index) {
     @points == (old @points)[..index] + [point] + (old @points)[index..]
@@ -167,6 +170,16 @@ pub fn Track.move(edit self, index: Size, place: Int, speed: Speed) {
 
   claim @points.size == old @points.size and @points[index].speed == speed
   claim every i in 0..@points.size { i == index or @points[i] == (old @points)[i] }
+  claim @cable == old @cable
+
+  // It only stops short where it's as near to a neighbor, or an end, as it may be.
+  claim if @points[index].place > place {
+    @points[index].place == @corner(index).place + point_spacing
+  }
+
+  claim if @points[index].place < place {
+    @points[index].place == @corner(index + 2).place - point_spacing
+  }
 
   (low, high) = @room_between(index - 1, index + 1)
   @points[index] = Point { place: place.clamp(low, high), speed }
@@ -174,6 +187,8 @@ pub fn Track.move(edit self, index: Size, place: Int, speed: Speed) {
 
 pub fn Track.remove(edit self, index: Size) {
   require index < @points.size
+
+  claim @points == (old @points)[..index] + (old @points)[index + 1..] and @cable == old @cable
 
   _ = @points.remove(index)
 }
