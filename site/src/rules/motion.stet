@@ -77,15 +77,18 @@ pub type Motion { pub readonly track: Track, legs: List<Leg>, pub readonly durat
 
 pub fn Motion.new(track: Track) -> Motion {
   claim result.track == track
+  claim never panics
 
   outline = track.outline()
   var legs = List<Leg>(), duration: Elapsed = 0
   for i in 1..outline.size {
     invariant legs.size == i - 1
+    invariant duration <= 10 * outline[i - 1].place
     invariant every k, leg in legs { leg.joins(track.corner(k), track.corner(k + 1)) }
     invariant duration == if i == 1 { 0 } else { legs[i - 2].ends_at() }
 
     next = Leg(duration, outline[i - 1], outline[i])
+    prove next.duration <= 10 * next.length
     duration += next.duration
     legs.push(next)
   }

@@ -1,5 +1,6 @@
 // The figures for a design, and whether it passes each check.
 import ./boarding { Timing, is_ajar, is_beside, is_fully_open }
+import ./bodies
 import ./design { Design }
 import ./motion { Age, Motion, never_rolls_back }
 import ./survey { Reading, Survey, Tightest, cabins_an_hour }
@@ -38,6 +39,9 @@ spec fn Report.can_board(self, age: Age) -> Bool {
 
 pub fn Report.new(design: Design) -> Report {
   claim result.design == design
+
+  // Any design has a report, even one from a link. That each gap is finite is only tested.
+  claim never panics except [bodies.gap_between]
 
   motion = Motion(design.track)
   survey = Survey(design.layout, motion)

@@ -2,7 +2,7 @@
 // Every pair in the stream does just what this one does, so one pair speaks for them all.
 import ./bodies
 import ./geometry { Layout }
-import ./motion { Age, Motion, NearAge }
+import ./motion { Motion, NearAge, moves_as_drawn }
 import ./stream { longest_interval }
 import ./track { rail_length }
 
@@ -15,8 +15,11 @@ pub const interval_step = 100
 // The time between the two cabins, which may be shorter than any that the preview would run.
 type Lead = Int where 0 <= it <= longest_interval
 
+// The ages that the survey looks at are all well within these.
+type SurveyedAge = Int where -1_000_000 <= it <= 1_000_000
+
 // The gap at the moment when the second cabin is this old. `place` is halfway between the two.
-pub data Reading { age: Age, place: Int, gap: Int }
+pub data Reading { age: SurveyedAge, place: Int, gap: Int }
 
 // Cabins also pass those that are going the other way. Where that's as near as they come to any,
 // `reading` is none.
@@ -32,12 +35,12 @@ pub type Survey {
   claim every i, age in @mark_ages { age == @motion.age_at(i * mark_spacing) }
 
 // The gap between the bodies of a cabin that's this old and the one that's `lead` older.
-spec fn Survey.gap_at(self, age: Age, lead: Lead) -> Int {
+spec fn Survey.gap_at(self, age: SurveyedAge, lead: Lead) -> Int {
   bodies.gap_for_claims(@layout, @motion.place_at(age), @motion.place_at(age + lead))
 }
 
 spec fn Survey.is_true(self, reading: Reading, lead: Lead) -> Bool {
-  reading.age.abs() <= 1_000_000 and reading.gap == @gap_at(reading.age, lead)
+  reading.gap == @gap_at(reading.age, lead)
 }
 
 // Whether a pair is at least `gap` apart whenever either of them passes a 5 cm mark.
@@ -50,7 +53,7 @@ pub spec fn Survey.keeps_at_marks(self, gap: Int, lead: Lead) -> Bool {
 
 // Whether there's a moment at which a pair is less than `gap` apart.
 pub spec fn Survey.comes_within(self, gap: Int, lead: Lead) -> Bool {
-  any age in -1_000_000..=1_000_000 { @gap_at(age, lead) < gap }
+  any age: SurveyedAge { @gap_at(age, lead) < gap }
 }
 
 // It's a gap that two cabins really have, and there's none tighter at any mark, or in passing.
@@ -82,6 +85,8 @@ fn ages_at_bend(layout: Layout, motion: Motion) -> List<NearAge> {
 // it's also measured often enough that it never strays 0.5 mm from where a steady speed would put
 // it.
 fn ages_of_changing_speed(motion: Motion) -> List<NearAge> {
+  claim never panics
+
   outline = motion.track.outline()
   var ages = List<NearAge>()
   for i in 1..outline.size {
@@ -90,6 +95,8 @@ fn ages_of_changing_speed(motion: Motion) -> List<NearAge> {
 
     // In a time t, it strays by a·t² / 8.
     (begins, ends) = (motion.age_at(outline[i - 1].place), motion.age_at(outline[i].place))
+    proof moves_as_drawn(motion, i - 1, 0)
+    prove ends - begins >= 2
     step = (4000 * (ends - begins) / change).isqrt()
     for age in begins..ends by step {
       if motion.place_at(age + step) - motion.place_at(age) < mark_spacing { ages.push(age) }
@@ -99,7 +106,8 @@ fn ages_of_changing_speed(motion: Motion) -> List<NearAge> {
   ages
 }
 
-fn Survey.read(self, age: Age, lead: Lead) -> Reading {
+fn Survey.read(self, age: SurveyedAge, lead: Lead) -> Reading {
+  claim never panics except [bodies.gap_between]
   claim result.age == age and result.gap == @gap_at(age, lead)
 
   (behind, ahead) = (@motion.place_at(age), @motion.place_at(age + lead))
@@ -194,7 +202,7 @@ pub fn Survey.shortest_interval(self, clearance: Int) -> Lead {
 
 // Enough readings to draw the gap along the whole rail, in order.
 pub fn Survey.profile(self, lead: Lead) -> List<Reading> {
-  var ages = List<Age>()
+  var ages = List<SurveyedAge>()
   for i in 0..@mark_ages.size by 5 { ages.extend([@mark_ages[i], @mark_ages[i] - lead]) }
   ages.sorted().map(age => @read(age, lead))
 }
