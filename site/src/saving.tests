@@ -1,5 +1,9 @@
-import test_tabs { css, open_tab, wait }
+import json
+import random
+import test_tabs { css, open_blank_tab, open_tab, wait }
 import ./helpers { figures, load_example, open_paused }
+import ./rules/design { Design }
+import ./rules/examples { Example }
 
 with test_tabs
 
@@ -67,4 +71,125 @@ test "a link that's been cut short says so" {
   tab = open_paused(link_to_pinched_bend().first_bytes(60))
   expect figures(tab) == everyday
   expect tab.count(css(".toast[data-kind=error]")) == 1
+}
+
+// The designs here differ only in their interval. With so few, steps often come back to the same
+// one.
+table Choice | interval: Int {
+  quick      | 9000
+  usual      | 10_000
+  slow       | 12_000
+}
+
+type Step = choose(Choice) | follow_link(Choice) | undo | redo | reload
+
+data ModelTab { shown: Int, link: Int? = none, past: List<Int> = [], future: List<Int> = [] }
+
+fn opened(saved: Int?, link: Int?) -> ModelTab {
+  own = saved else 10_000
+  shown = link else own
+  ModelTab { shown, link, past: if shown == own { [] } else { [own] } }
+}
+
+// Returns whether the step changed the design, which saves it.
+fn ModelTab.take_step(edit self, step: Step, saved: Int?) -> Bool {
+  match step {
+    :follow_link(choice) => {
+      self = opened(saved, choice.interval)
+      return false
+    }
+    :reload => {
+      self = opened(saved, @link)
+      return false
+    }
+    :choose(choice) => {
+      if choice.interval == @shown { return false }
+      @past.push(@shown)
+      @future.clear()
+      @shown = choice.interval
+    }
+    :undo => {
+      earlier = @past.pop() else return false
+      @future.push(@shown)
+      @shown = earlier
+    }
+    :redo => {
+      later = @future.pop() else return false
+      @past.push(@shown)
+      @shown = later
+    }
+  }
+
+  @link = none
+  true
+}
+
+fn link_to(choice: Choice) -> Text {
+  "/?design={json.encode(Design { ..Example.everyday.design(), interval: choice.interval })}"
+}
+
+// Each step says whether it's taken in the second tab.
+fn compare_with_model(steps: [(Bool, Step)]) {
+  tabs = [open_blank_tab(), open_blank_tab()]
+  var saved: Int? = none, models = [opened(none, none), opened(none, none)]
+  for tab in tabs {
+    tab.set_frame_rate(1)
+    tab.visit("/")
+  }
+
+  for (is_second, step) in steps {
+    index = if is_second { 1 } else { 0 }
+    tab = tabs[index]
+    match step {
+      :choose(choice) => tab.type("Interval", "{choice.interval}")
+      :follow_link(choice) => tab.visit(link_to(choice))
+      :undo => tab.press("ctrl+z")
+      :redo => tab.press("ctrl+shift+z")
+      :reload => tab.reload()
+    }
+
+    wait(100ms)
+    if models[index].take_step(step, saved) and saved != models[index].shown {
+      saved = models[index].shown
+      models[1 - index] = opened(saved, none)
+    }
+
+    stored = json.try_decode<Design>(tab.stored(:local, "design") else "")
+    expect stored.map(design => Int(design.interval)) == saved
+    for i, model in models {
+      expect tabs[i].value("Interval") == "{model.shown}"
+      expect tabs[i].is_disabled("Undo") == model.past.is_empty()
+      expect tabs[i].is_disabled("Redo") == model.future.is_empty()
+    }
+  }
+}
+
+// A page takes about a second to load, so this takes a few long walks in place of many short ones.
+test "two tabs that edit, undo, reload and follow links agree with a plain model" {
+  set_time_limit(2m)
+  var rng = random.new(each(0..3))
+  compare_with_model(List.filled_by(20, _ => {
+    choice = Choice.all[rng.below(3)]
+    step: Step = match rng.below(10) {
+      0 => :follow_link(choice)
+      1 => :reload
+      2..=4 => :undo
+      5..=6 => :redo
+      else => :choose(choice)
+    }
+
+    (rng.below(4) == 0, step)
+  }))
+}
+
+test "a tab that shows a link follows another tab's save, and doesn't go back to the link" {
+  set_time_limit(2m)
+  compare_with_model([
+    (false, :follow_link(:quick)),
+    (true, :follow_link(:quick)),
+    (false, :undo),
+    (true, :reload),
+    (false, :redo),
+    (true, :undo),
+  ])
 }
