@@ -1,5 +1,5 @@
 import test_tabs { BrowserTab, css }
-import ./helpers { load_example, open_paused }
+import ./helpers { load_example, open_paused, open_with_short_platform }
 
 with test_tabs
 
@@ -50,4 +50,11 @@ test "the gap is drawn at 1.9 m on the straights, and 0.82 m in the bend" {
   expect tab.count(css(".harsh")) == 0
   load_example(tab, "Puzzle: the pinched bend")
   expect tab.count(css(".pinch.harsh")) == 1
+}
+
+test "the boarding bar stays within a short platform, and the doors that overrun it turn red" {
+  tab = open_with_short_platform()
+  expect style_of(tab, ".boarding-bar") == "left: 43.18%; width: 13.64%;"
+  expect tab.texts(css(".boarding-bar")) == ["15.0 s to board"]
+  expect tab.count(css(".opening.harsh")) == 1 and tab.count(css(".harsh")) == 1
 }

@@ -27,3 +27,12 @@ pub fn enter(tab: BrowserTab, handle: Str, field: Str, amount: Str) {
   tab.type(field, amount)
   tab.press("enter")
 }
+
+// The doors are fully open from 15.2 m to 29 m, but the doorway is only beside this platform from
+// 19 m to 25 m. In the everyday design, nothing tells open doors from boarding.
+pub fn open_with_short_platform() -> BrowserTab {
+  tab = open_paused()
+  enter(tab, "Platform start", "Place", "18.5")
+  enter(tab, "Platform end", "Place", "25.5")
+  tab
+}

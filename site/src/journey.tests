@@ -1,5 +1,5 @@
 import test_tabs { css }
-import ./helpers { load_example, open_paused }
+import ./helpers { load_example, open_paused, open_with_short_platform }
 
 with test_tabs
 
@@ -46,4 +46,16 @@ test "each cabin's trail starts when it let go, and is thick while people board"
   // Boarding goes from 15.2 m at 12.445 s to 29 m at 46.945 s.
   thick = tab.attribute(css(".trail:first-child .thick"), "d") else ""
   expect thick.starts_with("M 34.55 -12.445 ") and thick.ends_with(" 65.91 -46.945")
+}
+
+test "the timetable and the trails have boarding just while the doorway is at the platform" {
+  tab = open_with_short_platform()
+  expect tab.texts(css(".journey td")).chunks(4).map(row => row.join(", "))[2..6] == [
+    "Doors are fully open, 12.4 s, 15.2 m, 0.40 m/s",
+    "Boarding starts, 21.9 s, 19.0 m, 0.40 m/s",
+    "Boarding ends, 36.9 s, 25.0 m, 0.40 m/s",
+    "Doors start to close, 46.9 s, 29.0 m, 0.40 m/s",
+  ]
+  thick = tab.attribute(css(".trail:first-child .thick"), "d") else ""
+  expect thick.starts_with("M 43.18 -21.945 ") and thick.ends_with(" 56.82 -36.948")
 }

@@ -1,5 +1,5 @@
 import test_tabs { BrowserTab, css, open_blank_tab, open_tab, wait }
-import ./helpers { open_paused, text_of }
+import ./helpers { open_paused, open_with_short_platform, text_of }
 
 with test_tabs
 
@@ -93,4 +93,27 @@ test "both cabins of each pair that's closer than the gap that's needed are mark
   tab.type("Gap needed", "850")
   expect tab.texts(css(".cabin.too-close text")) == ["5", "6", "7"]
   expect text_of(tab, ".ruler.too-close") == "0.82 m"
+}
+
+test "a cabin whose doors are open away from the platform isn't boarding" {
+  tab = open_with_short_platform()
+
+  // Cabins 5, 6 and 7 are at 26.2 m, 22.2 m and 18.2 m.
+  expect tab.texts(css(".cabin.boarding text")) == ["6"] and tab.count(css(".walker")) == 1
+  expect tab.attribute(css(".cabin:nth-child(3 of .cabin) .doorway"), "width") == "100"
+  expect tab.count(css(".cabin:nth-child(5 of .cabin) .rider")) == 0
+}
+
+test "each size of cabin is drawn with its own body and doorway" {
+  tab = open_paused()
+  (model, sizes) = each(("small", "170 170 80"), ("large", "270 230 140"))
+  tab.type("Cabin", model)
+  (body, doorway) =
+    (css(".cabin:nth-child(4 of .cabin) .body"), css(".cabin:nth-child(4 of .cabin) .doorway"))
+  drawn = [
+    tab.attribute(body, "width"),
+    tab.attribute(body, "height"),
+    tab.attribute(doorway, "width"),
+  ]
+  expect drawn.map(size => size else "").join(" ") == sizes
 }

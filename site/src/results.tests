@@ -1,5 +1,5 @@
 import test_tabs { css, open_tab, wait }
-import ./helpers { enter, figures, load_example, open_paused, text_of }
+import ./helpers { enter, figures, load_example, open_paused, open_with_short_platform, text_of }
 
 with test_tabs
 
@@ -95,4 +95,24 @@ test "a tight gap on a straight is placed on the right one" {
   // On paper that leaves 0.72 m. The leg's time is rounded up, which costs the gap a millimeter.
   expect figures(tab)[0] == "0.71 m"
   expect text_of(tab, "#gap p").starts_with("It's on the way out")
+}
+
+test "a cabin that speeds up while people still board fails the pace check" {
+  tab = open_paused()
+  enter(tab, "Point 2", "Place", "28")
+
+  // Boarding ends 1 m into the last 16 m: √(0.4² + (5² - 0.4²) / 16) = 1.309, or a hair less.
+  expect text_of(tab, "#check-pace.bad") == "People board at 1.31 m/s. Keep it to 0.50 m/s."
+  enter(tab, "Platform end", "Place", "15")
+  expect text_of(tab, "#check-pace:not(.bad)") == "Nobody boards, so there's no pace to check."
+}
+
+test "large cabins have their own doorway and seats" {
+  tab = open_with_short_platform()
+  tab.type("Cabin", "large")
+
+  // A doorway of 1.4 m has 5.6 m of this platform. A gap of 0.5 m takes 4.44 m of the bend, or
+  // 11.1 s.
+  expect figures(tab)[1..] == ["14.0 s", "324"]
+  expect text_of(tab, "#capacity p").contains("4,860 seats")
 }
