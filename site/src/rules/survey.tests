@@ -197,3 +197,17 @@ test "a dip in the gap between two marks is found" {
   survey = Survey(Layout { radius, model }, Motion(track))
   expect survey.tightest(interval).gap - gap_by_the_millisecond(survey, interval) <= 1
 }
+
+// Homing in would hide a miss here, unless a moment elsewhere were nearly as tight.
+test "a gap that's tightest just as a cabin leaves the bend is measured there" {
+  survey =
+    Survey(Layout { radius: 2600, model: :large }, Motion(track_through(5000, [(24_800, 1000)])))
+  expect survey.closest_at_marks(2800).gap - gap_by_the_millisecond(survey, 2800) <= 1
+}
+
+// The marks alone miss this by 2 mm. Places are whole millimeters, so the gap jitters by one.
+test "homing in finds a gap that's tightest between two marks" {
+  track = track_through(6000, [(13_400, 800), (26_000, 2200)])
+  survey = Survey(Layout { radius: 4300, model: :large }, Motion(track))
+  expect survey.tightest(3700).gap - gap_by_the_millisecond(survey, 3700) <= 1
+}
