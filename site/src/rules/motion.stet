@@ -82,13 +82,10 @@ pub fn Motion.new(track: Track) -> Motion {
   outline = track.outline()
   var legs = List<Leg>(), duration: Elapsed = 0
   for i in 1..outline.size {
-    invariant legs.size == i - 1
+    // No millimeter takes more than 10 ms, which is why the duration can't overflow.
     invariant duration <= 10 * outline[i - 1].place
-    invariant every k, leg in legs { leg.joins(track.corner(k), track.corner(k + 1)) }
-    invariant duration == if i == 1 { 0 } else { legs[i - 2].ends_at() }
 
     next = Leg(duration, outline[i - 1], outline[i])
-    prove next.duration <= 10 * next.length
     duration += next.duration
     legs.push(next)
   }
@@ -119,7 +116,6 @@ pub fn Motion.age_at(self, place: NearPlace) -> NearAge {
   // The cable moves more than a millimeter each millisecond, so the answer is between these.
   var early = min(place, 0) - 1, late = @duration + max(place, 0)
   while late - early > 1 {
-    invariant -200_000 <= early < late <= 700_000
     invariant @place_at(early) < place <= @place_at(late)
 
     middle = early + (late - early) / 2
@@ -148,11 +144,9 @@ pub proof fn on_the_rail_for_its_duration(motion: Motion, age: Age) {
   claim (motion.place_at(age) >= rail_length) == (age >= motion.duration)
 
   last = motion.legs.size - 1
-  on_leg(motion, 0, 0)
   on_leg(motion, last, motion.duration - 1)
   on_leg(motion, last, motion.duration)
   short_of_the_end(motion.legs[last], motion.duration - 1)
-  if age >= 0 { never_rolls_back(motion, 0, age) } else { rail_never_rolls_back(motion, age, 0) }
   if age >= motion.duration {
     never_rolls_back(motion, motion.duration, age)
   } else {

@@ -90,7 +90,6 @@ pub fn Report.boarding_stretch(self) -> (Int, Int)? {
   period = @timing.boarding()
   if period.duration() == 0 { return none }
   (from, to) = (@motion.place_at(period.from), @motion.place_at(period.to - 1))
-  prove @can_board(period.from) and @can_board(period.to - 1)
   prove every age: Age {
     if period.has(age) { from <= @motion.place_at(age) <= to }
   } by {

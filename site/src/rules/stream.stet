@@ -52,7 +52,6 @@ pub fn Stream.cabins(self, motion: Motion, youngest: Age, too_old: Age) -> List<
   var cabins = List<Cabin>()
   for number in first..=last {
     invariant cabins.size == number - first
-    invariant every i, cabin in cabins { cabin.number == first + i }
 
     age = @now - (number - 1) * @interval
     if cabins.last() is some(ahead) {

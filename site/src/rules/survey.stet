@@ -125,7 +125,6 @@ fn Survey.closest_at_marks(self, lead: Lead) -> Reading {
   ages = @mark_ages + @extra_ages
   var best = @read(0, lead)
   for i, age in ages {
-    invariant @is_true(best, lead)
     invariant every k in 0..i {
       best.gap <= min(@gap_at(ages[k], lead), @gap_at(ages[k] - lead, lead))
     }
@@ -150,7 +149,6 @@ fn Survey.closest_near(self, start: Reading, lead: Lead) -> Reading {
 
     center = best.age
     for i in -8..9 {
-      invariant @is_true(best, lead) and best.gap <= start.gap
       invariant (best.age - center).abs() <= 512
 
       best = tighter(best, @read(center + i * step, lead))
@@ -184,10 +182,6 @@ pub fn Survey.shortest_interval(self, clearance: Int) -> Lead {
   var too_short = 0, long_enough = longest_interval
   while long_enough - too_short > interval_step {
     invariant too_short % interval_step == 0 and long_enough % interval_step == 0
-    invariant long_enough == longest_interval or @keeps_at_marks(clearance, long_enough)
-    invariant too_short == 0
-      or clearance > bodies.passing_gap(@layout)
-      or @comes_within(clearance, too_short)
 
     // The prover can find these two itself, but they say what the search keeps true.
     invariant too_short == 0 or @tightest(too_short).gap < clearance

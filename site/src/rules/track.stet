@@ -100,9 +100,6 @@ fn speed_between(from: Point, to: Point, place: Int) -> Speed {
   square = weighted.ceil_div(length)
   root = (square - 1).isqrt()
   prove every limit: u16 { (limit > root) == (limit * limit >= square) }
-  prove every limit: u16 {
-    (limit * limit >= square) == (limit * limit * length >= weighted)
-  }
 
   root + 1
 }

@@ -9,12 +9,10 @@ proof fn reaches_corner(motion: Motion, index: Size) {
     == if index == 0 { 0 } else { motion.legs[index - 1].ends_at() }
 
   if index == 0 {
-    on_the_rail_for_its_duration(motion, 0)
     on_the_rail_for_its_duration(motion, -1)
   } else {
     leg = motion.legs[index - 1]
     on_leg(motion, index - 1, leg.ends_at())
-    on_leg(motion, index - 1, leg.ends_at() - 1)
     short_of_the_end(leg, leg.ends_at() - 1)
   }
 }
@@ -29,10 +27,7 @@ proof fn near_the_formula(leg: Leg, from: Point, to: Point, time: Elapsed) {
   progress = leg.progress(time)
   whole = (from.speed + to.speed) * leg.duration
   prove progress * leg.duration <= ideal < (progress + 1) * leg.duration
-  prove gone * whole <= leg.length * progress < (gone + 1) * whole
   share_of_length(leg.length, whole, progress, gone)
-  prove 2000 * gone * leg.duration <= progress * leg.duration
-  prove (progress + 1) * leg.duration <= 2000 * (gone + 8) * leg.duration
 }
 
 // Rounding a leg's duration up adds less than 6 mm to the whole that its progress is a share of.
@@ -41,10 +36,6 @@ proof fn share_of_length(length: Int, whole: Int, progress: Int, gone: Int) {
   require gone * whole <= length * progress < (gone + 1) * whole
 
   claim 2000 * gone <= progress < 2000 * (gone + 8)
-
-  prove 2000 * length * progress <= whole * progress
-  prove (whole - 12_000) * progress <= 2000 * length * progress
-  prove (progress - 12_000) * whole < 2000 * (gone + 1) * whole
 }
 
 proof fn short_of_the_end(leg: Leg, age: Age) {
@@ -67,7 +58,6 @@ proof fn on_leg(motion: Motion, index: Size, age: Age) {
 
   claim motion.place_at(age) == motion.track.corner(index).place + motion.legs[index].covered(age)
 
-  legs_in_order(motion, 0, index)
   legs_in_order(motion, index, motion.legs.size - 1)
   first_legs_covered(motion, index, age, motion.legs.size)
 }
