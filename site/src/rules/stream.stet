@@ -67,6 +67,9 @@ pub fn Stream.cabins(self, motion: Motion, youngest: Age, too_old: Age) -> List<
 // The cabins that are on the rail, with the first to arrive first.
 pub fn Stream.inside(self, motion: Motion) -> List<Cabin> {
   claim every cabin in result { 0 <= cabin.place < rail_length }
+  claim every cabin in result {
+    cabin.age == @age_of(cabin.number) and cabin.place == motion.place_at(cabin.age)
+  }
 
   // They're just the ones that the tally counts, each of them once.
   claim result.size == @tally(motion).inside
