@@ -28,32 +28,56 @@ only been tried in Chromium. It's for exploring, and isn't a safety assessment.
 ## The rules that it keeps
 
 **Cabins leave in the order they arrived, and none is lost or doubled.** It's proved, for every
-track, that a cabin never rolls back. It's also proved that the preview's list for any moment has
-each cabin that's due exactly once, in order, with none past the one before it, and that the cabins
-counted as having left are the first that arrived. That a cabin moves at the speed you drew is only
-tested, against hand calculations and small steps added up.
+track, that a cabin never rolls back, and that the preview's list for any moment has each cabin
+that's due exactly once, in order, with none past the one before it. It's proved that a cabin is
+counted as inside just while it's on the rail, and as having left once it's at the end. Those that
+have left are the first that arrived. As the clock runs on, every cabin leaves, and none comes back.
+The clock itself is only tested.
 
-**Boarding time counts only while the doors are fully open beside the platform.** It's proved that a
-millisecond counts just when the doors have had their whole opening time, haven't started to close,
-and have the whole doorway within the platform. It's also proved that doors are never ajar away from
-the platform without failing their check.
+**A cabin moves as you drew it.** It's proved that from each point to the next, it takes as long as
+a steady change of speed would, rounded up to the millisecond, and is never 8 mm from where that
+would put it. That the chart's curve shows those speeds is only tested.
 
-**Gaps are measured between cabin bodies, including around the bend.** This is only tested, since it
-rests on trigonometry. The gap between two bodies is compared with formulas, and with a search along
-both outlines. The tightest gap is measured whenever either cabin of a pair passes a 5 cm mark, and
-is then refined. Tests find it within 5 mm of measuring every pair in the preview, and of measuring
-every millisecond.
+**Boarding time counts only while the doors are fully open beside the platform.** It's proved of the
+reported figure, with the design's own track, doors, platform and size of doorway. A millisecond
+counts just when the doors have had their whole opening time, haven't started to close, and have the
+whole doorway within the platform. It's also proved that the doors' check fails if they're ever ajar
+away from the platform, and only fails if they're away from it as they start or finish moving.
 
-**The most cabins an hour keeps the gap that you need.** It's proved that, by the page's measure of
-the gap, the interval behind this figure keeps it and a tenth of a second less doesn't, unless that
-interval is at an end of the search, which goes from 0.1 s to 60 s. It's only tested that 60 s is
-always enough, and that every longer interval keeps the gap too and no shorter one does.
+**The pace and comfort checks go by the track.** It's proved that the pace passes just when the
+track keeps to its limit over the whole stretch where people board, and comfort just when every
+change of speed keeps to its limit.
+
+**Gaps are measured between cabin bodies, including around the bend.** The gap between two bodies is
+only tested, since it rests on trigonometry. It's compared with formulas for each size of cabin, and
+with a search along both outlines. It's also only tested that a cabin is nearest to the next one, or
+to one that passes the other way. Given that measure, these are proved:
+
+- The tightest gap is one that a cabin and the next really have at some moment, or else that of
+  cabins that pass. None is tighter at any moment when either of a pair passes a 5 cm mark.
+- The gap's check passes just when that figure is at least the gap that you need.
+- The plan marks a cabin just when it's too close to the one ahead or the one behind, and its ruler
+  is on the tightest of those pairs.
+
+Between the marks, the tightest gap is only tested. It's also measured at the bend's ends and where
+a slow cabin changes speed, and is then refined. Tests find it within 5 mm of measuring every pair
+in the preview, and of measuring every millisecond.
+
+**The most cabins an hour keeps the gap that you need.** With the same measure, it's proved that the
+interval behind this figure keeps the gap at every mark, unless it's 60 s, where the search ends.
+With a tenth of a second less, two cabins are too close at some moment, unless that leaves no
+interval at all. It's only tested that 60 s is always enough, and that every longer interval keeps
+the gap too and no shorter one does.
 
 **A track starts and ends at the cable's speed, never stops, and has its points in order.** That's
-proved of every track, including one from a link or from storage, which is refused otherwise.
+proved of every track that the page makes or edits. One from a link or from storage is checked as
+it's read, and refused otherwise. It's also proved that setting a handle's place or speed changes no
+other part of the design.
 
-All else is only tested: passing a design to these rules, what the page draws and says, dragging,
-undo, saving and links. The proofs say nothing about a call that panics.
+All else is only tested: passing the design on the screen to these rules, each cabin's dimensions,
+what the page draws and says, dragging, undo, saving and links. The last three are compared with a
+plain model, in two tabs. The proofs say nothing about a call that panics, but it's proved that
+making a design's report can only panic if a gap isn't a finite number.
 
 ## What the brief left open
 
@@ -67,16 +91,18 @@ undo, saving and links. The proofs say nothing about a call that panics.
 - Only the gap limits the most cabins an hour, since the interval doesn't change the other checks.
   The preview runs intervals from 2 s to 60 s.
 - The limits of 0.5 m/s while boarding and 1.5 m/s² are rules of thumb.
-- The rules count whole millimeters and milliseconds, and figures are rounded toward caution. So a
-  gap that's exactly 0.72 m on paper can show as 0.71 m.
+- The rules count whole millimeters and milliseconds, and a gap is taken to the nearest millimeter.
+  From there, the results are rounded toward caution. So a gap that's exactly 0.72 m on paper can
+  show as 0.71 m.
 - An edit redraws the stream as if it had always followed the new design.
 - The passengers only illustrate the boarding time.
 
 ## The code
 
 site/src/rules has the rules and their claims, with no page in them. Read `track`, `motion` and
-`stream` first, then `bodies`, `survey` and `boarding`. site/src/editor.stet and playback.stet hold
-the state, and site/src/views draws it. The page tests are in site/src.
+`stream` first, then `bodies`, `survey`, `boarding` and `report`, which ties them to a design.
+site/src/editor.stet and playback.stet hold the state, and site/src/views draws it. The page tests
+are in site/src.
 
 It uses Stet's look, icons, menus, dialog, toasts, tooltips, shortcuts, extra/undo and
 extra/data_table. These parts were left:
