@@ -102,7 +102,20 @@ fn Motion.on_rail(self, age: Age) -> Int {
   claim result == @legs.sum(leg => Int(leg.covered(age)))
 
   var covered = 0
-  for leg in @legs { covered += leg.covered(age) }
+  for i, leg in @legs {
+    if age <= leg.begins_at {
+      // The cabin hasn't reached this leg, so it hasn't reached any later one.
+      prove every later in i..@legs.size { @legs[later].covered(age) == 0 } by {
+        legs_in_order(self, i, later)
+      }
+
+      proof sum_join(@legs[..i], @legs[i..], other => Int(other.covered(age)))
+      break
+    }
+
+    covered += leg.covered(age)
+  }
+
   covered
 }
 
