@@ -121,3 +121,21 @@ test "a second finger doesn't take over, and an interrupted touch changes nothin
   tab.cancel_touch()
   expect reading(tab, "Point 1") == "12.0 m, 0.40 m/s" and tab.is_disabled("Undo")
 }
+
+test "a typed number is kept when another handle is clicked" {
+  tab = open_wide()
+  tab.click("Point 2")
+  tab.type("Speed", "0.6")
+  tab.click("Point 1")
+  expect reading(tab, "Point 2") == "32.0 m, 0.60 m/s"
+}
+
+test "a handle can be dragged straight after typing its speed" {
+  tab = open_wide()
+  tab.click("Point 2")
+  tab.type("Speed", "0.45")
+  press_at(tab, 32.0, 0.4)
+  point_at(tab, 35.0, 0.4)
+  tab.pointer_up()
+  expect reading(tab, "Point 2") == "35.0 m, 0.45 m/s"
+}
