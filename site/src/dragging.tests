@@ -139,3 +139,46 @@ test "a handle can be dragged straight after typing its speed" {
   tab.pointer_up()
   expect reading(tab, "Point 2") == "35.0 m, 0.45 m/s"
 }
+
+// Types a speed for the second point, and then drags whatever is at a place on the chart. Returns
+// every handle's reading after that, and after each of two undos.
+fn type_and_drag(place: F64, speed: F64, by_finger: Bool, presses_enter: Bool) -> List<Text> {
+  tab = open_blank_tab(browser: "{presses_enter}")
+  if by_finger { tab.add_touch_screen() }
+  tab.resize(1440, 1000)
+  tab.visit("/")
+  tab.click("Pause")
+  tab.focus("Point 2")
+  tab.type("Speed", "0.42")
+  if presses_enter { tab.press("enter") }
+  if by_finger {
+    (from, to) = (pixel(tab, place, speed), pixel(tab, place + 1.0, speed + 0.3))
+    tab.finger_down(css("#speed-lane"), from.0, from.1)
+    tab.finger_move(css("#speed-lane"), to.0, to.1)
+    tab.finger_up()
+  } else {
+    press_at(tab, place, speed)
+    point_at(tab, place + 1.0, speed + 0.3)
+    tab.pointer_up()
+  }
+
+  var readings = List<Text>()
+  for _ in 0..3 {
+    readings.push(reading(tab, "Cable in"))
+    for i in 1..=tab.count(css(".knob.point")) { readings.push(reading(tab, "Point {i}")) }
+    tab.press_in("Doors open", "ctrl+z")
+  }
+
+  readings
+}
+
+// The places are the cable, another point, the curve before the point, the point, and the curve
+// after it.
+test "any press on the chart enters a typed number first, just as Enter does" {
+  set_time_limit(2m)
+  (place, speed) = each((0.0, 5.0), (12.0, 0.4), (16.0, 0.4), (32.0, 0.4), (38.0, 3.55))
+  by_finger = each(false, true)
+  entered = type_and_drag(place, speed, by_finger, true)
+  expect entered.has("32.0 m, 0.42 m/s")
+  expect type_and_drag(place, speed, by_finger, false) == entered
+}
