@@ -1,4 +1,5 @@
 // Moving the chart's handles with a pointer.
+import browser
 import page
 import ../editor
 import ../rules/design { Handle }
@@ -58,8 +59,17 @@ fn hold(handle: Handle, event: PointerEvent) {
   }
 }
 
+// A press comes before the focus moves, so a number that's being typed hasn't been entered yet. Its
+// field has to say so before another selection removes it. No input comes during this wait.
+fn finish_typing() {
+  field = document.query_selector(".inspector input:focus") else return
+  field.blur()
+  await next_draw()
+}
+
 pub fn grab(handle: Handle, event: PointerEvent) {
   if not can_start(event) { return }
+  await finish_typing()
   editor.settle()
   editor.select(handle)
   hold(handle, event)
@@ -68,6 +78,7 @@ pub fn grab(handle: Handle, event: PointerEvent) {
 // Adds a point on the curve, and picks it up.
 pub fn draw_point(event: PointerEvent) {
   if not can_start(event) { return }
+  await finish_typing()
   ((x, _), _) = locate(event) else return
   place = scales.place_at(x)
   speed = scales.round_speed(editor.design.track.speed_at(place))

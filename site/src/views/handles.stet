@@ -83,7 +83,7 @@ pub view Knob(handle: Handle) {
     aria-description={reading_of(handle)}
     style.left="{@x}%"
     style.top="{@y}%"
-    on.pointerdown={dragging.grab(handle, event)}
+    on.pointerdown={await dragging.grab(handle, event)}
     on.pointermove={}
     on.focus={editor.select(handle)}
     on.keydown={press(handle, event)}

@@ -41,7 +41,7 @@ pub view SpeedLane() {
       <path
         class="reach"
         d="M {@curve}"
-        on.pointerdown={dragging.draw_point(event)}
+        on.pointerdown={await dragging.draw_point(event)}
         on.pointermove={}
       />
     </Drawing>
