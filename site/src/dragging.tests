@@ -9,6 +9,15 @@ fn open_wide() -> BrowserTab {
   tab
 }
 
+fn open_with_touch_screen() -> BrowserTab {
+  tab = open_blank_tab()
+  tab.add_touch_screen()
+  tab.resize(1440, 1000)
+  tab.visit("/")
+  tab.click("Pause")
+  tab
+}
+
 // The pixel of the speed lane that's at this many meters, and meters a second.
 fn pixel(tab: BrowserTab, place: F64, speed: F64) -> (F64, F64) {
   lane = tab.bounding_box(css("#speed-lane"))
@@ -105,11 +114,7 @@ test "Escape puts back a drag, and lets go" {
 }
 
 test "a second finger doesn't take over, and an interrupted touch changes nothing" {
-  tab = open_blank_tab()
-  tab.add_touch_screen()
-  tab.resize(1440, 1000)
-  tab.visit("/")
-  tab.click("Pause")
+  tab = open_with_touch_screen()
   lane = css("#speed-lane")
   (first, second, target) = (pixel(tab, 12.0, 0.4), pixel(tab, 32.0, 0.4), pixel(tab, 10.0, 0.3))
   tab.finger_down(lane, first.0, first.1)
@@ -141,13 +146,14 @@ test "a handle can be dragged straight after typing its speed" {
 }
 
 // Types a speed for the second point, and then drags whatever is at a place on the chart. Returns
-// every handle's reading after that, and after each of two undos.
-fn type_and_drag(place: F64, speed: F64, by_finger: Bool, presses_enter: Bool) -> List<Text> {
-  tab = open_blank_tab(browser: "{presses_enter}")
-  if by_finger { tab.add_touch_screen() }
-  tab.resize(1440, 1000)
-  tab.visit("/")
-  tab.click("Pause")
+// the track's readings after that, and after each of the two undos that put the design back.
+fn type_and_drag(
+  tab: BrowserTab,
+  place: F64,
+  speed: F64,
+  by_finger: Bool,
+  presses_enter: Bool,
+) -> List<Text> {
   tab.focus("Point 2")
   tab.type("Speed", "0.42")
   if presses_enter { tab.press("enter") }
@@ -178,7 +184,8 @@ test "any press on the chart enters a typed number first, just as Enter does" {
   set_time_limit(2m)
   (place, speed) = each((0.0, 5.0), (12.0, 0.4), (16.0, 0.4), (32.0, 0.4), (38.0, 3.55))
   by_finger = each(false, true)
-  entered = type_and_drag(place, speed, by_finger, true)
+  tab = open_with_touch_screen()
+  entered = type_and_drag(tab, place, speed, by_finger, true)
   expect entered.has("32.0 m, 0.42 m/s")
-  expect type_and_drag(place, speed, by_finger, false) == entered
+  expect type_and_drag(tab, place, speed, by_finger, false) == entered
 }
