@@ -88,3 +88,12 @@ test "the page's keys do what the help says" {
   tab.press("escape")
   expect tab.count(css("dialog")) == 0
 }
+
+test "the cable's speed can be typed with only a keyboard" {
+  tab = open_paused()
+  tab.press_in("Cable in", "enter")
+  expect tab.is_focused("Speed")
+  tab.type("Speed", "5.23")
+  tab.press("enter")
+  expect reading(tab, "Cable out") == "5.23 m/s"
+}
