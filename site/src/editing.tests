@@ -1,5 +1,7 @@
 import test_tabs { css, open_tab }
 import ./helpers { figures, open_paused, reading, text_of }
+import ./rules/examples { Example }
+import ./views/handles { name_of }
 
 with test_tabs
 
@@ -96,4 +98,29 @@ test "the cable's speed can be typed with only a keyboard" {
   tab.type("Speed", "5.23")
   tab.press("enter")
   expect reading(tab, "Cable out") == "5.23 m/s"
+}
+
+test "a key leads from every handle to all of its own fields" {
+  set_time_limit(2m)
+  tab = open_paused()
+  for handle in Example.everyday.design().track_handles()
+      + [:doors_open, :doors_close, :platform_start, :platform_end] {
+    for key in ["enter", "space"] {
+      tab.press_in(name_of(handle), key)
+      for field in 1..=tab.count(css(".inspector input")) {
+        expect text_of(tab, ".inspector strong") == name_of(handle)
+        expect tab.is_focused(css(".inspector label:nth-of-type({field}) input"))
+        tab.press("tab")
+      }
+    }
+  }
+}
+
+test "a handle that has the focus leads to its fields after an undo has unselected it" {
+  tab = open_paused()
+  tab.click("Add a point")
+  tab.press("ctrl+z")
+  expect tab.is_focused("Point 2") and tab.count(css(".inspector input")) == 0
+  tab.press("enter")
+  expect tab.is_focused("Place") and tab.value("Place") == "32"
 }
