@@ -18,8 +18,8 @@ only been tried in Chromium. It's for exploring, and isn't a safety assessment.
 - **Draw the track.** Drag a point, or press on the curve to add one. The pill on a level stretch
   moves all of it, and the squares at the ends set the cable's speed.
 - **Place the doors and the platform** by the handles under the curve.
-- **Be exact.** A selected handle has number fields, and the arrow keys move it. Escape puts back a
-  drag, and every change can be undone.
+- **Be exact.** A selected handle has number fields, which Enter goes to, and the arrow keys move
+  it. Escape puts back a drag, and every change can be undone.
 - **Watch.** "Show me" pauses on the tightest gap, and the timetable pauses on any other moment.
 - **Start from an example.** Two of them are puzzles to mend.
 - **Keep and share.** The design is saved in the browser, and is the same in every tab. A copied

@@ -70,6 +70,12 @@ fn press(handle: Handle, event: KeyEvent) {
   event.prevent_default()
 }
 
+// Tab would select each handle on its way to the fields, so pressing a handle by a key goes there.
+fn go_to_fields(handle: Handle) {
+  editor.select(handle)
+  Window.focus(if handle.can_slide() { "place-field" } else { "speed-field" })
+}
+
 pub view Knob(handle: Handle) {
   live x = x_of(editor.design.place_of(handle) else 0)
   live y = editor.design.speed_of(handle).map(speed => y_of(F64(speed))) else 50.0
@@ -86,6 +92,7 @@ pub view Knob(handle: Handle) {
     on.pointerdown={await dragging.grab(handle, event)}
     on.pointermove={}
     on.focus={editor.select(handle)}
+    on.click={if event.click_count == 0 { go_to_fields(handle) }}
     on.keydown={press(handle, event)}
   >
     if @is_selected { <span class="reading">{reading_of(handle)}</span> }

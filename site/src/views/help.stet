@@ -30,7 +30,8 @@ pub view Help() {
     </dl>
     <h3>"Keys"</h3>
     <p>
-      "Tab to a handle and move it with the arrows, or ten times as far with Shift. Delete removes a point."
+      "Tab to a handle and move it with the arrows, or ten times as far with Shift. "
+      "Enter goes to its number fields, and Delete removes a point."
     </p>
     <shortcuts.Sheet commands={commands.all}/>
     <footer><button class="primary" on.click={commands.close_help()}>"Close"</button></footer>

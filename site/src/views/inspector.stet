@@ -24,6 +24,7 @@ view Fields(handle: Handle) {
   if handle.can_slide() and editor.design.place_of(handle) is some(place) {
     <label class="input">
       <input
+        id="place-field"
         aria-label="Place"
         inputmode="decimal"
         value={F64(place) / 1000.0}
@@ -35,6 +36,7 @@ view Fields(handle: Handle) {
   if editor.design.speed_of(handle) is some(speed) {
     <label class="input">
       <input
+        id="speed-field"
         aria-label="Speed"
         inputmode="decimal"
         value={F64(speed) / 1000.0}
