@@ -1,4 +1,4 @@
-import test_tabs { css }
+import test_tabs { css, open_blank_tab }
 import ./helpers { figures, open_paused, text_of }
 
 with test_tabs
@@ -49,4 +49,29 @@ test "the limits decide what passes, and each change is one step to undo" {
   tab.click("Undo")
   expect tab.texts(css(".figure.bad h3")) == ["Tightest gap"]
   expect tab.value("Boarding needed") == "25000"
+}
+
+test "Escape puts back a slider's drag, and lets go" {
+  tab = open_paused()
+  tab.point_at("Interval", 100.0, 8.0)
+  tab.pointer_down()
+  expect tab.value("Interval") != "10000"
+  tab.press("escape")
+  tab.point_at("Interval", 103.0, 8.0)
+  tab.pointer_up()
+  expect tab.value("Interval") == "10000" and tab.is_disabled("Undo")
+}
+
+test "an interrupted touch on a slider doesn't leave an unsaved design on the screen" {
+  tab = open_blank_tab()
+  tab.add_touch_screen()
+  tab.visit("/")
+  tab.click("Pause")
+  tab.finger_down("Interval", 80.0, 8.0)
+  tab.finger_move("Interval", 110.0, 8.0)
+  expect tab.value("Interval") != "10000"
+  tab.cancel_touch()
+  shown = figures(tab)
+  tab.reload()
+  expect figures(tab) == shown
 }
