@@ -189,3 +189,35 @@ test "any press on the chart enters a typed number first, just as Enter does" {
   expect entered.has("32.0 m, 0.42 m/s")
   expect type_and_drag(tab, place, speed, by_finger, false) == entered
 }
+
+type CallOff = escape | undo | interruption
+
+fn design_shown(tab: BrowserTab) -> List<Text> { figures(tab) + tab.texts(css(".amount")) }
+
+test "any drag that's called off changes nothing, and its control then works again" {
+  set_time_limit(2m)
+  control = each("Point 1", "Doors open", "Interval", "Boarding needed")
+  tab = open_with_touch_screen()
+  before = design_shown(tab)
+  for how in CallOff.all {
+    if how == :interruption {
+      tab.finger_down(control, 10.0, 10.0)
+      tab.finger_move(control, 110.0, 10.0)
+      expect design_shown(tab) != before
+      tab.cancel_touch()
+    } else {
+      tab.point_at(control, 10.0, 10.0)
+      tab.pointer_down()
+      tab.point_at(control, 110.0, 10.0)
+      expect design_shown(tab) != before
+      tab.press(if how == :escape { "escape" } else { "ctrl+z" })
+      tab.point_at(control, 120.0, 10.0)
+      tab.pointer_up()
+    }
+
+    expect design_shown(tab) == before and tab.is_disabled("Undo")
+    tab.press_in(control, if control == "Point 1" { "up" } else { "right" })
+    expect design_shown(tab) != before
+    tab.press("ctrl+z")
+  }
+}
