@@ -71,7 +71,20 @@ pub view Settings() {
 
 // The whole of a drag is one step to undo.
 view Slider(setting: Setting) {
+  // The gesture in which a pointer took hold. The browser drags on after Escape has ended that.
+  var held_in: Int? = none
+  live is_called_off = @held_in is some(gesture) and gesture != editor.gestures_ended
   live amount = setting.amount(editor.design)
+
+  fn let_go() {
+    @held_in = none
+    editor.settle()
+  }
+
+  fn interrupt() {
+    if @held_in == editor.gestures_ended { editor.cancel() }
+    @held_in = none
+  }
 
   <div class="setting">
     <label for="setting-{setting.name}">{setting.label}</label>
@@ -83,8 +96,11 @@ view Slider(setting: Setting) {
       step={setting.step}
       value={@amount}
       aria-valuetext={setting.describe(@amount)}
-      on.input={editor.adjust(design => setting.set(edit design, value))}
-      on.change={editor.settle()}
+      on.pointerdown={if event.button == 0 { @held_in = editor.gestures_ended }}
+      on.input={if not @is_called_off { editor.adjust(design => setting.set(edit design, value)) }}
+      on.change={let_go()}
+      on.pointerup={let_go()}
+      on.pointercancel={interrupt()}
     />
     <span class="amount">{setting.describe(@amount)}</span>
   </div>
