@@ -73,6 +73,15 @@ test "a link that's been cut short says so" {
   expect tab.count(css(".toast[data-kind=error]")) == 1
 }
 
+test "one's own design outlasts a look at an example and a reload" {
+  tab = open_paused()
+  tab.type("Interval", "9000")
+  load_example(tab, "Puzzle: the pinched bend")
+  tab.reload()
+  load_example(tab, "Your design 1")
+  expect figures(tab) == ["0.52 m", "34.5 s", "400"]
+}
+
 // The designs here differ only in their interval. With so few, steps often come back to the same
 // one.
 table Choice | interval: Int {
