@@ -202,3 +202,40 @@ test "a tab that shows a link follows another tab's save, and doesn't go back to
     (true, :undo),
   ])
 }
+
+type Replacement = example | changed_link | redone_link | earlier_design
+
+test "whatever replaces one's own design, it can be brought back once Undo has forgotten it" {
+  set_time_limit(2m)
+  (first, second) = (open_paused(), open_paused())
+  var made = List<Text>()
+  for i, replacement in Replacement.all {
+    made.push("{20_000 + 1000 * i}")
+    first.type("Interval", made[i])
+    wait(100ms)
+    match replacement {
+      :example => load_example(second, "Rush hour")
+      :changed_link => {
+        second.visit(link_to(:quick))
+        second.type("Door movement", "2000")
+      }
+      :redone_link => {
+        second.visit(link_to(:slow))
+        second.press("ctrl+z")
+        second.press("ctrl+shift+z")
+      }
+      :earlier_design => load_example(second, "Your design 1")
+    }
+
+    wait(100ms)
+    expect first.value("Interval") != made[i] and first.is_disabled("Undo")
+  }
+
+  second.close()
+  first.reload()
+  first.click("Pause")
+  for i, interval in made {
+    load_example(first, "Your design {i + 1}")
+    expect first.value("Interval") == interval
+  }
+}
