@@ -24,6 +24,8 @@ only been tried in Chromium. It's for exploring, and isn't a safety assessment.
 - **Start from an example.** Two of them are puzzles to mend.
 - **Keep and share.** The design is saved in the browser, and is the same in every tab. A copied
   link holds the whole design. Opening one only replaces your saved design once you change it.
+- **Go back to an earlier design.** When you open an example or a link, the design that you had is
+  kept at the foot of the Examples menu.
 
 ## The rules that it keeps
 

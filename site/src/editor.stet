@@ -9,10 +9,14 @@ import widgets/toasts
 import ./rules/design { Design, Handle }
 import ./rules/examples { Example }
 import ./rules/report { Report }
+import ./rules/shelf { Shelf }
 import ./rules/track { Point }
 
 live saved =
   storage.slot("design", Example.everyday.design(), on.outside_change: follow_other_tab())
+
+live shelf = storage.slot("shelf", Shelf())
+pub live kept_designs = @shelf.value.designs
 
 pub var design = @saved.value
 pub live report = Report(@design)
@@ -66,7 +70,15 @@ pub fn apply(change: fn(edit Design)) {
   settle()
 }
 
+// Undo doesn't outlast the tab, so it can't be all that holds a design that's being replaced.
+fn keep_own_design() {
+  own = @saved.value
+  @shelf.change(it => it.keep(own))
+}
+
 pub fn load(other: Design) {
+  settle()
+  keep_own_design()
   apply(it => it = other)
   @chosen = none
 }
@@ -121,7 +133,8 @@ task open_link {
   }
 
   if shared == @design { return }
+  keep_own_design()
   @history.record(@design)
   replace_with(shared)
-  toasts.show("This is a shared design. Undo brings back your own.")
+  toasts.show("This is a shared design. Undo brings back your own, and so does Examples.")
 }

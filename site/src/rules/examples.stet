@@ -61,3 +61,5 @@ pub fn Example.design(self) -> Design {
     }
   }
 }
+
+pub const designs: List<Design> = Example.all.map(example => example.design())

@@ -5,7 +5,9 @@ import widgets/menus
 import widgets/toasts
 import ../commands
 import ../editor
+import ../rules/design { Design }
 import ../rules/examples { Example }
+import ./units { time_text }
 
 action copy_link() {
   skip if running
@@ -18,6 +20,11 @@ action copy_link() {
   }
 }
 
+fn summary_of(design: Design) -> Text {
+  points = design.track.points.size.with_noun("point", "points")
+  "{points}, {design.layout.model.seats} seats, one every {time_text(design.interval)}"
+}
+
 pub view Toolbar() {
   <div class="row end toolbar">
     <menus.Menu>
@@ -25,6 +32,12 @@ pub view Toolbar() {
       for example in Example.all {
         <menus.MenuItem aria-label={example.title} on.click={editor.load(example.design())}>
           <span class="example">{example.title} <small>{example.summary}</small></span>
+        </menus.MenuItem>
+      }
+      for i, design in editor.kept_designs key i {
+        title = "Your design {i + 1}"
+        <menus.MenuItem aria-label={title} on.click={editor.load(design)}>
+          <span class="example">{title} <small>{summary_of(design)}</small></span>
         </menus.MenuItem>
       }
     </menus.Menu>
