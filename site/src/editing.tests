@@ -1,5 +1,5 @@
 import test_tabs { css, open_tab }
-import ./helpers { figures, open_paused, reading, text_of }
+import ./helpers { enter, figures, open_paused, reading, text_of }
 import ./rules/examples { Example }
 import ./views/handles { name_of }
 
@@ -123,4 +123,12 @@ test "a handle that has the focus leads to its fields after an undo has unselect
   expect tab.is_focused("Point 2") and tab.count(css(".inspector input")) == 0
   tab.press("enter")
   expect tab.is_focused("Place") and tab.value("Place") == "32"
+}
+
+test "Shift+Down takes back Shift+Up across 1 m/s" {
+  tab = open_paused()
+  enter(tab, "Point 1", "Speed", "0.95")
+  tab.press_in("Point 1", "shift+up")
+  tab.press("shift+down")
+  expect reading(tab, "Point 1") == "12.0 m, 0.95 m/s"
 }
