@@ -132,3 +132,18 @@ test "Shift+Down takes back Shift+Up across 1 m/s" {
   tab.press("shift+down")
   expect reading(tab, "Point 1") == "12.0 m, 0.95 m/s"
 }
+
+test "with Shift, an arrow goes as far as ten presses without it" {
+  set_time_limit(2m)
+  tab = open_paused()
+  for speed in ["0.15", "0.95", "1", "1.02", "1.2", "5.8"] {
+    for key in ["up", "down"] {
+      enter(tab, "Point 1", "Speed", speed)
+      for _ in 0..10 { tab.press_in("Point 1", key) }
+      one_by_one = reading(tab, "Point 1")
+      enter(tab, "Point 1", "Speed", speed)
+      tab.press_in("Point 1", "shift+{key}")
+      expect reading(tab, "Point 1") == one_by_one
+    }
+  }
+}
