@@ -48,11 +48,14 @@ fn slide(handle: Handle, steps: Int) {
 }
 
 fn speed_up(handle: Handle, steps: Int) {
-  speed = editor.design.speed_of(handle) else return
+  var speed = editor.design.speed_of(handle) else return
 
-  // The step is that of the speeds being entered, so that Down takes back what Up did.
-  step = speed_step(if steps > 0 { speed } else { speed - 1 })
-  editor.apply(design => design.set_speed(handle, speed + steps * step))
+  // Each step is that of the speeds being entered, so that Down takes back what Up did.
+  for _ in 0..steps.abs() {
+    speed += if steps > 0 { speed_step(speed) } else { -speed_step(speed - 1) }
+  }
+
+  editor.apply(design => design.set_speed(handle, speed))
 }
 
 fn press(handle: Handle, event: KeyEvent) {
