@@ -13,6 +13,19 @@ only been tried in Chromium. It's for exploring, and isn't a safety assessment.
     stet test --thorough --scripts
     stet release                      # writes the site to site/dist
 
+## Questions for the owner
+
+- **Should moving doors have a speed limit?** The pace only counts while the doors are fully open.
+  With a platform that runs to the exit, every check passes with them still closing at 4.5 m/s.
+- **Should comfort include the bend?** It only counts changes of speed. Taking the 3 m bend at
+  4.5 m/s passes, though that pulls sideways at nearly 7 m/s².
+- **Should the most cabins an hour stop at 1,800, or need the other checks to pass?** Only the gap
+  limits it. A track that never slows reports 4,500, though nobody can board it and the preview
+  can't run an interval under 2 s.
+- **Is a millimeter close enough?** A design that only just passes can be 1 mm short of its gap
+  between two marks, and the plan then marks those cabins for that moment. Measuring every
+  millisecond would end that, and slow each edit.
+
 ## Using it
 
 - **Draw the track.** Drag a point, or press on the curve to add one. The pill on a level stretch
@@ -76,10 +89,15 @@ proved of every track that the page makes or edits. One from a link or from stor
 it's read, and refused otherwise. It's also proved that setting a handle's place or speed changes no
 other part of the design.
 
-All else is only tested: passing the design on the screen to these rules, each cabin's dimensions,
-what the page draws and says, dragging, undo, saving and links. The last three are compared with a
-plain model, in two tabs. The proofs say nothing about a call that panics, but it's proved that
-making a design's report can only panic if a gap isn't a finite number.
+**An example or a link never costs you your own design.** It's proved that a design that's given to
+the list of kept ones is then in it, unless it's an example, and that none is ever dropped. That the
+page gives it each design in time, and saves the list, is only tested.
+
+All else is only tested: that a handle goes where it's sent, passing the design on the screen to
+these rules, each cabin's dimensions, what the page draws and says, dragging, undo, saving and
+links. The last three are compared with a plain model, in two tabs. The proofs say nothing about a
+call that panics, but it's proved that making a design's report can only panic if a gap isn't a
+finite number.
 
 ## What the brief left open
 
@@ -90,13 +108,15 @@ making a design's report can only panic if a gap isn't a finite number.
   opening, they turn back. The doorway and the platform are both measured along the rail.
 - The tightest gap includes cabins that pass in opposite directions.
 - Cabins that would crash are drawn overlapping, in red, and carry on.
-- Only the gap limits the most cabins an hour, since the interval doesn't change the other checks.
-  The preview runs intervals from 2 s to 60 s.
+- The preview runs intervals from 2 s to 60 s.
 - The limits of 0.5 m/s while boarding and 1.5 m/s² are rules of thumb.
 - The rules count whole millimeters and milliseconds, and a gap is taken to the nearest millimeter.
   From there, the results are rounded toward caution. So a gap that's exactly 0.72 m on paper can
-  show as 0.71 m.
+  show as 0.71 m. The counting itself can make the boarding time a few hundredths of a second longer
+  than on paper.
 - An edit redraws the stream as if it had always followed the new design.
+- Kept designs can't be renamed or removed. A saved design that can't be read gives way to the
+  everyday one without a message, though its text stays in the browser's storage.
 - The passengers only illustrate the boarding time.
 
 ## The code

@@ -6,7 +6,7 @@ import ./rules/stream { Stream }
 pub const rates = [1, 2, 4, 8]
 
 // The clock counts intervals and not seconds, so that the cabins keep their numbers when the
-// interval changes. It starts late enough for the station to be full.
+// interval changes. It starts with nine cabins in, which fills most stations.
 var intervals_passed = 8.0
 
 pub var is_playing = not Window.matches_media("(prefers-reduced-motion: reduce)")
