@@ -40,3 +40,21 @@ test "a level stretch has a handle, which moves both of its points" {
   design.set_speed(:point(1), 310)
   expect design.track_handles() == [:cable_in, :point(0), :point(1), :cable_out]
 }
+
+test "a link with any one character damaged is refused, or holds a design that keeps its rules" {
+  sample = json.encode(Example.step_free.design())
+  var accepted = 0
+  for at in 0..sample.size {
+    for damage in ["", "0", "9", "99", "-", ".", "e", ",", "]", "\""] {
+      text = concat([sample.bytes[..at], damage, sample.bytes[at + 1..]]).utf8_lossy()
+      design = json.try_decode<Design>(text) else continue
+      accepted += 1
+      expect Track(design.track.cable, design.track.points) == design.track
+      expect design.track.points.all(point => point.speed >= 100)
+      expect design.doors.open_at < design.doors.close_at
+      expect design.platform.start < design.platform.end
+    }
+  }
+
+  expect accepted > 0
+}
