@@ -13,19 +13,6 @@ only been tried in Chromium. It's for exploring, and isn't a safety assessment.
     stet test --thorough --scripts
     stet release                      # writes the site to site/dist
 
-## Questions for the owner
-
-- **Should moving doors have a speed limit?** The pace only counts while the doors are fully open.
-  With a platform that runs to the exit, every check passes with them still closing at 4.5 m/s.
-- **Should comfort include the bend?** It only counts changes of speed. Taking the 3 m bend at
-  4.5 m/s passes, though that pulls sideways at nearly 7 m/s².
-- **Should the most cabins an hour stop at 1,800, or need the other checks to pass?** Only the gap
-  limits it. A track that never slows reports 4,500, though nobody can board it and the preview
-  can't run an interval under 2 s.
-- **Is a millimeter close enough?** A design that only just passes can be 1 mm short of its gap
-  between two marks, and the plan then marks those cabins for that moment. Measuring every
-  millisecond would end that, and slow each edit.
-
 ## Using it
 
 - **Draw the track.** Drag a point, or press on the curve to add one. The pill on a level stretch
@@ -33,12 +20,35 @@ only been tried in Chromium. It's for exploring, and isn't a safety assessment.
 - **Place the doors and the platform** by the handles under the curve.
 - **Be exact.** A selected handle has number fields, which Enter goes to, and the arrow keys move
   it. Escape puts back a drag, and every change can be undone.
-- **Watch.** "Show me" pauses on the tightest gap, and the timetable pauses on any other moment.
+- **Watch.** The page opens after nine arrivals, or as many more as it takes for a cabin to have left.
+  "Show me" pauses on the tightest gap, and the timetable pauses on any other moment.
 - **Start from an example.** Two of them are puzzles to mend.
 - **Keep and share.** The design is saved in the browser, and is the same in every tab. A copied
-  link holds the whole design. Opening one only replaces your saved design once you change it.
+  link holds the whole design. Opening one only replaces your saved design once you change it. If
+  the saved design can't be read, the page says so, and leaves it untouched until your next change.
 - **Go back to an earlier design.** When you open an example or a link, the design that you had is
   kept at the foot of the Examples menu.
+
+## What it checks
+
+- **The gap and the boarding time** are at least what you say that you need.
+- **The doors** are shut whenever the doorway is away from the platform.
+- **The pace** is at most 0.50 m/s from when the doors start to open until they're shut, beside the
+  platform or not, and even if nobody boards.
+- **Changes of speed** are at most 1.5 m/s².
+- **The bend** pulls sideways by at most 1.5 m/s². The pull is the top speed squared, over the
+  radius, while the cabin's middle is in the bend, ends included.
+
+The most cabins an hour comes from the shortest interval that can be run and keeps the gap that you
+need. No interval under 2.0 s can be run, so it stops at 1,800. The other checks don't lower it, but
+while any of them fails, it says that it only counts the gap.
+
+The gap's check has two limits:
+
+- **A millimeter is close enough.** The gap is measured at marks 5 cm apart. A design that only just
+  passes can be 1 mm short between two of them, and the plan then marks those cabins for that moment.
+- **Rounding is toward caution.** A gap that's exactly 0.72 m on paper can show as 0.71 m, and one
+  that's exactly on your limit can fail.
 
 ## The rules that it keeps
 
@@ -109,14 +119,12 @@ finite number.
 - The tightest gap includes cabins that pass in opposite directions.
 - Cabins that would crash are drawn overlapping, in red, and carry on.
 - The preview runs intervals from 2 s to 60 s.
-- The limits of 0.5 m/s while boarding and 1.5 m/s² are rules of thumb.
+- The limits of 0.5 m/s and 1.5 m/s² are rules of thumb.
 - The rules count whole millimeters and milliseconds, and a gap is taken to the nearest millimeter.
-  From there, the results are rounded toward caution. So a gap that's exactly 0.72 m on paper can
-  show as 0.71 m. The counting itself can make the boarding time a few hundredths of a second longer
-  than on paper.
+  From there, the results are rounded toward caution. The counting itself can make the boarding time
+  a few hundredths of a second longer than on paper.
 - An edit redraws the stream as if it had always followed the new design.
-- Kept designs can't be renamed or removed. A saved design that can't be read gives way to the
-  everyday one without a message, though its text stays in the browser's storage.
+- Kept designs can't be renamed or removed.
 - The passengers only illustrate the boarding time.
 
 ## The code
