@@ -1,5 +1,7 @@
 import test_tabs { css, open_tab, wait }
-import ./helpers { enter, figures, load_example, open_paused, open_with_short_platform, text_of }
+import ./helpers {
+  enter, figures, load_example, open_paused, open_with_short_platform, problems, text_of,
+}
 
 with test_tabs
 
@@ -115,4 +117,46 @@ test "large cabins have their own doorway and seats" {
   // 11.1 s.
   expect figures(tab)[1..] == ["14.0 s", "324"]
   expect text_of(tab, "#capacity p").contains("4,860 seats")
+}
+
+test "doors that are still closing as the cabin speeds up fail the pace check" {
+  tab = open_paused()
+  enter(tab, "Platform end", "Place", "44")
+  enter(tab, "Doors close", "Place", "32")
+  tab.type("Door movement", "4000")
+
+  // From 32 m the cabin gains 1.035 m/s each second: 0.4 + 4 × 1.035 = 4.54.
+  expect figures(tab)[1..] == ["41.0 s", "400"]
+  expect problems(tab) == ["The doors are ajar at 4.54 m/s. Keep it to 0.50 m/s."]
+
+  // These are shut just at 32 m, and the next a quarter of a second after it.
+  tab.type("Door movement", "3000")
+  enter(tab, "Doors close", "Place", "30.8")
+  expect text_of(tab, ".results .badge") == "Every check passes"
+  enter(tab, "Doors close", "Place", "30.9")
+  expect problems(tab) == ["The doors are ajar at 0.66 m/s. Keep it to 0.50 m/s."]
+}
+
+test "doors that start to open while the cabin still brakes fail the pace check" {
+  tab = open_paused()
+  enter(tab, "Platform start", "Place", "5")
+  enter(tab, "Doors open", "Place", "11")
+
+  // That's 1 m before the braking ends: √(0.4² + 2 × 1.035) = 1.493.
+  expect figures(tab)[1] == "40.5 s"
+  expect problems(tab) == ["The doors are ajar at 1.50 m/s. Keep it to 0.50 m/s."]
+}
+
+test "the pace counts for doors that turn back, though nobody boards" {
+  tab = open_paused()
+  enter(tab, "Platform start", "Place", "0")
+  enter(tab, "Doors open", "Place", "4")
+  enter(tab, "Doors close", "Place", "6")
+
+  // √(5² - 2 × 1.035 × 4) = 4.089
+  expect figures(tab)[1] == "0.0 s"
+  expect problems(tab) == ["Boarding time", "The doors are ajar at 4.09 m/s. Keep it to 0.50 m/s."]
+  enter(tab, "Doors close", "Place", "14.5")
+  enter(tab, "Doors open", "Place", "14")
+  expect problems(tab) == ["Boarding time"] and text_of(tab, "#check-pace") == "Nobody boards."
 }
