@@ -4,7 +4,7 @@ import ./bodies
 import ./design { Design }
 import ./motion { Age, Motion, never_rolls_back }
 import ./survey { Reading, Survey, Tightest, cabins_an_hour }
-import ./track { Point, Track }
+import ./track { Point, Track, rail_length }
 
 // These two are the page's own rules of thumb, in mm/s and mm/s².
 pub const walking_pace = 500
@@ -201,4 +201,14 @@ pub fn Report.failures(self) -> List<Check> {
   claim every check: Check { result.has(check) == not @passes(check) }
 
   Check.all.filter(check => not @passes(check))
+}
+
+// When every check passes, a door is only ever ajar on the rail, and at no more than 0.50 m/s.
+pub proof fn no_door_is_ajar_at_speed(report: Report, age: Age) {
+  require report.failures().is_empty() and is_ajar(report.motion, report.design.doors, age)
+
+  spec place = report.motion.place_at(age)
+  claim 0 <= place <= rail_length and report.design.track.keeps_to(500, place, place)
+
+  prove report.passes(:pace)
 }
