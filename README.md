@@ -70,8 +70,9 @@ whole doorway within the platform. It's also proved that the doors' check fails 
 away from the platform, and only fails if they're away from it as they start or finish moving.
 
 **The pace and comfort checks go by the track.** It's proved that the pace passes just when the
-track keeps to its limit over the whole stretch where people board, and comfort just when every
-change of speed keeps to its limit.
+track keeps to its limit from where the doors start to open to where they're shut, and comfort just
+when every change of speed keeps to its limit. So when every check passes, it's proved that no door
+is ever ajar where the track is above 0.50 m/s, or out on the cable.
 
 **Gaps are measured between cabin bodies, including around the bend.** The gap between two bodies is
 only tested, since it rests on trigonometry. It's compared with formulas for each size of cabin, and

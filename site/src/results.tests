@@ -59,8 +59,13 @@ test "late doors lose boarding time, and are open past the platform" {
 
   // They're fully open from 27 m, and the doorway reaches the platform's end at 30.5 m.
   expect text_of(tab, "#boarding.bad strong") == "8.7 s"
-  expect text_of(tab, ".results li.bad") == "The doors aren't shut by the platform's end."
-  expect text_of(tab, ".results .badge") == "2 problems to mend"
+
+  // They're shut 2.5 s after it starts to speed up: 0.4 + 2.5 × 1.035 = 2.988.
+  expect tab.texts(css(".results li.bad")) == [
+    "The doors aren't shut by the platform's end.",
+    "The doors are ajar at 2.99 m/s. Keep it to 0.50 m/s.",
+  ]
+  expect text_of(tab, ".results .badge") == "3 problems to mend"
 }
 
 test "Show me pauses the preview on the gap that's reported" {
@@ -106,7 +111,11 @@ test "a cabin that speeds up while people still board fails the pace check" {
   // Boarding ends 1 m into the last 16 m: √(0.4² + (5² - 0.4²) / 16) = 1.309, or a hair less.
   expect text_of(tab, "#check-pace.bad") == "People board at 1.31 m/s. Keep it to 0.50 m/s."
   enter(tab, "Platform end", "Place", "15")
-  expect text_of(tab, "#check-pace:not(.bad)") == "Nobody boards, so there's no pace to check."
+
+  // Nobody boards now, but the doors take 3 s more to shut, at 0.776 m/s²: 1.309 + 2.329 = 3.638.
+  expect text_of(tab, "#check-pace.bad") == "The doors are ajar at 3.64 m/s. Keep it to 0.50 m/s."
+  enter(tab, "Point 2", "Place", "32")
+  expect text_of(tab, "#check-pace:not(.bad)") == "Nobody boards."
 }
 
 test "large cabins have their own doorway and seats" {

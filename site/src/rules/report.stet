@@ -111,6 +111,33 @@ pub fn Report.boarding_speed(self) -> Int? {
   @design.track.top_speed(from, to)
 }
 
+// The places at which the doors start to open and are shut. The second may be out on the cable.
+fn Report.ajar_stretch(self) -> (Int, Int) {
+  claim every age: Age {
+    if is_ajar(@motion, @design.doors, age) { result.0 <= @motion.place_at(age) <= result.1 }
+  }
+
+  to = @motion.place_at(@timing.shut())
+  prove every age: Age {
+    if age < @timing.shut() { @motion.place_at(age) <= to }
+  } by {
+    never_rolls_back(@motion, age, @timing.shut())
+  }
+
+  (@design.doors.open_at, to)
+}
+
+// The top speed while the doors are ajar, rounded up.
+pub fn Report.ajar_speed(self) -> Int {
+  spec stretch = @ajar_stretch()
+  claim every limit: u16 {
+    (limit >= result) == @design.track.keeps_to(limit, stretch.0, stretch.1)
+  }
+
+  (from, to) = @ajar_stretch()
+  @design.track.top_speed(from, to)
+}
+
 // How hard a cabin brakes or speeds up between two points, rounded up.
 pub fn acceleration(from: Point, to: Point) -> Int {
   require from.place < to.place
@@ -172,11 +199,14 @@ pub fn Report.passes(self, check: Check) -> Bool {
     not @is_at_platform(@timing.opens) or not @is_at_platform(@timing.shut() - 1)
   }
 
-  claim if check == :pace and @boarding_stretch() is some((from, to)) {
-    result == @design.track.keeps_to(walking_pace, from, to)
+  spec shut_at = @motion.place_at(@timing.shut())
+  claim if check == :pace {
+    result == @design.track.keeps_to(walking_pace, @design.doors.open_at, shut_at)
   }
 
-  claim if check == :pace and @boarding_time() == 0 { result }
+  claim if check == :pace and result and @boarding_stretch() is some((from, to)) {
+    @design.track.keeps_to(walking_pace, from, to)
+  }
 
   // If the pace passes, nobody ever steps into a cabin at a place where it's too fast.
   claim if check == :pace and result {
@@ -192,7 +222,7 @@ pub fn Report.passes(self, check: Check) -> Bool {
     :gap => @tightest.gap >= @design.clearance
     :boarding => @boarding_time() >= @design.boarding_needed
     :doors => not @timing.opens_early() and not @timing.shuts_late()
-    :pace => (@boarding_speed() else 0) <= walking_pace
+    :pace => @ajar_speed() <= walking_pace
     :comfort => hardest_acceleration(@design.track) <= comfortable_acceleration
   }
 }

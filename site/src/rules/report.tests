@@ -4,7 +4,7 @@ import ./geometry { Model }
 
 test "the examples pass every check, but for the faults that the puzzles are about" {
   failures = Example.all.map(example => Report(example.design()).failures())
-  expect failures == [[], [], [], [:gap], [:boarding, :doors]]
+  expect failures == [[], [], [], [:gap], [:boarding, :doors, :pace]]
 }
 
 test "the pinched bend is mended by speeding up its two middle points" {
@@ -100,4 +100,20 @@ test "a pace that's a hair over the limit fails, and one that's on it passes" {
   _ = design.track.add(Point { place: 28_900, speed: 500 })
   design.set_speed(:point(2), 510)
   expect Report(design).boarding_speed() == 501 and not Report(design).passes(:pace)
+}
+
+test "doors that are shut just as the cabin speeds up from the limit pass, and later ones fail" {
+  var design = Example.everyday.design()
+  design.platform.end = 44_000
+  design.set_speed(:level(0), 500)
+  design.doors.close_at = 30_500
+  expect Report(design).ajar_speed() == 500 and Report(design).failures() == []
+  design.doors.close_at = 30_502
+  expect Report(design).ajar_speed() > 500 and Report(design).failures() == [:pace]
+}
+
+test "doors that are shut out on the cable are ajar at its speed" {
+  var design = Example.everyday.design()
+  design.doors = Doors { open_at: 43_500, close_at: 44_000, travel: 3000 }
+  expect Report(design).ajar_speed() == 5000
 }

@@ -25,6 +25,11 @@ pub view Help() {
       <dd>
         "What you get at the shortest interval that keeps the gap you need, in tenths of a second."
       </dd>
+      <dt>"Pace"</dt>
+      <dd>
+        "A cabin must keep to 0.50 m/s from when its doors start to open until they're shut, beside "
+        "the platform or not, and even if nobody boards."
+      </dd>
       <dt>"The other checks"</dt>
       <dd>"These are rules of thumb, and don't come from a safety standard."</dd>
     </dl>

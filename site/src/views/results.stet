@@ -138,9 +138,13 @@ fn doors_finding() -> Str {
 }
 
 fn pace_finding() -> Text {
-  speed = @found.boarding_speed() else return "Nobody boards, so there's no pace to check."
-  if @found.passes(:pace) { return "People board at up to {speed_text(speed)}." }
-  "People board at {speed_text(speed)}. Keep it to {speed_text(walking_pace)}."
+  advice = "Keep it to {speed_text(walking_pace)}."
+  match @found.boarding_speed() {
+    some(speed) if speed > walking_pace => "People board at {speed_text(speed)}. {advice}"
+    _ if not @found.passes(:pace) => "The doors are ajar at {speed_text(@found.ajar_speed())}. {advice}"
+    some(speed) => "People board at up to {speed_text(speed)}."
+    none => "Nobody boards."
+  }
 }
 
 fn comfort_finding() -> Text {
