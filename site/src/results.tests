@@ -169,3 +169,16 @@ test "the pace counts for doors that turn back, though nobody boards" {
   enter(tab, "Doors open", "Place", "14")
   expect problems(tab) == ["Boarding time"] and text_of(tab, "#check-pace") == "Nobody boards."
 }
+
+test "cabins that are still braking as they enter the bend can be thrown sideways" {
+  tab = open_paused()
+  enter(tab, "Doors open", "Place", "22")
+  tab.type("Boarding needed", "10000")
+  enter(tab, "Point 1", "Place", "21.5")
+
+  // The bend starts at 17.288 m: (5² - (5² - 0.4²) × 17.288 / 21.5) / 3 = 1.676.
+  expect problems(tab) == ["The bend pulls sideways by 1.68 m/s². Keep it to 1.50."]
+  enter(tab, "Point 1", "Place", "20.9")
+  expect tab.texts(css(".results li")).last() == "The bend pulls sideways by up to 1.49 m/s²."
+  expect text_of(tab, ".results .badge") == "Every check passes"
+}
