@@ -27,6 +27,12 @@ pub data Spot { x: F64, y: F64 }
 pub fn Layout.bend_start(self) -> F64 { (F64(rail_length) - pi * F64(@radius)) / 2.0 }
 pub fn Layout.bend_end(self) -> F64 { F64(rail_length) - @bend_start() }
 
+// Whether a place is in the bend, or less than a millimeter from it. The bend is π × radius long,
+// and 355 / 113 is a hair more than π.
+pub spec fn Layout.touches_bend(self, place: Int) -> Bool {
+  113 * ((2 * place - rail_length).abs() - 2) < 355 * @radius
+}
+
 // A cabin hangs from its middle, and points along the rail.
 pub fn Layout.pose_at(self, place: Int) -> Pose {
   (along, radius) = (F64(place), F64(@radius))

@@ -242,3 +242,10 @@ pub proof fn no_door_is_ajar_at_speed(report: Report, age: Age) {
 
   prove report.passes(:pace)
 }
+
+// When every check passes, v² / r is at most 1.5 m/s² everywhere in the bend.
+pub proof fn the_bend_never_pulls_hard(report: Report, place: Int) {
+  require report.failures().is_empty() and report.design.layout.touches_bend(place)
+
+  claim report.design.track.square_keeps_to(1500 * report.design.layout.radius, place, place)
+}

@@ -70,29 +70,36 @@ pub fn Track.speed_at(self, place: Int) -> F64 {
   (F64(from.speed).powi(2) * (1.0 - share) + F64(to.speed).powi(2) * share).sqrt()
 }
 
-// Whether the speed at a place between two points is within a limit. This is `speed_at`'s formula,
-// squared and multiplied out so that it's exact.
+// Whether the square of the speed at a place between two points is within a limit. This is
+// `speed_at`'s formula, multiplied out so that it's exact.
 spec fn is_within(from: Point, to: Point, place: Int, limit: Int) -> Bool {
   from.speed * from.speed * (to.place - place) + to.speed * to.speed * (place - from.place)
-    <= limit * limit * (to.place - from.place)
+    <= limit * (to.place - from.place)
 }
 
 spec fn piece_keeps_to(from: Point, to: Point, limit: Int, start: Int, end: Int) -> Bool {
   every place in max(start, from.place)..=min(end, to.place) { is_within(from, to, place, limit) }
 }
 
-// Whether the track is drawn no faster than a limit, all the way from one place to another.
-pub spec fn Track.keeps_to(self, limit: Int, start: Int, end: Int) -> Bool {
+// Whether the square of the drawn speed is within a limit, all the way from one place to another.
+pub spec fn Track.square_keeps_to(self, limit: Int, start: Int, end: Int) -> Bool {
   every i in 0..=@points.size {
     piece_keeps_to(@corner(i), @corner(i + 1), limit, start, end)
   }
+}
+
+// Whether the track is drawn no faster than a limit, all the way from one place to another.
+pub spec fn Track.keeps_to(self, limit: Int, start: Int, end: Int) -> Bool {
+  @square_keeps_to(limit * limit, start, end)
 }
 
 // The speed at a place between two points, rounded up.
 fn speed_between(from: Point, to: Point, place: Int) -> Speed {
   require from.place <= place <= to.place and from.place < to.place
 
-  claim every limit: u16 { (limit >= result) == is_within(from, to, place, limit) }
+  claim every limit: u16 {
+    (limit >= result) == is_within(from, to, place, limit * limit)
+  }
 
   length = to.place - from.place
   weighted =
@@ -114,7 +121,7 @@ pub fn Track.top_speed(self, start: Int, end: Int) -> Int {
   for i in 1..outline.size {
     invariant every limit: u16 {
       (limit >= top) == every k in 0..i - 1 {
-        piece_keeps_to(@corner(k), @corner(k + 1), limit, start, end)
+        piece_keeps_to(@corner(k), @corner(k + 1), limit * limit, start, end)
       }
     }
 
@@ -128,7 +135,7 @@ fn top_speed_between(from: Point, to: Point, start: Int, end: Int) -> Int {
   require from.place < to.place
 
   claim every limit: u16 {
-    (limit >= result) == piece_keeps_to(from, to, limit, start, end)
+    (limit >= result) == piece_keeps_to(from, to, limit * limit, start, end)
   }
 
   (first, last) = (max(start, from.place), min(end, to.place))

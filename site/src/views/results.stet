@@ -141,7 +141,8 @@ fn pace_finding() -> Text {
   advice = "Keep it to {speed_text(walking_pace)}."
   match @found.boarding_speed() {
     some(speed) if speed > walking_pace => "People board at {speed_text(speed)}. {advice}"
-    _ if not @found.passes(:pace) => "The doors are ajar at {speed_text(@found.ajar_speed())}. {advice}"
+    _ if not @found.passes(:pace) =>
+      "The doors are ajar at {speed_text(@found.ajar_speed())}. {advice}"
     some(speed) => "People board at up to {speed_text(speed)}."
     none => "Nobody boards."
   }
