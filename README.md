@@ -74,6 +74,11 @@ track keeps to its limit from where the doors start to open to where they're shu
 when every change of speed keeps to its limit. So when every check passes, it's proved that no door
 is ever ajar where the track is above 0.50 m/s, or out on the cable.
 
+**The bend's check goes by the track too.** It's proved that it passes just when the speed squared,
+over the radius, is at most 1.5 m/s² at each millimeter of the bend, whose ends are rounded outward.
+So when every check passes, the bend never pulls harder. That this is the bend that's drawn is only
+tested, at every radius.
+
 **Gaps are measured between cabin bodies, including around the bend.** The gap between two bodies is
 only tested, since it rests on trigonometry. It's compared with formulas for each size of cabin, and
 with a search along both outlines. It's also only tested that a cabin is nearest to the next one, or

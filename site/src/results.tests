@@ -19,6 +19,7 @@ test "the everyday design's results" {
     "The doors are shut away from the platform.",
     "People board at up to 0.40 m/s.",
     "Speed changes by up to 1.04 m/s².",
+    "The bend pulls sideways by up to 0.06 m/s².",
   ]
 }
 

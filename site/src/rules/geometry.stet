@@ -33,6 +33,14 @@ pub spec fn Layout.touches_bend(self, place: Int) -> Bool {
   113 * ((2 * place - rail_length).abs() - 2) < 355 * @radius
 }
 
+// The ends of the bend, rounded outward to the millimeter.
+pub fn Layout.bend_stretch(self) -> (Int, Int) {
+  claim every place: Int { (result.0 <= place <= result.1) == @touches_bend(place) }
+
+  half = (355 * @radius).ceil_div(2 * 113)
+  (rail_length / 2 - half, rail_length / 2 + half)
+}
+
 // A cabin hangs from its middle, and points along the rail.
 pub fn Layout.pose_at(self, place: Int) -> Pose {
   (along, radius) = (F64(place), F64(@radius))

@@ -24,3 +24,12 @@ test "locate undoes offset" (layout: Layout, place: Place, ahead: i16, outward: 
   found = pose.locate(pose.offset(F64(ahead), F64(outward)))
   expect found.0.is_near(F64(ahead), 1e-6) and found.1.is_near(F64(outward), 1e-6)
 }
+
+test "at every radius, the bend's stretch ends within a millimeter outside the bend that's drawn" {
+  for radius in tightest_radius..=widest_radius {
+    layout = Layout { radius, model: :medium }
+    (from, to) = layout.bend_stretch()
+    expect 0.0 <= layout.bend_start() - F64(from) < 1.001
+    expect 0.0 <= F64(to) - layout.bend_end() < 1.001
+  }
+}

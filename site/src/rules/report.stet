@@ -6,11 +6,12 @@ import ./motion { Age, Motion, never_rolls_back }
 import ./survey { Reading, Survey, Tightest, cabins_an_hour }
 import ./track { Point, Track, rail_length }
 
-// These two are the page's own rules of thumb, in mm/s and mm/s².
+// These three are the page's own rules of thumb, in mm/s and mm/s².
 pub const walking_pace = 500
 pub const comfortable_acceleration = 1500
+pub const comfortable_pull = 1500
 
-pub type Check = gap | boarding | doors | pace | comfort
+pub type Check = gap | boarding | doors | pace | comfort | bend
 
 // Only this file can make or change a report, so all that the page shows is of the one design.
 pub type Report {
@@ -176,6 +177,20 @@ pub fn hardest_acceleration(track: Track) -> Int {
   hardest
 }
 
+// Whether v² / r is within a limit all the way round the bend.
+spec fn Report.pulls_within(self, limit: Int) -> Bool {
+  (from, to) = @design.layout.bend_stretch()
+  @design.track.square_keeps_to(limit * @design.layout.radius, from, to)
+}
+
+// How hard the bend pulls sideways, rounded up.
+pub fn Report.bend_pull(self) -> Int {
+  claim every limit: u16 { (limit >= result) == @pulls_within(limit) }
+
+  (from, to) = @design.layout.bend_stretch()
+  Int(@design.track.top_square(from, to)).ceil_div(@design.layout.radius)
+}
+
 pub fn Report.passes(self, check: Check) -> Bool {
   // A gap that passes is kept at every mark, and one that fails really is too tight at some moment.
   claim if check == :gap and result { @survey.keeps_at_marks(@design.clearance, @design.interval) }
@@ -217,6 +232,7 @@ pub fn Report.passes(self, check: Check) -> Bool {
   }
 
   claim if check == :comfort { result == is_gentle(@design.track, comfortable_acceleration) }
+  claim if check == :bend { result == @pulls_within(comfortable_pull) }
 
   match check {
     :gap => @tightest.gap >= @design.clearance
@@ -224,6 +240,7 @@ pub fn Report.passes(self, check: Check) -> Bool {
     :doors => not @timing.opens_early() and not @timing.shuts_late()
     :pace => @ajar_speed() <= walking_pace
     :comfort => hardest_acceleration(@design.track) <= comfortable_acceleration
+    :bend => @bend_pull() <= comfortable_pull
   }
 }
 
@@ -248,4 +265,6 @@ pub proof fn the_bend_never_pulls_hard(report: Report, place: Int) {
   require report.failures().is_empty() and report.design.layout.touches_bend(place)
 
   claim report.design.track.square_keeps_to(1500 * report.design.layout.radius, place, place)
+
+  prove report.passes(:bend)
 }

@@ -1,5 +1,5 @@
 import ./boarding { Doors }
-import ./examples { Example }
+import ./examples { Example, track_through }
 import ./geometry { Model }
 
 test "the examples pass every check, but for the faults that the puzzles are about" {
@@ -116,4 +116,26 @@ test "doors that are shut out on the cable are ajar at its speed" {
   var design = Example.everyday.design()
   design.doors = Doors { open_at: 43_500, close_at: 44_000, travel: 3000 }
   expect Report(design).ajar_speed() == 5000
+}
+
+test "the pull is found at either end of the bend, and at a point within it" {
+  // The bend runs from 17.288 m to 26.712 m. At its ends, (5² - (5² - 0.4²) × 17.288 / 21.5) / 3.
+  (track, pull) = each(
+    (track_through(5000, [(21_500, 400), (22_000, 400), (32_000, 400)]), 1676),
+    (track_through(5000, [(12_000, 400), (22_000, 400), (22_500, 400)]), 1676),
+    (track_through(5000, [(12_000, 400), (22_000, 3000), (32_000, 400)]), 3000),
+  )
+  report = Report(Design { ..Example.everyday.design(), track })
+  expect report.bend_pull() == pull and not report.passes(:bend)
+}
+
+test "a pull that's a hair over the limit fails, and one that's on it passes" {
+  // 2.1² / 2.94 = 1.5
+  var design = Example.everyday.design()
+  design.set_speed(:level(0), 2100)
+  design.layout.radius = 2940
+  expect Report(design).bend_pull() == 1500 and Report(design).passes(:bend)
+  design.layout.radius = 2939
+  expect Report(design).bend_pull() == 1501 and not Report(design).passes(:bend)
+  expect Report(design).passes(:comfort)
 }

@@ -93,54 +93,56 @@ pub spec fn Track.keeps_to(self, limit: Int, start: Int, end: Int) -> Bool {
   @square_keeps_to(limit * limit, start, end)
 }
 
-// The speed at a place between two points, rounded up.
-fn speed_between(from: Point, to: Point, place: Int) -> Speed {
+// The square of the speed at a place between two points, rounded up.
+fn square_between(from: Point, to: Point, place: Int) -> u32 {
   require from.place <= place <= to.place and from.place < to.place
 
-  claim every limit: u16 {
-    (limit >= result) == is_within(from, to, place, limit * limit)
-  }
+  claim every limit: u32 { (limit >= result) == is_within(from, to, place, limit) }
 
-  length = to.place - from.place
   weighted =
     from.speed * from.speed * (to.place - place) + to.speed * to.speed * (place - from.place)
-  square = weighted.ceil_div(length)
-  root = (square - 1).isqrt()
-  prove every limit: u16 { (limit > root) == (limit * limit >= square) }
-
-  root + 1
+  u32(weighted.ceil_div(to.place - from.place))
 }
 
-// The top speed on the rail from one place to another, rounded up. Between two points the speed
-// only rises or only falls, so it's enough to look at the ends of each piece.
-pub fn Track.top_speed(self, start: Int, end: Int) -> Int {
-  claim every limit: u16 { (limit >= result) == @keeps_to(limit, start, end) }
+// The square of the top speed on the rail from one place to another, rounded up. Between two points
+// the speed only rises or only falls, so it's enough to look at the ends of each piece.
+pub fn Track.top_square(self, start: Int, end: Int) -> u32 {
+  claim every limit: u32 { (limit >= result) == @square_keeps_to(limit, start, end) }
 
   outline = @outline()
-  var top = 0
+  var top: u32 = 0
   for i in 1..outline.size {
-    invariant every limit: u16 {
+    invariant every limit: u32 {
       (limit >= top) == every k in 0..i - 1 {
-        piece_keeps_to(@corner(k), @corner(k + 1), limit * limit, start, end)
+        piece_keeps_to(@corner(k), @corner(k + 1), limit, start, end)
       }
     }
 
-    top = max(top, top_speed_between(outline[i - 1], outline[i], start, end))
+    top = max(top, top_square_between(outline[i - 1], outline[i], start, end))
   }
 
   top
 }
 
-fn top_speed_between(from: Point, to: Point, start: Int, end: Int) -> Int {
+fn top_square_between(from: Point, to: Point, start: Int, end: Int) -> u32 {
   require from.place < to.place
 
-  claim every limit: u16 {
-    (limit >= result) == piece_keeps_to(from, to, limit * limit, start, end)
+  claim every limit: u32 {
+    (limit >= result) == piece_keeps_to(from, to, limit, start, end)
   }
 
   (first, last) = (max(start, from.place), min(end, to.place))
   if first > last { return 0 }
-  max(speed_between(from, to, first), speed_between(from, to, last))
+  max(square_between(from, to, first), square_between(from, to, last))
+}
+
+// The top speed on the rail from one place to another, rounded up.
+pub fn Track.top_speed(self, start: Int, end: Int) -> Int {
+  claim every limit: u16 { (limit >= result) == @keeps_to(limit, start, end) }
+
+  square = Int(@top_square(start, end))
+  root = square.isqrt()
+  if root * root < square { root + 1 } else { root }
 }
 
 // The first and last places that a point could have between the points `before` and `after`. An

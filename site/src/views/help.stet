@@ -30,9 +30,13 @@ pub view Help() {
         "A cabin must keep to 0.50 m/s from when its doors start to open until they're shut, beside "
         "the platform or not, and even if nobody boards."
       </dd>
-      <dt>"The other checks"</dt>
-      <dd>"These are rules of thumb, and don't come from a safety standard."</dd>
+      <dt>"Comfort"</dt>
+      <dd>
+        "Speed may change by up to 1.5 m/s². The bend may also pull sideways by up to 1.5 m/s². That's "
+        "the top speed squared, over the radius, while the cabin's middle is in the bend, ends included."
+      </dd>
     </dl>
+    <p>"The limits on pace and comfort are rules of thumb, and don't come from a safety standard."</p>
     <h3>"Keys"</h3>
     <p>
       "Tab to a handle and move it with the arrows, or ten times as far with Shift. "

@@ -3,7 +3,7 @@ import icons { Icon }
 import ../editor
 import ../playback
 import ../rules/geometry { Layout }
-import ../rules/report { Check, comfortable_acceleration, hardest_acceleration, walking_pace }
+import ../rules/report { Check, comfortable_acceleration, comfortable_pull, hardest_acceleration, walking_pace }
 import ../rules/stream
 import ../rules/survey { cabins_an_hour }
 import ../rules/track { rail_length }
@@ -32,6 +32,7 @@ pub view Results() {
       <Finding check={:doors} text={doors_finding()}/>
       <Finding check={:pace} text={pace_finding()}/>
       <Finding check={:comfort} text={comfort_finding()}/>
+      <Finding check={:bend} text={bend_finding()}/>
     </ul>
   </section>
 }
@@ -152,4 +153,10 @@ fn comfort_finding() -> Text {
   hardest = "{rounded_up(hardest_acceleration(editor.design.track), 2)} m/s²"
   if @found.passes(:comfort) { return "Speed changes by up to {hardest}." }
   "Speed changes by {hardest}. Keep it to {rounded_up(comfortable_acceleration, 2)}."
+}
+
+fn bend_finding() -> Text {
+  pull = "{rounded_up(@found.bend_pull(), 2)} m/s²"
+  if @found.passes(:bend) { return "The bend pulls sideways by up to {pull}." }
+  "The bend pulls sideways by {pull}. Keep it to {rounded_up(comfortable_pull, 2)}."
 }
