@@ -183,3 +183,18 @@ test "cabins that are still braking as they enter the bend can be thrown sideway
   expect tab.texts(css(".results li")).last() == "The bend pulls sideways by up to 1.49 m/s²."
   expect text_of(tab, ".results .badge") == "Every check passes"
 }
+
+test "cabins that never slow down are promised no closer than they can be sent" {
+  tab = open_paused()
+  for _ in 0..2 { tab.press_in("Point 1", "delete") }
+  enter(tab, "Cable in", "Speed", "6")
+  expect figures(tab)[2] == "1,800"
+  expect text_of(tab, "#capacity p").starts_with("That's one every 2.0 s, or 18,000 seats.")
+  expect problems(tab) == [
+    "Boarding time",
+    "The doors aren't shut by the platform's end.",
+    "The doors are ajar at 6.00 m/s. Keep it to 0.50 m/s.",
+    "The bend pulls sideways by 12.00 m/s². Keep it to 1.50.",
+  ]
+  expect text_of(tab, ".results .badge") == "4 problems to mend"
+}
