@@ -74,6 +74,9 @@ pub fn Report.most_cabins(self) -> Int {
   claim interval == 60_000 or @survey.keeps_at_marks(@design.clearance, interval)
   claim interval == 100 or @survey.comes_within(@design.clearance, interval - 100)
 
+  // It never promises cabins that can't be sent.
+  claim 2000 <= interval <= 60_000 and result <= 1800
+
   cabins_an_hour(@shortest_interval)
 }
 

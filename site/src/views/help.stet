@@ -36,7 +36,9 @@ pub view Help() {
         "the top speed squared, over the radius, while the cabin's middle is in the bend, ends included."
       </dd>
     </dl>
-    <p>"The limits on pace and comfort are rules of thumb, and don't come from a safety standard."</p>
+    <p>
+      "The limits on pace and comfort are rules of thumb, and don't come from a safety standard."
+    </p>
     <h3>"Keys"</h3>
     <p>
       "Tab to a handle and move it with the arrows, or ten times as far with Shift. "

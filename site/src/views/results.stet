@@ -3,7 +3,9 @@ import icons { Icon }
 import ../editor
 import ../playback
 import ../rules/geometry { Layout }
-import ../rules/report { Check, comfortable_acceleration, comfortable_pull, hardest_acceleration, walking_pace }
+import ../rules/report {
+  Check, comfortable_acceleration, comfortable_pull, hardest_acceleration, walking_pace,
+}
 import ../rules/stream
 import ../rules/survey { cabins_an_hour }
 import ../rules/track { rail_length }
