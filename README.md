@@ -95,10 +95,10 @@ a slow cabin changes speed, and is then refined. Tests find it within 5 mm of me
 in the preview, and of measuring every millisecond.
 
 **The most cabins an hour keeps the gap that you need.** With the same measure, it's proved that the
-interval behind this figure keeps the gap at every mark, unless it's 60 s, where the search ends.
-With a tenth of a second less, two cabins are too close at some moment, unless that leaves no
-interval at all. It's only tested that 60 s is always enough, and that every longer interval keeps
-the gap too and no shorter one does.
+interval behind this figure can be run, and keeps the gap at every mark, unless it's 60 s, where the
+search ends. With a tenth of a second less, two cabins are too close at some moment, unless that's
+under 2 s. It's only tested that 60 s is always enough, and that every longer interval keeps the gap
+too and no shorter one that can be run does.
 
 **A track starts and ends at the cable's speed, never stops, and has its points in order.** That's
 proved of every track that the page makes or edits. One from a link or from storage is checked as

@@ -67,8 +67,9 @@ test "with every point removed, the cabins fly through" {
     tab.click("Remove this point")
   }
 
-  // 15 m at 5 m/s is just the 3 s that the doors take. The bend needs 3.566 m, or 0.71 s.
-  expect figures(tab) == ["4.00 m", "0.0 s", "4,500"]
+  // 15 m at 5 m/s is just the 3 s that the doors take. The bend needs 3.566 m, or 0.71 s,
+  // but no interval under 2 s can be run.
+  expect figures(tab) == ["4.00 m", "0.0 s", "1,800"]
   expect text_of(tab, "#gap p").starts_with("It's between cabins that pass in opposite directions.")
   expect text_of(tab, "#boarding p")
     .starts_with("The doors start to close before they're fully open.")

@@ -3,6 +3,7 @@ import ./boarding { Timing, is_ajar, is_beside, is_fully_open }
 import ./bodies
 import ./design { Design }
 import ./motion { Age, Motion, never_rolls_back }
+import ./stream { Interval }
 import ./survey { Reading, Survey, Tightest, cabins_an_hour }
 import ./track { Point, Track, rail_length }
 
@@ -20,7 +21,7 @@ pub type Report {
   pub readonly timing: Timing,
   pub readonly tightest: Tightest,
   pub readonly profile: List<Reading>,
-  pub readonly shortest_interval: Int,
+  pub readonly shortest_interval: Interval,
   survey: Survey,
 }
   claim @motion.track == @design.track
@@ -40,6 +41,13 @@ spec fn Report.can_board(self, age: Age) -> Bool {
 
 pub fn Report.new(design: Design) -> Report {
   claim result.design == design
+
+  // The shortest interval keeps the clearance at every mark. With a tenth of a second less, it
+  // can't be run, or two cabins are too close at some moment.
+  claim result.shortest_interval == 60_000
+    or result.survey.keeps_at_marks(design.clearance, result.shortest_interval)
+  claim result.shortest_interval == 2000
+    or result.survey.comes_within(design.clearance, result.shortest_interval - 100)
 
   // Any design has a report, even one from a link. That each gap is finite is only tested.
   claim never panics except [bodies.gap_between]
@@ -67,12 +75,9 @@ pub fn Report.boarding_time(self) -> Int {
 }
 
 pub fn Report.most_cabins(self) -> Int {
-  // It's the whole cabins in an hour, at an interval that keeps the clearance at every mark. With a
-  // tenth of a second less, there's a moment when two cabins are too close.
+  // It's the whole cabins in an hour, at the shortest interval.
   spec interval = @shortest_interval
   claim result * interval <= 3_600_000 < (result + 1) * interval
-  claim interval == 60_000 or @survey.keeps_at_marks(@design.clearance, interval)
-  claim interval == 100 or @survey.comes_within(@design.clearance, interval - 100)
 
   // It never promises cabins that can't be sent.
   claim 2000 <= interval <= 60_000 and result <= 1800

@@ -3,7 +3,7 @@
 import ./bodies
 import ./geometry { Layout }
 import ./motion { Motion, NearAge, moves_as_drawn }
-import ./stream { longest_interval }
+import ./stream { Interval, longest_interval }
 import ./track { rail_length }
 
 // The gap is measured whenever either cabin passes a mark, and the marks are this far apart.
@@ -167,24 +167,24 @@ pub fn Survey.tightest(self, lead: Lead) -> Tightest {
   Tightest { gap: closest.gap, reading: closest }
 }
 
-// The shortest interval that keeps the clearance, by the same measure as the page reports.
-pub fn Survey.shortest_interval(self, clearance: Int) -> Lead {
-  claim result > 0 and result % interval_step == 0
+// The shortest interval that can be run and keeps the clearance, by the measure that's reported.
+pub fn Survey.shortest_interval(self, clearance: Int) -> Interval {
+  claim result % interval_step == 0
   claim result == longest_interval or @tightest(result).gap >= clearance
-  claim result == interval_step or @tightest(result - interval_step).gap < clearance
+  claim result == stream.shortest_interval or @tightest(result - interval_step).gap < clearance
 
   // The same two, by where the cabins are.
   claim result == longest_interval or @keeps_at_marks(clearance, result)
-  claim result == interval_step
+  claim result == stream.shortest_interval
     or clearance > bodies.passing_gap(@layout)
     or @comes_within(clearance, result - interval_step)
 
-  var too_short = 0, long_enough = longest_interval
+  var too_short = stream.shortest_interval - interval_step, long_enough = longest_interval
   while long_enough - too_short > interval_step {
     invariant too_short % interval_step == 0 and long_enough % interval_step == 0
 
     // The prover can find these two itself, but they say what the search keeps true.
-    invariant too_short == 0 or @tightest(too_short).gap < clearance
+    invariant too_short < stream.shortest_interval or @tightest(too_short).gap < clearance
     invariant long_enough == longest_interval or @tightest(long_enough).gap >= clearance
 
     middle = (too_short + long_enough) / (2 * interval_step) * interval_step

@@ -99,7 +99,7 @@ test "the reported gap is one that the preview shows" (
   expect bodies.gap_between(layout, pair[1].place, pair[0].place) == reading.gap
 }
 
-test "every interval from the shortest up keeps the clearance, and none below it does" (
+test "the intervals that can be run and keep the clearance are those from the shortest up" (
   layout: Layout,
   cable: CableSpeed,
   points: List<Point>,
@@ -109,7 +109,7 @@ test "every interval from the shortest up keeps the clearance, and none below it
   set_time_limit(2m)
   survey = Survey(layout, Motion(Track(cable, points)))
   interval = tenths * interval_step
-  expect (survey.tightest(interval).gap >= clearance)
+  expect (interval >= 2000 and survey.tightest(interval).gap >= clearance)
     == (interval >= survey.shortest_interval(clearance))
 }
 
@@ -157,7 +157,8 @@ test "each interval keeps every clearance that a shorter one does, and the searc
   gaps = List.filled_by(600, i => survey.tightest((i + 1) * 100).gap.clamp(0, most_clearance))
   expect gaps == gaps.sorted()
   for clearance in least_clearance..=most_clearance by 50 {
-    expect survey.shortest_interval(clearance) == (gaps.count(gap => gap < clearance) + 1) * 100
+    first = (gaps.count(gap => gap < clearance) + 1) * 100
+    expect survey.shortest_interval(clearance) == max(first, 2000)
   }
 }
 

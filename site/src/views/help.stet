@@ -23,7 +23,8 @@ pub view Help() {
       </dd>
       <dt>"Most cabins an hour"</dt>
       <dd>
-        "What you get at the shortest interval that keeps the gap you need, in tenths of a second."
+        "What you get at the shortest interval that keeps the gap you need, in tenths of a second. "
+        "None under 2.0 s can be run, so it stops at 1,800."
       </dd>
       <dt>"Pace"</dt>
       <dd>

@@ -6,7 +6,6 @@ import ../rules/geometry { Layout }
 import ../rules/report {
   Check, comfortable_acceleration, comfortable_pull, hardest_acceleration, walking_pace,
 }
-import ../rules/stream
 import ../rules/survey { cabins_an_hour }
 import ../rules/track { rail_length }
 import ./units { gap_text, overlap_text, place_text, rounded_up, speed_text, time_text }
@@ -101,7 +100,7 @@ view Boarding() {
 
 view Capacity() {
   live running = cabins_an_hour(editor.design.interval)
-  live quickest = max(@found.shortest_interval, stream.shortest_interval)
+  live quickest = @found.shortest_interval
   live seats = @found.most_cabins() * editor.design.layout.model.seats
 
   <Figure
@@ -110,7 +109,7 @@ view Capacity() {
     amount={@found.most_cabins().with_commas()}
     is_bad={false}
   >
-    "That's one every {time_text(@found.shortest_interval)}, or {@seats.with_commas()} seats. "
+    "That's one every {time_text(@quickest)}, or {@seats.with_commas()} seats. "
     "You're sending {@running.with_commas()}. "
     if @quickest != editor.design.interval {
       <button class="link" on.click={set_interval(@quickest)}>
