@@ -1,6 +1,6 @@
 import json
 import test_tabs { css, open_blank_tab, open_tab }
-import ./helpers { figures, open_paused, text_of }
+import ./helpers { enter, figures, open_paused, text_of }
 import ./rules/design { Design }
 
 with test_tabs
@@ -21,6 +21,17 @@ test "selecting a handle doesn't move the chart from under the pointer" {
   before = tab.bounding_box(css("#speed-lane"))
   tab.focus("Point 1")
   expect tab.bounding_box(css("#speed-lane")) == before
+}
+
+test "the results' longest sentences don't move the chart or the sliders from under the pointer" {
+  set_time_limit(2m)
+  tab = open_paused()
+  tab.resize(each(1000, 1440), 1000)
+  before = tab.bounding_boxes(css("#speed-lane, .settings"))
+  for _ in 0..2 { tab.press_in("Point 1", "delete") }
+  enter(tab, "Cable in", "Speed", "6")
+  expect text_of(tab, ".results .badge") == "4 problems to mend"
+  expect tab.bounding_boxes(css("#speed-lane, .settings")) == before
 }
 
 test "clicking and typing at random breaks nothing" {

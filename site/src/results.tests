@@ -2,6 +2,7 @@ import test_tabs { css, open_tab, wait }
 import ./helpers {
   enter, figures, load_example, open_paused, open_with_short_platform, problems, text_of,
 }
+import ./rules/report { Check }
 
 with test_tabs
 
@@ -197,4 +198,32 @@ test "cabins that never slow down are promised no closer than they can be sent" 
     "The bend pulls sideways by 12.00 m/s². Keep it to 1.50.",
   ]
   expect text_of(tab, ".results .badge") == "4 problems to mend"
+}
+
+test "the most cabins says that it only counts the gap just while another check fails" {
+  tab = open_paused()
+  check = each(Check.all)
+  match check {
+    :gap => load_example(tab, "Puzzle: the pinched bend")
+    :boarding => tab.type("Boarding needed", "35000")
+    :doors => enter(tab, "Platform start", "Place", "14")
+    :pace => {
+      enter(tab, "Platform end", "Place", "44")
+      enter(tab, "Doors close", "Place", "32")
+    }
+    :comfort => enter(tab, "Point 1", "Place", "8")
+    :bend => {
+      enter(tab, "Doors open", "Place", "22")
+      tab.type("Boarding needed", "10000")
+      enter(tab, "Point 1", "Place", "21.5")
+    }
+  }
+
+  expect tab.count(css("#{check.name}.bad, #check-{check.name}.bad")) == 1
+  expect problems(tab).size == 1
+  expect figures(tab)[2] == if check == :gap { "352" } else { "400" }
+  expect tab.has_text(
+    css("#capacity p"),
+    "This only counts the gap. Mend the other problems first.",
+  ) == (check != :gap)
 }

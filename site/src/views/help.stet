@@ -24,7 +24,7 @@ pub view Help() {
       <dt>"Most cabins an hour"</dt>
       <dd>
         "What you get at the shortest interval that keeps the gap you need, in tenths of a second. "
-        "None under 2.0 s can be run, so it stops at 1,800."
+        "None under 2.0 s can be run, so it stops at 1,800. It only counts the gap, so mend any other problems first."
       </dd>
       <dt>"Pace"</dt>
       <dd>

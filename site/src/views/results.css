@@ -15,8 +15,17 @@ strong { font-size: 1.7rem; line-height: 1.2; font-variant-numeric: tabular-nums
 
 /* Two lines are kept for each sentence, so that nothing moves while a handle is dragged. */
 p { grid-column: 1 / -1; min-height: 2lh; margin: 0; color: var(--muted-foreground); }
+#capacity p { min-height: 3lh; }
 
-ul { margin: 0; padding: 0.6rem 0 0; border-top: 1px solid var(--border); list-style: none; }
+/* One of the four findings has room to take a second line. */
+ul {
+  min-height: calc(5lh + 1.5rem);
+  margin: 0;
+  padding: 0.6rem 0 0;
+  border-top: 1px solid var(--border);
+  list-style: none;
+}
+
 li { display: flex; align-items: center; gap: 0.5rem; margin: 0; padding-block: 0.1rem; }
 li :global(svg) { flex: none; color: var(--good); }
 li.bad, li.bad :global(svg) { color: var(--bad); }

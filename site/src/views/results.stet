@@ -110,6 +110,9 @@ view Capacity() {
     is_bad={false}
   >
     "That's one every {time_text(@quickest)}, or {@seats.with_commas()} seats. "
+    if @found.failures().any(check => check != :gap) {
+      "This only counts the gap. Mend the other problems first. "
+    }
     "You're sending {@running.with_commas()}. "
     if @quickest != editor.design.interval {
       <button class="link" on.click={set_interval(@quickest)}>
