@@ -1,6 +1,6 @@
 import json
 import random
-import test_tabs { css, open_blank_tab, open_tab, wait }
+import test_tabs { BrowserTab, css, open_blank_tab, open_tab, wait }
 import ./helpers { figures, load_example, open_paused }
 import ./rules/design { Design }
 import ./rules/examples { Example }
@@ -39,6 +39,22 @@ test "a saved design that breaks a rule isn't used" {
   tab.store(:local, "design", saved.replace(`"speed":400`, `"speed":0`))
   tab.reload()
   expect figures(tab) == everyday
+}
+
+const unreadable = "Your saved design couldn't be read. Your next change will replace it."
+
+fn errors(tab: BrowserTab) -> List<Text> { tab.texts(css(".toast[data-kind=error]")) }
+
+test "a saved design that can't be read is reported, and stays until the next change" {
+  damaged = json.encode(Example.rush_hour.design()).replace(`"speed":490`, `"speed":0`)
+  tab = open_blank_tab()
+  tab.store(:local, "design", damaged)
+  tab.visit("/")
+  expect figures(tab) == everyday and errors(tab) == [unreadable]
+  expect tab.stored(:local, "design") == damaged
+  tab.type("Interval", "9000")
+  tab.reload()
+  expect figures(tab)[0] == "0.52 m" and errors(tab) == []
 }
 
 fn link_to_pinched_bend() -> Text {
