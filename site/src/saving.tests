@@ -89,6 +89,35 @@ test "a link that's been cut short says so" {
   expect tab.count(css(".toast[data-kind=error]")) == 1
 }
 
+type Arrival = plain | by_link | by_broken_link | already_open
+
+test "the page reports its saved text just when it can't be read, and leaves it as it was" {
+  set_time_limit(2m)
+  good = json.encode(Example.rush_hour.design())
+  (text, is_readable) = each<(Text?, Bool)>(
+    (none, true),
+    (good, true),
+    ("", false),
+    (good.first_bytes(60), false),
+    (good.replace("12500", "40000"), false),
+  )
+  arrival = each(Arrival.all)
+  tab = open_blank_tab()
+  tab.set_frame_rate(1)
+  if arrival == :already_open { tab.visit("/") }
+  if text is some(saved) { tab.store(:local, "design", saved) }
+  match arrival {
+    :plain => tab.visit("/")
+    :by_link => tab.visit(link_to(:quick))
+    :by_broken_link => tab.visit(link_to(:quick).first_bytes(60))
+    :already_open => {}
+  }
+
+  wait(100ms)
+  expect errors(tab).count(error => error == unreadable) == if is_readable { 0 } else { 1 }
+  expect tab.stored(:local, "design") == text
+}
+
 test "one's own design outlasts a look at an example and a reload" {
   tab = open_paused()
   tab.type("Interval", "9000")
