@@ -138,3 +138,10 @@ task open_link {
   replace_with(shared)
   toasts.show("This is a shared design. Undo brings back your own, and so does Examples.")
 }
+
+// The text stays as it is until the next save. It may also come from another tab, at any time.
+task report_unreadable {
+  run while @saved.is_unreadable
+
+  toasts.show("Your saved design couldn't be read. Your next change will replace it.", kind: :error)
+}

@@ -43,7 +43,10 @@ test "a saved design that breaks a rule isn't used" {
 
 const unreadable = "Your saved design couldn't be read. Your next change will replace it."
 
-fn errors(tab: BrowserTab) -> List<Text> { tab.texts(css(".toast[data-kind=error]")) }
+// The text of each error, without its button's.
+fn errors(tab: BrowserTab) -> List<Text> {
+  tab.texts(css(".toast[data-kind=error]")).map(text => text.replace(" ×", ""))
+}
 
 test "a saved design that can't be read is reported, and stays until the next change" {
   damaged = json.encode(Example.rush_hour.design()).replace(`"speed":490`, `"speed":0`)

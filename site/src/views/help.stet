@@ -40,6 +40,11 @@ pub view Help() {
     <p>
       "The limits on pace and comfort are rules of thumb, and don't come from a safety standard."
     </p>
+    <h3>"Saving"</h3>
+    <p>
+      "Your design is saved in this browser. If it can't be read, the page says so, and leaves it "
+      "untouched until your next change."
+    </p>
     <h3>"Keys"</h3>
     <p>
       "Tab to a handle and move it with the arrows, or ten times as far with Shift. "
