@@ -1,5 +1,8 @@
+import json
 import test_tabs { BrowserTab, css, open_blank_tab, open_tab, wait }
 import ./helpers { open_paused, open_with_short_platform, text_of }
+import ./rules/design { Design }
+import ./rules/examples { Example, track_through }
 
 with test_tabs
 
@@ -14,6 +17,15 @@ test "the page opens on a full station, with the cabins where the track puts the
   expect tab.attribute(css(".cabin", text: "9"), "transform") == "translate(-1728.8 300)"
   expect tab.attribute(css(".cabin", text: "6"), "transform") == "translate(299.2 -22.2)"
   expect text_of(tab, ".ruler") == "0.82 m"
+}
+
+test "a link to a slow design with a short interval opens on a full station" {
+  track = track_through(3000, [(4000, 150), (40_000, 150)])
+  design = Design { ..Example.everyday.design(), track, interval: 4000 }
+  tab = open_paused("/?design={json.encode(design)}")
+
+  // A journey takes 245.08 s, so cabin 1 has left when cabin 63 arrives, at 248 s.
+  expect text_of(tab, ".tally") == "63 arrived = 62 inside + 1 left"
 }
 
 test "only the cabins between the two door movements are boarding" {
