@@ -28,6 +28,30 @@ test "a link to a slow design with a short interval opens on a full station" {
   expect text_of(tab, ".tally") == "63 arrived = 62 inside + 1 left"
 }
 
+// The shortest and the longest journeys come with the shortest and the longest intervals.
+test "a cabin has already left when the page opens, on a saved design or a link" {
+  set_time_limit(2m)
+  (speed, interval) = each((100, 2000), (100, 60_000), (100, 50_000), (6000, 2000), (400, 7300))
+  track = track_through(2000, [(500, speed), (43_500, speed)])
+  text = json.encode(Design { ..Example.everyday.design(), track, interval })
+  tab = open_blank_tab()
+  tab.set_frame_rate(1)
+  if each(true, false) {
+    tab.store(:local, "design", text)
+    tab.visit("/")
+  } else {
+    tab.visit("/?design={text}")
+  }
+
+  [arrived, _, left] = tab.texts(css(".tally b")).filter_map(count => count.to_int()) else {
+    panic("the tally has three numbers")
+  }
+
+  expect left >= 1 and arrived >= 9
+  tab.click("Restart from empty")
+  expect text_of(tab, ".tally") == "1 arrived = 1 inside + 0 left"
+}
+
 test "only the cabins between the two door movements are boarding" {
   tab = open_paused()
   expect tab.texts(css(".cabin.boarding text")) == ["5", "6", "7"]
