@@ -57,7 +57,7 @@ track, that a cabin never rolls back, and that the preview's list for any moment
 that's due exactly once, in order, with none past the one before it. It's proved that a cabin is
 counted as inside just while it's on the rail, and as having left once it's at the end. Those that
 have left are the first that arrived. As the clock runs on, every cabin leaves, and none comes back.
-The clock itself is only tested.
+The clock itself is only tested, as is its starting after a cabin has left.
 
 **A cabin moves as you drew it.** It's proved that from each point to the next, it takes as long as
 a steady change of speed would, rounded up to the millisecond, and is never 8 mm from where that

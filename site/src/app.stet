@@ -3,6 +3,8 @@ import icons { Icon }
 import widgets/toasts
 import widgets/tooltips
 import ./commands
+import ./editor
+import ./playback
 import ./views/chart { Chart }
 import ./views/help { Help }
 import ./views/journey { Journey }
@@ -11,6 +13,12 @@ import ./views/results { Results }
 import ./views/settings { Settings }
 import ./views/toolbar { Toolbar }
 import ./views/trails { Trails }
+
+// The link comes first, since it's that design's station that has to be full.
+task open_page {
+  editor.open_link()
+  playback.fill_station()
+}
 
 view Page() {
   <div class="page" on.keydown={commands.press(event)}>

@@ -125,7 +125,7 @@ fn leave_link() {
 }
 
 // Just looking at someone's design doesn't save it over one's own.
-task open_link {
+pub fn open_link() {
   text = router.query("design") else return
   shared = json.try_decode<Design>(text) else {
     toasts.show("That link's design couldn't be read, so this is your own.", kind: :error)

@@ -1,7 +1,7 @@
 // The preview's clock.
 import ./editor
 import ./rules/motion { Age }
-import ./rules/stream { Stream }
+import ./rules/stream { Stream, intervals_to_fill }
 
 pub const rates = [1, 2, 4, 8]
 
@@ -32,6 +32,12 @@ task run_clock {
 
 pub fn toggle() { @is_playing = not @is_playing }
 pub fn set_rate(chosen: Int) { @rate = chosen }
+
+// A slow design with a short interval takes more than nine cabins.
+pub fn fill_station() {
+  needed = intervals_to_fill(editor.report.motion, editor.design.interval)
+  @intervals_passed = max(@intervals_passed, F64(needed))
+}
 
 pub fn restart() {
   @intervals_passed = 0.0

@@ -128,6 +128,18 @@ pub proof fn every_cabin_leaves_for_good(motion: Motion, earlier: Stream, later:
   }
 }
 
+// How many whole intervals it takes for a cabin to have left, and so for the station to be full.
+pub fn intervals_to_fill(motion: Motion, interval: Interval) -> Int {
+  claim every stream: Stream {
+    if stream.interval == interval {
+      (stream.now < result * interval or stream.tally(motion).left >= 1)
+        and (stream.now > (result - 1) * interval or stream.tally(motion).left == 0)
+    }
+  }
+
+  motion.duration.ceil_div(interval)
+}
+
 // The first time from now at which a cabin is just this old, and has another ahead of it.
 pub fn Stream.next_time_at(self, age: Age) -> Size {
   claim result >= @now and (result - age) % @interval == 0 and result - age >= @interval
