@@ -1,5 +1,5 @@
 import test_tabs { BrowserTab, css }
-import ./helpers { load_example, open_paused, open_with_short_platform }
+import ./helpers { is_inside, load_example, open_paused, open_with_short_platform }
 
 with test_tabs
 
@@ -57,4 +57,27 @@ test "the boarding bar stays within a short platform, and the doors that overrun
   expect style_of(tab, ".boarding-bar") == "left: 43.18%; width: 13.64%;"
   expect tab.texts(css(".boarding-bar")) == ["15.0 s to board"]
   expect tab.count(css(".opening.harsh")) == 1 and tab.count(css(".harsh")) == 1
+}
+
+// What can be seen of the boarding bar's label, which the bar cuts off at its edges.
+fn boarding_label(tab: BrowserTab) -> Text {
+  bar = tab.bounding_box(css(".boarding-bar"))
+  pieces = tab.texts(css(".boarding-bar span"))
+  var seen = List<Text>()
+  for i, box in tab.bounding_boxes(css(".boarding-bar span")) {
+    if is_inside(box, bar) {
+      seen.push(pieces[i])
+    } else if box.overlaps(bar) {
+      seen.push("(part of {pieces[i]})")
+    }
+  }
+
+  seen.join(" ")
+}
+
+test "on a phone, the everyday boarding bar has just its time" {
+  set_time_limit(2m)
+  tab = open_paused()
+  tab.resize(390, 800)
+  expect boarding_label(tab) == "34.5 s"
 }

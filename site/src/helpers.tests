@@ -1,4 +1,4 @@
-import test_tabs { BrowserTab, css, open_tab }
+import test_tabs { BoundingBox, BrowserTab, css, open_tab }
 
 // No time passes before the pause, so the preview is at its first moment.
 pub fn open_paused(address: Str = "/") -> BrowserTab {
@@ -38,4 +38,12 @@ pub fn open_with_short_platform() -> BrowserTab {
   enter(tab, "Platform start", "Place", "18.5")
   enter(tab, "Platform end", "Place", "25.5")
   tab
+}
+
+// Text can stand a little proud of its line, so this allows a pixel.
+pub fn is_inside(inner: BoundingBox, outer: BoundingBox) -> Bool {
+  inner.x >= outer.x - 1.0
+    and inner.y >= outer.y - 1.0
+    and inner.x + inner.width <= outer.x + outer.width + 1.0
+    and inner.y + inner.height <= outer.y + outer.height + 1.0
 }

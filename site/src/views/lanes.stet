@@ -68,8 +68,8 @@ view Beads() {
   }
 }
 
-view Bar(from: Int, to: Int, label: Str = "", ...div) {
-  <div style.left="{x_of(from)}%" style.width="{x_of(to - from)}%" ...>{label}</div>
+view Bar(from: Int, to: Int, children: view(), ...div) {
+  <div style.left="{x_of(from)}%" style.width="{x_of(to - from)}%" ...>children()</div>
 }
 
 pub view DoorLane() {
@@ -88,12 +88,10 @@ pub view PlatformLane() {
     <span class="name">"Platform"</span>
     <Bar class="deck" from={editor.design.platform.start} to={editor.design.platform.end}/>
     if @found.boarding_stretch() is some((from, to)) {
-      <Bar
-        class="boarding-bar"
-        label="{time_text(@found.boarding_time())} to board"
-        from={from}
-        to={to}
-      />
+      <Bar class="boarding-bar" from={from} to={to}>
+        <span>{time_text(@found.boarding_time())}</span>
+        <span>" to board"</span>
+      </Bar>
     }
     <Knob handle={:platform_start}/>
     <Knob handle={:platform_end}/>
