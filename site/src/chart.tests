@@ -81,3 +81,22 @@ test "on a phone, the everyday boarding bar has just its time" {
   tab.resize(390, 800)
   expect boarding_label(tab) == "34.5 s"
 }
+
+test "at any width, the boarding bar has its whole label if that fits, or its time, or nothing" {
+  set_time_limit(2m)
+  tab = open_with_short_platform()
+  tab.resize(1440, 800)
+  pieces = tab.bounding_boxes(css(".boarding-bar span"))
+  (time, whole) = (pieces[0].width, pieces[1].x + pieces[1].width - pieces[0].x)
+  var labels = Set<Text>()
+  for width in 320..=960 by 20 {
+    tab.resize(width, 800)
+    room = tab.bounding_box(css(".boarding-bar")).width
+    label = boarding_label(tab)
+    expect label
+      == if room >= whole { "15.0 s to board" } else if room >= time { "15.0 s" } else { "" }
+    labels.add(label)
+  }
+
+  expect labels.size == 3
+}
