@@ -55,7 +55,8 @@ path { fill: none; stroke-linejoin: round; vector-effect: non-scaling-stroke; }
 .opening.harsh { --ink: var(--bad); }
 
 .deck { position: absolute; inset-block: 0; background: var(--deck); }
-/* In a short bar, the words that don't fit wrap out of sight, and leave the time. */
+
+/* In a short bar, each part of the label that doesn't fit wraps out of sight, whole. */
 .boarding-bar {
   position: absolute;
   inset-block: 15%;
@@ -67,6 +68,11 @@ path { fill: none; stroke-linejoin: round; vector-effect: non-scaling-stroke; }
   line-height: 1.12rem;
   text-align: center;
 }
+
+.boarding-bar span { white-space: nowrap; }
+
+/* This holds the first line, so that even the time can wrap. */
+.boarding-bar::before { content: ""; display: inline-block; }
 
 .limit { border-top: 1px dashed var(--steel); }
 .limit small { position: absolute; bottom: 0; left: 0.25rem; color: var(--muted-foreground); font-size: 0.7rem; }

@@ -90,7 +90,8 @@ pub view PlatformLane() {
     if @found.boarding_stretch() is some((from, to)) {
       <Bar class="boarding-bar" from={from} to={to}>
         <span>{time_text(@found.boarding_time())}</span>
-        <span>" to board"</span>
+        " "
+        <span>"to board"</span>
       </Bar>
     }
     <Knob handle={:platform_start}/>
