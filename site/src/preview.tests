@@ -1,6 +1,6 @@
 import json
 import test_tabs { BrowserTab, css, open_blank_tab, open_tab, wait }
-import ./helpers { open_paused, open_with_short_platform, text_of }
+import ./helpers { enter, open_paused, open_with_short_platform, text_of }
 import ./rules/design { Design }
 import ./rules/examples { Example, track_through }
 
@@ -152,4 +152,18 @@ test "each size of cabin is drawn with its own body and doorway" {
     tab.attribute(doorway, "width"),
   ]
   expect drawn.map(size => size else "").join(" ") == sizes
+}
+
+fn are_captions_clear_of(tab: BrowserTab, selector: Str) -> Bool {
+  others = tab.bounding_boxes(css(selector))
+  tab.bounding_boxes(css(".plan .note")).all(note => not others.any(other => note.overlaps(other)))
+}
+
+test "door marks near the ends of the rail don't run through the captions" {
+  set_time_limit(2m)
+  tab = open_paused()
+  enter(tab, "Doors open", "Place", "2")
+  enter(tab, "Doors close", "Place", "42")
+  expect tab.texts(css(".plan .note")) == ["Lets go of the cable →", "← Grips it again"]
+  expect are_captions_clear_of(tab, ".door-mark")
 }
