@@ -1,6 +1,6 @@
 import json
 import test_tabs { BrowserTab, css, open_blank_tab, open_tab, wait }
-import ./helpers { enter, open_paused, open_with_short_platform, text_of }
+import ./helpers { enter, is_inside, open_paused, open_with_short_platform, text_of }
 import ./rules/design { Design }
 import ./rules/examples { Example, track_through }
 
@@ -166,4 +166,20 @@ test "door marks near the ends of the rail don't run through the captions" {
   enter(tab, "Doors close", "Place", "42")
   expect tab.texts(css(".plan .note")) == ["Lets go of the cable →", "← Grips it again"]
   expect are_captions_clear_of(tab, ".door-mark")
+}
+
+// The hall holds the platform and the door marks, wherever on the rail they're put.
+test "the captions are in sight and clear of the station, at every radius and size of cabin" {
+  set_time_limit(2m)
+  tab = open_paused()
+  tab.resize(each(360, 1440), 900)
+  enter(tab, "Doors open", "Place", "2")
+  enter(tab, "Doors close", "Place", "42")
+  tab.type("Cabin", each("small", "medium", "large"))
+  for radius in 2500..=4500 by 100 {
+    tab.type("Bend radius", "{radius}")
+    expect are_captions_clear_of(tab, ".hall, .door-mark, .distance, .cabin")
+    plan = tab.bounding_box(css(".plan"))
+    expect tab.bounding_boxes(css(".plan .note")).all(note => is_inside(note, plan))
+  }
 }
