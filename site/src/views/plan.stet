@@ -12,7 +12,7 @@ import ./units { gap_text }
 const platform_depth = 1700
 
 // This much of the cable is drawn, which is more than the widest window shows.
-const cable_length = 50_000
+const cable_length = 55_000
 
 live layout = editor.design.layout
 
@@ -22,13 +22,17 @@ live swing = F64(@layout.radius + @layout.model.width / 2).hypot(F64(@layout.mod
 live edge = @swing.ceil().to_int_clamped() - @layout.radius
 live back = @edge + platform_depth
 
+// The captions go outside the hall and its distances, where no design can put anything else.
+live caption_row = @back + 1700
+
 pub view Plan() {
   live reach = cm(F64(@layout.radius + @back + 1250))
+  live top = -cm(F64(@layout.radius + @caption_row + 500))
   live left = -cm(@layout.bend_start()) - 300.0
 
   <svg
     class="plan"
-    viewBox="{@left} {-@reach} {@reach - @left + 90.0} {2.0 * @reach}"
+    viewBox="{@left} {@top} {@reach - @left + 90.0} {-2.0 * @top}"
     preserveAspectRatio="xMaxYMid meet"
     role="img"
     aria-label="The station from above"
@@ -105,10 +109,10 @@ view Rail() {
       "{meters} m"
     </text>
   }
-  <text class="note" transform="translate({pair(beside(@layout, 300, @edge + 850))})">
+  <text class="note" transform="translate({pair(beside(@layout, 300, @caption_row))})">
     "Lets go of the cable →"
   </text>
-  <text class="note" transform="translate({pair(beside(@layout, rail_length - 300, @edge + 850))})">
+  <text class="note" transform="translate({pair(beside(@layout, rail_length - 300, @caption_row))})">
     "← Grips it again"
   </text>
 }
