@@ -1,6 +1,6 @@
 import json
 import test_tabs { css, open_blank_tab, open_tab }
-import ./helpers { enter, figures, open_paused, text_of }
+import ./helpers { enter, figures, is_inside, open_paused, text_of }
 import ./rules/design { Design }
 
 with test_tabs
@@ -32,6 +32,14 @@ test "the results' longest sentences don't move the chart or the sliders from un
   enter(tab, "Cable in", "Speed", "6")
   expect text_of(tab, ".results .badge") == "4 problems to mend"
   expect tab.bounding_boxes(css("#speed-lane, .settings")) == before
+}
+
+test "the help opens at its top, though it's longer than the window" {
+  set_time_limit(2m)
+  tab = open_paused()
+  tab.resize(390, 700)
+  tab.click("How it works")
+  expect is_inside(tab.bounding_box(css("dialog h2")), tab.bounding_box(css("dialog")))
 }
 
 test "clicking and typing at random breaks nothing" {

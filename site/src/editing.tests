@@ -148,3 +148,17 @@ test "with Shift, an arrow goes as far as ten presses without it" {
     }
   }
 }
+
+test "the help gives each check's limits" {
+  tab = open_paused()
+  tab.click("How it works")
+  for words in [
+    "1 mm short",
+    "exactly on your limit can fail",
+    "it stops at 1,800",
+    "0.50 m/s from when its doors start to open until they're shut",
+    "pull sideways by up to 1.5 m/s²",
+  ] {
+    expect tab.has_text(css("dialog"), words)
+  }
+}

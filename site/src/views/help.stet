@@ -5,7 +5,8 @@ import ../commands
 
 pub view Help() {
   <dialog.Dialog class="help" aria-label="How it works" on.close={commands.close_help()}>
-    <h2>"How it works"</h2>
+    // With the focus on Close, a short window would open at the end of the text.
+    <h2 tabindex="-1" autofocus>"How it works"</h2>
     <p>
       "Each cabin lets go of the cable, follows the speed track that you draw, and grips the cable "
       "again. Slowing them down gives people longer to board, but bunches the cabins together."
@@ -16,6 +17,10 @@ pub view Help() {
         "The least distance between two cabin bodies. In the bend their inner corners swing "
         "together, so try going a little faster there."
       </dd>
+      <dd>
+        "It's measured at marks 5 cm apart, so a design that only just passes can be 1 mm short "
+        "between them. It's rounded toward caution, so a gap that's exactly on your limit can fail."
+      </dd>
       <dt>"Boarding time"</dt>
       <dd>
         "How long the doors are fully open with the whole doorway beside the platform. That stretch "
@@ -24,7 +29,8 @@ pub view Help() {
       <dt>"Most cabins an hour"</dt>
       <dd>
         "What you get at the shortest interval that keeps the gap you need, in tenths of a second. "
-        "None under 2.0 s can be run, so it stops at 1,800. It only counts the gap, so mend any other problems first."
+        "None under 2.0 s can be run, so it stops at 1,800. "
+        "It only counts the gap, so mend any other problems first."
       </dd>
       <dt>"Pace"</dt>
       <dd>
