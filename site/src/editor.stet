@@ -128,7 +128,8 @@ fn leave_link() {
 pub fn open_link() {
   text = router.query("design") else return
   shared = json.try_decode<Design>(text) else {
-    toasts.show("That link's design couldn't be read, so this is your own.", kind: :error)
+    shown = if @saved.is_unreadable { "Everyday" } else { "your own" }
+    toasts.show("That link's design couldn't be read, so this is {shown}.", kind: :error)
     return
   }
 
@@ -136,7 +137,11 @@ pub fn open_link() {
   keep_own_design()
   @history.record(@design)
   replace_with(shared)
-  toasts.show("This is a shared design. Undo brings back your own, and so does Examples.")
+  if @saved.is_unreadable {
+    toasts.show("This is a shared design.")
+  } else {
+    toasts.show("This is a shared design. Undo brings back your own, and so does Examples.")
+  }
 }
 
 // The text stays as it is until the next save. It may also come from another tab, at any time.

@@ -119,6 +119,10 @@ test "the page reports its saved text just when it can't be read, and leaves it 
   wait(100ms)
   expect errors(tab).count(error => error == unreadable) == if is_readable { 0 } else { 1 }
   expect tab.stored(:local, "design") == text
+
+  // Nothing offers a design back that the page doesn't have.
+  expect tab.texts(css(".toast")).any(toast => toast.contains("your own"))
+    == (is_readable and arrival is (:by_link | :by_broken_link))
 }
 
 test "one's own design outlasts a look at an example and a reload" {
