@@ -20,8 +20,8 @@ only been tried in Chromium. It's for exploring, and isn't a safety assessment.
 - **Place the doors and the platform** by the handles under the curve.
 - **Be exact.** A selected handle has number fields, which Enter goes to, and the arrow keys move
   it. Escape puts back a drag, and every change can be undone.
-- **Watch.** The page opens after nine arrivals, or as many more as it takes for a cabin to have left.
-  "Show me" pauses on the tightest gap, and the timetable pauses on any other moment.
+- **Watch.** The page opens after nine arrivals, or as many more as it takes for a cabin to have
+  left. "Show me" pauses on the tightest gap, and the timetable pauses on any other moment.
 - **Start from an example.** Two of them are puzzles to mend.
 - **Keep and share.** The design is saved in the browser, and is the same in every tab. A copied
   link holds the whole design. Opening one only replaces your saved design once you change it. If
@@ -46,7 +46,8 @@ while any of them fails, it says that it only counts the gap.
 The gap's check has two limits:
 
 - **A millimeter is close enough.** The gap is measured at marks 5 cm apart. A design that only just
-  passes can be 1 mm short between two of them, and the plan then marks those cabins for that moment.
+  passes can be 1 mm short between two of them, and the plan then marks those cabins for that
+  moment.
 - **Rounding is toward caution.** A gap that's exactly 0.72 m on paper can show as 0.71 m, and one
   that's exactly on your limit can fail.
 
@@ -94,11 +95,11 @@ Between the marks, the tightest gap is only tested. It's also measured at the be
 a slow cabin changes speed, and is then refined. Tests find it within 5 mm of measuring every pair
 in the preview, and of measuring every millisecond.
 
-**The most cabins an hour keeps the gap that you need.** With the same measure, it's proved that the
-interval behind this figure can be run, and keeps the gap at every mark, unless it's 60 s, where the
-search ends. With a tenth of a second less, two cabins are too close at some moment, unless that's
-under 2 s. It's only tested that 60 s is always enough, and that every longer interval keeps the gap
-too and no shorter one that can be run does.
+**The most cabins an hour keeps the gap that you need.** It's proved that the interval behind this
+figure can be run. With the same measure, it's proved that it keeps the gap at every mark, unless
+it's 60 s, where the search ends. With a tenth of a second less, two cabins are too close at some
+moment, unless that's under 2 s. It's only tested that 60 s is always enough, and that every longer
+interval keeps the gap too and no shorter one that can be run does.
 
 **A track starts and ends at the cable's speed, never stops, and has its points in order.** That's
 proved of every track that the page makes or edits. One from a link or from storage is checked as
@@ -125,6 +126,8 @@ finite number.
 - The tightest gap includes cabins that pass in opposite directions.
 - Cabins that would crash are drawn overlapping, in red, and carry on.
 - The preview runs intervals from 2 s to 60 s.
+- Only opening the page fills the station. After that, an edit or an example keeps the clock as it
+  is.
 - The limits of 0.5 m/s and 1.5 m/s² are rules of thumb.
 - The rules count whole millimeters and milliseconds, and a gap is taken to the nearest millimeter.
   From there, the results are rounded toward caution. The counting itself can make the boarding time
