@@ -112,7 +112,10 @@ view Rail() {
   <text class="note" transform="translate({pair(beside(@layout, 300, @caption_row))})">
     "Lets go of the cable →"
   </text>
-  <text class="note" transform="translate({pair(beside(@layout, rail_length - 300, @caption_row))})">
+  <text
+    class="note"
+    transform="translate({pair(beside(@layout, rail_length - 300, @caption_row))})"
+  >
     "← Grips it again"
   </text>
 }
