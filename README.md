@@ -15,6 +15,13 @@ only been tried in Chromium. It's for exploring, and isn't a safety assessment.
 
 ## Using it
 
+- **Size the station.** The rail is 30 to 80 m long, in whole meters, and the bend's radius is 2.0
+  to 6.0 m. The straights grow or shrink at their outer ends, so every handle keeps its distance
+  from the bend's middle. The rail stops, with a notice, at the shortest length that fits them all.
+- **Enter your cabin.** "My own" starts from the cabin that you had. It has 2 to 35 seats, and is
+  1.20 to 4.00 m long and 1.20 to 3.50 m wide, to the centimeter. Its doorway is 0.60 to 2.50 m, and
+  at least 0.20 m less than its length. A figure that isn't allowed stops at the nearest that is,
+  with a notice, and changes no other.
 - **Draw the track.** Drag a point, or press on the curve to add one. The pill on a level stretch
   moves all of it, and the squares at the ends set the cable's speed.
 - **Place the doors and the platform** by the handles under the curve.
@@ -26,8 +33,9 @@ only been tried in Chromium. It's for exploring, and isn't a safety assessment.
 - **Keep and share.** The design is saved in the browser, and is the same in every tab. A copied
   link holds the whole design. Opening one only replaces your saved design once you change it. If
   the saved design can't be read, the page says so, and leaves it untouched until your next change.
+  A link or a saved design that breaks a limit is refused. One that doesn't give a rail has 44 m.
 - **Go back to an earlier design.** When you open an example or a link, the design that you had is
-  kept at the foot of the Examples menu.
+  kept at the foot of the Examples menu. If that list can't be read, the page says so.
 
 ## What it checks
 
@@ -41,7 +49,8 @@ only been tried in Chromium. It's for exploring, and isn't a safety assessment.
 
 The most cabins an hour comes from the shortest interval that can be run and keeps the gap that you
 need. No interval under 2.0 s can be run, so it stops at 1,800. The other checks don't lower it, but
-while any of them fails, it says that it only counts the gap.
+while any of them fails, it says that it only counts the gap. If no interval up to 60.0 s keeps the
+gap, it's 0, and the page says why. That's marked as bad, but isn't another problem to count.
 
 The gap's check has two limits:
 
@@ -118,7 +127,7 @@ finite number.
 
 ## What the brief left open
 
-- The rail is 44 m long, with the bend in its middle. A wider bend has shorter straights.
+- The bend is in the middle of the rail. A wider bend has shorter straights.
 - A cabin is a rectangle that points along the rail, and doesn't swing. Between two points its
   acceleration is steady, which is why the lines on the chart are curved.
 - Doors start each movement at a place, and take a set time. If they're told to close while they're
