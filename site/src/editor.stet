@@ -150,3 +150,9 @@ task report_unreadable {
 
   toasts.show("Your saved design couldn't be read. Your next change will replace it.", kind: :error)
 }
+
+task report_unreadable_shelf {
+  run while @shelf.is_unreadable
+
+  toasts.show("Your kept designs couldn't be read.", kind: :error)
+}

@@ -125,6 +125,33 @@ test "the page reports its saved text just when it can't be read, and leaves it 
     == (is_readable and arrival is (:by_link | :by_broken_link))
 }
 
+test "the page reports its kept designs just when they can't be read" {
+  set_time_limit(2m)
+  own = json.encode(Design { ..Example.everyday.design(), interval: 20_000 })
+  good = `{"designs":[` + own + "]}"
+  (text, is_readable) = each<(Text?, Bool)>(
+    (none, true),
+    (good, true),
+    (good.first_bytes(60), false),
+    (good.replace("12000", "40000"), false),
+  )
+  arrival = each(Arrival.plain, Arrival.by_link, Arrival.already_open)
+  tab = open_blank_tab()
+  tab.set_frame_rate(1)
+
+  // A link puts this design on the shelf, which mustn't hide that the shelf was unreadable.
+  tab.store(:local, "design", own)
+  if arrival == :already_open { tab.visit("/") }
+  if text is some(saved) { tab.store(:local, "shelf", saved) }
+  if arrival != :already_open {
+    tab.visit(if arrival == :by_link { link_to(:quick) } else { "/" })
+  }
+
+  wait(100ms)
+  expect errors(tab) == if is_readable { [] } else { ["Your kept designs couldn't be read."] }
+  if arrival != :by_link { expect tab.stored(:local, "shelf") == text }
+}
+
 test "one's own design outlasts a look at an example and a reload" {
   tab = open_paused()
   tab.type("Interval", "9000")
