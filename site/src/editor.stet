@@ -20,6 +20,8 @@ pub live kept_designs = @shelf.value.designs
 
 pub var design = @saved.value
 pub live report = Report(@design)
+pub live station = @design.station()
+pub live rail_length = @design.track.length
 
 // The design as it was before the gesture that's under way.
 var settled = @saved.value

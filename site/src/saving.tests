@@ -318,3 +318,40 @@ test "whatever replaces one's own design, it can be brought back once Undo has f
     expect first.value("Interval") == interval
   }
 }
+
+// The page wrote this before its rail could be chosen. It's Step-free, with an interval of 20 s.
+const earlier_design = `{"track":{"cable":4000,"points":[{"place":7000,"speed":200},{"place":13000,"speed":200},{"place":16000,"speed":450},{"place":28000,"speed":450},{"place":31000,"speed":200},{"place":37000,"speed":200}]},"doors":{"open_at":7800,"close_at":35400,"travel":4000},"platform":{"start":7000,"end":37000},"layout":{"radius":3500,"model":"large"},"interval":20000,"clearance":500,"boarding_needed":80000}`
+
+type Source = saved | kept | link
+
+test "an earlier page's saved design, kept design and link open on 44 m, as they were" {
+  source = each(Source.all)
+  tab = open_blank_tab()
+  if source == :saved { tab.store(:local, "design", earlier_design) }
+  if source == :kept {
+    tab.store(:local, "shelf", `{"designs":[` + earlier_design + "]}")
+  }
+
+  tab.visit(if source == :link { "/?design={earlier_design}" } else { "/" })
+  if source == :kept {
+    tab.click("Examples")
+    expect tab.texts(css(".example small")).last() == "44 m, 6 points, 15 seats, one every 20.0 s"
+    tab.click("Your design 1")
+  }
+
+  expect figures(tab) == ["1.30 m", "89.1 s", "225"] and errors(tab) == []
+  expect tab.value("Cabin") == "large"
+  expect tab.texts(css(".journey td")).chunks(4).map(row => row[2]).last() == "44.0 m"
+}
+
+test "a link is refused if its rail is too long, or too short for its points" {
+  text = json.encode(Example.everyday.design()).replace("31000", "30000")
+  (rail, is_refused) = each(("81000", true), ("30000", true), ("80000", false))
+  tab = open_paused("/?design={text.replace("44000", rail)}")
+  expect errors(tab)
+    == if is_refused {
+      ["That link's design couldn't be read, so this is your own."]
+    } else {
+      []
+    }
+}

@@ -1,6 +1,6 @@
 // The gap between two cabins' bodies, which are rectangles. In the bend their inner corners swing
 // toward each other, so the gap there is much less than the distance along the rail suggests.
-import ./geometry { Layout, Model, Pose, Spot }
+import ./geometry { Model, Pose, Spot, Station }
 
 // The shortest line from one body to another.
 pub data Span { from: Spot, to: Spot, length: F64 }
@@ -10,29 +10,30 @@ const corners: List<(F64, F64)> = [(0.5, -0.5), (-0.5, -0.5), (0.5, 0.5), (-0.5,
 
 // The gap between cabins at two places on the rail, to the nearest millimeter. If they overlap it's
 // negative, and says how far they'd have to be moved to part them.
-pub fn gap_between(layout: Layout, first: Int, second: Int) -> Int {
-  claim result == gap_for_claims(layout, first, second)
+pub fn gap_between(station: Station, first: Int, second: Int) -> Int {
+  claim result == gap_for_claims(station, first, second)
 
-  unrounded_gap(layout, first, second).round().to_int() else panic("a gap is a finite number")
+  unrounded_gap(station, first, second).round().to_int() else panic("a gap is a finite number")
 }
 
 // A claim can't rely on a function that might panic, so this is the one that claims name.
-pub spec fn gap_for_claims(layout: Layout, first: Int, second: Int) -> Int {
+pub spec fn gap_for_claims(station: Station, first: Int, second: Int) -> Int {
   opaque
 
-  unrounded_gap(layout, first, second).round().to_int() else 0
+  unrounded_gap(station, first, second).round().to_int() else 0
 }
 
-fn unrounded_gap(layout: Layout, first: Int, second: Int) -> F64 {
+fn unrounded_gap(station: Station, first: Int, second: Int) -> F64 {
   claim never panics
 
-  (a, b) = (layout.pose_at(first), layout.pose_at(second))
-  apart = max(distance_beyond_sides(layout.model, a, b), distance_beyond_sides(layout.model, b, a))
-  if apart <= 0.0 { apart } else { shortest_span(layout.model, a, b).length }
+  (a, b) = (station.pose_at(first), station.pose_at(second))
+  apart =
+    max(distance_beyond_sides(station.model, a, b), distance_beyond_sides(station.model, b, a))
+  if apart <= 0.0 { apart } else { shortest_span(station.model, a, b).length }
 }
 
 // The gap between two cabins that pass each other in opposite directions.
-pub fn passing_gap(layout: Layout) -> Int { 2 * layout.radius - layout.model.width }
+pub fn passing_gap(station: Station) -> Int { 2 * station.radius - station.model.width }
 
 // If two rectangles don't overlap, the shortest line between them ends at a corner of one of them.
 pub fn shortest_span(model: Model, a: Pose, b: Pose) -> Span {

@@ -1,7 +1,7 @@
 import ./geometry { Radius }
 import ./track { Place }
 
-const usual = Layout { radius: 3000, model: :medium }
+const usual = Station { rail_length: 44_000, radius: 3000, model: :medium }
 
 test "on a straight, the gap is the spacing less a cabin's length" {
   expect gap_between(usual, 5000, 8000) == 900
@@ -25,13 +25,13 @@ test "every size of cabin has the gaps that the formulas give, in any bend" (
 ) {
   (model, length, width) =
     each((Model.small, 1700, 1700), (Model.medium, 2100, 2000), (Model.large, 2700, 2300))
-  layout = Layout { radius, model }
-  expect gap_between(layout, 1000, 1000 + spacing) == spacing - length
-  expect passing_gap(layout) == 2 * radius - width
+  station = Station { rail_length: 44_000, radius, model }
+  expect gap_between(station, 1000, 1000 + spacing) == spacing - length
+  expect passing_gap(station) == 2 * radius - width
 
   turn = F64(spacing) / F64(2 * radius)
   corners = F64(2 * radius - width) * turn.sin() - F64(length) * turn.cos()
-  gap = gap_between(layout, 22_000 - spacing / 2, 22_000 - spacing / 2 + spacing)
+  gap = gap_between(station, 22_000 - spacing / 2, 22_000 - spacing / 2 + spacing)
   expect if corners < 0.0 { gap <= 0 } else { F64(gap).is_near(corners, 0.501) }
 }
 
@@ -43,9 +43,9 @@ test "cabins that pass each other are apart by the lanes' spacing less their wid
 }
 
 // Spots all round a body's edge, with the corners among them and less than 30 mm between.
-fn edge_of(layout: Layout, place: Int) -> List<Spot> {
-  pose = layout.pose_at(place)
-  (length, width) = (F64(layout.model.length), F64(layout.model.width))
+fn edge_of(station: Station, place: Int) -> List<Spot> {
+  pose = station.pose_at(place)
+  (length, width) = (F64(station.model.length), F64(station.model.width))
   var spots = List<Spot>()
   for step in 0..=100 {
     share = F64(step) / 100.0 - 0.5
@@ -58,37 +58,44 @@ fn edge_of(layout: Layout, place: Int) -> List<Spot> {
   spots
 }
 
-type NearBend = Int where 12_000 <= it <= 28_000
+// These count from the middle of the bend.
+type NearBend = Int where -10_000 <= it <= 6000
 type Spacing = Int where 0 <= it <= 9000
 
 test "the gap is what a ruler finds between the two outlines" (
-  layout: Layout,
-  place: NearBend,
+  station: Station,
+  offset: NearBend,
   spacing: Spacing,
 ) {
+  place = station.rail_length / 2 + offset
   var nearest = F64.infinity()
-  other_edge = edge_of(layout, place + spacing)
-  for spot in edge_of(layout, place) {
+  other_edge = edge_of(station, place + spacing)
+  for spot in edge_of(station, place) {
     for other in other_edge { nearest = min(nearest, spot.distance_to(other)) }
   }
 
   // Outlines that cross are no distance apart. The ruler reads up to 20 mm long, between its spots.
-  gap = F64(max(gap_between(layout, place, place + spacing), 0))
+  gap = F64(max(gap_between(station, place, place + spacing), 0))
   expect gap - 0.5 <= nearest <= gap + 20.0
 }
 
-test "the gap is the same from either cabin" (layout: Layout, first: Place, second: Place) {
-  expect gap_between(layout, first, second) == gap_between(layout, second, first)
+test "the gap is the same from either cabin" (station: Station, first: Place, second: Place) {
+  expect gap_between(station, first, second) == gap_between(station, second, first)
 }
 
 // This is why it's enough to measure from each cabin to the next, and why a longer interval is
 // never worse than a shorter one.
 test "a cabin that's further ahead is no nearer, until it's as far as one that passes" {
-  layout = Layout { radius: each(2500, 3000, 3700, 4500), model: each(Model.all) }
+  station = Station {
+    rail_length: 44_000,
+    radius: each(2500, 3000, 3700, 4500),
+    model: each(Model.all),
+  }
+
   for place in 5000..30_000 by 250 {
     var widest = 0
     for ahead in place..50_000 by 100 {
-      gap = gap_between(layout, place, ahead).clamp(0, passing_gap(layout))
+      gap = gap_between(station, place, ahead).clamp(0, passing_gap(station))
       expect gap >= widest
       widest = gap
     }

@@ -1,9 +1,9 @@
 // Everything that a planner chooses, and the handles by which they move it along the rail.
 import json { Json }
 import ./boarding { Doors, Platform, door_spacing, shortest_platform }
-import ./geometry { Layout }
+import ./geometry { Layout, Station }
 import ./stream { Interval }
-import ./track { Point, Track, fastest, rail_length, slowest, slowest_cable }
+import ./track { Point, Track, fastest, slowest, slowest_cable }
 
 pub const least_clearance = 100
 pub const most_clearance = 1000
@@ -21,9 +21,11 @@ pub data Design {
   interval: Interval,
   clearance: Clearance,
   boarding_needed: BoardingTime,
-}
+} where doors.close_at <= track.length and platform.end <= track.length
 
 pub Design is Json
+
+pub fn Design.station(self) -> Station { @layout.on_rail(@track.length) }
 
 // A `level` is the stretch from a point to the next, where the two have the same speed.
 pub type Handle =
@@ -65,7 +67,7 @@ pub fn Design.place_of(self, handle: Handle) -> Int? {
     :cable_in => 0
     :point(index) => (try @track.points.get(index)).place
     :level(index) => @level(index).map(((from, to)) => (from.place + to.place) / 2)
-    :cable_out => rail_length
+    :cable_out => @track.length
     :doors_open => @doors.open_at
     :doors_close => @doors.close_at
     :platform_start => @platform.start
@@ -86,6 +88,7 @@ pub fn Design.speed_of(self, handle: Handle) -> Int? {
 // These are the parts of a design that have no handle.
 spec fn has_same_settings(a: Design, b: Design) -> Bool {
   a.doors.travel == b.doors.travel
+    and a.track.length == b.track.length
     and a == Design { ..b, track: a.track, doors: a.doors, platform: a.platform }
 }
 
@@ -108,9 +111,9 @@ pub fn Design.set_place(edit self, handle: Handle, place: Int) {
       @track.move(index, place, point.speed)
     }
     :doors_open => @doors.open_at = place.clamp(0, @doors.close_at - door_spacing)
-    :doors_close => @doors.close_at = place.clamp(@doors.open_at + door_spacing, rail_length)
+    :doors_close => @doors.close_at = place.clamp(@doors.open_at + door_spacing, @track.length)
     :platform_start => @platform.start = place.clamp(0, @platform.end - shortest_platform)
-    :platform_end => @platform.end = place.clamp(@platform.start + shortest_platform, rail_length)
+    :platform_end => @platform.end = place.clamp(@platform.start + shortest_platform, @track.length)
   }
 }
 

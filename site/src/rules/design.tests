@@ -49,12 +49,38 @@ test "a link with any one character damaged is refused, or holds a design that k
       text = concat([sample.bytes[..at], damage, sample.bytes[at + 1..]]).utf8_lossy()
       design = json.try_decode<Design>(text) else continue
       accepted += 1
-      expect Track(design.track.cable, design.track.points) == design.track
+      expect Track(design.track.cable, design.track.points, length: design.track.length)
+        == design.track
       expect design.track.points.all(point => point.speed >= 100)
-      expect design.doors.open_at < design.doors.close_at
-      expect design.platform.start < design.platform.end
+      expect design.doors.open_at < design.doors.close_at <= design.track.length
+      expect design.platform.start < design.platform.end <= design.track.length
     }
   }
 
   expect accepted > 0
+}
+
+test "the doors and the platform stop at the end of any rail" {
+  var design = Example.everyday.design()
+  design.track = Track(5000, [], length: 80_000)
+  for handle in [Handle.doors_close, Handle.platform_end] { design.set_place(handle, 99_000) }
+  expect design.doors.close_at == 80_000 and design.platform.end == 80_000
+  expect design.place_of(:cable_out) == 80_000
+}
+
+test "a design isn't read if its rail breaks a limit, or something is off the rail" {
+  usual = json.encode(Example.everyday.design())
+  (from, to, is_read) = each(
+    ("44000", "80000", true),
+    ("44000", "81000", false),
+    ("44000", "44500", false),
+    ("44000", "33000", true),
+    ("44000", "32000", false),
+    ("44000", "30000", false),
+    ("29000", "44000", true),
+    ("29000", "44001", false),
+    ("31000", "44000", true),
+    ("31000", "44001", false),
+  )
+  expect (json.try_decode<Design>(usual.replace(from, to)) is not none) == is_read
 }

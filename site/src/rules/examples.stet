@@ -2,7 +2,7 @@
 import ./boarding { Doors, Platform }
 import ./design { Design }
 import ./geometry { Layout }
-import ./track { Place, Point, Speed, Track }
+import ./track { Place, Point, RailLength, Speed, Track, usual_rail }
 
 pub table Example | title: Str                 | summary: Str {
   everyday        | "Everyday"                 | "One steady creep past the whole platform"
@@ -12,8 +12,12 @@ pub table Example | title: Str                 | summary: Str {
   late_doors      | "Puzzle: the late doors"   | "A long, slow platform, and hardly time to board"
 }
 
-pub fn track_through(cable: Int, points: [(Place, Speed)]) -> Track {
-  Track(cable, points.map(((place, speed)) => Point { place, speed }))
+pub fn track_through(
+  cable: Int,
+  points: [(Place, Speed)],
+  length: RailLength = usual_rail,
+) -> Track {
+  Track(cable, points.map(((place, speed)) => Point { place, speed }), length: length)
 }
 
 fn everyday() -> Design {

@@ -2,7 +2,7 @@
 // of the bend, and y points down. Cabins come in along the bottom, turn round the right-hand end,
 // and leave along the top.
 import math { pi }
-import ./track { rail_length }
+import ./track { RailLength }
 
 // A cabin's length is along the rail. Its doorway is in the middle of its outer side.
 pub table Model | seats: Int | length: Size | width: Size | doorway: u16 {
@@ -20,29 +20,36 @@ pub type Radius = Int where tightest_radius <= it <= widest_radius
 // that's been placed on the rail stays where it was.
 pub data Layout { radius: Radius, model: Model }
 
+// A layout on a rail, which is all that it takes to draw a cabin at any place.
+pub data Station { rail_length: RailLength, radius: Radius, model: Model }
+
+pub fn Layout.on_rail(self, rail_length: RailLength) -> Station {
+  Station { rail_length, radius: @radius, model: @model }
+}
+
 // A place, and a direction of length 1.
 pub data Pose { x: F64, y: F64, ahead_x: F64, ahead_y: F64 }
 pub data Spot { x: F64, y: F64 }
 
-pub fn Layout.bend_start(self) -> F64 { (F64(rail_length) - pi * F64(@radius)) / 2.0 }
-pub fn Layout.bend_end(self) -> F64 { F64(rail_length) - @bend_start() }
+pub fn Station.bend_start(self) -> F64 { (F64(@rail_length) - pi * F64(@radius)) / 2.0 }
+pub fn Station.bend_end(self) -> F64 { F64(@rail_length) - @bend_start() }
 
 // Whether a place is in the bend, or less than a millimeter from it. The bend is π × radius long,
 // and 355 / 113 is a hair more than π.
-pub spec fn Layout.touches_bend(self, place: Int) -> Bool {
-  113 * ((2 * place - rail_length).abs() - 2) < 355 * @radius
+pub spec fn Station.touches_bend(self, place: Int) -> Bool {
+  113 * ((2 * place - @rail_length).abs() - 2) < 355 * @radius
 }
 
 // The ends of the bend, rounded outward to the millimeter.
-pub fn Layout.bend_stretch(self) -> (Int, Int) {
+pub fn Station.bend_stretch(self) -> (Int, Int) {
   claim every place: Int { (result.0 <= place <= result.1) == @touches_bend(place) }
 
   half = (355 * @radius).ceil_div(2 * 113)
-  (rail_length / 2 - half, rail_length / 2 + half)
+  (@rail_length / 2 - half, @rail_length / 2 + half)
 }
 
 // A cabin hangs from its middle, and points along the rail.
-pub fn Layout.pose_at(self, place: Int) -> Pose {
+pub fn Station.pose_at(self, place: Int) -> Pose {
   (along, radius) = (F64(place), F64(@radius))
   if along <= @bend_start() {
     return Pose { x: along - @bend_start(), y: radius, ahead_x: 1.0, ahead_y: 0.0 }

@@ -1,38 +1,38 @@
 // The gaps at one moment, from each cabin to the next, as the plan shows them.
 import ./bodies
-import ./geometry { Layout }
+import ./geometry { Station }
 import ./stream { Cabin }
 
 // The places of a cabin and the next one behind it, and the gap between their bodies.
 pub data Pair { ahead: Int, behind: Int, gap: Int }
 
 // The cabins are in the order they arrived, and each pair has the index of its cabin that's ahead.
-pub type Lineup { layout: Layout, pub readonly cabins: List<Cabin>, pairs: List<Pair> }
+pub type Lineup { station: Station, pub readonly cabins: List<Cabin>, pairs: List<Pair> }
   claim @pairs.size == max(@cabins.size - 1, 0)
-  claim every i, pair in @pairs { pair == pair_of(@layout, @cabins[i], @cabins[i + 1]) }
+  claim every i, pair in @pairs { pair == pair_of(@station, @cabins[i], @cabins[i + 1]) }
 
-spec fn pair_of(layout: Layout, ahead: Cabin, behind: Cabin) -> Pair {
-  gap = bodies.gap_for_claims(layout, behind.place, ahead.place)
+spec fn pair_of(station: Station, ahead: Cabin, behind: Cabin) -> Pair {
+  gap = bodies.gap_for_claims(station, behind.place, ahead.place)
   Pair { ahead: ahead.place, behind: behind.place, gap }
 }
 
-pub fn Lineup.new(layout: Layout, take cabins: List<Cabin>) -> Lineup {
-  claim result.layout == layout and result.cabins == old cabins
+pub fn Lineup.new(station: Station, take cabins: List<Cabin>) -> Lineup {
+  claim result.station == station and result.cabins == old cabins
 
   var pairs = List<Pair>()
   for i in 1..cabins.size {
     (ahead, behind) = (cabins[i - 1].place, cabins[i].place)
-    pairs.push(Pair { ahead, behind, gap: bodies.gap_between(layout, behind, ahead) })
+    pairs.push(Pair { ahead, behind, gap: bodies.gap_between(station, behind, ahead) })
   }
 
-  Lineup { layout, cabins, pairs }
+  Lineup { station, cabins, pairs }
 }
 
 pub fn Lineup.is_too_close(self, index: Size, clearance: Int) -> Bool {
   // A cabin is marked just when it's either one of a pair that's too close.
   claim result == any behind in 1..@cabins.size {
     (index == behind or index == behind - 1)
-      and pair_of(@layout, @cabins[behind - 1], @cabins[behind]).gap < clearance
+      and pair_of(@station, @cabins[behind - 1], @cabins[behind]).gap < clearance
   }
 
   gap_ahead = @pairs.get(index - 1)?.gap else clearance
@@ -43,14 +43,14 @@ pub fn Lineup.is_too_close(self, index: Size, clearance: Int) -> Bool {
 // The pair with the least gap, or the last of them if there's a tie. It's none if each pair is as
 // far apart as cabins that pass each other.
 pub fn Lineup.tightest(self) -> Pair? {
-  claim (result is none) == every pair in @pairs { pair.gap >= bodies.passing_gap(@layout) }
+  claim (result is none) == every pair in @pairs { pair.gap >= bodies.passing_gap(@station) }
   claim if result is some(tightest) {
     @pairs.has(tightest) and every pair in @pairs { tightest.gap <= pair.gap }
   }
 
   var tightest: Pair? = none
   for pair in @pairs {
-    if pair.gap < bodies.passing_gap(@layout) and pair.gap <= (tightest?.gap else pair.gap) {
+    if pair.gap < bodies.passing_gap(@station) and pair.gap <= (tightest?.gap else pair.gap) {
       tightest = pair
     }
   }

@@ -5,7 +5,7 @@ import ./stream { Stream }
 // They're on a straight and 2.1 m long, so each gap is their spacing less that.
 fn lineup_at(places: [Int]) -> Lineup {
   cabins = List.filled_by(places.size, i => Cabin { number: i + 1, age: 0, place: places[i] })
-  Lineup(Layout { radius: 3000, model: :medium }, cabins)
+  Lineup(Station { rail_length: 44_000, radius: 3000, model: :medium }, cabins)
 }
 
 fn marks(lineup: Lineup, clearance: Int) -> List<Bool> {
@@ -38,9 +38,9 @@ test "a cabin is marked just when it's too close to any other, next to it or not
   expected = cabins.map(
     cabin => cabins.any(
       other => other != cabin
-        and bodies.gap_between(design.layout, cabin.place, other.place) < design.clearance
+        and bodies.gap_between(design.station(), cabin.place, other.place) < design.clearance
     )
   )
 
-  expect marks(Lineup(design.layout, cabins), design.clearance) == expected
+  expect marks(Lineup(design.station(), cabins), design.clearance) == expected
 }

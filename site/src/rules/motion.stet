@@ -1,19 +1,19 @@
 // Where a cabin is at each moment of its way through the station. A cabin's age is the number of
 // milliseconds since it let go of the cable, and is negative before that.
-import ./track { Place, Point, Speed, Track, rail_length }
+import ./track { Place, Point, Speed, Track, longest_rail }
 
 part proofs/motion
 
 pub type Age = Int where -1_000_000_000 <= it <= 1_000_000_000
 
-// The slowest track takes 440 seconds, and each leg is rounded up by less than a millisecond.
-type Elapsed = Int where 0 <= it <= 500_000
+// The slowest track takes 800 seconds, and each leg is rounded up by less than a millisecond.
+type Elapsed = Int where 0 <= it <= 900_000
 
 // A place on the rail, or on the cable near it.
-pub type NearPlace = Int where -100_000 <= it <= 100_000
+pub type NearPlace = Int where -100_000 <= it <= 120_000
 
 // The age of a cabin that's at such a place.
-pub type NearAge = Int where -200_000 <= it <= 700_000
+pub type NearAge = Int where -200_000 <= it <= 1_100_000
 
 // The stretch between two points of the track, on which the acceleration is steady.
 data Leg {
@@ -67,7 +67,7 @@ spec fn Leg.joins(self, from: Point, to: Point) -> Bool {
 
 pub type Motion { pub readonly track: Track, legs: List<Leg>, pub readonly duration: Elapsed }
   // This shows that adding up the legs can't overflow.
-  claim @legs.size <= rail_length
+  claim @legs.size <= longest_rail
   // There's a leg from each point of the track to the next, and each begins as the last one ends.
   claim @legs.size == @track.points.size + 1
   claim every i, leg in @legs { leg.joins(@track.corner(i), @track.corner(i + 1)) }
@@ -154,7 +154,7 @@ pub proof fn never_rolls_back(motion: Motion, earlier: Age, later: Age) {
 // A cabin is on the rail from when it lets go of the cable until its journey's time is up.
 pub proof fn on_the_rail_for_its_duration(motion: Motion, age: Age) {
   claim (motion.place_at(age) >= 0) == (age >= 0)
-  claim (motion.place_at(age) >= rail_length) == (age >= motion.duration)
+  claim (motion.place_at(age) >= motion.track.length) == (age >= motion.duration)
 
   last = motion.legs.size - 1
   on_leg(motion, last, motion.duration - 1)

@@ -1,4 +1,4 @@
-import ./track { CableSpeed, plain_track }
+import ./track { CableSpeed, RailLength, plain_track }
 
 test "a plain track takes the time that schoolbook formulas give" {
   motion = Motion(plain_track())
@@ -21,20 +21,23 @@ test "a cabin moves with the cable before and after the rail" {
 }
 
 test "every track runs from one end of the rail to the other" (
+  length: RailLength,
   cable: CableSpeed,
   points: List<Point>,
 ) {
-  motion = Motion(Track(cable, points))
+  motion = Motion(Track(cable, points, length: length))
   expect motion.place_at(0) == 0
-  expect motion.place_at(motion.duration) == rail_length
+  expect motion.place_at(motion.duration) == length
 }
 
 test "the time to any place is what adding up small steps at the drawn speed gives" (
+  length: RailLength,
   cable: CableSpeed,
   points: List<Point>,
-  place: Place,
+  anywhere: Place,
 ) {
-  track = Track(cable, points)
+  track = Track(cable, points, length: length)
+  place = anywhere % (length + 1)
   var milliseconds = 0.0
   for from in 0..place by 50 {
     to = min(from + 50, place)

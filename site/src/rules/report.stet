@@ -5,7 +5,7 @@ import ./design { Design }
 import ./motion { Age, Motion, never_rolls_back }
 import ./stream { Interval }
 import ./survey { Reading, Survey, Tightest, cabins_an_hour }
-import ./track { Point, Track, rail_length }
+import ./track { Point, Track }
 
 // These three are the page's own rules of thumb, in mm/s and mm/s².
 pub const walking_pace = 500
@@ -26,7 +26,7 @@ pub type Report {
 }
   claim @motion.track == @design.track
   claim @timing == Timing(@motion, @design.doors, @design.platform, @design.layout.model.doorway)
-  claim @survey.layout == @design.layout and @survey.motion == @motion
+  claim @survey.station == @design.station() and @survey.motion == @motion
   claim @tightest == @survey.tightest(@design.interval)
   claim @survey.is_tightest(@tightest, @design.interval)
   claim @shortest_interval == @survey.shortest_interval(@design.clearance)
@@ -187,7 +187,7 @@ pub fn hardest_acceleration(track: Track) -> Int {
 
 // Whether v² / r is within a limit all the way round the bend.
 spec fn Report.pulls_within(self, limit: Int) -> Bool {
-  (from, to) = @design.layout.bend_stretch()
+  (from, to) = @design.station().bend_stretch()
   @design.track.square_keeps_to(limit * @design.layout.radius, from, to)
 }
 
@@ -195,7 +195,7 @@ spec fn Report.pulls_within(self, limit: Int) -> Bool {
 pub fn Report.bend_pull(self) -> Int {
   claim every limit: u16 { (limit >= result) == @pulls_within(limit) }
 
-  (from, to) = @design.layout.bend_stretch()
+  (from, to) = @design.station().bend_stretch()
   Int(@design.track.top_square(from, to)).ceil_div(@design.layout.radius)
 }
 
@@ -263,14 +263,14 @@ pub proof fn no_door_is_ajar_at_speed(report: Report, age: Age) {
   require report.failures().is_empty() and is_ajar(report.motion, report.design.doors, age)
 
   spec place = report.motion.place_at(age)
-  claim 0 <= place <= rail_length and report.design.track.keeps_to(500, place, place)
+  claim 0 <= place <= report.design.track.length and report.design.track.keeps_to(500, place, place)
 
   prove report.passes(:pace)
 }
 
 // When every check passes, v² / r is at most 1.5 m/s² everywhere in the bend.
 pub proof fn the_bend_never_pulls_hard(report: Report, place: Int) {
-  require report.failures().is_empty() and report.design.layout.touches_bend(place)
+  require report.failures().is_empty() and report.design.station().touches_bend(place)
 
   claim report.design.track.square_keeps_to(1500 * report.design.layout.radius, place, place)
 

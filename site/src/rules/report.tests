@@ -1,3 +1,5 @@
+import json
+import random
 import ./boarding { Doors }
 import ./examples { Example, track_through }
 import ./geometry { Model }
@@ -138,4 +140,51 @@ test "a pull that's a hair over the limit fails, and one that's on it passes" {
   design.layout.radius = 2939
   expect Report(design).bend_pull() == 1501 and not Report(design).passes(:bend)
   expect Report(design).passes(:comfort)
+}
+
+// A design as the page wrote it before it had a rail or a cabin of one's own.
+fn earlier_text(seed: Int) -> Text {
+  var rng = random.new(seed)
+  var place = 0, points = List<Text>()
+  loop {
+    place += 500 + rng.below(12_000)
+    if place > 43_500 { break }
+    speed = 100 + rng.below(if rng.below(4) == 0 { 5901 } else { 500 })
+    points.push("\{\"place\":{place},\"speed\":{speed}}")
+  }
+
+  model = ["small", "medium", "large"][rng.below(3)]
+  parts = [
+    "\"track\":\{\"cable\":{2000 + rng.below(4001)},\"points\":[{points.join(",")}]}",
+    "\"doors\":\{\"open_at\":{rng.below(21_501)},\"close_at\":{22_000 + rng.below(22_001)}",
+    "\"travel\":{1000 + rng.below(5001)}}",
+    "\"platform\":\{\"start\":{rng.below(20_001)},\"end\":{22_000 + rng.below(22_001)}}",
+    "\"layout\":\{\"radius\":{2500 + rng.below(2001)},\"model\":\"{model}\"}",
+    "\"interval\":{2000 + rng.below(58_001)}",
+    "\"clearance\":{100 + rng.below(901)}",
+    "\"boarding_needed\":{5000 + rng.below(85_001)}",
+  ]
+  "\{{parts.join(",")}}"
+}
+
+// The page that wrote such designs gave these totals.
+test "designs from before the rail could be chosen give the results that they did" {
+  set_time_limit(2m)
+  var totals = [0; 8]
+  for seed in 0..200 {
+    report = Report(json.decode<Design>(earlier_text(seed)))
+    figures: [Int; 8] = [
+      report.tightest.gap,
+      report.tightest.reading?.place else 0,
+      report.boarding_time(),
+      report.most_cabins(),
+      report.ajar_speed(),
+      report.bend_pull(),
+      report.motion.duration,
+      report.failures().size,
+    ]
+    for i, figure in figures { totals[i] += figure }
+  }
+
+  expect totals == [595_516, 1_994_288, 5_486_722, 69_691, 638_792, 458_890, 14_634_681, 765]
 }

@@ -4,7 +4,6 @@
 // A cabin is never stored, but is worked out from the clock. So there's no list for an edit or a
 // skipped frame to drop one from, or add one to twice.
 import ./motion { Age, Motion, never_rolls_back, on_the_rail_for_its_duration }
-import ./track { rail_length }
 
 pub const shortest_interval = 2000
 pub const longest_interval = 60_000
@@ -66,7 +65,7 @@ pub fn Stream.cabins(self, motion: Motion, youngest: Age, too_old: Age) -> List<
 
 // The cabins that are on the rail, with the first to arrive first.
 pub fn Stream.inside(self, motion: Motion) -> List<Cabin> {
-  claim every cabin in result { 0 <= cabin.place < rail_length }
+  claim every cabin in result { 0 <= cabin.place < motion.track.length }
   claim every cabin in result {
     cabin.age == @age_of(cabin.number) and cabin.place == motion.place_at(cabin.age)
   }
@@ -76,7 +75,7 @@ pub fn Stream.inside(self, motion: Motion) -> List<Cabin> {
   claim every i, cabin in result { cabin.number == @tally(motion).left + 1 + i }
 
   cabins = @cabins(motion, 0, motion.duration)
-  prove every cabin in cabins { 0 <= cabin.place < rail_length } by {
+  prove every cabin in cabins { 0 <= cabin.place < motion.track.length } by {
     on_the_rail_for_its_duration(motion, cabin.age)
   }
 
@@ -98,15 +97,16 @@ pub fn Stream.tally(self, motion: Motion) -> Tally {
   claim every number: Int {
     every age: Age {
       if number >= 1 and age == @age_of(number) {
-        (result.left < number <= result.arrived) == (0 <= motion.place_at(age) < rail_length)
-          and (number <= result.left) == (motion.place_at(age) >= rail_length)
+        (result.left < number <= result.arrived)
+            == (0 <= motion.place_at(age) < motion.track.length)
+          and (number <= result.left) == (motion.place_at(age) >= motion.track.length)
       }
     }
   }
 
   prove every age: Age {
     (motion.place_at(age) >= 0) == (age >= 0)
-      and (motion.place_at(age) >= rail_length) == (age >= motion.duration)
+      and (motion.place_at(age) >= motion.track.length) == (age >= motion.duration)
   } by {
     on_the_rail_for_its_duration(motion, age)
   }

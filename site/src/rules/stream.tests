@@ -1,4 +1,4 @@
-import ./track { CableSpeed, Point, Track, plain_track }
+import ./track { CableSpeed, Point, RailLength, Track, plain_track }
 
 test "two minutes into a plain track, cabins 8 to 13 are in the station" {
   motion = Motion(plain_track())
@@ -16,11 +16,12 @@ test "a cabin has left from the moment that it grips the cable" {
 }
 
 test "someone who watches the station sees a queue" (
+  length: RailLength,
   cable: CableSpeed,
   points: List<Point>,
   interval: Interval,
 ) {
-  motion = Motion(Track(cable, points))
+  motion = Motion(Track(cable, points, length: length))
   var queue = List<Int>(), arrived = 0
   for now in 0..150_000 by 1500 {
     stream = Stream { interval, now }

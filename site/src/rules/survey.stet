@@ -1,10 +1,9 @@
 // Follows a pair of cabins through the station, to find the tightest gap and the shortest interval.
 // Every pair in the stream does just what this one does, so one pair speaks for them all.
 import ./bodies
-import ./geometry { Layout }
+import ./geometry { Layout, Station }
 import ./motion { Motion, NearAge, moves_as_drawn }
 import ./stream { Interval, longest_interval }
-import ./track { rail_length }
 
 // The gap is measured whenever either cabin passes a mark, and the marks are this far apart.
 const mark_spacing = 50
@@ -16,7 +15,7 @@ pub const interval_step = 100
 type Lead = Int where 0 <= it <= longest_interval
 
 // The ages that the survey looks at are all well within these.
-type SurveyedAge = Int where -1_000_000 <= it <= 1_000_000
+type SurveyedAge = Int where -2_000_000 <= it <= 2_000_000
 
 // The gap at the moment when the second cabin is this old. `place` is halfway between the two.
 pub data Reading { age: SurveyedAge, place: Int, gap: Int }
@@ -26,17 +25,17 @@ pub data Reading { age: SurveyedAge, place: Int, gap: Int }
 pub data Tightest { gap: Int, reading: Reading? }
 
 pub type Survey {
-  pub readonly layout: Layout,
+  pub readonly station: Station,
   pub readonly motion: Motion,
   mark_ages: List<NearAge>,
   extra_ages: List<NearAge>,
 }
-  claim @mark_ages.size == rail_length / mark_spacing + 1
+  claim @mark_ages.size == @motion.track.length / mark_spacing + 1
   claim every i, age in @mark_ages { age == @motion.age_at(i * mark_spacing) }
 
 // The gap between the bodies of a cabin that's this old and the one that's `lead` older.
 spec fn Survey.gap_at(self, age: SurveyedAge, lead: Lead) -> Int {
-  bodies.gap_for_claims(@layout, @motion.place_at(age), @motion.place_at(age + lead))
+  bodies.gap_for_claims(@station, @motion.place_at(age), @motion.place_at(age + lead))
 }
 
 spec fn Survey.is_true(self, reading: Reading, lead: Lead) -> Bool {
@@ -45,7 +44,7 @@ spec fn Survey.is_true(self, reading: Reading, lead: Lead) -> Bool {
 
 // Whether a pair is at least `gap` apart whenever either of them passes a 5 cm mark.
 pub spec fn Survey.keeps_at_marks(self, gap: Int, lead: Lead) -> Bool {
-  every mark in 0..=rail_length / 50 {
+  every mark in 0..=@motion.track.length / 50 {
     age = @motion.age_at(50 * mark)
     @gap_at(age, lead) >= gap and @gap_at(age - lead, lead) >= gap
   }
@@ -58,7 +57,7 @@ pub spec fn Survey.comes_within(self, gap: Int, lead: Lead) -> Bool {
 
 // It's a gap that two cabins really have, and there's none tighter at any mark, or in passing.
 pub spec fn Survey.is_tightest(self, found: Tightest, lead: Lead) -> Bool {
-  passing = bodies.passing_gap(@layout)
+  passing = bodies.passing_gap(@station)
   is_real = match found.reading {
     some(reading) => reading.gap == found.gap and @is_true(reading, lead)
     none => found.gap == passing
@@ -68,17 +67,19 @@ pub spec fn Survey.is_tightest(self, found: Tightest, lead: Lead) -> Bool {
 }
 
 pub fn Survey.new(layout: Layout, motion: Motion) -> Survey {
-  claim result.layout == layout and result.motion == motion
+  claim result.station == layout.on_rail(motion.track.length) and result.motion == motion
 
-  mark_ages = List.filled_by(rail_length / mark_spacing + 1, i => motion.age_at(i * mark_spacing))
-  extra_ages = ages_at_bend(layout, motion) + ages_of_changing_speed(motion)
-  Survey { layout, motion, mark_ages, extra_ages }
+  station = layout.on_rail(motion.track.length)
+  marks = station.rail_length / mark_spacing + 1
+  mark_ages = List.filled_by(marks, i => motion.age_at(i * mark_spacing))
+  extra_ages = ages_at_bend(station, motion) + ages_of_changing_speed(motion)
+  Survey { station, motion, mark_ages, extra_ages }
 }
 
 // A cabin starts and stops turning all at once, which puts a sharp corner in the gap.
-fn ages_at_bend(layout: Layout, motion: Motion) -> List<NearAge> {
-  start = layout.bend_start().round().to_int_clamped(0, rail_length)
-  [motion.age_at(start), motion.age_at(rail_length - start)]
+fn ages_at_bend(station: Station, motion: Motion) -> List<NearAge> {
+  start = station.bend_start().round().to_int_clamped(0, station.rail_length)
+  [motion.age_at(start), motion.age_at(station.rail_length - start)]
 }
 
 // A slow cabin can change its speed so much between two marks that the gap dips and recovers. So
@@ -111,7 +112,7 @@ fn Survey.read(self, age: SurveyedAge, lead: Lead) -> Reading {
   claim result.age == age and result.gap == @gap_at(age, lead)
 
   (behind, ahead) = (@motion.place_at(age), @motion.place_at(age + lead))
-  Reading { age, place: (behind + ahead) / 2, gap: bodies.gap_between(@layout, behind, ahead) }
+  Reading { age, place: (behind + ahead) / 2, gap: bodies.gap_between(@station, behind, ahead) }
 }
 
 fn tighter(take best: Reading, take other: Reading) -> Reading {
@@ -120,7 +121,7 @@ fn tighter(take best: Reading, take other: Reading) -> Reading {
 
 fn Survey.closest_at_marks(self, lead: Lead) -> Reading {
   claim @is_true(result, lead) and @keeps_at_marks(result.gap, lead)
-  claim result.age.abs() <= 700_000
+  claim result.age.abs() <= 1_100_000
 
   ages = @mark_ages + @extra_ages
   var best = @read(0, lead)
@@ -138,14 +139,14 @@ fn Survey.closest_at_marks(self, lead: Lead) -> Reading {
 
 // The closest moment is usually between two marks, so this homes in on it, down to the millisecond.
 fn Survey.closest_near(self, start: Reading, lead: Lead) -> Reading {
-  proved require @is_true(start, lead) and start.age.abs() <= 700_000
+  proved require @is_true(start, lead) and start.age.abs() <= 1_100_000
 
   claim @is_true(result, lead) and result.gap <= start.gap
 
   var best = start
   for round, step in [64, 8, 1] {
     invariant @is_true(best, lead) and best.gap <= start.gap
-    invariant best.age.abs() <= 700_000 + 512 * round
+    invariant best.age.abs() <= 1_100_000 + 512 * round
 
     center = best.age
     for i in -8..9 {
@@ -162,7 +163,7 @@ pub fn Survey.tightest(self, lead: Lead) -> Tightest {
   claim @is_tightest(result, lead)
 
   closest = @closest_near(@closest_at_marks(lead), lead)
-  passing = bodies.passing_gap(@layout)
+  passing = bodies.passing_gap(@station)
   if closest.gap >= passing { return Tightest { gap: passing, reading: none } }
   Tightest { gap: closest.gap, reading: closest }
 }
@@ -176,7 +177,7 @@ pub fn Survey.shortest_interval(self, clearance: Int) -> Interval {
   // The same two, by where the cabins are.
   claim result == longest_interval or @keeps_at_marks(clearance, result)
   claim result == stream.shortest_interval
-    or clearance > bodies.passing_gap(@layout)
+    or clearance > bodies.passing_gap(@station)
     or @comes_within(clearance, result - interval_step)
 
   var too_short = stream.shortest_interval - interval_step, long_enough = longest_interval

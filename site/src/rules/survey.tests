@@ -3,7 +3,7 @@ import ./design { Clearance, least_clearance, most_clearance }
 import ./examples { Example, track_through }
 import ./geometry { Model }
 import ./stream { Interval, Stream }
-import ./track { CableSpeed, Point, Track, plain_track }
+import ./track { CableSpeed, Point, RailLength, Track, plain_track }
 
 const usual = Layout { radius: 3000, model: :medium }
 
@@ -41,28 +41,30 @@ test "the longest interval suits the slowest track, in the tightest bend" {
 
 test "the longest interval keeps any clearance, on any track" (
   layout: Layout,
+  length: RailLength,
   cable: CableSpeed,
   points: List<Point>,
   is_crawling: Bool,
 ) {
-  track = Track(cable, points.map(point => if is_crawling {
-    Point { ..point, speed: 100 }
-  } else {
-    point
-  }))
+  track = Track(
+    cable,
+    points.map(point => if is_crawling { Point { ..point, speed: 100 } } else { point }),
+    length: length,
+  )
 
   expect Survey(layout, Motion(track)).tightest(longest_interval).gap >= most_clearance
 }
 
 // Watches the preview's own stream for one interval, and measures between every two cabins.
 fn watched_gap(layout: Layout, motion: Motion, interval: Interval) -> Int {
-  var least = bodies.passing_gap(layout)
+  station = layout.on_rail(motion.track.length)
+  var least = bodies.passing_gap(station)
   for moment in 0..interval by 10 {
-    stream = Stream { interval, now: 600_000 + moment }
+    stream = Stream { interval, now: 1_000_000 + moment }
     cabins = stream.cabins(motion, -interval, motion.duration + interval)
     for i, cabin in cabins {
       for ahead in cabins[..i] {
-        least = min(least, bodies.gap_between(layout, cabin.place, ahead.place))
+        least = min(least, bodies.gap_between(station, cabin.place, ahead.place))
       }
     }
   }
@@ -72,12 +74,13 @@ fn watched_gap(layout: Layout, motion: Motion, interval: Interval) -> Int {
 
 test "no two cabins in the preview come nearer than the reported gap" (
   layout: Layout,
+  length: RailLength,
   cable: CableSpeed,
   points: List<Point>,
   interval: Interval,
 ) {
   set_time_limit(2m)
-  motion = Motion(Track(cable, points))
+  motion = Motion(Track(cable, points, length: length))
   reported = Survey(layout, motion).tightest(interval).gap
   if reported < 0 { return }
 
@@ -87,27 +90,29 @@ test "no two cabins in the preview come nearer than the reported gap" (
 
 test "the reported gap is one that the preview shows" (
   layout: Layout,
+  length: RailLength,
   cable: CableSpeed,
   points: List<Point>,
   interval: Interval,
 ) {
-  motion = Motion(Track(cable, points))
+  motion = Motion(Track(cable, points, length: length))
   reading = Survey(layout, motion).tightest(interval).reading else return
   now = Stream { interval, now: 0 }.next_time_at(reading.age)
   pair = Stream { interval, now }.cabins(motion, reading.age, reading.age + interval + 1)
   expect pair.size == 2
-  expect bodies.gap_between(layout, pair[1].place, pair[0].place) == reading.gap
+  expect bodies.gap_between(layout.on_rail(length), pair[1].place, pair[0].place) == reading.gap
 }
 
 test "the intervals that can be run and keep the clearance are those from the shortest up" (
   layout: Layout,
+  length: RailLength,
   cable: CableSpeed,
   points: List<Point>,
   tenths: Tenths,
   clearance: Clearance,
 ) {
   set_time_limit(2m)
-  survey = Survey(layout, Motion(Track(cable, points)))
+  survey = Survey(layout, Motion(Track(cable, points, length: length)))
   interval = tenths * interval_step
   expect (interval >= 2000 and survey.tightest(interval).gap >= clearance)
     == (interval >= survey.shortest_interval(clearance))

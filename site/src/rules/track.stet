@@ -3,7 +3,14 @@
 // All the rules count in whole millimeters and milliseconds, so that they can be proved exactly.
 import json { Json }
 
-pub const rail_length = 44_000
+pub const shortest_rail = 30_000
+pub const longest_rail = 80_000
+pub const rail_step = 1000
+
+// The examples have this much rail, and so does a design from before it could be chosen.
+pub const usual_rail = 44_000
+
+pub type RailLength = Int where shortest_rail <= it <= longest_rail and it % rail_step == 0
 
 // The least distance between two points, which keeps each one easy to pick up.
 pub const point_spacing = 500
@@ -14,7 +21,7 @@ pub const fastest = 6000
 pub const slowest_cable = 2000
 
 // Millimeters along the rail from where a cabin lets go of the cable.
-pub type Place = Int where 0 <= it <= rail_length
+pub type Place = Int where 0 <= it <= longest_rail
 
 // Millimeters a second.
 pub type Speed = Int where slowest <= it <= fastest
@@ -24,15 +31,19 @@ pub data Point { place: Place, speed: Speed }
 
 // The two ends aren't among the points. They're always at the cable's speed, so no track can have
 // a cabin grip a cable that's moving faster or slower than it is.
-pub type Track { pub cable: CableSpeed, pub readonly points: List<Point> }
-  claim every point in @points { point_spacing <= point.place <= rail_length - point_spacing }
+pub type Track {
+  pub readonly length: RailLength = usual_rail,
+  pub cable: CableSpeed,
+  pub readonly points: List<Point>,
+}
+  claim every point in @points { point_spacing <= point.place <= @length - point_spacing }
   claim every i in 1..@points.size { @points[i - 1].place + point_spacing <= @points[i].place }
 
 pub Track is Json
 
 // Leaves out any point that's too near an end, or one that's listed before it.
-pub fn Track.new(cable: CableSpeed, points: [Point]) -> Track {
-  var track = Track { cable, points: [] }
+pub fn Track.new(cable: CableSpeed, points: [Point], length: RailLength = usual_rail) -> Track {
+  var track = Track { length, cable, points: [] }
   for point in points { _ = track.add(point) }
   track
 }
@@ -40,7 +51,7 @@ pub fn Track.new(cable: CableSpeed, points: [Point]) -> Track {
 // The corners of the curve that's drawn: the entrance, each of the points, and then the exit.
 pub spec fn Track.corner(self, index: Int) -> Point {
   if index <= 0 { return Point { place: 0, speed: @cable } }
-  if index > @points.size { return Point { place: rail_length, speed: @cable } }
+  if index > @points.size { return Point { place: @length, speed: @cable } }
   @points[index - 1]
 }
 
@@ -48,13 +59,13 @@ pub spec fn Track.corner(self, index: Int) -> Point {
 pub fn Track.outline(self) -> List<Point> {
   claim result.size == @points.size + 2
   claim result[0] == Point { place: 0, speed: @cable }
-  claim result[result.size - 1] == Point { place: rail_length, speed: @cable }
+  claim result[result.size - 1] == Point { place: @length, speed: @cable }
   claim every i in 1..result.size { result[i - 1].place < result[i].place }
   claim every i, point in result { point == @corner(i) }
 
   var outline: List<Point> = [Point { place: 0, speed: @cable }]
   outline.extend(@points)
-  outline.push(Point { place: rail_length, speed: @cable })
+  outline.push(Point { place: @length, speed: @cable })
   outline
 }
 
@@ -149,15 +160,15 @@ pub fn Track.top_speed(self, start: Int, end: Int) -> Int {
 // index that's outside the list stands for an end of the rail.
 fn Track.room_between(self, before: Int, after: Int) -> (Int, Int) {
   low = @points.get(before)?.place else 0
-  high = @points.get(after)?.place else rail_length
+  high = @points.get(after)?.place else @length
   (low + point_spacing, high - point_spacing)
 }
 
 // Returns the new point's index, or none if it would be too near another point or an end.
 pub fn Track.add(edit self, point: Point) -> Int? {
-  spec has_room = point_spacing <= point.place <= rail_length - point_spacing
+  spec has_room = point_spacing <= point.place <= old @length - point_spacing
     and every other in old @points { (other.place - point.place).abs() >= point_spacing }
-  claim (result is not none) == has_room and @cable == old @cable
+  claim (result is not none) == has_room and @cable == old @cable and @length == old @length
   claim if result is none { identical(self, old self) }
   claim if result is some(index) {
     @points == (old @points)[..index] + [point] + (old @points)[index..]
@@ -176,7 +187,7 @@ pub fn Track.move(edit self, index: Size, place: Int, speed: Speed) {
 
   claim @points.size == old @points.size and @points[index].speed == speed
   claim every i in 0..@points.size { i == index or @points[i] == (old @points)[i] }
-  claim @cable == old @cable
+  claim @cable == old @cable and @length == old @length
 
   // It only stops short where it's as near to a neighbor, or an end, as it may be.
   claim if @points[index].place > place {
@@ -194,7 +205,9 @@ pub fn Track.move(edit self, index: Size, place: Int, speed: Speed) {
 pub fn Track.remove(edit self, index: Size) {
   require index < @points.size
 
-  claim @points == (old @points)[..index] + (old @points)[index + 1..] and @cable == old @cable
+  claim @points == (old @points)[..index] + (old @points)[index + 1..]
+    and @cable == old @cable
+    and @length == old @length
 
   _ = @points.remove(index)
 }
@@ -204,8 +217,8 @@ pub fn Track.roomiest_place(self) -> Place {
   outline = @outline()
   var best = 1
   for i in 2..outline.size {
-    length = outline[i].place - outline[i - 1].place
-    if length > outline[best].place - outline[best - 1].place { best = i }
+    stretch = outline[i].place - outline[i - 1].place
+    if stretch > outline[best].place - outline[best - 1].place { best = i }
   }
 
   (outline[best - 1].place + outline[best].place) / 2

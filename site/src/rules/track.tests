@@ -14,7 +14,7 @@ test "the square of the speed changes evenly between two points" {
 }
 
 test "beyond either end, a cabin moves with the cable" (place: Int) {
-  if 0 < place < rail_length { return }
+  if 0 < place < 44_000 { return }
   expect plain_track().speed_at(place) == 5000.0
 }
 
@@ -38,6 +38,14 @@ test "a point stops short of its neighbors and the ends" {
   expect places(track) == [500, 43_500]
 }
 
+test "on another rail, the ends that a point stops short of are that rail's" {
+  length = each(30_000, 80_000)
+  var track = Track(5000, [Point { place: 12_000, speed: 400 }], length: length)
+  expect track.add(Point { place: length - 499, speed: 300 }) is none
+  track.move(0, 99_000, 400)
+  expect places(track) == [length - 500] and track.speed_at(length) == 5000.0
+}
+
 test "the roomiest place is in the middle of the longest stretch" {
   var track = plain_track()
   expect track.roomiest_place() == 22_000
@@ -46,10 +54,12 @@ test "the roomiest place is in the middle of the longest stretch" {
 }
 
 test "the top speed at one place is the curve's speed there, rounded up" (
+  length: RailLength,
   cable: CableSpeed,
   points: List<Point>,
   place: Place,
 ) {
-  track = Track(cable, points)
-  expect -1e-6 <= F64(track.top_speed(place, place)) - track.speed_at(place) < 1.0
+  track = Track(cable, points, length: length)
+  on_rail = place % (length + 1)
+  expect -1e-6 <= F64(track.top_speed(on_rail, on_rail)) - track.speed_at(on_rail) < 1.0
 }

@@ -7,7 +7,7 @@ import ./sketch { cm }
 pub view CabinPicture(cabin: Cabin, is_too_close: Bool) {
   live model = editor.design.layout.model
   live timing = editor.report.timing
-  live pose = editor.design.layout.pose_at(cabin.place)
+  live pose = editor.station.pose_at(cabin.place)
   live length = cm(F64(@model.length))
   live width = cm(F64(@model.width))
   live leaf = cm(F64(@model.doorway)) / 2.0

@@ -10,7 +10,7 @@ pub fn speed_curve(track: Track, from: Point, to: Point) -> Text {
   for i in 0..=pieces {
     // The curve bends most near its ends, so that's where the pieces are shortest.
     place = from.place + (to.place - from.place) * i * i * (3 * pieces - 2 * i) / pieces.pow(3)
-    corners.push("{x_of(place)} {y_of(track.speed_at(place))}")
+    corners.push("{x_of(place, track.length)} {y_of(track.speed_at(place))}")
   }
 
   corners.join(" L ")
@@ -29,9 +29,8 @@ pub fn door_shape(report: Report) -> Text {
   for start in [timing.opens, timing.closes] {
     for i in 0..=8 {
       age = start + travel * i / 8
-      corners.push(
-        "{x_of(report.motion.place_at(age))} {100 - 100 * timing.opening(age) / timing.travel}"
-      )
+      x = x_of(report.motion.place_at(age), report.design.track.length)
+      corners.push("{x} {100 - 100 * timing.opening(age) / timing.travel}")
     }
   }
 
@@ -46,8 +45,9 @@ pub fn gap_y(report: Report, gap: Int) -> F64 {
 
 // The gap along the rail, wherever it's under `ceiling`.
 pub fn gap_curve(report: Report, ceiling: Int) -> Text {
+  rail_length = report.design.track.length
   corners = report.profile.map(
-    reading => "{x_of(reading.place)} {gap_y(report, min(reading.gap, ceiling))}"
+    reading => "{x_of(reading.place, rail_length)} {gap_y(report, min(reading.gap, ceiling))}"
   )
   corners.join(" L ")
 }

@@ -49,7 +49,7 @@ fn hold(handle: Handle, event: PointerEvent) {
   (pressed_at, _) = locate(event) else return
   place = editor.design.place_of(handle) else return
   speed = editor.design.speed_of(handle) else 0
-  handle_at = (scales.x_of(place), scales.y_of(F64(speed)))
+  handle_at = (scales.x_of(place, editor.rail_length), scales.y_of(F64(speed)))
   @latest = Drag {
     handle,
     pointer: event.id,
@@ -80,7 +80,7 @@ pub fn draw_point(event: PointerEvent) {
   if not can_start(event) { return }
   await finish_typing()
   ((x, _), _) = locate(event) else return
-  place = scales.place_at(x)
+  place = scales.place_at(x, editor.rail_length)
   speed = scales.round_speed(editor.design.track.speed_at(place))
   if not editor.begin_with_point(Point { place, speed }) { return }
   handle = editor.selected else return
@@ -97,7 +97,7 @@ pub fn follow(event: PointerEvent) {
 
   @latest = Drag { ..drag, has_moved: true }
   editor.adjust(design => {
-    design.set_place(drag.handle, scales.place_at(drag.handle_at.0 + across))
+    design.set_place(drag.handle, scales.place_at(drag.handle_at.0 + across, design.track.length))
     design.set_speed(drag.handle, scales.speed_at(drag.handle_at.1 + down))
   })
 }

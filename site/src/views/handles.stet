@@ -80,7 +80,7 @@ fn go_to_fields(handle: Handle) {
 }
 
 pub view Knob(handle: Handle) {
-  live x = x_of(editor.design.place_of(handle) else 0)
+  live x = x_of(editor.design.place_of(handle) else 0, editor.rail_length)
   live y = editor.design.speed_of(handle).map(speed => y_of(F64(speed))) else 50.0
   live is_selected = editor.selected == handle
 

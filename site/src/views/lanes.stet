@@ -2,16 +2,17 @@
 import ../editor
 import ../playback
 import ../rules/report { acceleration, comfortable_acceleration }
-import ../rules/track { rail_length }
 import ./curves
 import ./dragging
 import ./handles { Knob }
-import ./scales { x_of, y_of }
+import ./scales { y_of }
 import ./units { gap_text, time_text }
 
 const speed_marks = [100, 250, 500, 1000, 2000, 3000, 4000, 6000]
 
 live found = editor.report
+
+fn x_of(place: Int) -> F64 { scales.x_of(place, editor.rail_length) }
 
 view Drawing(children: view()) {
   <svg viewBox="0 0 100 100" preserveAspectRatio="none" aria-hidden="true">children()</svg>
@@ -119,7 +120,7 @@ pub view GapLane() {
       <span
         class="pinch"
         class.harsh={not @found.passes(:gap)}
-        style.left="{x_of(reading.place.clamp(0, rail_length))}%"
+        style.left="{x_of(reading.place.clamp(0, editor.rail_length))}%"
         style.top="{curves.gap_y(@found, reading.gap)}%"
       ></span>
     }
@@ -127,16 +128,16 @@ pub view GapLane() {
 }
 
 pub view Bend() {
-  live start = editor.design.layout.bend_start().round().to_int_clamped()
+  live start = editor.station.bend_start().round().to_int_clamped()
 
-  <Bar class="bend" from={@start} to={rail_length - @start}/>
+  <Bar class="bend" from={@start} to={editor.rail_length - @start}/>
   <span class="bend-name">"The bend"</span>
 }
 
 // `step` is in meters.
 pub view Axis(step: Int) {
   <div class="axis" aria-hidden="true">
-    for meters in 0..=rail_length / 1000 by step {
+    for meters in 0..=editor.rail_length / 1000 by step {
       <span style.left="{x_of(meters * 1000)}%">{meters}<i>" m"</i></span>
     }
   </div>

@@ -3,7 +3,6 @@ import ../editor
 import ../playback
 import ../rules/bodies
 import ../rules/lineup { Lineup }
-import ../rules/track { rail_length }
 import ./cabin { CabinPicture }
 import ./scenery { City }
 import ./sketch { across, along, beside, cm, pair }
@@ -14,21 +13,21 @@ const platform_depth = 1700
 // This much of the cable is drawn, which is more than the widest window shows.
 const cable_length = 55_000
 
-live layout = editor.design.layout
+live station = editor.station
 
 // How far outside the rail the platform begins and ends. It leaves room for the cabins' outer
 // corners, which swing out in the bend.
-live swing = F64(@layout.radius + @layout.model.width / 2).hypot(F64(@layout.model.length / 2))
-live edge = @swing.ceil().to_int_clamped() - @layout.radius
+live swing = F64(@station.radius + @station.model.width / 2).hypot(F64(@station.model.length / 2))
+live edge = @swing.ceil().to_int_clamped() - @station.radius
 live back = @edge + platform_depth
 
 // The captions go outside the hall and its distances, where no design can put anything else.
 live caption_row = @back + 1700
 
 pub view Plan() {
-  live reach = cm(F64(@layout.radius + @back + 1250))
-  live top = -cm(F64(@layout.radius + @caption_row + 500))
-  live left = -cm(@layout.bend_start()) - 300.0
+  live reach = cm(F64(@station.radius + @back + 1250))
+  live top = -cm(F64(@station.radius + @caption_row + 500))
+  live left = -cm(@station.bend_start()) - 300.0
 
   <svg
     class="plan"
@@ -37,8 +36,8 @@ pub view Plan() {
     role="img"
     aria-label="The station from above"
   >
-    <City edge={-cm(@layout.bend_start()) - 130.0}/>
-    <path class="hall" d="{along(@layout, 0, rail_length, @back + 150)} Z"/>
+    <City edge={-cm(@station.bend_start()) - 130.0}/>
+    <path class="hall" d="{along(@station, 0, @station.rail_length, @back + 150)} Z"/>
     <Platform/>
     <Cable/>
     <Rail/>
@@ -53,12 +52,12 @@ view Platform() {
 
   <path
     class="deck"
-    d={along(@layout, @platform.start, @platform.end, @edge + platform_depth / 2)}
+    d={along(@station, @platform.start, @platform.end, @edge + platform_depth / 2)}
     stroke-width={platform_depth / 10}
   />
-  <path class="deck-edge" d={along(@layout, @platform.start, @platform.end, @edge + 90)}/>
+  <path class="deck-edge" d={along(@station, @platform.start, @platform.end, @edge + 90)}/>
   if editor.report.boarding_stretch() is some((from, to)) {
-    <path class="boarding-stretch" d={along(@layout, from, to, @edge + 500)}/>
+    <path class="boarding-stretch" d={along(@station, from, to, @edge + 500)}/>
   }
   <DoorMark place={@doors.open_at} label="Open"/>
   <DoorMark place={@doors.close_at} label="Close"/>
@@ -66,8 +65,8 @@ view Platform() {
 
 view DoorMark(place: Int, label: Str) {
   <g class="door-mark">
-    <path d={across(@layout, place, @edge, @back - 600)}/>
-    <g transform="translate({pair(beside(@layout, place, @back - 420))})">
+    <path d={across(@station, place, @edge, @back - 600)}/>
+    <g transform="translate({pair(beside(@station, place, @back - 420))})">
       <rect x="-72" y="-29" width="144" height="58" rx="29"/>
       <text>{label}</text>
     </g>
@@ -76,10 +75,10 @@ view DoorMark(place: Int, label: Str) {
 
 // The cable runs on under the rail to a wheel, and never slows.
 view Cable() {
-  live radius = cm(F64(@layout.radius))
-  live entrance = -cm(@layout.bend_start())
+  live radius = cm(F64(@station.radius))
+  live entrance = -cm(@station.bend_start())
   live far = @entrance - cm(F64(cable_length))
-  live wheel = @radius - cm(F64(@layout.model.width)) / 2.0 - 55.0
+  live wheel = @radius - cm(F64(@station.model.width)) / 2.0 - 55.0
   live hub = @entrance + 850.0
   live path = "M {@far} {@radius} H {@entrance} L {@hub} {@wheel} A {@wheel} {@wheel} 0 0 0 {@hub} {-@wheel} L {@entrance} {-@radius} H {@far}"
   live paid_out = cm(F64(playback.stream.now) * F64(editor.design.track.cable) / 1000.0)
@@ -99,22 +98,22 @@ view Cable() {
 }
 
 view Rail() {
-  <path class="rail" d={along(@layout, 0, rail_length, 0)}/>
-  <path class="seconds" d={sketch.second_ticks(@layout, editor.report.motion)}/>
-  for meters in 0..=rail_length / 1000 by 4 {
+  <path class="rail" d={along(@station, 0, @station.rail_length, 0)}/>
+  <path class="seconds" d={sketch.second_ticks(@station, editor.report.motion)}/>
+  for meters in 0..=@station.rail_length / 1000 by 4 {
     <text
       class="distance"
-      transform="translate({pair(beside(@layout, meters * 1000, @back + 750))})"
+      transform="translate({pair(beside(@station, meters * 1000, @back + 750))})"
     >
       "{meters} m"
     </text>
   }
-  <text class="note" transform="translate({pair(beside(@layout, 300, @caption_row))})">
+  <text class="note" transform="translate({pair(beside(@station, 300, @caption_row))})">
     "Lets go of the cable →"
   </text>
   <text
     class="note"
-    transform="translate({pair(beside(@layout, rail_length - 300, @caption_row))})"
+    transform="translate({pair(beside(@station, @station.rail_length - 300, @caption_row))})"
   >
     "← Grips it again"
   </text>
@@ -124,7 +123,7 @@ view Cabins() {
   live motion = editor.report.motion
   live margin = cable_length * 1000 / editor.design.track.cable
   live cabins = playback.stream.cabins(@motion, -@margin, @motion.duration + @margin)
-  live lineup = Lineup(@layout, @cabins)
+  live lineup = Lineup(@station, @cabins)
 
   for i, cabin in @lineup.cabins {
     <CabinPicture cabin={cabin} is_too_close={@lineup.is_too_close(i, editor.design.clearance)}/>
@@ -137,14 +136,15 @@ view Cabins() {
 // A ring round the place on the rail that's selected in the chart.
 view Selection() {
   if editor.selected is some(handle) and editor.design.place_of(handle) is some(place) {
-    <circle class="selection" r="48" transform="translate({pair(beside(@layout, place, 0))})"/>
+    <circle class="selection" r="48" transform="translate({pair(beside(@station, place, 0))})"/>
   }
 }
 
 // Measures the tightest gap that there is at this moment.
 view Ruler(ahead: Int, behind: Int, gap: Int) {
-  live span = bodies.shortest_span(@layout.model, @layout.pose_at(behind), @layout.pose_at(ahead))
-  live label_at = beside(@layout, (ahead + behind) / 2, -@edge - 1050)
+  live span =
+    bodies.shortest_span(@station.model, @station.pose_at(behind), @station.pose_at(ahead))
+  live label_at = beside(@station, (ahead + behind) / 2, -@edge - 1050)
 
   <g class="ruler" class.too-close={gap < editor.design.clearance}>
     if gap > 0 {

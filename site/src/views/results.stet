@@ -2,12 +2,11 @@
 import icons { Icon }
 import ../editor
 import ../playback
-import ../rules/geometry { Layout }
+import ../rules/geometry { Station }
 import ../rules/report {
   Check, comfortable_acceleration, comfortable_pull, hardest_acceleration, walking_pace,
 }
 import ../rules/survey { cabins_an_hour }
-import ../rules/track { rail_length }
 import ./units { gap_text, overlap_text, place_text, rounded_up, speed_text, time_text }
 
 live found = editor.report
@@ -58,7 +57,7 @@ view Gap() {
   >
     if @found.tightest.reading is some(reading) {
       if @gap < 0 { "They overlap by {overlap_text(@gap)} " } else { "It's " }
-      "{whereabouts(editor.design.layout, reading.place)}. You need {@needed}. "
+      "{whereabouts(editor.station, reading.place)}. You need {@needed}. "
       <button class="link" on.click={playback.show_age(reading.age)}>"Show me"</button>
     } else {
       "It's between cabins that pass in opposite directions. You need {@needed}."
@@ -66,12 +65,12 @@ view Gap() {
   </Figure>
 }
 
-fn whereabouts(layout: Layout, place: Int) -> Text {
+fn whereabouts(station: Station, place: Int) -> Text {
   if place < 0 { return "at the entrance" }
-  if place > rail_length { return "at the exit" }
-  part = if F64(place) < layout.bend_start() {
+  if place > station.rail_length { return "at the exit" }
+  part = if F64(place) < station.bend_start() {
     "on the way in"
-  } else if F64(place) <= layout.bend_end() {
+  } else if F64(place) <= station.bend_end() {
     "in the bend"
   } else {
     "on the way out"

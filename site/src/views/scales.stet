@@ -1,10 +1,12 @@
 // The chart's axes. Each lane is drawn in a box of 100 by 100, so a coordinate is also a
 // percentage.
-import ../rules/track { Speed, fastest, rail_length, slowest }
+import ../rules/track { RailLength, Speed, fastest, slowest }
 
 const top_speed = 6800.0
 
-pub fn x_of(place: Int) -> F64 { (F64(place) * 100.0 / F64(rail_length)).round_to(2) }
+pub fn x_of(place: Int, rail_length: RailLength) -> F64 {
+  (F64(place) * 100.0 / F64(rail_length)).round_to(2)
+}
 
 // Speed is on a square-root scale, since most of a design is in its slowest tenth.
 pub fn y_of(speed: F64) -> F64 { (100.0 - 100.0 * (speed / top_speed).sqrt()).round_to(2) }
@@ -18,7 +20,7 @@ pub fn speed_step(speed: Int) -> Int {
 
 pub fn snapped(amount: Int, step: Int) -> Int { (amount + step / 2).floor_div(step) * step }
 
-pub fn place_at(x: F64) -> Int {
+pub fn place_at(x: F64, rail_length: RailLength) -> Int {
   snapped((x * F64(rail_length) / 100.0).to_int_clamped(0, rail_length), place_step)
 }
 
@@ -29,5 +31,7 @@ pub fn round_speed(speed: F64) -> Speed {
 
 pub fn speed_at(y: F64) -> Speed { round_speed(top_speed * max(1.0 - y / 100.0, 0.0).powi(2)) }
 
-expect place_at(x_of(12_300)) == 12_300 and speed_at(y_of(430.0)) == 430
+expect place_at(x_of(12_300, 44_000), 44_000) == 12_300
+expect place_at(x_of(79_900, 80_000), 80_000) == 79_900
+expect speed_at(y_of(430.0)) == 430
 expect speed_at(-50.0) == fastest and speed_at(300.0) == slowest

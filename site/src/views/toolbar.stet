@@ -7,7 +7,7 @@ import ../commands
 import ../editor
 import ../rules/design { Design }
 import ../rules/examples { Example }
-import ./units { time_text }
+import ./units { rail_text, time_text }
 
 action copy_link() {
   skip if running
@@ -22,7 +22,7 @@ action copy_link() {
 
 fn summary_of(design: Design) -> Text {
   points = design.track.points.size.with_noun("point", "points")
-  "{points}, {design.layout.model.seats} seats, one every {time_text(design.interval)}"
+  "{rail_text(design.track.length)}, {points}, {design.layout.model.seats} seats, one every {time_text(design.interval)}"
 }
 
 pub view Toolbar() {

@@ -13,7 +13,7 @@ const pieces = 120
 fn trail(motion: Motion, from: Age, to: Age) -> Text {
   corners = List.filled_by(pieces + 1, i => {
     age = from + (to - from) * i / pieces
-    "{x_of(motion.place_at(age))} {F64(-age) / 1000.0}"
+    "{x_of(motion.place_at(age), motion.track.length)} {F64(-age) / 1000.0}"
   })
 
   "M {corners.join(" L ")}"

@@ -17,6 +17,7 @@ pub fn rounded_up(thousandths: Int, places: Int) -> Text {
 }
 
 pub fn place_text(millimeters: Int) -> Text { "{rounded_down(millimeters + 50, 1)}{space}m" }
+pub fn rail_text(millimeters: Int) -> Text { "{millimeters / 1000}{space}m" }
 pub fn gap_text(millimeters: Int) -> Text { "{rounded_down(millimeters, 2)}{space}m" }
 pub fn overlap_text(gap: Int) -> Text { "{rounded_up(-gap, 2)}{space}m" }
 pub fn time_text(milliseconds: Int) -> Text { "{rounded_down(milliseconds, 1)}{space}s" }
