@@ -20,6 +20,11 @@ pub fn figures(tab: BrowserTab) -> List<Text> { tab.texts(css(".figure strong"))
 // The title of each figure that fails, and then the line of each other check that does.
 pub fn problems(tab: BrowserTab) -> List<Text> { tab.texts(css(".figure.bad h3, .results li.bad")) }
 
+// The text of each notice, without its button's.
+pub fn notices(tab: BrowserTab) -> List<Text> {
+  tab.texts(css(".toast")).map(text => text.replace(" ×", ""))
+}
+
 // Where a handle says that it is, with plain spaces, as the tab gives any other text.
 pub fn reading(tab: BrowserTab, handle: Str) -> Text {
   (tab.attribute(handle, "aria-description") else "").replace("\u{a0}", " ")

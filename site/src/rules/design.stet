@@ -3,7 +3,7 @@ import json { Json }
 import ./boarding { Doors, Platform, door_spacing, shortest_platform }
 import ./geometry { Layout, Station }
 import ./stream { Interval }
-import ./track { Point, Track, fastest, slowest, slowest_cable }
+import ./track { Point, RailLength, Track, fastest, rail_step, slowest, slowest_cable }
 
 pub const least_clearance = 100
 pub const most_clearance = 1000
@@ -85,10 +85,9 @@ pub fn Design.speed_of(self, handle: Handle) -> Int? {
   }
 }
 
-// These are the parts of a design that have no handle.
+// These are the parts of a design that have no handle, apart from the rail's length.
 spec fn has_same_settings(a: Design, b: Design) -> Bool {
   a.doors.travel == b.doors.travel
-    and a.track.length == b.track.length
     and a == Design { ..b, track: a.track, doors: a.doors, platform: a.platform }
 }
 
@@ -97,7 +96,7 @@ pub fn Design.set_place(edit self, handle: Handle, place: Int) {
   claim never panics
 
   // Nothing else moves, and no speed changes. A level is left out, since it follows its points.
-  claim has_same_settings(self, old self)
+  claim has_same_settings(self, old self) and @track.length == old @track.length
   claim every other: Handle {
     if other is not :level(_) {
       @speed_of(other) == (old self).speed_of(other)
@@ -122,7 +121,7 @@ pub fn Design.set_speed(edit self, handle: Handle, speed: Int) {
   claim never panics
 
   // Nothing moves along the rail, and only that handle's points change their speed.
-  claim has_same_settings(self, old self)
+  claim has_same_settings(self, old self) and @track.length == old @track.length
   claim every other: Handle {
     if other is not :level(_) { @place_of(other) == (old self).place_of(other) }
   }
@@ -146,4 +145,55 @@ pub fn Design.set_speed(edit self, handle: Handle, speed: Int) {
     }
     else => {}
   }
+}
+
+// Whether everything would be on a rail of that length, as far from its middle as it is now, with
+// no point less than 0.5 m from an end.
+spec fn Design.fits(self, length: Int) -> Bool {
+  (every point in @track.points { (2 * point.place - @track.length).abs() <= length - 1000 })
+    and every place in [@doors.open_at, @doors.close_at, @platform.start, @platform.end] {
+      (2 * place - @track.length).abs() <= length
+    }
+}
+
+// The same design on the rail that's wanted, or on the shortest that fits if that one doesn't.
+pub fn Design.with_rail(self, wanted: RailLength) -> Design {
+  spec length = result.track.length
+  claim never panics
+  claim length >= wanted and @fits(length)
+  claim length == wanted or not @fits(length - 1000)
+
+  // Nothing is dropped or squeezed: each handle keeps its speed, and its distance from the middle.
+  claim result.track.points.size == @track.points.size
+  claim every handle: Handle {
+    result.speed_of(handle) == @speed_of(handle)
+      and (result.place_of(handle) is none) == (@place_of(handle) is none)
+  }
+
+  claim every handle: Handle {
+    if handle is not (:cable_in | :cable_out)
+        and @place_of(handle) is some(was)
+        and result.place_of(handle) is some(place) {
+      2 * place - length == 2 * was - @track.length
+    }
+  }
+
+  claim has_same_settings(result, self)
+
+  before = min(@doors.open_at, @platform.start)
+  after = @track.length - max(@doors.close_at, @platform.end)
+  spare = min(@track.spare_rail(), min(before, after))
+  track = @track.with_length(max(wanted, @track.length - 2 * spare / rail_step * rail_step))
+  shift = (track.length - @track.length) / 2
+  Design {
+    ..self,
+    track,
+    doors: Doors { ..@doors, open_at: @doors.open_at + shift, close_at: @doors.close_at + shift },
+    platform: Platform { start: @platform.start + shift, end: @platform.end + shift },
+  }
+}
+
+// Whatever length is tried, going back gives exactly the design that there was.
+pub proof fn the_rail_changes_back(design: Design, tried: RailLength) {
+  claim design.with_rail(tried).with_rail(design.track.length) == design
 }

@@ -84,3 +84,21 @@ test "a design isn't read if its rail breaks a limit, or something is off the ra
   )
   expect (json.try_decode<Design>(usual.replace(from, to)) is not none) == is_read
 }
+
+test "the rail stops at whichever handle is nearest an end" {
+  (handle, place, shortest) = each<(Handle, Int, Int)>(
+    (:point(0), 4500, 36_000),
+    (:point(0), 4499, 37_000),
+    (:point(1), 43_500, 44_000),
+    (:doors_open, 4000, 36_000),
+    (:doors_close, 40_001, 37_000),
+    (:platform_start, 0, 44_000),
+    (:platform_end, 37_000, 30_000),
+  )
+  var design = Example.everyday.design()
+  design.set_place(handle, place)
+  shortened = design.with_rail(30_000)
+  expect shortened.track.length == shortest
+  expect shortened.place_of(handle) == place - (44_000 - shortest) / 2
+  expect shortened.with_rail(80_000).with_rail(44_000) == design
+}

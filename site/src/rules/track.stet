@@ -212,6 +212,27 @@ pub fn Track.remove(edit self, index: Size) {
   _ = @points.remove(index)
 }
 
+// How much of the rail could be cut from each end, with every point still far enough from it.
+pub fn Track.spare_rail(self) -> Int {
+  first = @points.first()?.place else @length
+  last = @points.last()?.place else 0
+  min(first, @length - last) - point_spacing
+}
+
+// The same points on another rail, each of them as far from its middle as it was.
+pub fn Track.with_length(self, length: RailLength) -> Track {
+  require @length - length <= 2 * @spare_rail()
+
+  claim result.length == length and result.cable == @cable and result.points.size == @points.size
+  claim every i, point in result.points {
+    point.speed == @points[i].speed and 2 * point.place - length == 2 * @points[i].place - @length
+  }
+
+  shift = (length - @length) / 2
+  points = @points.map(point => Point { ..point, place: point.place + shift })
+  Track { length, cable: @cable, points }
+}
+
 // The middle of the longest stretch that has no point in it.
 pub fn Track.roomiest_place(self) -> Place {
   outline = @outline()

@@ -1,14 +1,17 @@
 // The parts of a design that aren't placed on the rail.
+import widgets/toasts
 import ../editor
 import ../rules/boarding { quickest_doors, slowest_doors }
 import ../rules/design { Design, least_boarding, least_clearance, most_boarding, most_clearance }
 import ../rules/geometry { Model, tightest_radius, widest_radius }
 import ../rules/stream { longest_interval, shortest_interval }
 import ../rules/survey { interval_step }
-import ./units { gap_text, place_text, time_text }
+import ../rules/track { longest_rail, rail_step, shortest_rail }
+import ./units { gap_text, place_text, rail_text, time_text }
 
 table Setting | label: Str        | least: Int        | most: Int        | step: Int {
   interval    | "Interval"        | shortest_interval | longest_interval | interval_step
+  rail        | "Rail length"     | shortest_rail     | longest_rail     | rail_step
   radius      | "Bend radius"     | tightest_radius   | widest_radius    | 100
   travel      | "Door movement"   | quickest_doors    | slowest_doors    | 100
   clearance   | "Gap needed"      | least_clearance   | most_clearance   | 50
@@ -18,6 +21,7 @@ table Setting | label: Str        | least: Int        | most: Int        | step:
 fn Setting.amount(self, design: Design) -> Int {
   match self {
     :interval => design.interval
+    :rail => design.track.length
     :radius => design.layout.radius
     :travel => design.doors.travel
     :clearance => design.clearance
@@ -28,6 +32,7 @@ fn Setting.amount(self, design: Design) -> Int {
 fn Setting.set(self, edit design: Design, amount: Int) {
   match self {
     :interval => design.interval = amount
+    :rail => design = design.with_rail(amount)
     :radius => design.layout.radius = amount
     :travel => design.doors.travel = amount
     :clearance => design.clearance = amount
@@ -37,6 +42,7 @@ fn Setting.set(self, edit design: Design, amount: Int) {
 
 fn Setting.describe(self, amount: Int) -> Text {
   match self {
+    :rail => rail_text(amount)
     :radius => place_text(amount)
     :clearance => gap_text(amount)
     :interval | :travel | :boarding => time_text(amount)
@@ -61,6 +67,7 @@ pub view Settings() {
         }
       </select>
     </div>
+    <Slider setting={:rail}/>
     <Slider setting={:radius}/>
     <Slider setting={:travel}/>
     <h2>"Your limits"</h2>
@@ -75,6 +82,20 @@ view Slider(setting: Setting) {
   var held_in: Int? = none
   live is_called_off = @held_in is some(gesture) and gesture != editor.gestures_ended
   live amount = setting.amount(editor.design)
+
+  // A drag goes on asking for too short a rail, and is only told once.
+  var warned_in: Int? = none
+
+  fn slide(wanted: Int) {
+    if @is_called_off { return }
+    editor.adjust(design => setting.set(edit design, wanted))
+    if setting == :rail and @amount > wanted and @warned_in != editor.gestures_ended {
+      @warned_in = editor.gestures_ended
+      toasts.show(
+        "The rail can't be shorter than {rail_text(@amount)}. Move the handles nearest its ends first."
+      )
+    }
+  }
 
   fn let_go() {
     @held_in = none
@@ -97,7 +118,7 @@ view Slider(setting: Setting) {
       value={@amount}
       aria-valuetext={setting.describe(@amount)}
       on.pointerdown={if event.button == 0 { @held_in = editor.gestures_ended }}
-      on.input={if not @is_called_off { editor.adjust(design => setting.set(edit design, value)) }}
+      on.input={slide(value)}
       on.change={let_go()}
       on.pointerup={let_go()}
       on.pointercancel={interrupt()}
