@@ -1,5 +1,5 @@
 import test_tabs { BrowserTab, css }
-import ./helpers { is_inside, load_example, open_paused, open_with_short_platform }
+import ./helpers { are_apart, is_inside, load_example, open_paused, open_with_short_platform }
 
 with test_tabs
 
@@ -99,4 +99,33 @@ test "at any width, the boarding bar has its whole label if that fits, or its ti
   }
 
   expect labels.size == 3
+}
+
+test "on a longer rail, the lanes and the trails are percentages of all of it" {
+  tab = open_paused()
+  tab.type("Rail length", "80000")
+  expect path_of(tab, ".under + .leg").ends_with(" L 37.5 75.75")
+  expect path_of(tab, ".leg:nth-of-type(4)").ends_with(" L 100 14.25")
+  expect path_of(tab, ".opening").starts_with("M 40 100 ")
+  expect path_of(tab, ".gap-line").contains(" 50 57.8 ")
+  expect style_of(tab, ".lanes .deck") == "left: 38.75%; width: 22.5%;"
+  expect style_of(tab, ".bend") == "left: 44.11%; width: 11.78%;"
+
+  // Each 30 m of changing speed takes 11.112 s, and the creep still takes 50.
+  expect path_of(tab, ".trail:first-child path:first-child").ends_with(" L 100 -72.224")
+  expect tab.texts(css(".trails .axis span")) == ["0 m", "20 m", "40 m", "60 m", "80 m"]
+}
+
+test "on every rail, the scales run from end to end, and their labels don't touch" {
+  set_time_limit(2m)
+  tab = open_paused()
+  tab.resize(each(360, 1000), 800)
+  for meters in 30..=80 {
+    tab.type("Rail length", "{meters * 1000}")
+    for labels in [".chart .axis span", ".trails .axis span", ".plan .distance"] {
+      texts = tab.texts(css(labels))
+      expect texts.size >= 3 and texts[0].starts_with("0") and texts.last() == "{meters} m"
+      expect are_apart(tab.bounding_boxes(css(labels)))
+    }
+  }
 }

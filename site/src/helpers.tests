@@ -45,6 +45,14 @@ pub fn open_with_short_platform() -> BrowserTab {
   tab
 }
 
+pub fn are_apart(boxes: [BoundingBox]) -> Bool {
+  for i, box in boxes {
+    if boxes[..i].any(other => box.overlaps(other)) { return false }
+  }
+
+  true
+}
+
 // Text can stand a little proud of its line, so this allows a pixel.
 pub fn is_inside(inner: BoundingBox, outer: BoundingBox) -> Bool {
   inner.x >= outer.x - 1.0

@@ -17,7 +17,7 @@ pub view Chart() {
       <DoorLane/>
       <PlatformLane/>
       <GapLane/>
-      <Axis step={4}/>
+      <Axis parts={11}/>
     </div>
     <div class="tools"><Inspector/></div>
   </section>

@@ -134,10 +134,9 @@ pub view Bend() {
   <span class="bend-name">"The bend"</span>
 }
 
-// `step` is in meters.
-pub view Axis(step: Int) {
+pub view Axis(parts: Int) {
   <div class="axis" aria-hidden="true">
-    for meters in 0..=editor.rail_length / 1000 by step {
+    for meters in scales.distance_marks(editor.rail_length, parts) {
       <span style.left="{x_of(meters * 1000)}%">{meters}<i>" m"</i></span>
     }
   </div>

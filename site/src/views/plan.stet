@@ -4,6 +4,7 @@ import ../playback
 import ../rules/bodies
 import ../rules/lineup { Lineup }
 import ./cabin { CabinPicture }
+import ./scales { distance_marks }
 import ./scenery { City }
 import ./sketch { across, along, beside, cm, pair }
 import ./units { gap_text }
@@ -100,7 +101,7 @@ view Cable() {
 view Rail() {
   <path class="rail" d={along(@station, 0, @station.rail_length, 0)}/>
   <path class="seconds" d={sketch.second_ticks(@station, editor.report.motion)}/>
-  for meters in 0..=@station.rail_length / 1000 by 4 {
+  for meters in distance_marks(@station.rail_length, 11) {
     <text
       class="distance"
       transform="translate({pair(beside(@station, meters * 1000, @back + 750))})"

@@ -53,6 +53,6 @@ pub view Trails() {
         }
       </svg>
     </div>
-    <div class="below"><Axis step={11}/></div>
+    <div class="below"><Axis parts={4}/></div>
   </section>
 }
