@@ -1,6 +1,6 @@
 import json
 import test_tabs { BrowserTab, css, open_blank_tab, open_tab, wait }
-import ./helpers { enter, is_inside, open_paused, open_with_short_platform, text_of }
+import ./helpers { are_apart, enter, is_inside, open_paused, open_with_short_platform, text_of }
 import ./rules/design { Design }
 import ./rules/examples { Example, track_through }
 
@@ -176,10 +176,31 @@ test "the captions are in sight and clear of the station, at every radius and si
   enter(tab, "Doors open", "Place", "2")
   enter(tab, "Doors close", "Place", "42")
   tab.type("Cabin", each("small", "medium", "large"))
-  for radius in 2500..=4500 by 100 {
+  for radius in 2000..=6000 by 100 {
     tab.type("Bend radius", "{radius}")
     expect are_captions_clear_of(tab, ".hall, .door-mark, .distance, .cabin")
     plan = tab.bounding_box(css(".plan"))
     expect tab.bounding_boxes(css(".plan .note")).all(note => is_inside(note, plan))
+  }
+}
+
+test "the plan has all of any station in sight, with labels that are clear and can be read" {
+  set_time_limit(2m)
+  tab = open_paused()
+  tab.resize(each(360, 1440), 900)
+  usual = tab.bounding_boxes(css(".plan .note"))[0].height
+  enter(tab, "Doors open", "Place", "7")
+  enter(tab, "Doors close", "Place", "37")
+  tab.type("Cabin", "large")
+  for rail in [30_000, 47_000, 80_000] {
+    tab.type("Rail length", "{rail}")
+    for radius in [2000, 4000, 6000] {
+      tab.type("Bend radius", "{radius}")
+      plan = tab.bounding_box(css(".plan"))
+      expect tab.bounding_boxes(css(".hall, .distance, .note")).all(box => is_inside(box, plan))
+      expect are_captions_clear_of(tab, ".hall, .door-mark, .distance, .cabin")
+      expect are_apart(tab.bounding_boxes(css(".distance")))
+      expect tab.bounding_boxes(css(".plan .note"))[0].height >= 0.75 * usual
+    }
   }
 }

@@ -1,3 +1,4 @@
+import math { pi }
 import ./geometry { Radius }
 import ./track { Place }
 
@@ -29,7 +30,8 @@ test "every size of cabin has the gaps that the formulas give, in any bend" (
   expect gap_between(station, 1000, 1000 + spacing) == spacing - length
   expect passing_gap(station) == 2 * radius - width
 
-  turn = F64(spacing) / F64(2 * radius)
+  // A spacing that's longer than the bend puts them side by side on the straights.
+  turn = min(F64(spacing) / F64(2 * radius), pi / 2.0)
   corners = F64(2 * radius - width) * turn.sin() - F64(length) * turn.cos()
   gap = gap_between(station, 22_000 - spacing / 2, 22_000 - spacing / 2 + spacing)
   expect if corners < 0.0 { gap <= 0 } else { F64(gap).is_near(corners, 0.501) }
@@ -88,7 +90,7 @@ test "the gap is the same from either cabin" (station: Station, first: Place, se
 test "a cabin that's further ahead is no nearer, until it's as far as one that passes" {
   station = Station {
     rail_length: 44_000,
-    radius: each(2500, 3000, 3700, 4500),
+    radius: each(2000, 2500, 3000, 3700, 4500, 6000),
     model: each(Model.all),
   }
 

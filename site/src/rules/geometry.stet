@@ -11,8 +11,8 @@ pub table Model | seats: Int | length: Size | width: Size | doorway: u16 {
   large         | 15         | 2700         | 2300        | 1400
 }
 
-pub const tightest_radius = 2500
-pub const widest_radius = 4500
+pub const tightest_radius = 2000
+pub const widest_radius = 6000
 
 pub type Radius = Int where tightest_radius <= it <= widest_radius
 

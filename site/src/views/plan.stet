@@ -11,9 +11,6 @@ import ./units { gap_text }
 
 const platform_depth = 1700
 
-// This much of the cable is drawn, which is more than the widest window shows.
-const cable_length = 55_000
-
 live station = editor.station
 
 // How far outside the rail the platform begins and ends. It leaves room for the cabins' outer
@@ -22,17 +19,33 @@ live swing = F64(@station.radius + @station.model.width / 2).hypot(F64(@station.
 live edge = @swing.ceil().to_int_clamped() - @station.radius
 live back = @edge + platform_depth
 
+// The labels suit a hall of up to 23.7 m by 15.2 m. A larger one is drawn smaller, so its labels and
+// their margins are magnified by as much, and can still be read.
+live half_breadth = F64(@station.radius + @back)
+live zoom =
+  max(max((@station.bend_start() + @half_breadth) / 23_700.0, @half_breadth / 7600.0), 1.0).round_to(2)
+
+fn zoomed(millimeters: Int) -> Int { (F64(millimeters) * @zoom).to_int_clamped() }
+
+// The transform for a label that's this far outside the rail.
+fn label_at(place: Int, outward: Int) -> Text {
+  "translate({pair(beside(@station, place, outward))}) scale({@zoom})"
+}
+
 // The captions go outside the hall and its distances, where no design can put anything else.
-live caption_row = @back + 1700
+live caption_row = @back + zoomed(1700)
+
+// This much of the cable is drawn, which is more than the widest window shows.
+live cable_length = zoomed(77_000) - @station.rail_length / 2
 
 pub view Plan() {
-  live reach = cm(F64(@station.radius + @back + 1250))
-  live top = -cm(F64(@station.radius + @caption_row + 500))
-  live left = -cm(@station.bend_start()) - 300.0
+  live reach = cm(F64(@station.radius + @back + zoomed(1250)))
+  live top = -cm(F64(@station.radius + @caption_row + zoomed(500)))
+  live left = -cm(@station.bend_start()) - 300.0 * @zoom
 
   <svg
     class="plan"
-    viewBox="{@left} {@top} {@reach - @left + 90.0} {-2.0 * @top}"
+    viewBox="{@left} {@top} {@reach - @left + 90.0 * @zoom} {-2.0 * @top}"
     preserveAspectRatio="xMaxYMid meet"
     role="img"
     aria-label="The station from above"
@@ -67,7 +80,7 @@ view Platform() {
 view DoorMark(place: Int, label: Str) {
   <g class="door-mark">
     <path d={across(@station, place, @edge, @back - 600)}/>
-    <g transform="translate({pair(beside(@station, place, @back - 420))})">
+    <g transform={label_at(place, @back - zoomed(420))}>
       <rect x="-72" y="-29" width="144" height="58" rx="29"/>
       <text>{label}</text>
     </g>
@@ -78,9 +91,11 @@ view DoorMark(place: Int, label: Str) {
 view Cable() {
   live radius = cm(F64(@station.radius))
   live entrance = -cm(@station.bend_start())
-  live far = @entrance - cm(F64(cable_length))
-  live wheel = @radius - cm(F64(@station.model.width)) / 2.0 - 55.0
-  live hub = @entrance + 850.0
+  live far = @entrance - cm(F64(@cable_length))
+
+  // The wheel stays short of the bend. Where the lanes leave it no room, cabins pass over its rim.
+  live wheel = max(@radius - cm(F64(@station.model.width)) / 2.0 - 55.0, 60.0)
+  live hub = min(@entrance + 850.0, 0.4 * @entrance)
   live path = "M {@far} {@radius} H {@entrance} L {@hub} {@wheel} A {@wheel} {@wheel} 0 0 0 {@hub} {-@wheel} L {@entrance} {-@radius} H {@far}"
   live paid_out = cm(F64(playback.stream.now) * F64(editor.design.track.cable) / 1000.0)
 
@@ -104,17 +119,17 @@ view Rail() {
   for meters in distance_marks(@station.rail_length, 11) {
     <text
       class="distance"
-      transform="translate({pair(beside(@station, meters * 1000, @back + 750))})"
+      transform={label_at(meters * 1000, @back + zoomed(750))}
     >
       "{meters} m"
     </text>
   }
-  <text class="note" transform="translate({pair(beside(@station, 300, @caption_row))})">
+  <text class="note" transform={label_at(300, @caption_row)}>
     "Lets go of the cable →"
   </text>
   <text
     class="note"
-    transform="translate({pair(beside(@station, @station.rail_length - 300, @caption_row))})"
+    transform={label_at(@station.rail_length - 300, @caption_row)}
   >
     "← Grips it again"
   </text>
@@ -122,7 +137,7 @@ view Rail() {
 
 view Cabins() {
   live motion = editor.report.motion
-  live margin = cable_length * 1000 / editor.design.track.cable
+  live margin = @cable_length * 1000 / editor.design.track.cable
   live cabins = playback.stream.cabins(@motion, -@margin, @motion.duration + @margin)
   live lineup = Lineup(@station, @cabins)
 
@@ -145,14 +160,15 @@ view Selection() {
 view Ruler(ahead: Int, behind: Int, gap: Int) {
   live span =
     bodies.shortest_span(@station.model, @station.pose_at(behind), @station.pose_at(ahead))
-  live label_at = beside(@station, (ahead + behind) / 2, -@edge - 1050)
+  live middle = (ahead + behind) / 2
+  live outward = -@edge - zoomed(1050)
 
   <g class="ruler" class.too-close={gap < editor.design.clearance}>
     if gap > 0 {
-      <path class="leader" d="M {pair(@label_at)} L {pair(@span.from.halfway_to(@span.to))}"/>
+      <path class="leader" d="M {pair(beside(@station, @middle, @outward))} L {pair(@span.from.halfway_to(@span.to))}"/>
       <path d="M {pair(@span.from)} L {pair(@span.to)}"/>
     }
-    <g transform="translate({pair(@label_at)})">
+    <g transform={label_at(@middle, @outward)}>
       <rect x="-88" y="-31" width="176" height="62" rx="31"/>
       <text>
         if gap < 0 { "Crash" } else { {gap_text(gap)} }

@@ -28,9 +28,9 @@ pub view City(edge: F64) {
     class="city"
     fill="url(#block)"
     transform="translate({edge} 0)"
-    x="-6000"
+    x="-12000"
     y="-3000"
-    width="6000"
+    width="12000"
     height="6000"
   />
 }
