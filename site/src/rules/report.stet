@@ -21,7 +21,7 @@ pub type Report {
   pub readonly timing: Timing,
   pub readonly tightest: Tightest,
   pub readonly profile: List<Reading>,
-  pub readonly shortest_interval: Interval,
+  pub readonly shortest_interval: Interval?,
   survey: Survey,
 }
   claim @motion.track == @design.track
@@ -42,12 +42,13 @@ spec fn Report.can_board(self, age: Age) -> Bool {
 pub fn Report.new(design: Design) -> Report {
   claim result.design == design
 
-  // The shortest interval keeps the clearance at every mark. With a tenth of a second less, it
-  // can't be run, or two cabins are too close at some moment.
-  claim result.shortest_interval == 60_000
-    or result.survey.keeps_at_marks(design.clearance, result.shortest_interval)
-  claim result.shortest_interval == 2000
-    or result.survey.comes_within(design.clearance, result.shortest_interval - 100)
+  // The shortest interval keeps the clearance at every mark, and in passing. With a tenth of a
+  // second less, it can't be run, or two cabins are too close at some moment.
+  claim if result.shortest_interval is some(interval) {
+    result.survey.keeps_at_marks(design.clearance, interval)
+      and bodies.passing_gap(design.station()) >= design.clearance
+      and (interval == 2000 or result.survey.comes_within(design.clearance, interval - 100))
+  }
 
   // Any design has a report, even one from a link. That each gap is finite is only tested.
   claim never panics except [bodies.gap_between]
@@ -76,13 +77,24 @@ pub fn Report.boarding_time(self) -> Int {
 
 pub fn Report.most_cabins(self) -> Int {
   // It's the whole cabins in an hour, at the shortest interval.
-  spec interval = @shortest_interval
-  claim result * interval <= 3_600_000 < (result + 1) * interval
+  claim if @shortest_interval is some(interval) {
+    result * interval <= 3_600_000 < (result + 1) * interval and 2000 <= interval <= 60_000
+  }
 
-  // It never promises cabins that can't be sent.
-  claim 2000 <= interval <= 60_000 and result <= 1800
+  // It never promises cabins that can't be sent, and is 0 just when no interval keeps the
+  // clearance.
+  claim 0 <= result <= 1800
+  claim (result == 0) == @survey.never_keeps(@design.clearance)
 
-  cabins_an_hour(@shortest_interval)
+  // So it's never 0 beside a gap that passes, at any interval that the slider can choose.
+  claim if @design.interval % 100 == 0 and @passes(:gap) { result > 0 }
+
+  interval = @shortest_interval else return 0
+  cabins_an_hour(interval)
+}
+
+pub fn Report.is_too_close_in_passing(self) -> Bool {
+  bodies.passing_gap(@design.station()) < @design.clearance
 }
 
 // The first and last places at which people can board, if they can at all.
@@ -201,9 +213,12 @@ pub fn Report.bend_pull(self) -> Int {
 
 pub fn Report.passes(self, check: Check) -> Bool {
   // A gap that passes is kept at every mark, and one that fails really is too tight at some moment.
-  claim if check == :gap and result { @survey.keeps_at_marks(@design.clearance, @design.interval) }
+  claim if check == :gap and result {
+    @survey.keeps_at_marks(@design.clearance, @design.interval) and not @is_too_close_in_passing()
+  }
+
   claim if check == :gap and not result {
-    @survey.comes_within(@design.clearance, @design.interval)
+    @survey.comes_within(@design.clearance, @design.interval) or @is_too_close_in_passing()
   }
 
   claim if check == :gap { result == (@tightest.gap >= @design.clearance) }

@@ -168,25 +168,63 @@ pub fn Survey.tightest(self, lead: Lead) -> Tightest {
   Tightest { gap: closest.gap, reading: closest }
 }
 
+// Whether every interval from 2.0 s to 60.0 s, in tenths, is reported as too tight.
+pub spec fn Survey.never_keeps(self, clearance: Int) -> Bool {
+  every tenths in 20..=600 { @tightest(100 * tenths).gap < clearance }
+}
+
+// The longest interval that can be run and keeps the clearance. Where one is too tight, the next is
+// almost always too tight at the same mark, so a single reading there rules it out.
+fn Survey.longest_that_keeps(self, clearance: Int) -> Interval? {
+  claim (result is none) == @never_keeps(clearance)
+  claim if result is some(interval) {
+    interval % interval_step == 0 and @tightest(interval).gap >= clearance
+  }
+
+  if clearance > bodies.passing_gap(@station) { return none }
+  var suspect = 0
+  for steps in reverse stream.shortest_interval / interval_step
+      ..longest_interval / interval_step + 1 {
+    invariant every tenths in steps..=600 { @tightest(100 * tenths).gap < clearance }
+
+    interval = steps * interval_step
+    if @read(@mark_ages[suspect], interval).gap < clearance { continue }
+    found = @tightest(interval)
+    if found.gap >= clearance { return interval }
+    if found.reading is some(reading) {
+      suspect = @motion.place_at(reading.age).ceil_div(mark_spacing).clamp(0, @mark_ages.size - 1)
+    }
+  }
+
+  none
+}
+
 // The shortest interval that can be run and keeps the clearance, by the measure that's reported.
-pub fn Survey.shortest_interval(self, clearance: Int) -> Interval {
-  claim result % interval_step == 0
-  claim result == longest_interval or @tightest(result).gap >= clearance
-  claim result == stream.shortest_interval or @tightest(result - interval_step).gap < clearance
+pub fn Survey.shortest_interval(self, clearance: Int) -> Interval? {
+  claim (result is none) == @never_keeps(clearance)
+  claim if result is some(interval) {
+    interval % interval_step == 0
+      and @tightest(interval).gap >= clearance
+      and (interval == stream.shortest_interval
+        or @tightest(interval - interval_step).gap < clearance)
+  }
 
-  // The same two, by where the cabins are.
-  claim result == longest_interval or @keeps_at_marks(clearance, result)
-  claim result == stream.shortest_interval
-    or clearance > bodies.passing_gap(@station)
-    or @comes_within(clearance, result - interval_step)
+  // The same, by where the cabins are.
+  claim if result is some(interval) {
+    @keeps_at_marks(clearance, interval)
+      and clearance <= bodies.passing_gap(@station)
+      and (interval == stream.shortest_interval
+        or @comes_within(clearance, interval - interval_step))
+  }
 
-  var too_short = stream.shortest_interval - interval_step, long_enough = longest_interval
+  var too_short = stream.shortest_interval - interval_step
+  var long_enough = try @longest_that_keeps(clearance)
   while long_enough - too_short > interval_step {
     invariant too_short % interval_step == 0 and long_enough % interval_step == 0
 
     // The prover can find these two itself, but they say what the search keeps true.
     invariant too_short < stream.shortest_interval or @tightest(too_short).gap < clearance
-    invariant long_enough == longest_interval or @tightest(long_enough).gap >= clearance
+    invariant @tightest(long_enough).gap >= clearance
 
     middle = (too_short + long_enough) / (2 * interval_step) * interval_step
     if @tightest(middle).gap >= clearance { long_enough = middle } else { too_short = middle }

@@ -22,6 +22,19 @@ test "the shortest interval allows for the bend" {
   expect cabins_an_hour(9000) == 400 and cabins_an_hour(8900) == 404
 }
 
+test "there's no shortest interval for a gap that even the longest doesn't keep" {
+  crawl = track_through(5000, [(12_000, 100), (32_000, 100)])
+
+  // At 60 s they're 6 m apart, and nearest just before the second enters the bend.
+  survey = Survey(usual, Motion(crawl))
+  expect gap_by_the_millisecond(survey, 60_000) == 2219
+  expect survey.shortest_interval(2219) == 60_000 and survey.shortest_interval(2220) is none
+
+  // These are 12 m apart at 2 s, so they never share the bend. Cabins that pass are 4 m apart.
+  sprint = Survey(usual, Motion(Track(6000, [])))
+  expect sprint.shortest_interval(4000) == 2000 and sprint.shortest_interval(4001) is none
+}
+
 test "cabins that never slow down come nearest to those that go the other way" {
   tightest = Survey(usual, Motion(Track(5000, []))).tightest(10_000)
   expect tightest == Tightest { gap: 4000, reading: none }
@@ -115,7 +128,7 @@ test "the intervals that can be run and keep the clearance are those from the sh
   survey = Survey(layout, Motion(Track(cable, points, length: length)))
   interval = tenths * interval_step
   expect (interval >= 2000 and survey.tightest(interval).gap >= clearance)
-    == (interval >= survey.shortest_interval(clearance))
+    == (survey.shortest_interval(clearance) is some(shortest) and interval >= shortest)
 }
 
 type Tenths = Int where 1 <= it <= 600
@@ -147,7 +160,8 @@ test "on a lurching track, no millisecond is tighter than the reported gap" {
   layout = Layout { radius: 2500 + seed * 37 % 2000, model: Model.all[seed % 3] }
   motion = Motion(lurching_track(seed))
   survey = Survey(layout, motion)
-  interval = survey.shortest_interval(each(least_clearance, 500, most_clearance))
+  clearance = each(least_clearance, 500, most_clearance)
+  interval = survey.shortest_interval(clearance) else longest_interval
   expect survey.tightest(interval).gap - gap_by_the_millisecond(survey, interval) <= 5
 }
 

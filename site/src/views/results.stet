@@ -6,6 +6,7 @@ import ../rules/geometry { Station }
 import ../rules/report {
   Check, comfortable_acceleration, comfortable_pull, hardest_acceleration, walking_pace,
 }
+import ../rules/stream { longest_interval }
 import ../rules/survey { cabins_an_hour }
 import ./units { gap_text, overlap_text, place_text, rounded_up, speed_text, time_text }
 
@@ -99,23 +100,28 @@ view Boarding() {
 
 view Capacity() {
   live running = cabins_an_hour(editor.design.interval)
-  live quickest = @found.shortest_interval
   live seats = @found.most_cabins() * editor.design.layout.model.seats
 
   <Figure
     id="capacity"
     label="Most cabins an hour"
     amount={@found.most_cabins().with_commas()}
-    is_bad={false}
+    is_bad={@found.most_cabins() == 0}
   >
-    "That's one every {time_text(@quickest)}, or {@seats.with_commas()} seats. "
-    if @found.failures().any(check => check != :gap) {
-      "This only counts the gap. Mend the other problems first. "
+    if @found.shortest_interval is some(quickest) {
+      "That's one every {time_text(quickest)}, or {@seats.with_commas()} seats. "
+      if @found.failures().any(check => check != :gap) {
+        "This only counts the gap. Mend the other problems first. "
+      }
+    } else if @found.is_too_close_in_passing() {
+      "Cabins that pass are too close at any interval. Widen the bend. "
+    } else {
+      "No interval up to {time_text(longest_interval)} keeps the gap. "
     }
     "You're sending {@running.with_commas()}. "
-    if @quickest != editor.design.interval {
-      <button class="link" on.click={set_interval(@quickest)}>
-        "Send one every {time_text(@quickest)}"
+    if @found.shortest_interval is some(quickest) and quickest != editor.design.interval {
+      <button class="link" on.click={set_interval(quickest)}>
+        "Send one every {time_text(quickest)}"
       </button>
     }
   </Figure>
