@@ -1,4 +1,5 @@
 // When a cabin's doors move, and how long people have to board it.
+import ./models { Doorway }
 import ./motion { Age, Motion, NearAge, on_the_rail_for_its_duration }
 import ./track { Place }
 
@@ -39,7 +40,7 @@ pub spec fn is_fully_open(motion: Motion, doors: Doors, age: Age) -> Bool {
     and motion.place_at(age) < doors.close_at
 }
 
-pub spec fn is_beside(motion: Motion, platform: Platform, doorway: u16, age: Age) -> Bool {
+pub spec fn is_beside(motion: Motion, platform: Platform, doorway: Doorway, age: Age) -> Bool {
   middle = motion.place_at(age)
   2 * platform.start <= 2 * middle - doorway and 2 * middle + doorway <= 2 * platform.end
 }
@@ -51,7 +52,7 @@ pub spec fn is_ajar(motion: Motion, doors: Doors, age: Age) -> Bool {
   opens <= age < closes + min(doors.travel, closes - opens)
 }
 
-pub fn Timing.new(motion: Motion, doors: Doors, platform: Platform, doorway: u16) -> Timing {
+pub fn Timing.new(motion: Motion, doors: Doors, platform: Platform, doorway: Doorway) -> Timing {
   // A moment counts for boarding just when the doors are fully open beside the platform.
   claim every age: Age {
     result.boarding().has(age)
@@ -72,7 +73,7 @@ pub fn Timing.new(motion: Motion, doors: Doors, platform: Platform, doorway: u16
   }
 
   proof on_the_rail_for_its_duration(motion, -1)
-  half = Int(doorway).ceil_div(2)
+  half = doorway.ceil_div(2)
   Timing {
     opens: motion.age_at(doors.open_at),
     closes: motion.age_at(doors.close_at),

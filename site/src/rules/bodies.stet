@@ -1,6 +1,7 @@
 // The gap between two cabins' bodies, which are rectangles. In the bend their inner corners swing
 // toward each other, so the gap there is much less than the distance along the rail suggests.
-import ./geometry { Model, Pose, Spot, Station }
+import ./geometry { Pose, Spot, Station }
+import ./models { Body }
 
 // The shortest line from one body to another.
 pub data Span { from: Spot, to: Spot, length: F64 }
@@ -28,21 +29,21 @@ fn unrounded_gap(station: Station, first: Int, second: Int) -> F64 {
 
   (a, b) = (station.pose_at(first), station.pose_at(second))
   apart =
-    max(distance_beyond_sides(station.model, a, b), distance_beyond_sides(station.model, b, a))
-  if apart <= 0.0 { apart } else { shortest_span(station.model, a, b).length }
+    max(distance_beyond_sides(station.body, a, b), distance_beyond_sides(station.body, b, a))
+  if apart <= 0.0 { apart } else { shortest_span(station.body, a, b).length }
 }
 
 // The gap between two cabins that pass each other in opposite directions.
-pub fn passing_gap(station: Station) -> Int { 2 * station.radius - station.model.width }
+pub fn passing_gap(station: Station) -> Int { 2 * station.radius - station.body.width }
 
 // If two rectangles don't overlap, the shortest line between them ends at a corner of one of them.
-pub fn shortest_span(model: Model, a: Pose, b: Pose) -> Span {
-  (from_a, from_b) = (span_from_corners(model, a, b), span_from_corners(model, b, a))
+pub fn shortest_span(body: Body, a: Pose, b: Pose) -> Span {
+  (from_a, from_b) = (span_from_corners(body, a, b), span_from_corners(body, b, a))
   if from_a.length <= from_b.length { from_a } else { from_b }
 }
 
-fn span_from_corners(model: Model, cabin: Pose, other: Pose) -> Span {
-  (length, width) = (F64(model.length), F64(model.width))
+fn span_from_corners(body: Body, cabin: Pose, other: Pose) -> Span {
+  (length, width) = (F64(body.length), F64(body.width))
   var best = Span {
     from: Spot { x: 0.0, y: 0.0 },
     to: Spot { x: 0.0, y: 0.0 },
@@ -65,8 +66,8 @@ fn span_from_corners(model: Model, cabin: Pose, other: Pose) -> Span {
 
 // How far all of `other` is beyond one of `cabin`'s four sides. Two rectangles overlap just when
 // this is negative both ways round.
-fn distance_beyond_sides(model: Model, cabin: Pose, other: Pose) -> F64 {
-  (half_length, half_width) = (F64(model.length) / 2.0, F64(model.width) / 2.0)
+fn distance_beyond_sides(body: Body, cabin: Pose, other: Pose) -> F64 {
+  (half_length, half_width) = (F64(body.length) / 2.0, F64(body.width) / 2.0)
   cosine = (cabin.ahead_x * other.ahead_x + cabin.ahead_y * other.ahead_y).abs()
   sine = (cabin.ahead_x * other.ahead_y - cabin.ahead_y * other.ahead_x).abs()
   (ahead, outward) = cabin.locate(Spot { x: other.x, y: other.y })

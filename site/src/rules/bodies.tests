@@ -1,8 +1,9 @@
 import math { pi }
 import ./geometry { Radius }
+import ./models { Model, odd_models }
 import ./track { Place }
 
-const usual = Station { rail_length: 44_000, radius: 3000, model: :medium }
+const usual = Station { rail_length: 44_000, radius: 3000, body: Model.medium.body() }
 
 test "on a straight, the gap is the spacing less a cabin's length" {
   expect gap_between(usual, 5000, 8000) == 900
@@ -23,11 +24,18 @@ test "in the bend, the gap is between the inner corners" {
 test "every size of cabin has the gaps that the formulas give, in any bend" (
   radius: Radius,
   spacing: InBend,
+  own: Body,
 ) {
-  (model, length, width) =
-    each((Model.small, 1700, 1700), (Model.medium, 2100, 2000), (Model.large, 2700, 2300))
-  station = Station { rail_length: 44_000, radius, model }
-  expect gap_between(station, 1000, 1000 + spacing) == spacing - length
+  (model, length, width) = each<(Model, Int, Int)>(
+    (:small, 1700, 1700),
+    (:medium, 2100, 2000),
+    (:large, 2700, 2300),
+    (:own(own), own.length, own.width),
+  )
+  station = Station { rail_length: 44_000, radius, body: model.body() }
+
+  // Cabins that overlap by more than their width are parted sideways.
+  expect gap_between(station, 1000, 1000 + spacing) == max(spacing - length, -width)
   expect passing_gap(station) == 2 * radius - width
 
   // A spacing that's longer than the bend puts them side by side on the straights.
@@ -47,7 +55,7 @@ test "cabins that pass each other are apart by the lanes' spacing less their wid
 // Spots all round a body's edge, with the corners among them and less than 30 mm between.
 fn edge_of(station: Station, place: Int) -> List<Spot> {
   pose = station.pose_at(place)
-  (length, width) = (F64(station.model.length), F64(station.model.width))
+  (length, width) = (F64(station.body.length), F64(station.body.width))
   var spots = List<Spot>()
   for step in 0..=100 {
     share = F64(step) / 100.0 - 0.5
@@ -91,7 +99,7 @@ test "a cabin that's further ahead is no nearer, until it's as far as one that p
   station = Station {
     rail_length: 44_000,
     radius: each(2000, 2500, 3000, 3700, 4500, 6000),
-    model: each(Model.all),
+    body: each(odd_models()).body(),
   }
 
   for place in 5000..30_000 by 250 {

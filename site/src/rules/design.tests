@@ -1,4 +1,5 @@
 import ./examples { Example }
+import ./models { Body }
 
 test "the doors and the platform keep their ends in order" {
   var design = Example.everyday.design()
@@ -101,4 +102,23 @@ test "the rail stops at whichever handle is nearest an end" {
   expect shortened.track.length == shortest
   expect shortened.place_of(handle) == place - (44_000 - shortest) / 2
   expect shortened.with_rail(80_000).with_rail(44_000) == design
+}
+
+test "one's own cabin reads back from JSON, unless it breaks a limit" {
+  var design = Example.everyday.design()
+  design.layout.model = :own(Body { seats: 22, length: 2050, width: 2150, doorway: 1850 })
+  text = json.encode(design)
+  expect json.try_decode<Design>(text) == design
+  (from, to) = each(
+    (":22,", ":1,"),
+    (":22,", ":36,"),
+    ("2050", "2040"),
+    ("2050", "4010"),
+    ("2050", "2055"),
+    ("2150", "1190"),
+    ("2150", "3510"),
+    ("1850", "590"),
+    ("1850", "1860"),
+  )
+  expect json.try_decode<Design>(text.replace(from, to)) is none
 }

@@ -2,14 +2,8 @@
 // of the bend, and y points down. Cabins come in along the bottom, turn round the right-hand end,
 // and leave along the top.
 import math { pi }
+import ./models { Body, Model }
 import ./track { RailLength }
-
-// A cabin's length is along the rail. Its doorway is in the middle of its outer side.
-pub table Model | seats: Int | length: Size | width: Size | doorway: u16 {
-  small         | 6          | 1700         | 1700        | 800
-  medium        | 10         | 2100         | 2000        | 1000
-  large         | 15         | 2700         | 2300        | 1400
-}
 
 pub const tightest_radius = 2000
 pub const widest_radius = 6000
@@ -21,10 +15,10 @@ pub type Radius = Int where tightest_radius <= it <= widest_radius
 pub data Layout { radius: Radius, model: Model }
 
 // A layout on a rail, which is all that it takes to draw a cabin at any place.
-pub data Station { rail_length: RailLength, radius: Radius, model: Model }
+pub data Station { rail_length: RailLength, radius: Radius, body: Body }
 
 pub fn Layout.on_rail(self, rail_length: RailLength) -> Station {
-  Station { rail_length, radius: @radius, model: @model }
+  Station { rail_length, radius: @radius, body: @model.body() }
 }
 
 // A place, and a direction of length 1.

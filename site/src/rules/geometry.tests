@@ -1,7 +1,7 @@
 import ./track { Place }
 
 test "the rail comes in along the bottom, turns on the right, and leaves along the top" {
-  station = Station { rail_length: 44_000, radius: 3000, model: :medium }
+  station = Station { rail_length: 44_000, radius: 3000, body: Model.medium.body() }
 
   // Each straight is (44 m - 3π m) / 2 = 17.288 m.
   (start, apex, end) = (station.pose_at(0), station.pose_at(22_000), station.pose_at(44_000))
@@ -12,7 +12,7 @@ test "the rail comes in along the bottom, turns on the right, and leaves along t
 }
 
 test "on a longer rail, the bend is still in the middle, and each straight has half the extra" {
-  station = Station { rail_length: 60_000, radius: 3000, model: :medium }
+  station = Station { rail_length: 60_000, radius: 3000, body: Model.medium.body() }
   ends = [0, 30_000, 60_000].map(place => station.pose_at(place).x.round())
   expect ends == [-25_288.0, 3000.0, -25_288.0]
 }
@@ -34,7 +34,7 @@ test "locate undoes offset" (station: Station, place: Place, ahead: i16, outward
 test "at every radius, the bend's stretch ends within a millimeter outside the bend that's drawn" {
   rail_length = each(30_000, 43_000, 44_000, 80_000)
   for radius in tightest_radius..=widest_radius {
-    station = Station { rail_length, radius, model: :medium }
+    station = Station { rail_length, radius, body: Model.medium.body() }
     (from, to) = station.bend_stretch()
     expect 0.0 <= station.bend_start() - F64(from) < 1.001
     expect 0.0 <= F64(to) - station.bend_end() < 1.001

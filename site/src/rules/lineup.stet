@@ -29,7 +29,7 @@ pub fn Lineup.new(station: Station, take cabins: List<Cabin>) -> Lineup {
 }
 
 pub fn Lineup.is_too_close(self, index: Size, clearance: Int) -> Bool {
-  // A cabin is marked just when it's either one of a pair that's too close.
+  // This is so just when it's either one of a pair that's too close.
   claim result == any behind in 1..@cabins.size {
     (index == behind or index == behind - 1)
       and pair_of(@station, @cabins[behind - 1], @cabins[behind]).gap < clearance
@@ -38,6 +38,30 @@ pub fn Lineup.is_too_close(self, index: Size, clearance: Int) -> Bool {
   gap_ahead = @pairs.get(index - 1)?.gap else clearance
   gap_behind = @pairs.get(index)?.gap else clearance
   min(gap_ahead, gap_behind) < clearance
+}
+
+// Cabins that aren't next to each other are never nearer than a pair that is, or than cabins that
+// pass. So they only need measuring when those that pass are too close.
+pub fn Lineup.is_marked(self, index: Size, clearance: Int) -> Bool {
+  require index < @cabins.size
+
+  claim result
+    == (@is_too_close(index, clearance)
+      or (bodies.passing_gap(@station) < clearance and any other, cabin in @cabins {
+        other != index
+          and bodies.gap_for_claims(@station, @cabins[index].place, cabin.place) < clearance
+      }))
+
+  if @is_too_close(index, clearance) { return true }
+  if bodies.passing_gap(@station) >= clearance { return false }
+  for other, cabin in @cabins {
+    if other != index
+        and bodies.gap_between(@station, @cabins[index].place, cabin.place) < clearance {
+      return true
+    }
+  }
+
+  false
 }
 
 // The pair with the least gap, or the last of them if there's a tie. It's none if each pair is as

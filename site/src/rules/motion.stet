@@ -10,7 +10,7 @@ pub type Age = Int where -1_000_000_000 <= it <= 1_000_000_000
 type Elapsed = Int where 0 <= it <= 900_000
 
 // A place on the rail, or on the cable near it.
-pub type NearPlace = Int where -100_000 <= it <= 120_000
+pub type NearPlace = Int where -100_000 <= it <= 100_000
 
 // The age of a cabin that's at such a place.
 pub type NearAge = Int where -200_000 <= it <= 1_100_000

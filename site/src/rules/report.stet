@@ -25,14 +25,14 @@ pub type Report {
   survey: Survey,
 }
   claim @motion.track == @design.track
-  claim @timing == Timing(@motion, @design.doors, @design.platform, @design.layout.model.doorway)
+  claim @timing == Timing(@motion, @design.doors, @design.platform, @design.station().body.doorway)
   claim @survey.station == @design.station() and @survey.motion == @motion
   claim @tightest == @survey.tightest(@design.interval)
   claim @survey.is_tightest(@tightest, @design.interval)
   claim @shortest_interval == @survey.shortest_interval(@design.clearance)
 
 spec fn Report.is_at_platform(self, age: Age) -> Bool {
-  is_beside(@motion, @design.platform, @design.layout.model.doorway, age)
+  is_beside(@motion, @design.platform, @design.station().body.doorway, age)
 }
 
 spec fn Report.can_board(self, age: Age) -> Bool {
@@ -58,7 +58,7 @@ pub fn Report.new(design: Design) -> Report {
   Report {
     design,
     motion,
-    timing: Timing(motion, design.doors, design.platform, design.layout.model.doorway),
+    timing: Timing(motion, design.doors, design.platform, design.station().body.doorway),
     tightest: survey.tightest(design.interval),
     profile: survey.profile(design.interval),
     shortest_interval: survey.shortest_interval(design.clearance),

@@ -2,7 +2,7 @@ import json
 import random
 import ./boarding { Doors }
 import ./examples { Example, track_through }
-import ./geometry { Model }
+import ./models { Model }
 
 test "the examples pass every check, but for the faults that the puzzles are about" {
   failures = Example.all.map(example => Report(example.design()).failures())
@@ -66,7 +66,7 @@ test "a wider doorway has less time beside the platform" {
 test "doors that clear the platform's start with a small cabin don't with a large one" {
   var design = Example.everyday.design()
   design.doors.open_at = 13_500
-  passes = Model.all.map(model => {
+  passes = models.stock.map(model => {
     design.layout.model = model
     Report(design).passes(:doors)
   })

@@ -1,7 +1,8 @@
 import random
 import ./design { Clearance, least_clearance, most_clearance }
 import ./examples { Example, track_through }
-import ./geometry { Model }
+import ./geometry { Radius }
+import ./models { Body, Model, odd_models }
 import ./stream { Interval, Stream }
 import ./track { CableSpeed, Point, RailLength, Track, plain_track }
 
@@ -48,12 +49,12 @@ test "a cabin that's still on the cable can run into one that has stalled at the
 
 test "the longest interval suits the slowest track, in the tightest bend" {
   track = Track(2000, [Point { place: 500, speed: 100 }, Point { place: 43_500, speed: 100 }])
-  layout = Layout { radius: 2500, model: each(Model.all) }
+  layout = Layout { radius: each(2000, 2500), model: each(models.stock) }
   expect Survey(layout, Motion(track)).tightest(longest_interval).gap >= 1000
 }
 
-test "the longest interval keeps any clearance, on any track" (
-  layout: Layout,
+test "with a stock cabin, the longest interval keeps any clearance, on any track" (
+  radius: Radius,
   length: RailLength,
   cable: CableSpeed,
   points: List<Point>,
@@ -65,6 +66,7 @@ test "the longest interval keeps any clearance, on any track" (
     length: length,
   )
 
+  layout = Layout { radius, model: each(models.stock) }
   expect Survey(layout, Motion(track)).tightest(longest_interval).gap >= most_clearance
 }
 
@@ -135,14 +137,14 @@ type Tenths = Int where 1 <= it <= 600
 
 // Generated tracks tend to be gentle. These lurch between a crawl and a sprint, which is where a
 // close moment could hide between two marks.
-fn lurching_track(seed: Int) -> Track {
+fn lurching_track(seed: Int, length: RailLength = 44_000) -> Track {
   var rng = random.new(seed)
   points = List.filled_by(5 + rng.below(60), _ => {
     speed = if rng.below(3) == 0 { 100 + rng.below(5900) } else { 100 + rng.below(500) }
-    Point { place: rng.below(44_000), speed }
+    Point { place: rng.below(length), speed }
   })
 
-  Track(2000 + rng.below(4000), points)
+  Track(2000 + rng.below(4000), points, length: length)
 }
 
 fn gap_by_the_millisecond(survey: Survey, interval: Lead) -> Int {
@@ -157,7 +159,7 @@ fn gap_by_the_millisecond(survey: Survey, interval: Lead) -> Int {
 test "on a lurching track, no millisecond is tighter than the reported gap" {
   set_time_limit(2m)
   seed = each(0..60)
-  layout = Layout { radius: 2500 + seed * 37 % 2000, model: Model.all[seed % 3] }
+  layout = Layout { radius: 2500 + seed * 37 % 2000, model: models.stock[seed % 3] }
   motion = Motion(lurching_track(seed))
   survey = Survey(layout, motion)
   clearance = each(least_clearance, 500, most_clearance)
@@ -170,7 +172,7 @@ test "on a lurching track, no millisecond is tighter than the reported gap" {
 test "each interval keeps every clearance that a shorter one does, and the search finds the first" {
   set_time_limit(2m)
   seed = each(0..20)
-  layout = Layout { radius: 2500 + seed * 370 % 2000, model: Model.all[seed % 3] }
+  layout = Layout { radius: 2500 + seed * 370 % 2000, model: models.stock[seed % 3] }
   track = Example.all.get(seed)?.design().track else lurching_track(seed)
   survey = Survey(layout, Motion(track))
   gaps = List.filled_by(600, i => survey.tightest((i + 1) * 100).gap.clamp(0, most_clearance))
@@ -178,6 +180,37 @@ test "each interval keeps every clearance that a shorter one does, and the searc
   for clearance in least_clearance..=most_clearance by 50 {
     first = (gaps.count(gap => gap < clearance) + 1) * 100
     expect survey.shortest_interval(clearance) == max(first, 2000)
+  }
+}
+
+// Half of these have nearly the tightest bend, where a large cabin's corners swing the most.
+fn odd_survey(seed: Int) -> Survey {
+  radius = 2000 + seed * 370 % if seed / 8 % 2 == 0 { 400 } else { 4001 }
+  length = 30_000 + seed * 17 % 51 * 1000
+  track = if seed % 3 == 0 {
+    track_through(5000, [(500, 100 + seed % 20), (length - 500, 100)], length: length)
+  } else {
+    lurching_track(seed, length: length)
+  }
+
+  Survey(Layout { radius, model: odd_models()[seed % 8] }, Motion(track))
+}
+
+test "with any rail and cabin, no millisecond is tighter than the reported gap" {
+  set_time_limit(2m)
+  survey = odd_survey(each(0..48))
+  interval = survey.shortest_interval(each(least_clearance, most_clearance)) else longest_interval
+  expect survey.tightest(interval).gap - gap_by_the_millisecond(survey, interval) <= 1
+}
+
+test "with any rail and cabin, the search finds the first interval that keeps the gap, if any does" {
+  set_time_limit(2m)
+  survey = odd_survey(each(3, 5, 6, 7, 12, 22, 23, 39))
+  gaps = List.filled_by(581, i => survey.tightest(2000 + i * 100).gap.clamp(0, most_clearance))
+  expect gaps == gaps.sorted()
+  for clearance in least_clearance..=most_clearance by 50 {
+    first = gaps.find_where(gap => gap >= clearance).map(i => 2000 + i * 100)
+    expect survey.shortest_interval(clearance) == first
   }
 }
 

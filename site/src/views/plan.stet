@@ -15,7 +15,7 @@ live station = editor.station
 
 // How far outside the rail the platform begins and ends. It leaves room for the cabins' outer
 // corners, which swing out in the bend.
-live swing = F64(@station.radius + @station.model.width / 2).hypot(F64(@station.model.length / 2))
+live swing = F64(@station.radius + @station.body.width / 2).hypot(F64(@station.body.length / 2))
 live edge = @swing.ceil().to_int_clamped() - @station.radius
 live back = @edge + platform_depth
 
@@ -94,7 +94,7 @@ view Cable() {
   live far = @entrance - cm(F64(@cable_length))
 
   // The wheel stays short of the bend. Where the lanes leave it no room, cabins pass over its rim.
-  live wheel = max(@radius - cm(F64(@station.model.width)) / 2.0 - 55.0, 60.0)
+  live wheel = max(@radius - cm(F64(@station.body.width)) / 2.0 - 55.0, 60.0)
   live hub = min(@entrance + 850.0, 0.4 * @entrance)
   live path = "M {@far} {@radius} H {@entrance} L {@hub} {@wheel} A {@wheel} {@wheel} 0 0 0 {@hub} {-@wheel} L {@entrance} {-@radius} H {@far}"
   live paid_out = cm(F64(playback.stream.now) * F64(editor.design.track.cable) / 1000.0)
@@ -142,7 +142,7 @@ view Cabins() {
   live lineup = Lineup(@station, @cabins)
 
   for i, cabin in @lineup.cabins {
-    <CabinPicture cabin={cabin} is_too_close={@lineup.is_too_close(i, editor.design.clearance)}/>
+    <CabinPicture cabin={cabin} is_too_close={@lineup.is_marked(i, editor.design.clearance)}/>
   }
   if @lineup.tightest() is some(closest) {
     <Ruler ahead={closest.ahead} behind={closest.behind} gap={closest.gap}/>
@@ -159,7 +159,7 @@ view Selection() {
 // Measures the tightest gap that there is at this moment.
 view Ruler(ahead: Int, behind: Int, gap: Int) {
   live span =
-    bodies.shortest_span(@station.model, @station.pose_at(behind), @station.pose_at(ahead))
+    bodies.shortest_span(@station.body, @station.pose_at(behind), @station.pose_at(ahead))
   live middle = (ahead + behind) / 2
   live outward = -@edge - zoomed(1050)
 

@@ -100,7 +100,7 @@ view Boarding() {
 
 view Capacity() {
   live running = cabins_an_hour(editor.design.interval)
-  live seats = @found.most_cabins() * editor.design.layout.model.seats
+  live seats = @found.most_cabins() * editor.station.body.seats
 
   <Figure
     id="capacity"

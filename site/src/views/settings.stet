@@ -3,7 +3,8 @@ import widgets/toasts
 import ../editor
 import ../rules/boarding { quickest_doors, slowest_doors }
 import ../rules/design { Design, least_boarding, least_clearance, most_boarding, most_clearance }
-import ../rules/geometry { Model, tightest_radius, widest_radius }
+import ../rules/geometry { tightest_radius, widest_radius }
+import ../rules/models { Model }
 import ../rules/stream { longest_interval, shortest_interval }
 import ../rules/survey { interval_step }
 import ../rules/track { longest_rail, rail_step, shortest_rail }
@@ -49,6 +50,13 @@ fn Setting.describe(self, amount: Int) -> Text {
   }
 }
 
+// One's own cabin starts from the one that it replaces.
+fn choose_model(name: Str) {
+  own = Model.own(editor.station.body)
+  chosen = models.stock.first_where(model => model.name == name) else own
+  editor.apply(design => design.layout.model = chosen)
+}
+
 pub view Settings() {
   <section class="panel settings" aria-label="Settings">
     <h2>"Line and station"</h2>
@@ -57,14 +65,16 @@ pub view Settings() {
       <label for="model">"Cabin"</label>
       <select
         id="model"
-        value={editor.design.layout.model}
-        on.change={editor.apply(design => design.layout.model = value)}
+        value={editor.design.layout.model.name}
+        on.change={choose_model(value)}
       >
-        for model in Model.all {
+        for model in models.stock key model.name {
+          body = model.body()
           <option value={model.name}>
-            "{model.seats} seats, {place_text(model.length)} × {place_text(model.width)}"
+            "{body.seats} seats, {place_text(body.length)} × {place_text(body.width)}"
           </option>
         }
+        <option value="own">"My own"</option>
       </select>
     </div>
     <Slider setting={:rail}/>

@@ -22,7 +22,7 @@ action copy_link() {
 
 fn summary_of(design: Design) -> Text {
   points = design.track.points.size.with_noun("point", "points")
-  "{rail_text(design.track.length)}, {points}, {design.layout.model.seats} seats, one every {time_text(design.interval)}"
+  "{rail_text(design.track.length)}, {points}, {design.layout.model.body().seats} seats, one every {time_text(design.interval)}"
 }
 
 pub view Toolbar() {
