@@ -36,3 +36,43 @@ pub fn Model.body(self) -> Body {
     :own(body) => body
   }
 }
+
+pub type Figure = seats | length | width | doorway
+
+pub fn Body.figure(self, figure: Figure) -> Int {
+  match figure {
+    :seats => @seats
+    :length => @length
+    :width => @width
+    :doorway => @doorway
+  }
+}
+
+// Whether a figure could have this amount, with the others as they are.
+spec fn Body.allows(self, figure: Figure, amount: Int) -> Bool {
+  match figure {
+    :seats => 2 <= amount <= 35
+    :length => 1200 <= amount <= 4000 and @doorway <= amount - 200
+    :width => 1200 <= amount <= 3500
+    :doorway => 600 <= amount <= 2500 and amount <= @length - 200
+  }
+}
+
+// Takes a figure as near to an amount as it can go.
+pub fn Body.set(edit self, figure: Figure, wanted: Int) {
+  require figure == :seats or wanted % size_step == 0
+
+  claim never panics
+  claim every other: Figure { other == figure or @figure(other) == (old self).figure(other) }
+  claim @allows(figure, @figure(figure))
+  claim every amount: Int {
+    if @allows(figure, amount) { (@figure(figure) - wanted).abs() <= (amount - wanted).abs() }
+  }
+
+  match figure {
+    :seats => @seats = wanted.clamp(fewest_seats, most_seats)
+    :length => @length = wanted.clamp(max(shortest_cabin, @doorway + door_frame), longest_cabin)
+    :width => @width = wanted.clamp(narrowest_cabin, widest_cabin)
+    :doorway => @doorway = wanted.clamp(narrowest_doorway, min(widest_doorway, @length - door_frame))
+  }
+}

@@ -60,9 +60,10 @@ fn hold(handle: Handle, event: PointerEvent) {
 }
 
 // A press comes before the focus moves, so a number that's being typed hasn't been entered yet. Its
-// field has to say so before another selection removes it. No input comes during this wait.
-fn finish_typing() {
-  field = document.query_selector(".inspector input:focus") else return
+// field has to say so before another selection removes it, and before the drag that it would end.
+// No input comes during this wait.
+pub fn finish_typing() {
+  field = document.query_selector("input[inputmode]:focus") else return
   field.blur()
   await next_draw()
 }

@@ -8,6 +8,8 @@ import ../rules/models { Model }
 import ../rules/stream { longest_interval, shortest_interval }
 import ../rules/survey { interval_step }
 import ../rules/track { longest_rail, rail_step, shortest_rail }
+import ./dragging
+import ./own_cabin { OwnCabin }
 import ./units { gap_text, place_text, rail_text, time_text }
 
 table Setting | label: Str        | least: Int        | most: Int        | step: Int {
@@ -77,6 +79,7 @@ pub view Settings() {
         <option value="own">"My own"</option>
       </select>
     </div>
+    if editor.design.layout.model is :own(body) { <OwnCabin body={body}/> }
     <Slider setting={:rail}/>
     <Slider setting={:radius}/>
     <Slider setting={:travel}/>
@@ -95,6 +98,11 @@ view Slider(setting: Setting) {
 
   // A drag goes on asking for too short a rail, and is only told once.
   var warned_in: Int? = none
+
+  fn take_hold() {
+    await dragging.finish_typing()
+    @held_in = editor.gestures_ended
+  }
 
   fn slide(wanted: Int) {
     if @is_called_off { return }
@@ -127,7 +135,7 @@ view Slider(setting: Setting) {
       step={setting.step}
       value={@amount}
       aria-valuetext={setting.describe(@amount)}
-      on.pointerdown={if event.button == 0 { @held_in = editor.gestures_ended }}
+      on.pointerdown={if event.button == 0 { await take_hold() }}
       on.input={slide(value)}
       on.change={let_go()}
       on.pointerup={let_go()}

@@ -1,0 +1,214 @@
+import json
+import test_tabs { BrowserTab, css, open_blank_tab, open_tab, wait }
+import ./helpers { enter, figures, load_example, notices, open_paused, problems, reading, text_of }
+import ./rules/examples { Example }
+import ./rules/models { Body }
+
+with test_tabs
+
+const fields: List<Text> = ["Seats", "Length", "Width", "Doorway"]
+
+fn own_figures(tab: BrowserTab) -> List<Text> { fields.map(field => tab.value(field)) }
+
+fn type_figure(tab: BrowserTab, field: Str, amount: Str) {
+  tab.type(field, amount)
+  tab.press("enter")
+}
+
+fn open_with_cabin(amounts: [Str]) -> BrowserTab {
+  tab = open_paused()
+  tab.type("Cabin", "own")
+  for i, amount in amounts { type_figure(tab, fields[i], amount) }
+  tab
+}
+
+fn verdict(tab: BrowserTab) -> Text { text_of(tab, ".results .badge") }
+
+test "one's own cabin starts from the current one, and changes no result" {
+  (model, amounts) = each<(Str, List<Text>)>(
+    ("medium", ["10", "2.10", "2.00", "1.00"]),
+    ("large", ["15", "2.70", "2.30", "1.40"]),
+  )
+  tab = open_paused()
+  tab.type("Cabin", model)
+  before = text_of(tab, ".results")
+  expect tab.count(css(".own-cabin")) == 0
+  tab.type("Cabin", "own")
+  expect own_figures(tab) == amounts and text_of(tab, ".results") == before
+  expect text_of(tab, "#model option:last-child") == "My own"
+}
+
+test "the gap and the most cabins go by one's own body and seats" {
+  tab = open_with_cabin(["20", "3", "2.4", "1.4"])
+  expect figures(tab) == ["Crash", "34.5 s", "297"] and notices(tab) == []
+  expect text_of(tab, "#gap p").starts_with("They overlap by 0.11 m in the bend")
+  expect text_of(tab, "#capacity p").starts_with("That's one every 12.1 s, or 5,940 seats.")
+  tab.click("Send one every 12.1\u{a0}s")
+  expect figures(tab)[0] == "0.52 m" and verdict(tab) == "Every check passes"
+}
+
+test "boarding goes by one's own doorway, which may be longer than the platform" {
+  tab = open_with_cabin(["20", "3", "2.4", "2.4"])
+  tab.type("Interval", "12100")
+  expect figures(tab)[1] == "34.5 s"
+  expect problems(tab) == ["The doors open too early, and shut too late."]
+  enter(tab, "Platform start", "Place", "15")
+  enter(tab, "Platform end", "Place", "29")
+  expect figures(tab)[1] == "29.0 s"
+  enter(tab, "Platform start", "Place", "20")
+  enter(tab, "Platform end", "Place", "22")
+  expect figures(tab)[1] == "0.0 s" and text_of(tab, "#check-pace") == "Nobody boards."
+  expect tab.count(css(".boarding-bar, .cabin.boarding, .rider")) == 0
+}
+
+const why = " The doorway must be at least 0.20 m less than the length."
+
+test "a figure that isn't allowed stops at the nearest that is, and changes no other" {
+  (index, typed, shown, notice) = each<(Int, Str, Str, Text)>(
+    (0, "40", "35", "The nearest that it can have is 35 seats."),
+    (0, "-3", "2", "The nearest that it can have is 2 seats."),
+    (0, "12.6", "13", "The nearest that it can have is 13 seats."),
+    (1, "2", "2.60", "The nearest length that it can have is 2.60 m.{why}"),
+    (1, "99999999999999999999", "4.00", "The nearest length that it can have is 4.00 m."),
+    (2, "3.51", "3.50", "The nearest width that it can have is 3.50 m."),
+    (2, "0", "1.20", "The nearest width that it can have is 1.20 m."),
+    (3, "3", "2.50", "The nearest doorway that it can have is 2.50 m."),
+    (3, "0.5", "0.60", "The nearest doorway that it can have is 0.60 m."),
+  )
+  var expected: List<Text> = ["20", "3.00", "2.40", "2.40"]
+  tab = open_with_cabin(["20", "3", "2.4", "2.4"])
+  type_figure(tab, fields[index], typed)
+  expected[index] = shown
+  expect own_figures(tab) == expected and notices(tab) == [notice]
+}
+
+test "a doorway stops short of the cabin's length, even if it's there already" {
+  tab = open_with_cabin([])
+  for _ in 0..2 { type_figure(tab, "Doorway", "2.2") }
+  expect own_figures(tab) == ["10", "2.10", "2.00", "1.90"]
+  expect notices(tab).last() == "The nearest doorway that it can have is 1.90 m.{why}"
+}
+
+test "sizes go to the nearest centimeter, without a notice" {
+  tab = open_with_cabin(["10", "2.3449", "1.255", " 0,8 "])
+  expect own_figures(tab) == ["10", "2.34", "1.26", "0.80"] and notices(tab) == []
+}
+
+test "a field that's left blank or holds nonsense changes nothing" {
+  tab = open_with_cabin([])
+  field = each("Seats", "Width")
+  tab.type(field, each("", "wide", "NaN"))
+  tab.focus("Doors open")
+  expect own_figures(tab) == ["10", "2.10", "2.00", "1.00"]
+  expect notices(tab) == ["{field} must be a number."]
+}
+
+test "a stock cabin replaces one's own, and Undo brings it back, a figure at a time" {
+  tab = open_with_cabin(["20", "3"])
+  tab.type("Cabin", "small")
+  expect tab.count(css(".own-cabin")) == 0 and figures(tab)[0] == "1.32 m"
+  tab.click("Undo")
+  expect tab.value("Cabin") == "own" and own_figures(tab) == ["20", "3.00", "2.00", "1.00"]
+  tab.click("Undo")
+  expect own_figures(tab) == ["20", "2.10", "2.00", "1.00"]
+}
+
+test "one's own rail and cabin are in a reload, another tab, a link and the kept designs" {
+  set_time_limit(2m)
+  other = open_paused()
+  tab = open_with_cabin(["35", "3.8", "3.3", "1.4"])
+  tab.type("Rail length", "70000")
+  tab.type("Bend radius", "5500")
+  tab.type("Interval", "16000")
+  expect figures(tab) == ["1.05 m", "34.5 s", "251"] and verdict(tab) == "Every check passes"
+  expect text_of(tab, "#capacity p").contains("one every 14.3 s, or 8,785 seats")
+  shown = text_of(tab, ".results, .settings")
+  tab.click("Copy link")
+  (_, query) = (tab.copied() else "").cut('?')
+  friend = open_tab("/?{query else ""}", browser: "friend")
+  tab.reload()
+  wait(100ms)
+  for it in [tab, other, friend] {
+    expect text_of(it, ".results, .settings") == shown
+    expect own_figures(it) == ["35", "3.80", "3.30", "1.40"]
+  }
+
+  load_example(tab, "Rush hour")
+  expect tab.value("Rail length") == "44000" and tab.value("Cabin") == "medium"
+  tab.click("Examples")
+  expect tab.texts(css(".example small")).last() == "70 m, 2 points, 35 seats, one every 16.0 s"
+  tab.click("Your design 1")
+  expect text_of(tab, ".results, .settings") == shown
+}
+
+test "a link is refused if its doorway is too wide for its cabin" {
+  var design = Example.everyday.design()
+  design.layout.model = :own(Body { seats: 10, length: 2000, width: 2000, doorway: 1800 })
+  tab = open_paused("/?design={json.encode(design).replace("1800", "1900")}")
+  expect notices(tab) == ["That link's design couldn't be read, so this is your own."]
+  expect tab.value("Cabin") == "medium"
+}
+
+test "no cabins can be sent if those that pass are too close" {
+  tab = open_with_cabin(["10", "2.1", "3.4"])
+  tab.type("Bend radius", "2000")
+  tab.type("Interval", "30000")
+  tab.type("Gap needed", "700")
+  expect figures(tab) == ["0.60 m", "34.5 s", "0"] and verdict(tab) == "1 problem to mend"
+  expect problems(tab) == ["Tightest gap", "Most cabins an hour"]
+  expect text_of(tab, "#gap p").starts_with("It's between cabins that pass")
+  no_interval =
+    "Cabins that pass are too close at any interval. Widen the bend. You're sending 120."
+  expect text_of(tab, "#capacity p") == no_interval
+
+  // A journey takes 58.9 s, so cabin 10 is about to come in when cabin 8 has just left.
+  expect tab.texts(css(".cabin.too-close text")) == []
+  tab.type("Moment within the interval", "29440")
+  expect tab.texts(css(".cabin.too-close text")) == ["8", "10"]
+
+  // Another problem adds nothing to the text.
+  tab.type("Boarding needed", "40000")
+  expect text_of(tab, "#capacity p") == no_interval
+  tab.click("Undo")
+  tab.type("Gap needed", "500")
+  expect figures(tab)[2] == "222" and verdict(tab) == "Every check passes" and problems(tab) == []
+}
+
+test "no cabins can be sent if the longest interval doesn't keep the gap" {
+  tab = open_with_cabin(["10", "4", "3"])
+  enter(tab, "Points 1 and 2", "Speed", "0.1")
+  tab.type("Bend radius", "2500")
+  tab.type("Interval", "60000")
+  expect figures(tab)[0] == "0.36 m" and figures(tab)[2] == "0"
+  expect text_of(tab, "#capacity.bad p")
+    == "No interval up to 60.0 s keeps the gap. You're sending 60."
+  tab.type("Gap needed", "350")
+  expect figures(tab)[2] == "60" and verdict(tab) == "Every check passes"
+}
+
+test "a figure that's being typed is entered before a drag, which then goes on" {
+  set_time_limit(2m)
+  (control, by_finger) = (each("Doors open", "Rail length"), each(false, true))
+  tab = open_blank_tab()
+  tab.add_touch_screen()
+  tab.resize(1440, 1000)
+  tab.visit("/")
+  tab.click("Pause")
+  tab.type("Cabin", "own")
+  tab.type("Seats", "12")
+  if by_finger {
+    tab.finger_down(control, 10.0, 10.0)
+    tab.finger_move(control, 110.0, 10.0)
+    tab.finger_up()
+  } else {
+    tab.point_at(control, 10.0, 10.0)
+    tab.pointer_down()
+    tab.point_at(control, 110.0, 10.0)
+    tab.pointer_up()
+  }
+
+  expect (reading(tab, "Doors open").cut(' ').0.to_float() else 0.0) > 18.0
+  tab.click("Undo")
+  expect reading(tab, "Doors open") == "14.0 m" and tab.value("Seats") == "12"
+  expect text_of(tab, "#capacity p").contains("4,800 seats")
+}
