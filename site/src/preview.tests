@@ -3,6 +3,7 @@ import test_tabs { BrowserTab, css, open_blank_tab, open_tab, wait }
 import ./helpers { are_apart, enter, is_inside, open_paused, open_with_short_platform, text_of }
 import ./rules/design { Design }
 import ./rules/examples { Example, track_through }
+import ./rules/models { Body }
 
 with test_tabs
 
@@ -154,6 +155,59 @@ test "each size of cabin is drawn with its own body and doorway" {
   expect drawn.map(size => size else "").join(" ") == sizes
 }
 
+fn number_in(tab: BrowserTab, target: Str, attribute: Str) -> F64 {
+  (tab.attribute(css(target), attribute) else "").to_float() else panic("it's a number")
+}
+
+test "one's own cabin is drawn with its body, its doorway and room for each of its seats" {
+  set_time_limit(2m)
+  (seats, length, width, doorway) = each(
+    (2, 1200, 1200, 600),
+    (35, 1200, 1200, 1000),
+    (35, 4000, 1200, 2500),
+    (35, 1200, 3500, 1000),
+    (21, 2700, 2400, 2500),
+    (35, 4000, 3500, 2500),
+  )
+  var design = Design { ..Example.everyday.design(), boarding_needed: 5000 }
+  design.layout.model = :own(Body { seats, length, width, doorway })
+  tab = open_paused("/?design={json.encode(design)}")
+  sixth = ".cabin:nth-child(4 of .cabin)"
+  (half_length, half_width) = (F64(length) / 20.0, F64(width) / 20.0)
+  expect number_in(tab, "{sixth} .body", "width") == 2.0 * half_length
+  expect number_in(tab, "{sixth} .body", "height") == 2.0 * half_width
+  expect number_in(tab, "{sixth} .doorway", "width") == F64(doorway) / 10.0
+  expect (tab.attribute(css("{sixth} .seats"), "d") else "").words()
+      .list()
+      .count(word => word == "M")
+    == seats
+
+  // It's full, and no rider is outside it or on another's lap.
+  expect tab.count(css("{sixth} .rider")) == seats
+  var others = List<(F64, F64)>()
+  for i in 1..=seats {
+    rider = "{sixth} .rider:nth-of-type({i})"
+    (x, y, radius) =
+      (number_in(tab, rider, "cx"), number_in(tab, rider, "cy"), number_in(tab, rider, "r"))
+    expect radius >= 6.0 and x.abs() + radius < half_length and y.abs() + radius < half_width
+    expect others.all(other => (other.0 - x).hypot(other.1 - y) > 2.0 * radius)
+    others.push((x, y))
+  }
+
+  // The platform's edge is 18 cm wide, and begins where the outer corners swing to.
+  swing = (300.0 + half_width).hypot(half_length)
+  edge = ends_of(tab, ".deck-edge").words().list()[2].to_float() else 0.0
+  expect (edge - 9.0).is_near(swing, 0.15)
+}
+
+test "the leaves of a wide doorway stay within the body" {
+  var design = Example.everyday.design()
+  design.layout.model = :own(Body { seats: 10, length: 2700, width: 2000, doorway: 2500 })
+  tab = open_paused("/?design={json.encode(design)}")
+  expect tab.attribute(css(".cabin:nth-child(4 of .cabin) .leaves"), "d")
+    == "M -125 97 h -10 M 125 97 h 10"
+}
+
 fn are_captions_clear_of(tab: BrowserTab, selector: Str) -> Bool {
   others = tab.bounding_boxes(css(selector))
   tab.bounding_boxes(css(".plan .note")).all(note => not others.any(other => note.overlaps(other)))
@@ -191,7 +245,11 @@ test "the plan has all of any station in sight, with labels that are clear and c
   usual = tab.bounding_boxes(css(".plan .note"))[0].height
   enter(tab, "Doors open", "Place", "7")
   enter(tab, "Doors close", "Place", "37")
-  tab.type("Cabin", "large")
+  tab.type("Cabin", "own")
+  (length, width) = each(("1.2", "1.2"), ("2.7", "2.3"), ("4", "3.5"))
+  tab.type("Length", length)
+  tab.type("Width", width)
+  tab.press("enter")
   for rail in [30_000, 47_000, 80_000] {
     tab.type("Rail length", "{rail}")
     for radius in [2000, 4000, 6000] {

@@ -28,8 +28,7 @@ fn unrounded_gap(station: Station, first: Int, second: Int) -> F64 {
   claim never panics
 
   (a, b) = (station.pose_at(first), station.pose_at(second))
-  apart =
-    max(distance_beyond_sides(station.body, a, b), distance_beyond_sides(station.body, b, a))
+  apart = max(distance_beyond_sides(station.body, a, b), distance_beyond_sides(station.body, b, a))
   if apart <= 0.0 { apart } else { shortest_span(station.body, a, b).length }
 }
 

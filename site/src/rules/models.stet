@@ -63,7 +63,10 @@ pub fn Body.set(edit self, figure: Figure, wanted: Int) {
   require figure == :seats or wanted % size_step == 0
 
   claim never panics
-  claim every other: Figure { other == figure or @figure(other) == (old self).figure(other) }
+  claim every other: Figure {
+    other == figure or @figure(other) == (old self).figure(other)
+  }
+
   claim @allows(figure, @figure(figure))
   claim every amount: Int {
     if @allows(figure, amount) { (@figure(figure) - wanted).abs() <= (amount - wanted).abs() }
@@ -73,6 +76,7 @@ pub fn Body.set(edit self, figure: Figure, wanted: Int) {
     :seats => @seats = wanted.clamp(fewest_seats, most_seats)
     :length => @length = wanted.clamp(max(shortest_cabin, @doorway + door_frame), longest_cabin)
     :width => @width = wanted.clamp(narrowest_cabin, widest_cabin)
-    :doorway => @doorway = wanted.clamp(narrowest_doorway, min(widest_doorway, @length - door_frame))
+    :doorway =>
+      @doorway = wanted.clamp(narrowest_doorway, min(widest_doorway, @length - door_frame))
   }
 }

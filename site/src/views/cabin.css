@@ -6,6 +6,7 @@
 .too-close .floor { fill: color-mix(in oklab, var(--paint) 45%, var(--card)); }
 .boarding .doorway { fill: var(--good); }
 .leaves { fill: none; stroke: var(--foreground); stroke-width: 11; }
+.seats { fill: none; stroke: var(--paint); stroke-linecap: round; opacity: 0.3; }
 .rider, .walker { fill: color-mix(in oklab, var(--paint) 55%, var(--foreground)); }
 
 text {

@@ -5,9 +5,9 @@ import ../rules/models { Body, Figure, door_frame, size_step }
 import ./units { gap_text, rounded_down }
 
 table label_of(figure: Figure) -> Str {
-  :seats => "Seats"
-  :length => "Length"
-  :width => "Width"
+  :seats   => "Seats"
+  :length  => "Length"
+  :width   => "Width"
   :doorway => "Doorway"
 }
 
@@ -56,7 +56,9 @@ fn enter_seats(typed: Str) {
   wanted = read_number(:seats, typed) else return
   set_figure(:seats, nearest_whole(wanted))
   seats = editor.station.body.seats
-  if F64(seats) != wanted { toasts.show("The nearest that it can have is {seats} seats.") }
+  if F64(seats) != wanted {
+    toasts.show("The nearest that it can have is {seats} seats.")
+  }
 }
 
 fn enter_size(figure: Figure, typed: Str) {

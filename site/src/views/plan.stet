@@ -19,11 +19,14 @@ live swing = F64(@station.radius + @station.body.width / 2).hypot(F64(@station.b
 live edge = @swing.ceil().to_int_clamped() - @station.radius
 live back = @edge + platform_depth
 
-// The labels suit a hall of up to 23.7 m by 15.2 m. A larger one is drawn smaller, so its labels and
-// their margins are magnified by as much, and can still be read.
+// The labels suit a hall of up to 23.7 m by 15.2 m. A larger one is drawn smaller, so its labels
+// and their margins are magnified by as much, and can still be read.
 live half_breadth = F64(@station.radius + @back)
-live zoom =
-  max(max((@station.bend_start() + @half_breadth) / 23_700.0, @half_breadth / 7600.0), 1.0).round_to(2)
+
+live zoom = max(
+  max((@station.bend_start() + @half_breadth) / 23_700.0, @half_breadth / 7600.0),
+  1.0,
+).round_to(2)
 
 fn zoomed(millimeters: Int) -> Int { (F64(millimeters) * @zoom).to_int_clamped() }
 
@@ -117,20 +120,12 @@ view Rail() {
   <path class="rail" d={along(@station, 0, @station.rail_length, 0)}/>
   <path class="seconds" d={sketch.second_ticks(@station, editor.report.motion)}/>
   for meters in distance_marks(@station.rail_length, 11) {
-    <text
-      class="distance"
-      transform={label_at(meters * 1000, @back + zoomed(750))}
-    >
+    <text class="distance" transform={label_at(meters * 1000, @back + zoomed(750))}>
       "{meters} m"
     </text>
   }
-  <text class="note" transform={label_at(300, @caption_row)}>
-    "Lets go of the cable →"
-  </text>
-  <text
-    class="note"
-    transform={label_at(@station.rail_length - 300, @caption_row)}
-  >
+  <text class="note" transform={label_at(300, @caption_row)}>"Lets go of the cable →"</text>
+  <text class="note" transform={label_at(@station.rail_length - 300, @caption_row)}>
     "← Grips it again"
   </text>
 }
@@ -142,7 +137,11 @@ view Cabins() {
   live lineup = Lineup(@station, @cabins)
 
   for i, cabin in @lineup.cabins {
-    <CabinPicture cabin={cabin} is_too_close={@lineup.is_marked(i, editor.design.clearance)}/>
+    <CabinPicture
+      cabin={cabin}
+      is_too_close={@lineup.is_marked(i, editor.design.clearance)}
+      zoom={@zoom}
+    />
   }
   if @lineup.tightest() is some(closest) {
     <Ruler ahead={closest.ahead} behind={closest.behind} gap={closest.gap}/>
@@ -158,14 +157,16 @@ view Selection() {
 
 // Measures the tightest gap that there is at this moment.
 view Ruler(ahead: Int, behind: Int, gap: Int) {
-  live span =
-    bodies.shortest_span(@station.body, @station.pose_at(behind), @station.pose_at(ahead))
+  live span = bodies.shortest_span(@station.body, @station.pose_at(behind), @station.pose_at(ahead))
   live middle = (ahead + behind) / 2
   live outward = -@edge - zoomed(1050)
 
   <g class="ruler" class.too-close={gap < editor.design.clearance}>
     if gap > 0 {
-      <path class="leader" d="M {pair(beside(@station, @middle, @outward))} L {pair(@span.from.halfway_to(@span.to))}"/>
+      <path
+        class="leader"
+        d="M {pair(beside(@station, @middle, @outward))} L {pair(@span.from.halfway_to(@span.to))}"
+      />
       <path d="M {pair(@span.from)} L {pair(@span.to)}"/>
     }
     <g transform={label_at(@middle, @outward)}>

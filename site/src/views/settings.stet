@@ -65,11 +65,7 @@ pub view Settings() {
     <Slider setting={:interval}/>
     <div class="setting">
       <label for="model">"Cabin"</label>
-      <select
-        id="model"
-        value={editor.design.layout.model.name}
-        on.change={choose_model(value)}
-      >
+      <select id="model" value={editor.design.layout.model.name} on.change={choose_model(value)}>
         for model in models.stock key model.name {
           body = model.body()
           <option value={model.name}>
