@@ -15,7 +15,7 @@ pub fn distance_marks(rail_length: RailLength, parts: Int) -> List<Int> {
   step = if meters % parts == 0 {
     meters / parts
   } else {
-    [4, 5, 10, 15].first_where(round => round * parts >= meters) else 20
+    [5, 10, 15].first_where(round => round * parts >= meters) else 20
   }
 
   room = max(meters.ceil_div(11), step.ceil_div(2))
