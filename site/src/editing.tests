@@ -156,6 +156,9 @@ test "the help gives each check's limits" {
     "1 mm short",
     "exactly on your limit can fail",
     "it stops at 1,800",
+    "It's 0 if no interval up to 60.0 s keeps the gap",
+    "From 30 to 80 m",
+    "at least 0.20 m less than its length",
     "0.50 m/s from when its doors start to open until they're shut",
     "pull sideways by up to 1.5 m/s²",
   ] {

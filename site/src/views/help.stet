@@ -12,6 +12,18 @@ pub view Help() {
       "again. Slowing them down gives people longer to board, but bunches the cabins together."
     </p>
     <dl class="terms">
+      <dt>"Rail length"</dt>
+      <dd>
+        "From 30 to 80 m, with a bend of 2.0 to 6.0 m radius in the middle. The straights change at "
+        "their outer ends, so every handle keeps its distance from the bend's middle. The rail stops "
+        "at the shortest length that holds them all, with the points at least 0.5 m from its ends."
+      </dd>
+      <dt>"My own cabin"</dt>
+      <dd>
+        "It can have 2 to 35 seats, and be 1.20 to 4.00 m long and 1.20 to 3.50 m wide. Its doorway "
+        "is 0.60 to 2.50 m, and at least 0.20 m less than its length. Choosing a stock cabin "
+        "replaces yours, and Undo brings it back."
+      </dd>
       <dt>"Tightest gap"</dt>
       <dd>
         "The least distance between two cabin bodies. In the bend their inner corners swing "
@@ -32,6 +44,10 @@ pub view Help() {
         "None under 2.0 s can be run, so it stops at 1,800. "
         "It only counts the gap, so mend any other problems first."
       </dd>
+      <dd>
+        "It's 0 if no interval up to 60.0 s keeps the gap. If cabins that pass in opposite directions "
+        "are too close, no interval can help, so widen the bend."
+      </dd>
       <dt>"Pace"</dt>
       <dd>
         "A cabin must keep to 0.50 m/s from when its doors start to open until they're shut, beside "
@@ -48,8 +64,9 @@ pub view Help() {
     </p>
     <h3>"Saving"</h3>
     <p>
-      "Your design is saved in this browser. If it can't be read, the page says so, and leaves it "
-      "untouched until your next change."
+      "Your design is saved in this browser, with its rail and its cabin. If it can't be read, the page "
+      "says so, and leaves it untouched until your next change. It also says if your kept designs, "
+      "at the foot of Examples, can't be read."
     </p>
     <h3>"Keys"</h3>
     <p>

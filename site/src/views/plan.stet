@@ -96,8 +96,8 @@ view Cable() {
   live entrance = -cm(@station.bend_start())
   live far = @entrance - cm(F64(@cable_length))
 
-  // The wheel stays in the hall, and short of the bend. Where the lanes leave it no room, cabins pass
-  // over its rim.
+  // The wheel stays in the hall, and short of the bend. Where the lanes leave it no room, cabins
+  // pass over its rim.
   live wheel = max(@radius - cm(F64(@station.body.width)) / 2.0 - 55.0, 60.0)
   live hub = min(@entrance + 850.0, max(0.4 * @entrance, @entrance + @wheel + 30.0))
   live path = "M {@far} {@radius} H {@entrance} L {@hub} {@wheel} A {@wheel} {@wheel} 0 0 0 {@hub} {-@wheel} L {@entrance} {-@radius} H {@far}"
