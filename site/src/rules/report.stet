@@ -30,6 +30,10 @@ pub type Report {
   claim @tightest == @survey.tightest(@design.interval)
   claim @survey.is_tightest(@tightest, @design.interval)
   claim @shortest_interval == @survey.shortest_interval(@design.clearance)
+  claim (@shortest_interval is none) == @survey.never_keeps(@design.clearance)
+  claim if @shortest_interval is none and @design.interval % 100 == 0 {
+    @tightest.gap < @design.clearance
+  }
 
 spec fn Report.is_at_platform(self, age: Age) -> Bool {
   is_beside(@motion, @design.platform, @design.station().body.doorway, age)

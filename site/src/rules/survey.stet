@@ -168,9 +168,15 @@ pub fn Survey.tightest(self, lead: Lead) -> Tightest {
   Tightest { gap: closest.gap, reading: closest }
 }
 
-// Whether every interval from 2.0 s to 60.0 s, in tenths, is reported as too tight.
+// Whether every interval from 2.0 s to 60.0 s, in tenths, is too tight.
 pub spec fn Survey.never_keeps(self, clearance: Int) -> Bool {
-  every tenths in 20..=600 { @tightest(100 * tenths).gap < clearance }
+  every tenths in 20..=600 { @rules_out(clearance, 100 * tenths) }
+}
+
+// The interval really is too tight, in passing or at some moment, and that's what is reported.
+spec fn Survey.rules_out(self, clearance: Int, lead: Lead) -> Bool {
+  (bodies.passing_gap(@station) < clearance or @comes_within(clearance, lead))
+    and if @tightest(lead) returns found { found.gap < clearance }
 }
 
 // The longest interval that can be run and keeps the clearance. Where one is too tight, the next is
@@ -185,7 +191,7 @@ fn Survey.longest_that_keeps(self, clearance: Int) -> Interval? {
   var suspect = 0
   for steps in reverse stream.shortest_interval / interval_step
       ..longest_interval / interval_step + 1 {
-    invariant every tenths in steps..=600 { @tightest(100 * tenths).gap < clearance }
+    invariant every tenths in steps..=600 { @rules_out(clearance, 100 * tenths) }
 
     interval = steps * interval_step
     if @read(@mark_ages[suspect], interval).gap < clearance { continue }
