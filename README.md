@@ -87,28 +87,43 @@ is ever ajar where the track is above 0.50 m/s, or out on the cable.
 **The bend's check goes by the track too.** It's proved that it passes just when the speed squared,
 over the radius, is at most 1.5 m/s² at each millimeter of the bend, whose ends are rounded outward.
 So when every check passes, the bend never pulls harder. That this is the bend that's drawn is only
-tested, at every radius.
+tested, at every radius, on four lengths of rail.
 
 **Gaps are measured between cabin bodies, including around the bend.** The gap between two bodies is
-only tested, since it rests on trigonometry. It's compared with formulas for each size of cabin, and
-with a search along both outlines. It's also only tested that a cabin is nearest to the next one, or
-to one that passes the other way. Given that measure, these are proved:
+only tested, since it rests on trigonometry. It's compared with formulas for stock cabins and your
+own, and with a search along both outlines. It's also only tested that a cabin is nearest to the
+next one, or to one that passes the other way. Given that measure, these are proved:
 
 - The tightest gap is one that a cabin and the next really have at some moment, or else that of
   cabins that pass. None is tighter at any moment when either of a pair passes a 5 cm mark.
 - The gap's check passes just when that figure is at least the gap that you need.
-- The plan marks a cabin just when it's too close to the one ahead or the one behind, and its ruler
-  is on the tightest of those pairs.
+- The plan marks a cabin just when it's too close to the one ahead or the one behind, or, where
+  cabins that pass are too close, to any other. Its ruler is on the tightest pair of neighbors.
 
 Between the marks, the tightest gap is only tested. It's also measured at the bend's ends and where
 a slow cabin changes speed, and is then refined. Tests find it within 5 mm of measuring every pair
 in the preview, and of measuring every millisecond.
 
 **The most cabins an hour keeps the gap that you need.** It's proved that the interval behind this
-figure can be run. With the same measure, it's proved that it keeps the gap at every mark, unless
-it's 60 s, where the search ends. With a tenth of a second less, two cabins are too close at some
-moment, unless that's under 2 s. It's only tested that 60 s is always enough, and that every longer
-interval keeps the gap too and no shorter one that can be run does.
+figure can be run. With the same measure, it's proved that it keeps the gap at every mark and in
+passing. With a tenth of a second less, two cabins are too close at some moment, unless that's under
+2 s. It's only tested that every longer interval keeps the gap too, and no shorter one that can be
+run does.
+
+**It's 0 just when no interval keeps the gap.** With the same measure, that's proved of the
+intervals from 2.0 s to 60.0 s, in tenths: at each one, the gap's check fails, and two cabins really
+are too close. An interval between two tenths, which only a hand-made link can give, is left out.
+
+**Changing the rail's length never drops or squeezes anything.** It's proved that every point, door
+movement and platform end keeps its distance from the middle, that every speed and setting stays,
+and that changing back gives exactly the design that you had. It's proved that you get the length
+that you asked for, or else the shortest that fits.
+
+**One figure of your cabin never changes another.** That's proved, as is that it goes to the nearest
+amount that's allowed. Reading what you type, and rounding it to the centimeter, are only tested.
+
+**Earlier designs give the results that they did.** This is only tested, on the examples and on 200
+designs in the earlier format, against totals that the earlier page gave.
 
 **A track starts and ends at the cable's speed, never stops, and has its points in order.** That's
 proved of every track that the page makes or edits. One from a link or from storage is checked as
@@ -120,7 +135,7 @@ the list of kept ones is then in it, unless it's an example, and that none is ev
 page gives it each design in time, and saves the list, is only tested.
 
 All else is only tested: that a handle goes where it's sent, passing the design on the screen to
-these rules, each cabin's dimensions, what the page draws and says, dragging, undo, saving and
+these rules, each stock cabin's dimensions, what the page draws and says, dragging, undo, saving and
 links. The last three are compared with a plain model, in two tabs. The proofs say nothing about a
 call that panics, but it's proved that making a design's report can only panic if a gap isn't a
 finite number.
@@ -143,14 +158,18 @@ finite number.
   a few hundredths of a second longer than on paper.
 - An edit redraws the stream as if it had always followed the new design.
 - Kept designs can't be renamed or removed.
-- The passengers only illustrate the boarding time.
+- A list of kept designs that can't be read is replaced when you next open an example or a link.
+- A part of a seat goes to the nearest whole one, with a notice. A link's cabin has to be in whole
+  centimeters, and its rail in whole meters.
+- The platform's edge is as near as the cabin's outer corners allow in the bend, all the way along.
+- The passengers only illustrate the boarding time, and the benches only the number of seats.
 
 ## The code
 
 site/src/rules has the rules and their claims, with no page in them. Read `track`, `motion` and
-`stream` first, then `bodies`, `survey`, `boarding` and `report`, which ties them to a design.
-site/src/editor.stet and playback.stet hold the state, and site/src/views draws it. The page tests
-are in site/src.
+`stream` first, then `models`, `bodies`, `survey`, `boarding` and `report`, which ties them to a
+design. site/src/editor.stet and playback.stet hold the state, and site/src/views draws it. The page
+tests are in site/src.
 
 It uses Stet's look, icons, menus, dialog, toasts, tooltips, shortcuts, extra/undo and
 extra/data_table. These parts were left:
