@@ -213,10 +213,10 @@ test "a figure that's being typed is entered before a drag, which then goes on" 
   expect text_of(tab, "#capacity p").contains("4,800 seats")
 }
 
-test "the fields fit a phone" {
+test "the fields have room for their figures, on a phone too" {
   set_time_limit(2m)
   tab = open_with_cabin(["35", "3.88", "3.33", "2.44"])
-  tab.resize(360, 740)
+  tab.resize(each(320, 360, 1000), 740)
   expect not tab.overflows_horizontally(css("html"))
   expect fields.all(field => not tab.overflows_horizontally(field))
 }
