@@ -158,7 +158,7 @@ finite number.
   a few hundredths of a second longer than on paper.
 - An edit redraws the stream as if it had always followed the new design.
 - Kept designs can't be renamed or removed.
-- A list of kept designs that can't be read is replaced when you next open an example or a link.
+- A list of kept designs that can't be read stays as it is until another design is kept.
 - A part of a seat goes to the nearest whole one, with a notice. A link's cabin has to be in whole
   centimeters, and its rail in whole meters.
 - The platform's edge is as near as the cabin's outer corners allow in the bend, all the way along.
