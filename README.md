@@ -22,6 +22,9 @@ only been tried in Chromium. It's for exploring, and isn't a safety assessment.
   1.20 to 4.00 m long and 1.20 to 3.50 m wide, to the centimeter. Its doorway is 0.60 to 2.50 m, and
   at least 0.20 m less than its length. A figure that isn't allowed stops at the nearest that is,
   with a notice, and changes no other.
+- **Allow for a late cabin.** "Late by" is 0.0 to 10.0 s, in tenths. Every fifth cabin lets go that
+  long after it's due, and is tagged in the plan. The others are due just as before. The gap and the
+  most cabins an hour are for this stream, and no other result changes.
 - **Draw the track.** Drag a point, or press on the curve to add one. The pill on a level stretch
   moves all of it, and the squares at the ends set the cable's speed.
 - **Place the doors and the platform** by the handles under the curve.
@@ -33,7 +36,8 @@ only been tried in Chromium. It's for exploring, and isn't a safety assessment.
 - **Keep and share.** The design is saved in the browser, and is the same in every tab. A copied
   link holds the whole design. Opening one only replaces your saved design once you change it. If
   the saved design can't be read, the page says so, and leaves it untouched until your next change.
-  A link or a saved design that breaks a limit is refused. One that doesn't give a rail has 44 m.
+  A link or a saved design that breaks a limit is refused. One that doesn't give a rail has 44 m,
+  and one that doesn't give "Late by" has 0.0 s.
 - **Go back to an earlier design.** When you open an example or a link, the design that you had is
   kept at the foot of the Examples menu. If that list can't be read, the page says so.
 
@@ -142,6 +146,9 @@ finite number.
 
 ## What the brief left open
 
+- **A question for the owner: what if a cabin is later than a whole interval?** The next is then due
+  first, but cabins keep their order. So any that's due is held, and lets go with the late one.
+  That's a crash, and the page says why. The most cabins an hour never comes from such an interval.
 - The bend is in the middle of the rail. A wider bend has shorter straights.
 - A cabin is a rectangle that points along the rail, and doesn't swing. Between two points its
   acceleration is steady, which is why the lines on the chart are curved.
@@ -157,10 +164,12 @@ finite number.
   From there, the results are rounded toward caution. The counting itself can make the boarding time
   a few hundredths of a second longer than on paper.
 - An edit redraws the stream as if it had always followed the new design.
+- Where the numbers under the curve would touch each other or a handle, some are left out. Every
+  cabin still has its mark there.
 - Kept designs can't be renamed or removed.
 - A list of kept designs that can't be read stays as it is until another design is kept.
 - A part of a seat goes to the nearest whole one, with a notice. A link's cabin has to be in whole
-  centimeters, and its rail in whole meters.
+  centimeters, its rail in whole meters, and its "Late by" in tenths of a second.
 - The platform's edge is as near as the cabin's outer corners allow in the bend, all the way along.
 - The passengers only illustrate the boarding time, and the benches only the number of seats.
 
