@@ -1,6 +1,7 @@
 // The preview's clock.
 import ./editor
 import ./rules/motion { Age }
+import ./rules/schedule { Schedule }
 import ./rules/stream { Stream, intervals_to_fill }
 
 pub const rates = [1, 2, 4, 8]
@@ -13,7 +14,7 @@ pub var is_playing = not Window.matches_media("(prefers-reduced-motion: reduce)"
 pub var rate = 2
 
 pub live stream = Stream {
-  interval: editor.design.interval,
+  schedule: Schedule { interval: editor.design.interval, late_by: 0 },
   now: (@intervals_passed * F64(editor.design.interval)).round().to_int_clamped(),
 }
 
@@ -51,7 +52,7 @@ fn pause_at(time: Int) {
 
 // Pauses this long after the latest arrival. The picture repeats, so that can show any moment.
 pub fn scrub(time: Int) {
-  pause_at(@stream.now - @stream.now % @stream.interval + time)
+  pause_at(@stream.now - @stream.now % editor.design.interval + time)
 }
 
 // Pauses when a cabin is next this old, and brings the preview into sight.

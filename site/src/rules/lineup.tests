@@ -1,6 +1,7 @@
 import ./design { Design }
 import ./models { Body, Model }
 import ./motion { Motion }
+import ./schedule { on_time }
 import ./stream { Stream }
 
 // They're on a straight and 2.1 m long, so each gap is their spacing less that.
@@ -39,7 +40,7 @@ test "a cabin is marked just when it's too close to any other, next to it or not
   now: u16,
 ) {
   motion = Motion(design.track)
-  cabins = Stream { interval: design.interval, now: 8 * Int(now) }.cabins(
+  cabins = Stream { schedule: on_time(design.interval), now: 8 * Int(now) }.cabins(
     motion,
     -20_000,
     motion.duration + 20_000,

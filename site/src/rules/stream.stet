@@ -1,20 +1,21 @@
-// The stream of cabins. Cabin 1 lets go of the cable at time 0, and each of the others lets go one
-// interval after the one before it. All of them follow the same motion.
+// The stream of cabins. Each lets go of the cable when the schedule says, and all of them then
+// follow the same motion.
 //
 // A cabin is never stored, but is worked out from the clock. So there's no list for an edit or a
 // skipped frame to drop one from, or add one to twice.
 import ./motion { Age, Motion, never_rolls_back, on_the_rail_for_its_duration }
+import ./schedule { Schedule }
 
 pub const shortest_interval = 2000
 pub const longest_interval = 60_000
 
 pub type Interval = Int where shortest_interval <= it <= longest_interval
 
-pub data Stream { interval: Interval, now: Size }
+pub data Stream { schedule: Schedule, now: Size }
 pub data Cabin { key number: Int, age: Age, place: Int }
 pub data Tally { arrived: Int, inside: Int, left: Int }
 
-spec fn Stream.age_of(self, number: Int) -> Int { @now - (number - 1) * @interval }
+spec fn Stream.age_of(self, number: Int) -> Int { @now - @schedule.lets_go(number) }
 
 // How many cabins are at least this old. They're the ones with the lowest numbers.
 fn Stream.count_aged(self, age: Age) -> Int {
@@ -23,7 +24,7 @@ fn Stream.count_aged(self, age: Age) -> Int {
     if number >= 1 { (number <= result) == (@age_of(number) >= age) }
   }
 
-  max((@now - age).floor_div(@interval) + 1, 0)
+  @schedule.count_by(@now - age)
 }
 
 // The cabins from the age `youngest` until just before `too_old`, with the first to arrive first.
@@ -52,7 +53,7 @@ pub fn Stream.cabins(self, motion: Motion, youngest: Age, too_old: Age) -> List<
   for number in first..=last {
     invariant cabins.size == number - first
 
-    age = @now - (number - 1) * @interval
+    age = @now - @schedule.lets_go(number)
     if cabins.last() is some(ahead) {
       proof never_rolls_back(motion, age, ahead.age)
     }
@@ -119,7 +120,7 @@ pub fn Stream.tally(self, motion: Motion) -> Tally {
 // As the clock runs on, no cabin that has left comes back, and none stays beyond its journey's
 // time.
 pub proof fn every_cabin_leaves_for_good(motion: Motion, earlier: Stream, later: Stream) {
-  require earlier.interval == later.interval and earlier.now <= later.now
+  require earlier.schedule == later.schedule and earlier.now <= later.now
 
   claim later.tally(motion).left >= earlier.tally(motion).left
   claim later.tally(motion).arrived >= earlier.tally(motion).arrived
@@ -131,7 +132,7 @@ pub proof fn every_cabin_leaves_for_good(motion: Motion, earlier: Stream, later:
 // How many whole intervals it takes for a cabin to have left, and so for the station to be full.
 pub fn intervals_to_fill(motion: Motion, interval: Interval) -> Int {
   claim every stream: Stream {
-    if stream.interval == interval {
+    if stream.schedule.interval == interval {
       (stream.now < result * interval or stream.tally(motion).left >= 1)
         and (stream.now > (result - 1) * interval or stream.tally(motion).left == 0)
     }
@@ -140,10 +141,16 @@ pub fn intervals_to_fill(motion: Motion, interval: Interval) -> Int {
   motion.duration.ceil_div(interval)
 }
 
+// The first cabin that isn't yet older than this, and has another ahead of it.
+fn Stream.next_to_be(self, age: Age) -> Int { max(@schedule.count_by(@now - age - 1) + 1, 2) }
+
 // The first time from now at which a cabin is just this old, and has another ahead of it.
 pub fn Stream.next_time_at(self, age: Age) -> Size {
-  claim result >= @now and (result - age) % @interval == 0 and result - age >= @interval
-  claim result - @interval < @now or result - age == @interval
+  claim result >= @now
+  claim any number: Int { number >= 2 and result == @schedule.lets_go(number) + age }
+  claim every number: Int {
+    if number >= 2 { not (@now <= @schedule.lets_go(number) + age < result) }
+  }
 
-  age + max((@now - age).ceil_div(@interval), 1) * @interval
+  @schedule.lets_go(@next_to_be(age)) + age
 }

@@ -3,6 +3,7 @@ import ./design { Clearance, least_clearance, most_clearance }
 import ./examples { Example, track_through }
 import ./geometry { Radius }
 import ./models { Body, Model, odd_models }
+import ./schedule { on_time }
 import ./stream { Interval, Stream }
 import ./track { CableSpeed, Point, RailLength, Track, plain_track }
 
@@ -75,7 +76,7 @@ fn watched_gap(layout: Layout, motion: Motion, interval: Interval) -> Int {
   station = layout.on_rail(motion.track.length)
   var least = bodies.passing_gap(station)
   for moment in 0..interval by 10 {
-    stream = Stream { interval, now: 1_000_000 + moment }
+    stream = Stream { schedule: on_time(interval), now: 1_000_000 + moment }
     cabins = stream.cabins(motion, -interval, motion.duration + interval)
     for i, cabin in cabins {
       for ahead in cabins[..i] {
@@ -112,8 +113,12 @@ test "the reported gap is one that the preview shows" (
 ) {
   motion = Motion(Track(cable, points, length: length))
   reading = Survey(layout, motion).tightest(interval).reading else return
-  now = Stream { interval, now: 0 }.next_time_at(reading.age)
-  pair = Stream { interval, now }.cabins(motion, reading.age, reading.age + interval + 1)
+  now = Stream { schedule: on_time(interval), now: 0 }.next_time_at(reading.age)
+  pair = Stream { schedule: on_time(interval), now }.cabins(
+    motion,
+    reading.age,
+    reading.age + interval + 1,
+  )
   expect pair.size == 2
   expect bodies.gap_between(layout.on_rail(length), pair[1].place, pair[0].place) == reading.gap
 }

@@ -6,6 +6,7 @@ import ./plan { Plan }
 
 pub view Preview() {
   live stream = playback.stream
+  live interval = editor.design.interval
   live tally = @stream.tally(editor.report.motion)
 
   <section class="panel preview" id="preview" aria-label="Preview">
@@ -30,10 +31,10 @@ pub view Preview() {
         type="range"
         aria-label="Moment within the interval"
         min="0"
-        max={@stream.interval - 10}
+        max={@interval - 10}
         step="10"
-        value={@stream.now % @stream.interval}
-        on.pointerdown={playback.scrub(@stream.now % @stream.interval)}
+        value={@stream.now % @interval}
+        on.pointerdown={playback.scrub(@stream.now % @interval)}
         on.input={playback.scrub(value)}
       />
       <div class="segmented" role="group" aria-label="Playback speed">
