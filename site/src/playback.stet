@@ -1,7 +1,7 @@
 // The preview's clock.
 import ./editor
 import ./rules/motion { Age }
-import ./rules/schedule { Schedule }
+import ./rules/schedule { Lead }
 import ./rules/stream { Stream, intervals_to_fill }
 
 pub const rates = [1, 2, 4, 8]
@@ -14,7 +14,7 @@ pub var is_playing = not Window.matches_media("(prefers-reduced-motion: reduce)"
 pub var rate = 2
 
 pub live stream = Stream {
-  schedule: Schedule { interval: editor.design.interval, late_by: 0 },
+  schedule: editor.design.schedule(),
   now: (@intervals_passed * F64(editor.design.interval)).round().to_int_clamped(),
 }
 
@@ -50,13 +50,16 @@ fn pause_at(time: Int) {
   @intervals_passed = F64(time) / F64(editor.design.interval)
 }
 
-// Pauses this long after the latest arrival. The picture repeats, so that can show any moment.
+// Pauses this long after the latest cabin was due.
 pub fn scrub(time: Int) {
   pause_at(@stream.now - @stream.now % editor.design.interval + time)
 }
 
-// Pauses when a cabin is next this old, and brings the preview into sight.
-pub fn show_age(age: Age) {
-  pause_at(@stream.next_time_at(age))
+// Pauses, and brings the preview into sight.
+fn show(time: Int) {
+  pause_at(time)
   Window.scroll_into_view("preview")
 }
+
+pub fn show_age(age: Age) { show(@stream.next_time_at(age)) }
+pub fn show_pair(age: Age, lead: Lead) { show(@stream.time_of_pair(age, lead)) }

@@ -2,6 +2,7 @@
 import json { Json }
 import ./boarding { Doors, Platform, door_spacing, shortest_platform }
 import ./geometry { Layout, Station }
+import ./schedule { Lateness, Schedule }
 import ./stream { Interval }
 import ./track { Point, RailLength, Track, fastest, rail_step, slowest, slowest_cable }
 
@@ -19,6 +20,7 @@ pub data Design {
   platform: Platform,
   layout: Layout,
   interval: Interval,
+  late_by: Lateness = 0,
   clearance: Clearance,
   boarding_needed: BoardingTime,
 } where doors.close_at <= track.length and platform.end <= track.length
@@ -26,6 +28,7 @@ pub data Design {
 pub Design is Json
 
 pub fn Design.station(self) -> Station { @layout.on_rail(@track.length) }
+pub fn Design.schedule(self) -> Schedule { Schedule { interval: @interval, late_by: @late_by } }
 
 // A `level` is the stretch from a point to the next, where the two have the same speed.
 pub type Handle =

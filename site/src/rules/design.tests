@@ -122,3 +122,11 @@ test "one's own cabin reads back from JSON, unless it breaks a limit" {
   )
   expect json.try_decode<Design>(text.replace(from, to)) is none
 }
+
+test "a design's lateness is read just if it's from 0.0 to 10.0 s, in tenths" {
+  text = json.encode(Design { ..Example.everyday.design(), interval: 60_000, late_by: 1200 })
+  (late_by, is_read) =
+    each((0, true), (10_000, true), (10_100, false), (10_001, false), (-100, false), (50, false))
+  found = json.try_decode<Design>(text.replace(":1200,", ":{late_by},"))
+  expect found.map(design => Int(design.late_by)) == if is_read { some(late_by) } else { none }
+}

@@ -3,6 +3,7 @@ import ./boarding { Timing, is_ajar, is_beside, is_fully_open }
 import ./bodies
 import ./design { Design }
 import ./motion { Age, Motion, never_rolls_back }
+import ./schedule { Schedule }
 import ./stream { Interval }
 import ./survey { Reading, Survey, Tightest, cabins_an_hour }
 import ./track { Point, Track }
@@ -27,10 +28,10 @@ pub type Report {
   claim @motion.track == @design.track
   claim @timing == Timing(@motion, @design.doors, @design.platform, @design.station().body.doorway)
   claim @survey.station == @design.station() and @survey.motion == @motion
-  claim @tightest == @survey.tightest(@design.interval)
-  claim @survey.is_tightest(@tightest, @design.interval)
-  claim @shortest_interval == @survey.shortest_interval(@design.clearance)
-  claim (@shortest_interval is none) == @survey.never_keeps(@design.clearance)
+  claim @tightest == @survey.tightest(@design.schedule())
+  claim @survey.is_tightest(@tightest, @design.schedule())
+  claim @shortest_interval == @survey.shortest_interval(@design.clearance, @design.late_by)
+  claim (@shortest_interval is none) == @survey.never_keeps(@design.clearance, @design.late_by)
   claim if @shortest_interval is none and @design.interval % 100 == 0 {
     @tightest.gap < @design.clearance
   }
@@ -46,12 +47,17 @@ spec fn Report.can_board(self, age: Age) -> Bool {
 pub fn Report.new(design: Design) -> Report {
   claim result.design == design
 
-  // The shortest interval keeps the clearance at every mark, and in passing. With a tenth of a
-  // second less, it can't be run, or two cabins are too close at some moment.
+  // With the design's late cabins, the shortest interval keeps the clearance at every mark, and in
+  // passing. With a tenth of a second less, it can't be run, or two cabins are too close at some
+  // moment.
+  spec late_by = design.late_by
   claim if result.shortest_interval is some(interval) {
-    result.survey.keeps_at_marks(design.clearance, interval)
+    result.survey.all_keep(design.clearance, Schedule { interval, late_by })
       and bodies.passing_gap(design.station()) >= design.clearance
-      and (interval == 2000 or result.survey.comes_within(design.clearance, interval - 100))
+      and (interval == 2000 or result.survey.comes_within(design.clearance, Schedule {
+        interval: interval - 100,
+        late_by,
+      }))
   }
 
   // Any design has a report, even one from a link. That each gap is finite is only tested.
@@ -59,13 +65,14 @@ pub fn Report.new(design: Design) -> Report {
 
   motion = Motion(design.track)
   survey = Survey(design.layout, motion)
+  tightest = survey.tightest(design.schedule())
   Report {
     design,
     motion,
     timing: Timing(motion, design.doors, design.platform, design.station().body.doorway),
-    tightest: survey.tightest(design.interval),
-    profile: survey.profile(design.interval),
-    shortest_interval: survey.shortest_interval(design.clearance),
+    tightest,
+    profile: survey.profile(tightest.lead),
+    shortest_interval: survey.shortest_interval(design.clearance, design.late_by),
     survey,
   }
 }
@@ -88,7 +95,7 @@ pub fn Report.most_cabins(self) -> Int {
   // It never promises cabins that can't be sent, and is 0 just when no interval keeps the
   // clearance.
   claim 0 <= result <= 1800
-  claim (result == 0) == @survey.never_keeps(@design.clearance)
+  claim (result == 0) == @survey.never_keeps(@design.clearance, @design.late_by)
 
   // So it's never 0 beside a gap that passes, at any interval that the slider can choose.
   claim if @design.interval % 100 == 0 and @passes(:gap) { result > 0 }
@@ -218,11 +225,11 @@ pub fn Report.bend_pull(self) -> Int {
 pub fn Report.passes(self, check: Check) -> Bool {
   // A gap that passes is kept at every mark, and one that fails really is too tight at some moment.
   claim if check == :gap and result {
-    @survey.keeps_at_marks(@design.clearance, @design.interval) and not @is_too_close_in_passing()
+    @survey.all_keep(@design.clearance, @design.schedule()) and not @is_too_close_in_passing()
   }
 
   claim if check == :gap and not result {
-    @survey.comes_within(@design.clearance, @design.interval) or @is_too_close_in_passing()
+    @survey.comes_within(@design.clearance, @design.schedule()) or @is_too_close_in_passing()
   }
 
   claim if check == :gap { result == (@tightest.gap >= @design.clearance) }

@@ -188,3 +188,14 @@ test "designs from before the rail could be chosen give the results that they di
 
   expect totals == [595_516, 1_994_288, 5_486_722, 69_691, 638_792, 458_890, 14_634_681, 765]
 }
+
+test "a late cabin changes no result but the gap and the most cabins" (design: Design) {
+  set_time_limit(2m)
+  (late, on_time) = (Report(design), Report(Design { ..design, late_by: 0 }))
+  expect late.motion == on_time.motion and late.timing == on_time.timing
+  expect late.boarding_time() == on_time.boarding_time()
+  expect Check.all.all(check => check == :gap or late.passes(check) == on_time.passes(check))
+
+  // It never makes a design look better.
+  expect late.tightest.gap <= on_time.tightest.gap and late.most_cabins() <= on_time.most_cabins()
+}

@@ -1,12 +1,15 @@
 // When each cabin lets go of the cable. Cabin 1 is due at time 0, and each of the others is due one
 // interval after the one before it. Every fifth cabin is late.
-import ./stream { Interval }
+import ./stream { Interval, longest_interval }
 
 pub const most_lateness = 10_000
 pub const lateness_step = 100
 const late_every = 5
 
 pub type Lateness = Int where 0 <= it <= most_lateness and it % lateness_step == 0
+
+// The time from one cabin's letting go to the next one's.
+pub type Lead = Int where 0 <= it <= longest_interval + most_lateness
 
 pub data Schedule { interval: Interval, late_by: Lateness }
 
@@ -30,4 +33,55 @@ pub fn Schedule.count_by(self, time: Int) -> Int {
   due = max(time.floor_div(@interval) + 1, 0)
   last_late = due - due % late_every
   if last_late > 0 and @lets_go(last_late) > time { last_late - 1 } else { due }
+}
+
+// How long a cabin lets go after the one ahead of it.
+pub fn Schedule.lead_of(self, number: Int) -> Lead {
+  require number >= 2
+
+  claim result == @lets_go(number) - @lets_go(number - 1)
+
+  @interval + @delay(number) - @delay(number - 1)
+}
+
+// No cabin follows the one ahead of it sooner than the one behind a late cabin does.
+pub fn Schedule.shortest_lead(self) -> Lead { @lead_of(late_every + 1) }
+
+// Each lead that any pair has, once. They repeat from the first late cabin on.
+pub fn Schedule.leads(self) -> List<Lead> {
+  claim result.size >= 1 and result[0] == @shortest_lead()
+  claim every number: Int {
+    if number >= 2 { result.has(@lead_of(number)) }
+  }
+
+  claim every lead in result { @has_lead(lead) }
+
+  var leads: List<Lead> = [@shortest_lead()]
+  for number in 2..=2 * late_every {
+    if not leads.has(@lead_of(number)) { leads.push(@lead_of(number)) }
+  }
+
+  leads
+}
+
+pub spec fn Schedule.has_lead(self, lead: Int) -> Bool {
+  any number in 2..=10 { @lead_of(number) == lead }
+}
+
+// The next cabin with this lead, from `first` on. Where three or more are held at once, the pairs
+// before the first late cabin have leads that no later pair has, so then it's one of those.
+pub fn Schedule.cabin_with(self, lead: Lead, first: Int) -> Int {
+  require first >= 2 and @leads().has(lead)
+
+  claim result >= 2 and @lead_of(result) == lead
+
+  for number in first..first + late_every {
+    if @lead_of(number) == lead { return number }
+  }
+
+  for number in 2..=2 * late_every {
+    if @lead_of(number) == lead { return number }
+  }
+
+  panic("some pair has this lead")
 }

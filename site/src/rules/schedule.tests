@@ -41,3 +41,15 @@ test "the times and the counts agree with sending the cabins one by one" {
     }
   }
 }
+
+test "the leads are those of every pair, with the shortest first" {
+  expect on_time(10_000).leads() == [10_000]
+  expect Schedule { interval: 10_000, late_by: 1500 }.leads() == [8500, 10_000, 11_500]
+  expect Schedule { interval: 3000, late_by: 7000 }.leads() == [0, 3000, 10_000, 2000]
+}
+
+test "the cabin with a lead is the next that has it, or else one from before any was held" {
+  schedule = Schedule { interval: 10_000, late_by: 1500 }
+  expect [2, 6, 7, 11, 12].map(first => schedule.cabin_with(8500, first)) == [6, 6, 11, 11, 16]
+  expect Schedule { interval: 2000, late_by: 9000 }.cabin_with(2000, 20) == 2
+}

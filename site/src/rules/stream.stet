@@ -4,7 +4,7 @@
 // A cabin is never stored, but is worked out from the clock. So there's no list for an edit or a
 // skipped frame to drop one from, or add one to twice.
 import ./motion { Age, Motion, never_rolls_back, on_the_rail_for_its_duration }
-import ./schedule { Schedule }
+import ./schedule { Lead, Schedule }
 
 pub const shortest_interval = 2000
 pub const longest_interval = 60_000
@@ -153,4 +153,16 @@ pub fn Stream.next_time_at(self, age: Age) -> Size {
   }
 
   @schedule.lets_go(@next_to_be(age)) + age
+}
+
+// A time at which a cabin is just this old, and the one ahead of it is `lead` older. It's the next
+// such time, if there is one.
+pub fn Stream.time_of_pair(self, age: Age, lead: Lead) -> Size {
+  claim any number: Int {
+    number >= 2
+      and result - @schedule.lets_go(number) == age
+      and result - @schedule.lets_go(number - 1) == age + lead
+  }
+
+  @schedule.lets_go(@schedule.cabin_with(lead, @next_to_be(age))) + age
 }

@@ -1,8 +1,9 @@
 // Follows a pair of cabins through the station, to find the tightest gap and the shortest interval.
-// Every pair in the stream does just what this one does, so one pair speaks for them all.
+// Pairs with the same lead all do just the same, so one of them speaks for the rest.
 import ./bodies
 import ./geometry { Layout, Station }
 import ./motion { Motion, NearAge, moves_as_drawn }
+import ./schedule { Lateness, Lead, Schedule }
 import ./stream { Interval, longest_interval }
 
 // The gap is measured whenever either cabin passes a mark, and the marks are this far apart.
@@ -11,9 +12,6 @@ const mark_spacing = 50
 // Intervals are chosen in tenths of a second.
 pub const interval_step = 100
 
-// The time between the two cabins, which may be shorter than any that the preview would run.
-type Lead = Int where 0 <= it <= longest_interval
-
 // The ages that the survey looks at are all well within these.
 type SurveyedAge = Int where -2_000_000 <= it <= 2_000_000
 
@@ -21,8 +19,8 @@ type SurveyedAge = Int where -2_000_000 <= it <= 2_000_000
 pub data Reading { age: SurveyedAge, place: Int, gap: Int }
 
 // Cabins also pass those that are going the other way. Where that's as near as they come to any,
-// `reading` is none.
-pub data Tightest { gap: Int, reading: Reading? }
+// `reading` is none. `lead` is that of the pair that was followed.
+pub data Tightest { gap: Int, lead: Lead, reading: Reading? }
 
 pub type Survey {
   pub readonly station: Station,
@@ -43,27 +41,39 @@ spec fn Survey.is_true(self, reading: Reading, lead: Lead) -> Bool {
 }
 
 // Whether a pair is at least `gap` apart whenever either of them passes a 5 cm mark.
-pub spec fn Survey.keeps_at_marks(self, gap: Int, lead: Lead) -> Bool {
+spec fn Survey.keeps_at_marks(self, gap: Int, lead: Lead) -> Bool {
   every mark in 0..=@motion.track.length / 50 {
     age = @motion.age_at(50 * mark)
     @gap_at(age, lead) >= gap and @gap_at(age - lead, lead) >= gap
   }
 }
 
-// Whether there's a moment at which a pair is less than `gap` apart.
-pub spec fn Survey.comes_within(self, gap: Int, lead: Lead) -> Bool {
-  any age: SurveyedAge { @gap_at(age, lead) < gap }
+// The same, for every cabin of a stream and the one ahead of it.
+pub spec fn Survey.all_keep(self, gap: Int, schedule: Schedule) -> Bool {
+  every number: Int {
+    if number >= 2 { @keeps_at_marks(gap, schedule.lead_of(number)) }
+  }
 }
 
-// It's a gap that two cabins really have, and there's none tighter at any mark, or in passing.
-pub spec fn Survey.is_tightest(self, found: Tightest, lead: Lead) -> Bool {
+// Whether there's a moment at which some pair of a stream is less than `gap` apart.
+pub spec fn Survey.comes_within(self, gap: Int, schedule: Schedule) -> Bool {
+  any lead: Lead {
+    schedule.has_lead(lead) and any age: SurveyedAge { @gap_at(age, lead) < gap }
+  }
+}
+
+// It's a gap that two cabins really have, and there's none tighter in passing.
+spec fn Survey.is_real(self, found: Tightest) -> Bool {
   passing = bodies.passing_gap(@station)
-  is_real = match found.reading {
-    some(reading) => reading.gap == found.gap and @is_true(reading, lead)
+  found.gap <= passing and match found.reading {
+    some(reading) => reading.gap == found.gap and @is_true(reading, found.lead)
     none => found.gap == passing
   }
+}
 
-  is_real and found.gap <= passing and @keeps_at_marks(found.gap, lead)
+// It's a real gap of this stream, and no pair of it has a tighter one at any mark.
+pub spec fn Survey.is_tightest(self, found: Tightest, schedule: Schedule) -> Bool {
+  @is_real(found) and schedule.has_lead(found.lead) and @all_keep(found.gap, schedule)
 }
 
 pub fn Survey.new(layout: Layout, motion: Motion) -> Survey {
@@ -159,44 +169,68 @@ fn Survey.closest_near(self, start: Reading, lead: Lead) -> Reading {
   best
 }
 
-pub fn Survey.tightest(self, lead: Lead) -> Tightest {
-  claim @is_tightest(result, lead)
+fn Survey.tightest_at(self, lead: Lead) -> Tightest {
+  claim result.lead == lead and @is_real(result) and @keeps_at_marks(result.gap, lead)
 
   closest = @closest_near(@closest_at_marks(lead), lead)
   passing = bodies.passing_gap(@station)
-  if closest.gap >= passing { return Tightest { gap: passing, reading: none } }
-  Tightest { gap: closest.gap, reading: closest }
+  if closest.gap >= passing { return Tightest { gap: passing, lead, reading: none } }
+  Tightest { gap: closest.gap, lead, reading: closest }
+}
+
+// The shortest lead is nearly always the tightest, but cabins that are a little out of line can
+// overlap by more than two that are in one place. So each lead is followed.
+pub fn Survey.tightest(self, schedule: Schedule) -> Tightest {
+  claim @is_tightest(result, schedule)
+
+  leads = schedule.leads()
+  var best = @tightest_at(leads[0])
+  for i in 1..leads.size {
+    found = @tightest_at(leads[i])
+    if found.gap < best.gap { best = found }
+  }
+
+  best
+}
+
+// The gap that's reported for a stream.
+fn Survey.gap_with(self, interval: Interval, late_by: Lateness) -> Int {
+  @tightest(Schedule { interval, late_by }).gap
 }
 
 // Whether every interval from 2.0 s to 60.0 s, in tenths, is too tight.
-pub spec fn Survey.never_keeps(self, clearance: Int) -> Bool {
-  every tenths in 20..=600 { @rules_out(clearance, 100 * tenths) }
+pub spec fn Survey.never_keeps(self, clearance: Int, late_by: Lateness) -> Bool {
+  every tenths in 20..=600 {
+    @rules_out(clearance, Schedule { interval: 100 * tenths, late_by })
+  }
 }
 
 // The interval really is too tight, in passing or at some moment, and that's what is reported.
-spec fn Survey.rules_out(self, clearance: Int, lead: Lead) -> Bool {
-  (bodies.passing_gap(@station) < clearance or @comes_within(clearance, lead))
-    and if @tightest(lead) returns found { found.gap < clearance }
+spec fn Survey.rules_out(self, clearance: Int, schedule: Schedule) -> Bool {
+  (bodies.passing_gap(@station) < clearance or @comes_within(clearance, schedule))
+    and if @tightest(schedule) returns found { found.gap < clearance }
 }
 
 // The longest interval that can be run and keeps the clearance. Where one is too tight, the next is
 // almost always too tight at the same mark, so a single reading there rules it out.
-fn Survey.longest_that_keeps(self, clearance: Int) -> Interval? {
-  claim (result is none) == @never_keeps(clearance)
+fn Survey.longest_that_keeps(self, clearance: Int, late_by: Lateness) -> Interval? {
+  claim (result is none) == @never_keeps(clearance, late_by)
   claim if result is some(interval) {
-    interval % interval_step == 0 and @tightest(interval).gap >= clearance
+    interval % interval_step == 0 and @gap_with(interval, late_by) >= clearance
   }
 
   if clearance > bodies.passing_gap(@station) { return none }
   var suspect = 0
   for steps in reverse stream.shortest_interval / interval_step
       ..longest_interval / interval_step + 1 {
-    invariant every tenths in steps..=600 { @rules_out(clearance, 100 * tenths) }
+    invariant every tenths in steps..=600 {
+      @rules_out(clearance, Schedule { interval: 100 * tenths, late_by })
+    }
 
-    interval = steps * interval_step
-    if @read(@mark_ages[suspect], interval).gap < clearance { continue }
-    found = @tightest(interval)
-    if found.gap >= clearance { return interval }
+    schedule = Schedule { interval: steps * interval_step, late_by }
+    if @read(@mark_ages[suspect], schedule.shortest_lead()).gap < clearance { continue }
+    found = @tightest(schedule)
+    if found.gap >= clearance { return schedule.interval }
     if found.reading is some(reading) {
       suspect = @motion.place_at(reading.age).ceil_div(mark_spacing).clamp(0, @mark_ages.size - 1)
     }
@@ -205,35 +239,36 @@ fn Survey.longest_that_keeps(self, clearance: Int) -> Interval? {
   none
 }
 
-// The shortest interval that can be run and keeps the clearance, by the measure that's reported.
-pub fn Survey.shortest_interval(self, clearance: Int) -> Interval? {
-  claim (result is none) == @never_keeps(clearance)
+// The shortest interval that can be run and keeps the clearance with these late cabins, by the
+// measure that's reported.
+pub fn Survey.shortest_interval(self, clearance: Int, late_by: Lateness) -> Interval? {
+  claim (result is none) == @never_keeps(clearance, late_by)
   claim if result is some(interval) {
     interval % interval_step == 0
-      and @tightest(interval).gap >= clearance
+      and @gap_with(interval, late_by) >= clearance
       and (interval == stream.shortest_interval
-        or @tightest(interval - interval_step).gap < clearance)
+        or @gap_with(interval - interval_step, late_by) < clearance)
   }
 
   // The same, by where the cabins are.
   claim if result is some(interval) {
-    @keeps_at_marks(clearance, interval)
+    @all_keep(clearance, Schedule { interval, late_by })
       and clearance <= bodies.passing_gap(@station)
       and (interval == stream.shortest_interval
-        or @comes_within(clearance, interval - interval_step))
+        or @comes_within(clearance, Schedule { interval: interval - interval_step, late_by }))
   }
 
   var too_short = stream.shortest_interval - interval_step
-  var long_enough = try @longest_that_keeps(clearance)
+  var long_enough = try @longest_that_keeps(clearance, late_by)
   while long_enough - too_short > interval_step {
     invariant too_short % interval_step == 0 and long_enough % interval_step == 0
 
     // The prover can find these two itself, but they say what the search keeps true.
-    invariant too_short < stream.shortest_interval or @tightest(too_short).gap < clearance
-    invariant @tightest(long_enough).gap >= clearance
+    invariant too_short < stream.shortest_interval or @gap_with(too_short, late_by) < clearance
+    invariant @gap_with(long_enough, late_by) >= clearance
 
     middle = (too_short + long_enough) / (2 * interval_step) * interval_step
-    if @tightest(middle).gap >= clearance { long_enough = middle } else { too_short = middle }
+    if @gap_with(middle, late_by) >= clearance { long_enough = middle } else { too_short = middle }
   }
 
   long_enough

@@ -59,7 +59,7 @@ view Gap() {
     if @found.tightest.reading is some(reading) {
       if @gap < 0 { "They overlap by {overlap_text(@gap)} " } else { "It's " }
       "{whereabouts(editor.station, reading.place)}. You need {@needed}. "
-      <button class="link" on.click={playback.show_age(reading.age)}>"Show me"</button>
+      <button class="link" on.click={playback.show_pair(reading.age, @found.tightest.lead)}>"Show me"</button>
     } else {
       "It's between cabins that pass in opposite directions. You need {@needed}."
     }
