@@ -196,7 +196,7 @@ fn design_shown(tab: BrowserTab) -> List<Text> { figures(tab) + tab.texts(css(".
 
 test "any drag that's called off changes nothing, and its control then works again" {
   set_time_limit(2m)
-  control = each("Point 1", "Doors open", "Interval", "Rail length", "Boarding needed")
+  control = each("Point 1", "Doors open", "Interval", "Late by", "Rail length", "Boarding needed")
   tab = open_with_touch_screen()
   before = design_shown(tab)
   for how in CallOff.all {

@@ -17,6 +17,8 @@ pub fn load_example(tab: BrowserTab, title: Str) {
 // The tightest gap, the boarding time and the most cabins an hour.
 pub fn figures(tab: BrowserTab) -> List<Text> { tab.texts(css(".figure strong")) }
 
+pub fn verdict(tab: BrowserTab) -> Text { text_of(tab, ".results .badge") }
+
 // The title of each figure that fails, and then the line of each other check that does.
 pub fn problems(tab: BrowserTab) -> List<Text> { tab.texts(css(".figure.bad h3, .results li.bad")) }
 

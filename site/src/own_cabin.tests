@@ -1,6 +1,8 @@
 import json
 import test_tabs { BrowserTab, css, open_blank_tab, open_tab, wait }
-import ./helpers { enter, figures, load_example, notices, open_paused, problems, reading, text_of }
+import ./helpers {
+  enter, figures, load_example, notices, open_paused, problems, reading, text_of, verdict,
+}
 import ./rules/examples { Example }
 import ./rules/models { Body }
 
@@ -21,8 +23,6 @@ fn open_with_cabin(amounts: [Str]) -> BrowserTab {
   for i, amount in amounts { type_figure(tab, fields[i], amount) }
   tab
 }
-
-fn verdict(tab: BrowserTab) -> Text { text_of(tab, ".results .badge") }
 
 test "one's own cabin starts from the current one, and changes no result" {
   (model, amounts) = each<(Str, List<Text>)>(

@@ -11,7 +11,8 @@ test "a shorter interval closes the gap, and changes neither the boarding time n
   expect figures(tab) == ["0.22 m", "34.5 s", "400"]
   expect tab.count(css("#gap.bad")) == 1
   expect text_of(tab, "#capacity p").contains("You're sending 450.")
-  expect tab.texts(css(".amount")) == ["8.0 s", "44 m", "3.0 m", "3.0 s", "0.50 m", "25.0 s"]
+  expect tab.texts(css(".amount"))
+    == ["8.0 s", "0.0 s", "44 m", "3.0 m", "3.0 s", "0.50 m", "25.0 s"]
 }
 
 test "a wider bend leaves more room" {

@@ -15,7 +15,7 @@ strong { font-size: 1.7rem; line-height: 1.2; font-variant-numeric: tabular-nums
 
 /* Two lines are kept for each sentence, so that nothing moves while a handle is dragged. */
 p { grid-column: 1 / -1; min-height: 2lh; margin: 0; color: var(--muted-foreground); }
-#capacity p { min-height: 3lh; }
+#capacity p { min-height: 4lh; }
 
 /* One of the four findings has room to take a second line. */
 ul {

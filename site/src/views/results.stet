@@ -57,8 +57,13 @@ view Gap() {
     is_bad={not @found.passes(:gap)}
   >
     if @found.tightest.reading is some(reading) {
-      if @gap < 0 { "They overlap by {overlap_text(@gap)} " } else { "It's " }
-      "{whereabouts(editor.station, reading.place)}. You need {@needed}. "
+      if editor.design.schedule().holds_cabins() {
+        "Cabins are held behind a late one, and overlap by {overlap_text(@gap)}. "
+      } else {
+        if @gap < 0 { "They overlap by {overlap_text(@gap)} " } else { "It's " }
+        "{whereabouts(editor.station, reading.place)}. "
+      }
+      "You need {@needed}. "
       <button class="link" on.click={playback.show_pair(reading.age, @found.tightest.lead)}>"Show me"</button>
     } else {
       "It's between cabins that pass in opposite directions. You need {@needed}."
@@ -101,6 +106,11 @@ view Boarding() {
 view Capacity() {
   live running = cabins_an_hour(editor.design.interval)
   live seats = @found.most_cabins() * editor.station.body.seats
+  live allowance = if editor.design.late_by > 0 {
+    "That allows for a cabin that's {time_text(editor.design.late_by)} late. "
+  } else {
+    ""
+  }
 
   <Figure
     id="capacity"
@@ -109,14 +119,14 @@ view Capacity() {
     is_bad={@found.most_cabins() == 0}
   >
     if @found.shortest_interval is some(quickest) {
-      "That's one every {time_text(quickest)}, or {@seats.with_commas()} seats. "
+      "That's one every {time_text(quickest)}, or {@seats.with_commas()} seats. {@allowance}"
       if @found.failures().any(check => check != :gap) {
         "This only counts the gap. Mend the other problems first. "
       }
     } else if @found.is_too_close_in_passing() {
-      "Cabins that pass are too close at any interval. Widen the bend. "
+      "Cabins that pass are too close at any interval. {@allowance}Widen the bend. "
     } else {
-      "No interval up to {time_text(longest_interval)} keeps the gap. "
+      "No interval up to {time_text(longest_interval)} keeps the gap. {@allowance}"
     }
     "You're sending {@running.with_commas()}. "
     if @found.shortest_interval is some(quickest) and quickest != editor.design.interval {

@@ -5,6 +5,7 @@ import ../rules/boarding { quickest_doors, slowest_doors }
 import ../rules/design { Design, least_boarding, least_clearance, most_boarding, most_clearance }
 import ../rules/geometry { tightest_radius, widest_radius }
 import ../rules/models { Model }
+import ../rules/schedule { lateness_step, most_lateness }
 import ../rules/stream { longest_interval, shortest_interval }
 import ../rules/survey { interval_step }
 import ../rules/track { longest_rail, rail_step, shortest_rail }
@@ -14,6 +15,7 @@ import ./units { gap_text, place_text, rail_text, time_text }
 
 table Setting | label: Str        | least: Int        | most: Int        | step: Int {
   interval    | "Interval"        | shortest_interval | longest_interval | interval_step
+  late_by     | "Late by"         | 0                 | most_lateness    | lateness_step
   rail        | "Rail length"     | shortest_rail     | longest_rail     | rail_step
   radius      | "Bend radius"     | tightest_radius   | widest_radius    | 100
   travel      | "Door movement"   | quickest_doors    | slowest_doors    | 100
@@ -24,6 +26,7 @@ table Setting | label: Str        | least: Int        | most: Int        | step:
 fn Setting.amount(self, design: Design) -> Int {
   match self {
     :interval => design.interval
+    :late_by => design.late_by
     :rail => design.track.length
     :radius => design.layout.radius
     :travel => design.doors.travel
@@ -35,6 +38,7 @@ fn Setting.amount(self, design: Design) -> Int {
 fn Setting.set(self, edit design: Design, amount: Int) {
   match self {
     :interval => design.interval = amount
+    :late_by => design.late_by = amount
     :rail => design = design.with_rail(amount)
     :radius => design.layout.radius = amount
     :travel => design.doors.travel = amount
@@ -48,7 +52,7 @@ fn Setting.describe(self, amount: Int) -> Text {
     :rail => rail_text(amount)
     :radius => place_text(amount)
     :clearance => gap_text(amount)
-    :interval | :travel | :boarding => time_text(amount)
+    :interval | :late_by | :travel | :boarding => time_text(amount)
   }
 }
 
@@ -63,6 +67,7 @@ pub view Settings() {
   <section class="panel settings" aria-label="Settings">
     <h2>"Line and station"</h2>
     <Slider setting={:interval}/>
+    <Slider setting={:late_by}/>
     <div class="setting">
       <label for="model">"Cabin"</label>
       <select id="model" value={editor.design.layout.model.name} on.change={choose_model(value)}>

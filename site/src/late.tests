@@ -1,0 +1,235 @@
+import json
+import test_tabs { BrowserTab, css, open_blank_tab, open_tab, wait }
+import ./helpers { enter, figures, load_example, notices, open_paused, problems, text_of, verdict }
+import ./rules/design { Design }
+import ./rules/examples { Example }
+
+with test_tabs
+
+fn open_late_by(milliseconds: Int) -> BrowserTab {
+  tab = open_paused()
+  tab.type("Late by", "{milliseconds}")
+  tab
+}
+
+fn lateness_shown(tab: BrowserTab) -> Text { text_of(tab, "#setting-late_by + .amount") }
+
+test "the examples are on time, and the results say nothing of a late cabin" {
+  tab = open_paused()
+  expect lateness_shown(tab) == "0.0 s" and figures(tab) == ["0.82 m", "34.5 s", "400"]
+  expect not text_of(tab, ".results").contains(" late")
+  expect ["min", "max", "step"].map(name => tab.attribute("Late by", name) else "")
+    == ["0", "10000", "100"]
+  expect Example.all.all(example => example.design().late_by == 0)
+}
+
+test "the everyday design can take a cabin that's 1.0 s late, but not 1.1 s" {
+  tab = open_late_by(1000)
+  expect figures(tab) == ["0.52 m", "34.5 s", "360"] and verdict(tab) == "Every check passes"
+  expect text_of(tab, "#capacity p")
+    == "That's one every 10.0 s, or 3,600 seats. That allows for a cabin that's 1.0 s late. You're sending 360."
+  expect tab.count(css("#capacity button")) == 0
+  tab.type("Late by", "1100")
+  expect figures(tab) == ["0.49 m", "34.5 s", "356"]
+  expect problems(tab) == ["Tightest gap"] and verdict(tab) == "1 problem to mend"
+}
+
+test "Show me pauses on a late cabin and the one behind it, and a longer interval mends the gap" {
+  tab = open_tab("/")
+  tab.type("Late by", "1500")
+  expect figures(tab) == ["0.37 m", "34.5 s", "342"]
+  expect text_of(tab, "#gap p").starts_with("It's in the bend")
+  tab.click("Show me")
+  wait(3s)
+  expect tab.is_visible("Play") and text_of(tab, ".ruler.too-close") == "0.37 m"
+  expect tab.texts(css(".cabin.too-close text")) == ["10", "11"]
+  tab.click("Send one every 10.5\u{a0}s")
+  expect figures(tab)[0] == "0.52 m" and verdict(tab) == "Every check passes"
+  expect lateness_shown(tab) == "1.5 s"
+}
+
+// The preview plays at 2×, and the slider then gives the moment within that interval.
+fn pause_at(tab: BrowserTab, milliseconds: Int) {
+  tab.set_frame_rate(5)
+  tab.click("Restart from empty")
+  wait(Duration.from_ms((milliseconds / 10_000 * 10_000 + 5000) / 2))
+  tab.type("Moment within the interval", "{milliseconds % 10_000}")
+}
+
+test "the count, the chart and the trails have a late cabin once it has let go" {
+  set_time_limit(2m)
+  tab = open_late_by(1500)
+  pause_at(tab, 41_000)
+  expect text_of(tab, ".tally") == "4 arrived = 4 inside + 0 left"
+  expect tab.count(css(".bead")) == 4 and tab.count(css(".trail")) == 4
+
+  // It's 0.5 s from the entrance, which is 2.5 m of cable.
+  expect tab.attribute(css(".cabin", text: "5"), "transform") == "translate(-1978.8 300)"
+  tab.type("Moment within the interval", "2000")
+  expect text_of(tab, ".tally") == "5 arrived = 5 inside + 0 left" and tab.count(css(".bead")) == 5
+  pause_at(tab, 99_500)
+  expect text_of(tab, ".tally") == "10 arrived = 6 inside + 4 left"
+
+  // Cabins 4, 5 and 6 let go at 30.0 s, 41.5 s and 50.0 s.
+  expect [4, 5, 6].map(n => tab.attribute(css(".trail:nth-child({n})"), "transform") else "")
+    == ["translate(0 69.5)", "translate(0 58)", "translate(0 49.5)"]
+  tab.type("Late by", "0")
+  expect text_of(tab, ".tally") == "10 arrived = 5 inside + 5 left"
+}
+
+test "the chart's gap line is that of the tightest pair" {
+  (late, closer) = (open_late_by(1500), open_tab("/", browser: "other"))
+  closer.type("Interval", "8500")
+  for (part, name) in [(".gap-line", "d"), (".shortfall", "d"), (".pinch.harsh", "style")] {
+    expect late.attribute(css(part), name) == closer.attribute(css(part), name)
+  }
+}
+
+test "a cabin that's 3.0 s late is run into, which changes no other result, and can be undone" {
+  tab = open_paused()
+  others = text_of(tab, "#boarding, .results li, .journey td")
+  tab.type("Late by", "3000")
+  expect figures(tab) == ["Crash", "34.5 s", "300"]
+  expect text_of(tab, "#gap p").starts_with("They overlap by 0.07 m in the bend")
+  expect text_of(tab, "#boarding, .results li, .journey td") == others
+  expect text_of(tab, "#capacity p").contains("You're sending 360.")
+  tab.click("Undo")
+  expect lateness_shown(tab) == "0.0 s" and figures(tab)[0] == "0.82 m"
+}
+
+test "rush hour can take a cabin that's 0.2 s late" {
+  tab = open_paused()
+  load_example(tab, "Rush hour")
+  tab.type("Late by", "200")
+  expect (figures(tab)[0], figures(tab)[2]) == ("0.50 m", "480")
+  expect verdict(tab) == "Every check passes"
+  tab.type("Late by", "500")
+  expect (figures(tab)[0], figures(tab)[2]) == ("0.39 m", "461")
+}
+
+test "a moment of the journey is shown as a late cabin has it" {
+  tab = open_late_by(1500)
+
+  // Cabin 9 lets go at 80 s, and cabin 10 at 91.5 s.
+  tab.type("Moment within the interval", "10")
+  tab.click("Lets go of the cable")
+  expect tab.attribute(css(".cabin", text: "10"), "transform") == "translate(-1728.8 300)"
+  expect tab.value("Moment within the interval") == "1500"
+}
+
+test "cabins that are due before a late one are held behind it, and the page says so" {
+  tab = open_paused()
+  for _ in 0..2 { tab.press_in("Point 1", "delete") }
+  tab.type("Interval", "4000")
+  tab.type("Late by", "6000")
+
+  // If cabin 6 could pass cabin 5, they'd be 10 m apart. It takes 0.8 s to keep the gap at 5 m/s.
+  expect figures(tab)[0] == "Crash" and figures(tab)[2] == "529"
+  expect text_of(tab, "#gap p")
+    == "Cabins are held behind a late one, and overlap by 2.00 m. You need 0.50 m. Show me"
+  tab.click("Show me")
+  expect text_of(tab, ".ruler.too-close") == "Crash"
+  expect tab.texts(css(".cabin.too-close text")) == ["10", "11"]
+
+  // Both let go at 42 s. Cabin 9 did at 32 s, and a journey takes 8.8 s.
+  expect text_of(tab, ".tally") == "11 arrived = 2 inside + 9 left"
+}
+
+test "the allowance follows the first sentence, whatever else is said of the most cabins" {
+  tab = open_late_by(1500)
+  allowance = "That allows for a cabin that's 1.5 s late."
+  tab.type("Boarding needed", "40000")
+  expect text_of(tab, "#capacity p").contains("3,420 seats. {allowance} This only counts the gap.")
+  tab.type("Cabin", "own")
+  for (field, amount) in [("Length", "4"), ("Width", "3.4")] { tab.type(field, amount) }
+  enter(tab, "Points 1 and 2", "Speed", "0.1")
+  tab.type("Bend radius", "2500")
+  expect text_of(tab, "#capacity p")
+    == "No interval up to 60.0 s keeps the gap. {allowance} You're sending 360."
+  tab.type("Bend radius", "2000")
+  tab.type("Gap needed", "700")
+  expect text_of(tab, "#capacity p")
+    == "Cabins that pass are too close at any interval. {allowance} Widen the bend. You're sending 360."
+}
+
+test "the allowance doesn't move the sliders from under the pointer" {
+  set_time_limit(2m)
+  tab = open_paused()
+  tab.resize(each(390, 1000, 1440), 1000)
+  before = tab.bounding_box(css(".results")).height
+  for late_by in [1500, 3000, 10_000] {
+    tab.type("Late by", "{late_by}")
+    expect tab.bounding_box(css(".results")).height == before
+  }
+
+  tab.type("Interval", "5000")
+  expect tab.bounding_box(css(".results")).height == before
+}
+
+test "lateness goes with the design, to a reload, another tab, a link and the kept designs" {
+  set_time_limit(2m)
+  (tab, other) = (open_paused(), open_paused())
+  tab.type("Rail length", "70000")
+  tab.type("Bend radius", "5500")
+  tab.type("Interval", "16000")
+  tab.type("Cabin", "own")
+  for (field, amount) in [
+    ("Seats", "35"), ("Length", "3.8"), ("Width", "3.3"), ("Doorway", "1.4"),
+  ] {
+    tab.type(field, amount)
+    tab.press("enter")
+  }
+
+  tab.type("Late by", "1200")
+  expect (figures(tab)[0], figures(tab)[2]) == ("0.68 m", "232")
+  expect text_of(tab, "#capacity p").starts_with("That's one every 15.5 s, or 8,120 seats.")
+  results = text_of(tab, ".results")
+  wait(1s)
+  tab.click("Copy link")
+  (_, query) = (tab.copied() else "").cut('?')
+  friend = open_tab("/?{query else ""}", browser: "friend")
+  tab.reload()
+  for each_tab in [tab, other, friend] {
+    expect lateness_shown(each_tab) == "1.2 s" and text_of(each_tab, ".results") == results
+  }
+
+  load_example(tab, "Rush hour")
+  expect lateness_shown(tab) == "0.0 s"
+  load_example(tab, "Your design 1")
+  expect lateness_shown(tab) == "1.2 s" and text_of(tab, ".results") == results
+}
+
+// The page wrote this before a cabin could be late. It's Everyday, with an interval of 9 s.
+const earlier_design = `{"track":{"length":44000,"cable":5000,"points":[{"place":12000,"speed":400},{"place":32000,"speed":400}]},"doors":{"open_at":14000,"close_at":29000,"travel":3000},"platform":{"start":13000,"end":31000},"layout":{"radius":3000,"model":{"own":{"seats":12,"length":2100,"width":2000,"doorway":1000}}},"interval":9000,"clearance":500,"boarding_needed":25000}`
+
+type Source = saved | kept | link
+
+test "an earlier page's saved design, kept design and link open on time" {
+  source = each(Source.all)
+  tab = open_blank_tab()
+  if source == :saved { tab.store(:local, "design", earlier_design) }
+  if source == :kept {
+    tab.store(:local, "shelf", `{"designs":[` + earlier_design + "]}")
+  }
+
+  tab.visit(if source == :link { "/?design={earlier_design}" } else { "/" })
+  if source == :kept { load_example(tab, "Your design 1") }
+  expect lateness_shown(tab) == "0.0 s" and figures(tab) == ["0.52 m", "34.5 s", "400"]
+  expect tab.value("Seats") == "12" and tab.count(css(".toast[data-kind=error]")) == 0
+}
+
+test "a link or a saved design is refused if it's early, or more than 10.0 s late" {
+  design = Design { ..Example.everyday.design(), interval: 60_000, late_by: 1200 }
+  text = json.encode(design).replace(":1200,", each(":10100,", ":-100,"))
+  tab = open_blank_tab()
+  if each(true, false) {
+    tab.visit("/?design={text}")
+    expect notices(tab) == ["That link's design couldn't be read, so this is your own."]
+  } else {
+    tab.store(:local, "design", text)
+    tab.visit("/")
+    expect notices(tab) == ["Your saved design couldn't be read. Your next change will replace it."]
+  }
+
+  expect lateness_shown(tab) == "0.0 s" and tab.value("Interval") == "10000"
+}
