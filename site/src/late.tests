@@ -77,6 +77,17 @@ test "the count, the chart and the trails have a late cabin once it has let go" 
   expect text_of(tab, ".tally") == "10 arrived = 5 inside + 5 left"
 }
 
+test "the plan tags each late cabin, on the rail or the cable, and none that's on time" {
+  tab = open_paused()
+  expect tab.count(css(".late-tag")) == 0
+  tab.type("Late by", "100")
+  tags = [1, 2].map(n => tab.attribute(css(".late-tag:nth-child({n} of .late-tag)"), "transform"))
+  expect tab.texts(css(".late-tag")) == ["Late", "Late"]
+
+  // Cabin 5 is at 26.182 m, near the bend's end. Cabin 10 has 10.1 s of cable to go.
+  expect tags == [some("translate(52.8 -335.3) scale(1)"), some("translate(-6778.8 260) scale(1)")]
+}
+
 test "the chart's gap line is that of the tightest pair" {
   (late, closer) = (open_late_by(1500), open_tab("/", browser: "other"))
   closer.type("Interval", "8500")

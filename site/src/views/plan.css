@@ -21,6 +21,11 @@ text { font-size: 40px; text-anchor: middle; dominant-baseline: central; }
   text { fill: var(--card); font-weight: 600; }
 }
 
+.late-tag {
+  rect { fill: var(--deck-edge); stroke: var(--card); stroke-width: 4; }
+  text { fill: black; font-weight: 700; }
+}
+
 .wheel {
   circle, path { fill: none; stroke: var(--hall-edge); stroke-width: 14; }
   .hub { fill: var(--steel); stroke: none; }
@@ -49,4 +54,5 @@ text { font-size: 40px; text-anchor: middle; dominant-baseline: central; }
 @media (width < 40rem) {
   .distance, .note { font-size: 72px; }
   .door-mark rect, .door-mark text, .ruler rect, .ruler text { scale: 1.6; }
+  .late-tag rect, .late-tag text { scale: 1.6; }
 }

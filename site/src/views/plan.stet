@@ -144,9 +144,22 @@ view Cabins() {
       zoom={@zoom}
     />
   }
+  for cabin in @cabins {
+    if playback.stream.schedule.is_late(cabin.number) { <LateTag place={cabin.place}/> }
+  }
   if @lineup.tightest() is some(closest) {
     <Ruler ahead={closest.ahead} behind={closest.behind} gap={closest.gap}/>
   }
+}
+
+// It stands just above a cabin's number, and over any cabin that has run into that one.
+view LateTag(place: Int) {
+  live pose = @station.pose_at(place)
+
+  <g class="late-tag" transform="translate({cm(@pose.x)} {cm(@pose.y) - 40.0}) scale({@zoom})">
+    <rect x="-60" y="-52" width="120" height="52" rx="26"/>
+    <text y="-26">"Late"</text>
+  </g>
 }
 
 // A ring round the place on the rail that's selected in the chart.
