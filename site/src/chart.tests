@@ -1,5 +1,8 @@
-import test_tabs { BrowserTab, css }
+import json
+import test_tabs { BoundingBox, BrowserTab, css }
 import ./helpers { are_apart, is_inside, load_example, open_paused, open_with_short_platform }
+import ./rules/design { Design }
+import ./rules/examples { Example, track_through }
 
 with test_tabs
 
@@ -128,4 +131,63 @@ test "on every rail, the scales run from end to end, and their labels don't touc
       expect are_apart(tab.bounding_boxes(css(labels)))
     }
   }
+}
+
+// The numbers under the curve that take up any room, and their boxes.
+fn numbers_shown(tab: BrowserTab) -> List<(Text, BoundingBox)> {
+  (texts, boxes) = (tab.texts(css(".bead .number")), tab.bounding_boxes(css(".bead .number")))
+  expect texts.size == boxes.size
+  List.filled_by(texts.size, i => (texts[i], boxes[i])).filter(((_, box)) => box.height > 0.0)
+}
+
+// A handle's button is larger than the shape that's drawn in it.
+fn handle_shapes(tab: BrowserTab) -> List<BoundingBox> {
+  tab.bounding_boxes(css(".speeds .knob"))
+    .map(box => BoundingBox { x: box.x + 5.5, y: box.y + 5.5, width: 15.0, height: 15.0 })
+}
+
+fn expect_readable_numbers(tab: BrowserTab) {
+  boxes = numbers_shown(tab).map(((_, box)) => box)
+  handles = handle_shapes(tab)
+  expect boxes.size >= 2 and are_apart(boxes) and boxes.all(box => box.height >= 16.0)
+  expect boxes.all(box => not handles.any(handle => box.overlaps(handle)))
+}
+
+test "on a phone, with a long rail and a short interval, each number that's shown can be read" {
+  set_time_limit(2m)
+  tab = open_paused()
+  tab.resize(each(320, 390), 800)
+  tab.type("Rail length", "80000")
+  tab.type("Interval", "5000")
+  tab.type("Late by", each("0", "1500", "10000"))
+  tab.click("Grips the cable")
+  for moment in 0..5000 by 500 {
+    tab.type("Moment within the interval", "{moment}")
+    expect_readable_numbers(tab)
+  }
+}
+
+test "numbers of three digits can be read too, and each cabin still has its mark" {
+  set_time_limit(2m)
+  track = track_through(5000, [(4000, 150), (76_000, 150)], length: 80_000)
+  design = Design { ..Example.everyday.design(), track, interval: 2000 }
+  tab = open_paused("/?design={json.encode(design)}")
+  tab.resize(each(360, 1440), 800)
+  expect_readable_numbers(tab)
+  expect not tab.overflows_horizontally(css(".bead .number", text: "128"))
+  expect tab.bounding_boxes(css(".bead")).count(box => box.height > 0.0) == 242
+}
+
+test "every number is shown while there's room, and then every fourth" {
+  set_time_limit(2m)
+  tab = open_paused()
+  tab.resize(390, 800)
+  expect numbers_shown(tab).map(((text, _)) => text) == ["4", "5", "6", "7", "8", "9"]
+
+  // Cabins 1 to 6 are at a creep, and 6 px apart. Cabin 7 is behind the first point.
+  tab.type("Rail length", "80000")
+  tab.type("Interval", "5000")
+  expect numbers_shown(tab).map(((text, _)) => text) == ["4", "8", "9"]
+  tab.resize(1440, 800)
+  expect numbers_shown(tab).map(((text, _)) => text) == ["1", "2", "3", "4", "5", "6", "8", "9"]
 }

@@ -26,31 +26,6 @@ path { fill: none; stroke-linejoin: round; vector-effect: non-scaling-stroke; }
 /* This is a wide, unseen copy of the curve, which makes it easy to press. */
 .reach { stroke: transparent; stroke-width: 20; cursor: copy; pointer-events: stroke; }
 
-.bead {
-  position: absolute;
-  min-width: 1.1rem;
-  padding-inline: 2px;
-  border: 1.5px solid var(--paint);
-  border-radius: 4px;
-  background: color-mix(in oklab, var(--paint) 20%, var(--card));
-  font-size: 0.7rem;
-  font-weight: 700;
-  line-height: 1.3;
-  text-align: center;
-  translate: -50% 0.6rem;
-  pointer-events: none;
-}
-
-/* Each bead hangs from the curve, as a cabin does from its rail. */
-.bead::before {
-  content: "";
-  position: absolute;
-  bottom: 100%;
-  left: 50%;
-  height: 0.6rem;
-  border-left: 1.5px solid var(--paint);
-}
-
 .opening { --ink: var(--door); fill: var(--ink); fill-opacity: 0.25; stroke: var(--ink); }
 .opening.harsh { --ink: var(--bad); }
 

@@ -1,7 +1,7 @@
 // The lanes of the chart, which all share the rail as their horizontal axis.
 import ../editor
-import ../playback
 import ../rules/report { acceleration, comfortable_acceleration }
+import ./beads { Beads }
 import ./curves
 import ./dragging
 import ./handles { Knob }
@@ -51,22 +51,6 @@ pub view SpeedLane() {
       <Knob handle={handle}/>
     }
   </div>
-}
-
-// The preview's cabins, riding along the curve.
-view Beads() {
-  live track = editor.design.track
-
-  for cabin in playback.stream.inside(@found.motion) {
-    <span
-      class="bead paint-{cabin.number % 5}"
-      aria-hidden="true"
-      style.left="{x_of(cabin.place)}%"
-      style.top="{y_of(@track.speed_at(cabin.place))}%"
-    >
-      {cabin.number}
-    </span>
-  }
 }
 
 view Bar(from: Int, to: Int, children: view(), ...div) {
