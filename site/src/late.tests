@@ -244,3 +244,10 @@ test "a link or a saved design is refused if it's early, or more than 10.0 s lat
 
   expect lateness_shown(tab) == "0.0 s" and tab.value("Interval") == "10000"
 }
+
+test "the help explains a late cabin" {
+  tab = open_paused()
+  tab.click("How it works")
+  expect tab.texts(css("dialog dt")).has("Late by")
+  expect text_of(tab, "dialog dd").contains("Every fifth cabin lets go that long after it's due")
+}

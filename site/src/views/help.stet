@@ -12,6 +12,16 @@ pub view Help() {
       "again. Slowing them down gives people longer to board, but bunches the cabins together."
     </p>
     <dl class="terms">
+      <dt>"Late by"</dt>
+      <dd>
+        "From 0.0 to 10.0 s. Every fifth cabin lets go that long after it's due, and is tagged in the "
+        "plan. The next is on time, so it closes up. The tightest gap, the chart's gap line and the "
+        "most cabins an hour allow for that, and no other result changes."
+      </dd>
+      <dd>
+        "No cabin can pass another. If one is later than a whole interval, those that are due "
+        "meanwhile are held, and let go with it, which is a crash."
+      </dd>
       <dt>"Rail length"</dt>
       <dd>
         "From 30 to 80 m, with a bend of 2.0 to 6.0 m radius in the middle. The straights change at "
@@ -40,8 +50,8 @@ pub view Help() {
       </dd>
       <dt>"Most cabins an hour"</dt>
       <dd>
-        "What you get at the shortest interval that keeps the gap you need, in tenths of a second. "
-        "None under 2.0 s can be run, so it stops at 1,800. "
+        "What you get at the shortest interval that keeps the gap you need, in tenths of a second, "
+        "with any late cabins. None under 2.0 s can be run, so it stops at 1,800. "
         "It only counts the gap, so mend any other problems first."
       </dd>
       <dd>
@@ -64,9 +74,9 @@ pub view Help() {
     </p>
     <h3>"Saving"</h3>
     <p>
-      "Your design is saved in this browser, with its rail and its cabin. If it can't be read, the page "
-      "says so, and leaves it untouched until your next change. It also says if your kept designs, "
-      "at the foot of Examples, can't be read."
+      "Your design is saved in this browser, with its rail, its cabin and its lateness. If it can't "
+      "be read, the page says so, and leaves it untouched until your next change. It also says if your "
+      "kept designs, at the foot of Examples, can't be read."
     </p>
     <h3>"Keys"</h3>
     <p>
