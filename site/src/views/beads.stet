@@ -13,6 +13,10 @@ data Bead { key number: Int, rank: Int, spot: Spot }
 const number_height = 10.5
 const number_reach = 20.0
 
+// With less room than this, a number wouldn't fit in the widest lane. Hundreds of those would slow
+// each frame.
+const least_room = 1.4
+
 // Even numbers come before odd ones, multiples of 4 before those, and so on. So those that are
 // shown are evenly spread, and don't take turns as the cabins move.
 fn rank_of(number: Int) -> Int { number & -number }
@@ -44,9 +48,11 @@ fn spot_at(place: Int) -> Spot {
 pub view Beads() {
   live design = editor.design
   live handles = @design.track_handles().filter_map(handle => @design.place_of(handle)).map(spot_at)
-  live beads = playback.stream.inside(editor.report.motion).map(
-    cabin => Bead { number: cabin.number, rank: rank_of(cabin.number), spot: spot_at(cabin.place) }
-  )
+  live beads = playback.stream.inside(editor.report.motion).map(cabin => Bead {
+    number: cabin.number,
+    rank: rank_of(cabin.number),
+    spot: spot_at(cabin.place),
+  })
 
   <div class="beads" aria-hidden="true" style.--digits={"{@beads.last()?.number else 0}".size}>
     for bead in @beads {
@@ -56,7 +62,9 @@ pub view Beads() {
         style.left="{bead.spot.x}%"
         style.top="{bead.spot.y}%"
       >
-        <span class="number" style.--room="{room}cqw">{bead.number}</span>
+        if room >= least_room {
+          <span class="number" style.--room="{room}cqw">{bead.number}</span>
+        }
       </span>
     }
   </div>

@@ -64,7 +64,9 @@ view Gap() {
         "{whereabouts(editor.station, reading.place)}. "
       }
       "You need {@needed}. "
-      <button class="link" on.click={playback.show_pair(reading.age, @found.tightest.lead)}>"Show me"</button>
+      <button class="link" on.click={playback.show_pair(reading.age, @found.tightest.lead)}>
+        "Show me"
+      </button>
     } else {
       "It's between cabins that pass in opposite directions. You need {@needed}."
     }
