@@ -66,6 +66,10 @@ pub fn Report.new(design: Design) -> Report {
   motion = Motion(design.track)
   survey = Survey(design.layout, motion)
   tightest = survey.tightest(design.schedule())
+  prove if design.interval % 100 == 0 and survey.never_keeps(design.clearance, late_by) {
+    survey.rules_out(design.clearance, 100 * (design.interval / 100), late_by)
+  }
+
   Report {
     design,
     motion,

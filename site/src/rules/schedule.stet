@@ -13,6 +13,30 @@ pub type Lead = Int where 0 <= it <= longest_interval + most_lateness
 
 pub data Schedule { interval: Interval, late_by: Lateness }
 
+// When a cabin lets go: as it's due, or else with the latest fifth cabin, if that's later.
+pub spec fn Schedule.time_of(self, number: Int) -> Int {
+  due = (number - 1) * @interval
+  if number < 5 { return due }
+  max(due, (number - number % 5 - 1) * @interval + @late_by)
+}
+
+// Every fifth cabin is just that late. Any other is on time, unless it would pass the one ahead.
+pub proof fn only_fifth_cabins_are_late(schedule: Schedule, number: Int) {
+  require number >= 1
+
+  spec due = (number - 1) * schedule.interval
+  spec time = schedule.time_of(number)
+  claim if number % 5 == 0 { time == due + schedule.late_by }
+  claim if number % 5 != 0 { time == max(due, schedule.time_of(number - 1)) }
+  claim if number % 5 != 0 and not schedule.holds_cabins() { time == due }
+  claim schedule.is_late(number) == (number % 5 == 0 and time > due)
+
+  // With no lateness, the stream is what it always was. With any, no cabin is early, later than
+  // was asked for, or ahead of one with a lower number.
+  claim if schedule.late_by == 0 { time == due }
+  claim due <= time <= due + schedule.late_by and schedule.time_of(number - 1) <= time
+}
+
 pub fn Schedule.is_late(self, number: Int) -> Bool {
   @late_by > 0 and number >= late_every and number % late_every == 0
 }
@@ -26,10 +50,19 @@ fn Schedule.delay(self, number: Int) -> Int {
   max(@late_by - number % late_every * @interval, 0)
 }
 
-pub fn Schedule.lets_go(self, number: Int) -> Int { (number - 1) * @interval + @delay(number) }
+pub fn Schedule.lets_go(self, number: Int) -> Int {
+  claim result == @time_of(number)
+
+  (number - 1) * @interval + @delay(number)
+}
 
 // How many cabins have let go by this time. They're the ones with the lowest numbers.
 pub fn Schedule.count_by(self, time: Int) -> Int {
+  claim result >= 0
+  claim every number: Int {
+    if number >= 1 { (number <= result) == (@time_of(number) <= time) }
+  }
+
   due = max(time.floor_div(@interval) + 1, 0)
   last_late = due - due % late_every
   if last_late > 0 and @lets_go(last_late) > time { last_late - 1 } else { due }
@@ -39,7 +72,7 @@ pub fn Schedule.count_by(self, time: Int) -> Int {
 pub fn Schedule.lead_of(self, number: Int) -> Lead {
   require number >= 2
 
-  claim result == @lets_go(number) - @lets_go(number - 1)
+  claim result == @time_of(number) - @time_of(number - 1)
 
   @interval + @delay(number) - @delay(number - 1)
 }

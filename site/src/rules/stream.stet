@@ -15,7 +15,7 @@ pub data Stream { schedule: Schedule, now: Size }
 pub data Cabin { key number: Int, age: Age, place: Int }
 pub data Tally { arrived: Int, inside: Int, left: Int }
 
-spec fn Stream.age_of(self, number: Int) -> Int { @now - @schedule.lets_go(number) }
+spec fn Stream.age_of(self, number: Int) -> Int { @now - @schedule.time_of(number) }
 
 // How many cabins are at least this old. They're the ones with the lowest numbers.
 fn Stream.count_aged(self, age: Age) -> Int {
@@ -84,6 +84,7 @@ pub fn Stream.inside(self, motion: Motion) -> List<Cabin> {
 }
 
 pub fn Stream.tally(self, motion: Motion) -> Tally {
+  claim never panics
   claim result.arrived == result.inside + result.left and result.inside >= 0
 
   // The cabins that have left are always the first ones that arrived.
@@ -147,12 +148,14 @@ fn Stream.next_to_be(self, age: Age) -> Int { max(@schedule.count_by(@now - age 
 // The first time from now at which a cabin is just this old, and has another ahead of it.
 pub fn Stream.next_time_at(self, age: Age) -> Size {
   claim result >= @now
-  claim any number: Int { number >= 2 and result == @schedule.lets_go(number) + age }
+  claim any number: Int { number >= 2 and result == @schedule.time_of(number) + age }
   claim every number: Int {
-    if number >= 2 { not (@now <= @schedule.lets_go(number) + age < result) }
+    if number >= 2 { not (@now <= @schedule.time_of(number) + age < result) }
   }
 
-  @schedule.lets_go(@next_to_be(age)) + age
+  next = @next_to_be(age)
+  prove next >= 2
+  @schedule.lets_go(next) + age
 }
 
 // A time at which a cabin is just this old, and the one ahead of it is `lead` older. It's the next
@@ -160,8 +163,8 @@ pub fn Stream.next_time_at(self, age: Age) -> Size {
 pub fn Stream.time_of_pair(self, age: Age, lead: Lead) -> Size {
   claim any number: Int {
     number >= 2
-      and result - @schedule.lets_go(number) == age
-      and result - @schedule.lets_go(number - 1) == age + lead
+      and result - @schedule.time_of(number) == age
+      and result - @schedule.time_of(number - 1) == age + lead
   }
 
   @schedule.lets_go(@schedule.cabin_with(lead, @next_to_be(age))) + age

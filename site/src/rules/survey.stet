@@ -193,20 +193,14 @@ pub fn Survey.tightest(self, schedule: Schedule) -> Tightest {
   best
 }
 
-// The gap that's reported for a stream.
-fn Survey.gap_with(self, interval: Interval, late_by: Lateness) -> Int {
-  @tightest(Schedule { interval, late_by }).gap
-}
-
 // Whether every interval from 2.0 s to 60.0 s, in tenths, is too tight.
 pub spec fn Survey.never_keeps(self, clearance: Int, late_by: Lateness) -> Bool {
-  every tenths in 20..=600 {
-    @rules_out(clearance, Schedule { interval: 100 * tenths, late_by })
-  }
+  every tenths in 20..=600 { @rules_out(clearance, 100 * tenths, late_by) }
 }
 
 // The interval really is too tight, in passing or at some moment, and that's what is reported.
-spec fn Survey.rules_out(self, clearance: Int, schedule: Schedule) -> Bool {
+pub spec fn Survey.rules_out(self, clearance: Int, interval: Interval, late_by: Lateness) -> Bool {
+  schedule = Schedule { interval, late_by }
   (bodies.passing_gap(@station) < clearance or @comes_within(clearance, schedule))
     and if @tightest(schedule) returns found { found.gap < clearance }
 }
@@ -216,21 +210,28 @@ spec fn Survey.rules_out(self, clearance: Int, schedule: Schedule) -> Bool {
 fn Survey.longest_that_keeps(self, clearance: Int, late_by: Lateness) -> Interval? {
   claim (result is none) == @never_keeps(clearance, late_by)
   claim if result is some(interval) {
-    interval % interval_step == 0 and @gap_with(interval, late_by) >= clearance
+    interval % interval_step == 0 and @tightest(Schedule { interval, late_by }).gap >= clearance
+  }
+
+  claim if result is some(interval) {
+    @all_keep(clearance, Schedule { interval, late_by })
+      and clearance <= bodies.passing_gap(@station)
   }
 
   if clearance > bodies.passing_gap(@station) { return none }
   var suspect = 0
   for steps in reverse stream.shortest_interval / interval_step
       ..longest_interval / interval_step + 1 {
-    invariant every tenths in steps..=600 {
-      @rules_out(clearance, Schedule { interval: 100 * tenths, late_by })
-    }
+    invariant every tenths in steps..=600 { @rules_out(clearance, 100 * tenths, late_by) }
 
     schedule = Schedule { interval: steps * interval_step, late_by }
     if @read(@mark_ages[suspect], schedule.shortest_lead()).gap < clearance { continue }
     found = @tightest(schedule)
-    if found.gap >= clearance { return schedule.interval }
+    if found.gap >= clearance {
+      prove not @rules_out(clearance, 100 * steps, late_by)
+      return schedule.interval
+    }
+
     if found.reading is some(reading) {
       suspect = @motion.place_at(reading.age).ceil_div(mark_spacing).clamp(0, @mark_ages.size - 1)
     }
@@ -245,9 +246,9 @@ pub fn Survey.shortest_interval(self, clearance: Int, late_by: Lateness) -> Inte
   claim (result is none) == @never_keeps(clearance, late_by)
   claim if result is some(interval) {
     interval % interval_step == 0
-      and @gap_with(interval, late_by) >= clearance
+      and @tightest(Schedule { interval, late_by }).gap >= clearance
       and (interval == stream.shortest_interval
-        or @gap_with(interval - interval_step, late_by) < clearance)
+        or @tightest(Schedule { interval: interval - interval_step, late_by }).gap < clearance)
   }
 
   // The same, by where the cabins are.
@@ -264,11 +265,19 @@ pub fn Survey.shortest_interval(self, clearance: Int, late_by: Lateness) -> Inte
     invariant too_short % interval_step == 0 and long_enough % interval_step == 0
 
     // The prover can find these two itself, but they say what the search keeps true.
-    invariant too_short < stream.shortest_interval or @gap_with(too_short, late_by) < clearance
-    invariant @gap_with(long_enough, late_by) >= clearance
+    invariant too_short < stream.shortest_interval
+      or @tightest(Schedule { interval: too_short, late_by }).gap < clearance
+    invariant @tightest(Schedule { interval: long_enough, late_by }).gap >= clearance
+    invariant @all_keep(clearance, Schedule { interval: long_enough, late_by })
+    invariant too_short < stream.shortest_interval
+      or @comes_within(clearance, Schedule { interval: too_short, late_by })
 
     middle = (too_short + long_enough) / (2 * interval_step) * interval_step
-    if @gap_with(middle, late_by) >= clearance { long_enough = middle } else { too_short = middle }
+    if @tightest(Schedule { interval: middle, late_by }).gap >= clearance {
+      long_enough = middle
+    } else {
+      too_short = middle
+    }
   }
 
   long_enough

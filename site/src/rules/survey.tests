@@ -8,6 +8,10 @@ import ./track { CableSpeed, Point, RailLength, Track, plain_track }
 
 const usual = Layout { radius: 3000, model: :medium }
 
+fn gap_with(survey: Survey, interval: Interval, late_by: Lateness) -> Int {
+  survey.tightest(Schedule { interval, late_by }).gap
+}
+
 test "on a plain track, the tightest gap is in the bend" {
   tightest = Survey(usual, Motion(plain_track())).tightest_at(10_000)
 
@@ -141,7 +145,7 @@ test "the intervals that can be run and keep the clearance are those from the sh
   survey = Survey(layout, Motion(Track(cable, points, length: length)))
   interval = tenths * interval_step
   late_by = each(0, lateness)
-  expect (interval >= 2000 and survey.gap_with(interval, late_by) >= clearance)
+  expect (interval >= 2000 and gap_with(survey, interval, late_by) >= clearance)
     == (survey.shortest_interval(clearance, late_by) is some(shortest) and interval >= shortest)
 }
 
@@ -291,7 +295,7 @@ test "a cabin that's a whole interval late is a crash, so no such interval is of
   set_time_limit(2m)
   survey = each(Survey(usual, Motion(Track(6000, []))), odd_survey(1), odd_survey(2), odd_survey(4))
   for late_by in [2000, 2100, 5000, 9900, 10_000] {
-    for interval in 2000..=late_by by 700 { expect survey.gap_with(interval, late_by) < 0 }
+    for interval in 2000..=late_by by 700 { expect gap_with(survey, interval, late_by) < 0 }
     expect (survey.shortest_interval(least_clearance, late_by) else longest_interval) > late_by
   }
 }
@@ -313,7 +317,7 @@ test "with late cabins, the search finds the first interval that keeps the gap, 
   set_time_limit(2m)
   (seed, late_by) = each((3, 100), (5, 10_000), (7, 2500), (22, 1500))
   survey = odd_survey(seed)
-  gaps = List.filled_by(581, i => survey.gap_with(2000 + i * 100, late_by))
+  gaps = List.filled_by(581, i => gap_with(survey, 2000 + i * 100, late_by))
   for clearance in least_clearance..=most_clearance by 100 {
     first = gaps.find_where(gap => gap >= clearance).map(i => 2000 + i * 100)
     expect survey.shortest_interval(clearance, late_by) == first
