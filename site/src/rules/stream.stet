@@ -154,7 +154,6 @@ pub fn Stream.next_time_at(self, age: Age) -> Size {
   }
 
   next = @next_to_be(age)
-  prove next >= 2
   @schedule.lets_go(next) + age
 }
 

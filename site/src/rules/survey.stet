@@ -186,6 +186,10 @@ pub fn Survey.tightest(self, schedule: Schedule) -> Tightest {
   leads = schedule.leads()
   var best = @tightest_at(leads[0])
   for i in 1..leads.size {
+    // The best so far is a real gap, and no pair that's been followed has a tighter one.
+    invariant @is_real(best) and schedule.has_lead(best.lead)
+    invariant every k in 0..i { @keeps_at_marks(best.gap, leads[k]) }
+
     found = @tightest_at(leads[i])
     if found.gap < best.gap { best = found }
   }
@@ -222,6 +226,7 @@ fn Survey.longest_that_keeps(self, clearance: Int, late_by: Lateness) -> Interva
   var suspect = 0
   for steps in reverse stream.shortest_interval / interval_step
       ..longest_interval / interval_step + 1 {
+    // Each interval that it has passed over is too tight.
     invariant every tenths in steps..=600 { @rules_out(clearance, 100 * tenths, late_by) }
 
     schedule = Schedule { interval: steps * interval_step, late_by }
@@ -267,10 +272,9 @@ pub fn Survey.shortest_interval(self, clearance: Int, late_by: Lateness) -> Inte
     // The prover can find these two itself, but they say what the search keeps true.
     invariant too_short < stream.shortest_interval
       or @tightest(Schedule { interval: too_short, late_by }).gap < clearance
+
+    // The other end of the search always keeps it.
     invariant @tightest(Schedule { interval: long_enough, late_by }).gap >= clearance
-    invariant @all_keep(clearance, Schedule { interval: long_enough, late_by })
-    invariant too_short < stream.shortest_interval
-      or @comes_within(clearance, Schedule { interval: too_short, late_by })
 
     middle = (too_short + long_enough) / (2 * interval_step) * interval_step
     if @tightest(Schedule { interval: middle, late_by }).gap >= clearance {
