@@ -30,8 +30,8 @@ only been tried in Chromium. It's for exploring, and isn't a safety assessment.
 - **Place the doors and the platform** by the handles under the curve.
 - **Be exact.** A selected handle has number fields, which Enter goes to, and the arrow keys move
   it. Escape puts back a drag, and every change can be undone.
-- **Watch.** The page opens after nine arrivals, or as many more as it takes for a cabin to have
-  left. "Show me" pauses on the tightest gap, and the timetable pauses on any other moment.
+- **Watch.** The page opens as the ninth cabin is due, or as much later as it takes for a cabin to
+  have left. "Show me" pauses on the tightest pair, and the timetable pauses on any other moment.
 - **Start from an example.** Two of them are puzzles to mend.
 - **Keep and share.** The design is saved in the browser, and is the same in every tab. A copied
   link holds the whole design. Opening one only replaces your saved design once you change it. If
@@ -52,9 +52,10 @@ only been tried in Chromium. It's for exploring, and isn't a safety assessment.
   radius, while the cabin's middle is in the bend, ends included.
 
 The most cabins an hour comes from the shortest interval that can be run and keeps the gap that you
-need. No interval under 2.0 s can be run, so it stops at 1,800. The other checks don't lower it, but
-while any of them fails, it says that it only counts the gap. If no interval up to 60.0 s keeps the
-gap, it's 0, and the page says why. That's marked as bad, but isn't another problem to count.
+need, with your late cabins. No interval under 2.0 s can be run, so it stops at 1,800. The other
+checks don't lower it, but while any of them fails, it says that it only counts the gap. If no
+interval up to 60.0 s keeps the gap, it's 0, and the page says why. That's marked as bad, but isn't
+another problem to count.
 
 The gap's check has two limits:
 
@@ -67,11 +68,17 @@ The gap's check has two limits:
 ## The rules that it keeps
 
 **Cabins leave in the order they arrived, and none is lost or doubled.** It's proved, for every
-track, that a cabin never rolls back, and that the preview's list for any moment has each cabin
-that's due exactly once, in order, with none past the one before it. It's proved that a cabin is
-counted as inside just while it's on the rail, and as having left once it's at the end. Those that
-have left are the first that arrived. As the clock runs on, every cabin leaves, and none comes back.
-The clock itself is only tested, as is its starting after a cabin has left.
+track and any lateness, that a cabin never rolls back, and that the preview's list for any moment
+has each cabin that's in sight exactly once, in order, with none past the one before it. It's proved
+that a cabin is counted as inside just while it's on the rail, and as having left once it's at the
+end. Those that have left are the first that arrived. As the clock runs on, every cabin leaves, and
+none comes back. The clock itself is only tested, as is its starting after a cabin has left.
+
+**Every fifth cabin is late, by just what you ask.** That's proved, as is that any other is on time
+unless it would pass the one ahead, which takes more than a whole interval of lateness. At 0.0 s,
+it's proved that every cabin lets go when it's due, as before. It's only tested that a whole
+interval of lateness is reported as a crash, and that lateness changes no result but the gap and the
+most cabins, and never improves those.
 
 **A cabin moves as you drew it.** It's proved that from each point to the next, it takes as long as
 a steady change of speed would, rounded up to the millisecond, and is never 8 mm from where that
@@ -99,20 +106,22 @@ own, and with a search along both outlines. It's also only tested that a cabin i
 next one, or to one that passes the other way. Given that measure, these are proved:
 
 - The tightest gap is one that a cabin and the next really have at some moment, or else that of
-  cabins that pass. None is tighter at any moment when either of a pair passes a 5 cm mark.
+  cabins that pass. No pair in the stream, late or not, is tighter at any moment when either of them
+  passes a 5 cm mark. The cabins' times here are the ones that the preview's list is proved to have.
 - The gap's check passes just when that figure is at least the gap that you need.
 - The plan marks a cabin just when it's too close to the one ahead or the one behind, or, where
   cabins that pass are too close, to any other. Its ruler is on the tightest pair of neighbors.
 
 Between the marks, the tightest gap is only tested. It's also measured at the bend's ends and where
 a slow cabin changes speed, and is then refined. Tests find it within 5 mm of measuring every pair
-in the preview, and of measuring every millisecond.
+in the preview, and of measuring every millisecond. That "Show me" and the chart's gap line go to
+the tightest pair is only tested too.
 
 **The most cabins an hour keeps the gap that you need.** It's proved that the interval behind this
-figure can be run. With the same measure, it's proved that it keeps the gap at every mark and in
-passing. With a tenth of a second less, two cabins are too close at some moment, unless that's under
-2 s. It's only tested that every longer interval keeps the gap too, and no shorter one that can be
-run does.
+figure can be run. With the same measure, and your late cabins, it's proved that every pair keeps
+the gap at every mark and in passing. With a tenth of a second less, two cabins are too close at
+some moment, unless that's under 2 s. It's only tested that every longer interval keeps the gap too,
+and no shorter one that can be run does.
 
 **It's 0 just when no interval keeps the gap.** With the same measure, that's proved of the
 intervals from 2.0 s to 60.0 s, in tenths: at each one, the gap's check fails, and two cabins really
@@ -164,6 +173,7 @@ finite number.
   From there, the results are rounded toward caution. The counting itself can make the boarding time
   a few hundredths of a second longer than on paper.
 - An edit redraws the stream as if it had always followed the new design.
+- The preview's slider still covers one interval, though late cabins repeat every five.
 - Where the numbers under the curve would touch each other or a handle, some are left out. Every
   cabin still has its mark there.
 - Kept designs can't be renamed or removed.
@@ -175,10 +185,10 @@ finite number.
 
 ## The code
 
-site/src/rules has the rules and their claims, with no page in them. Read `track`, `motion` and
-`stream` first, then `models`, `bodies`, `survey`, `boarding` and `report`, which ties them to a
-design. site/src/editor.stet and playback.stet hold the state, and site/src/views draws it. The page
-tests are in site/src.
+site/src/rules has the rules and their claims, with no page in them. Read `track`, `motion`,
+`schedule` and `stream` first, then `models`, `bodies`, `survey`, `boarding` and `report`, which
+ties them to a design. site/src/editor.stet and playback.stet hold the state, and site/src/views
+draws it. The page tests are in site/src.
 
 It uses Stet's look, icons, menus, dialog, toasts, tooltips, shortcuts, extra/undo and
 extra/data_table. These parts were left:
