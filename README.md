@@ -38,7 +38,7 @@ only been tried in Chromium. It's for exploring, and isn't a safety assessment.
   the saved design can't be read, the page says so, and leaves it untouched until your next change.
   A link or a saved design that breaks a limit is refused. One that doesn't give a rail has 44 m,
   and one that doesn't give "Late by" has 0.0 s.
-- **Go back to an earlier design.** When you open an example or a link, the design that you had is
+- **Go back to an earlier design.** When you open an example or a link, your saved design is
   kept at the foot of the Examples menu. If that list can't be read, the page says so.
 
 ## What it checks
@@ -74,11 +74,11 @@ that a cabin is counted as inside just while it's on the rail, and as having lef
 end. Those that have left are the first that arrived. As the clock runs on, every cabin leaves, and
 none comes back. The clock itself is only tested, as is its starting after a cabin has left.
 
-**Every fifth cabin is late, by just what you ask.** That's proved, as is that any other is on time
-unless it would pass the one ahead, which takes more than a whole interval of lateness. At 0.0 s,
-it's proved that every cabin lets go when it's due, as before. It's only tested that a whole
-interval of lateness is reported as a crash, and that lateness changes no result but the gap and the
-most cabins, and never improves those.
+**Every fifth cabin is late, by just what you ask.** That's proved. So is that the others are on
+time, unless "Late by" is more than the interval, when any that would pass the late one waits. At
+0.0 s, it's proved that every cabin is on time. It's only tested that being a whole interval late is
+reported as a crash. It's also only tested that lateness changes just the gap and the most cabins,
+and never improves them.
 
 **A cabin moves as you drew it.** It's proved that from each point to the next, it takes as long as
 a steady change of speed would, rounded up to the millisecond, and is never 8 mm from where that
@@ -102,30 +102,32 @@ tested, at every radius, on four lengths of rail.
 
 **Gaps are measured between cabin bodies, including around the bend.** The gap between two bodies is
 only tested, since it rests on trigonometry. It's compared with formulas for stock cabins and your
-own, and with a search along both outlines. It's also only tested that a cabin is nearest to the
-next one, or to one that passes the other way. Given that measure, these are proved:
+own, and with a search along both outlines. Every proof about gaps, here and below, relies on it.
 
-- The tightest gap is one that a cabin and the next really have at some moment, or else that of
-  cabins that pass. No pair in the stream, late or not, is tighter at any moment when either of them
-  passes a 5 cm mark. The cabins' times here are the ones that the preview's list is proved to have.
+The reported gap only covers neighbors, meaning a cabin and the next, and cabins that pass in
+opposite directions. It's only tested that no others come nearer, and only where there's no crash.
+In a pile-up, others can overlap by more than is reported. These are proved:
+
+- The tightest gap is one that two neighbors really have at some moment, or else that of cabins that
+  pass. No neighbors, late or not, are tighter whenever either of them is at a 5 cm mark. This uses
+  the same times as the preview.
 - The gap's check passes just when that figure is at least the gap that you need.
 - The plan marks a cabin just when it's too close to the one ahead or the one behind, or, where
   cabins that pass are too close, to any other. Its ruler is on the tightest pair of neighbors.
 
 Between the marks, the tightest gap is only tested. It's also measured at the bend's ends and where
-a slow cabin changes speed, and is then refined. Tests find it within 5 mm of measuring every pair
-in the preview, and of measuring every millisecond. That "Show me" and the chart's gap line go to
-the tightest pair is only tested too.
+a slow cabin changes speed, and is then refined. Tests find it within 5 mm of measuring every
+millisecond. That "Show me" and the chart's gap line go to the tightest pair is only tested too.
 
 **The most cabins an hour keeps the gap that you need.** It's proved that the interval behind this
-figure can be run. With the same measure, and your late cabins, it's proved that every pair keeps
-the gap at every mark and in passing. With a tenth of a second less, two cabins are too close at
-some moment, unless that's under 2 s. It's only tested that every longer interval keeps the gap too,
-and no shorter one that can be run does.
+figure can be run, and that with your late cabins it keeps the gap: between neighbors at every mark,
+and between cabins that pass. It's also proved that a tenth of a second less is too tight, or is
+under 2 s. It's only tested that every longer interval keeps the gap too, and that no shorter one
+that can be run does.
 
-**It's 0 just when no interval keeps the gap.** With the same measure, that's proved of the
-intervals from 2.0 s to 60.0 s, in tenths: at each one, the gap's check fails, and two cabins really
-are too close. An interval between two tenths, which only a hand-made link can give, is left out.
+**It's 0 just when no interval keeps the gap.** That's proved of the intervals from 2.0 s to 60.0 s,
+in tenths: at each one, the gap's check fails, and two cabins really are too close. An interval
+between two tenths, which only a hand-made link can give, is left out.
 
 **Changing the rail's length never drops or squeezes anything.** It's proved that every point, door
 movement and platform end keeps its distance from the middle, that every speed and setting stays,
@@ -143,9 +145,10 @@ proved of every track that the page makes or edits. One from a link or from stor
 it's read, and refused otherwise. It's also proved that setting a handle's place or speed changes no
 other part of the design.
 
-**An example or a link never costs you your own design.** It's proved that a design that's given to
-the list of kept ones is then in it, unless it's an example, and that none is ever dropped. That the
-page gives it each design in time, and saves the list, is only tested.
+**An example or a link never costs you your own design.** Only the list of kept designs is proved:
+keeping a design adds it, unless it's an example or is there already, and never drops another. It's
+only tested that the page keeps yours before replacing it, and saves the list. When the browser's
+storage is full, this rule is broken today, and your design can be lost (see REVIEWS.md).
 
 All else is only tested: that a handle goes where it's sent, passing the design on the screen to
 these rules, each stock cabin's dimensions, what the page draws and says, dragging, undo, saving and
@@ -171,7 +174,7 @@ finite number.
 - The limits of 0.5 m/s and 1.5 m/s² are rules of thumb.
 - The rules count whole millimeters and milliseconds, and a gap is taken to the nearest millimeter.
   From there, the results are rounded toward caution. The counting itself can make the boarding time
-  a few hundredths of a second longer than on paper.
+  a few hundredths of a second longer than on paper, or about a tenth with very many points.
 - An edit redraws the stream as if it had always followed the new design.
 - The preview's slider still covers one interval, though late cabins repeat every five.
 - Where the numbers under the curve would touch each other or a handle, some are left out. Every
