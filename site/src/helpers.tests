@@ -27,6 +27,11 @@ pub fn notices(tab: BrowserTab) -> List<Text> {
   tab.texts(css(".toast")).map(text => text.replace(" ×", ""))
 }
 
+// The text of each error, without its button's.
+pub fn errors(tab: BrowserTab) -> List<Text> {
+  tab.texts(css(".toast[data-kind=error]")).map(text => text.replace(" ×", ""))
+}
+
 // Where a handle says that it is, with plain spaces, as the tab gives any other text.
 pub fn reading(tab: BrowserTab, handle: Str) -> Text {
   (tab.attribute(handle, "aria-description") else "").replace("\u{a0}", " ")

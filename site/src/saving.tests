@@ -1,7 +1,7 @@
 import json
 import random
 import test_tabs { BrowserTab, css, open_blank_tab, open_tab, wait }
-import ./helpers { figures, load_example, open_paused }
+import ./helpers { errors, figures, load_example, open_paused }
 import ./rules/design { Design }
 import ./rules/examples { Example }
 
@@ -42,11 +42,6 @@ test "a saved design that breaks a rule isn't used" {
 }
 
 const unreadable = "Your saved design couldn't be read. Your next change will replace it."
-
-// The text of each error, without its button's.
-fn errors(tab: BrowserTab) -> List<Text> {
-  tab.texts(css(".toast[data-kind=error]")).map(text => text.replace(" ×", ""))
-}
 
 test "a saved design that can't be read is reported, and stays until the next change" {
   damaged = json.encode(Example.rush_hour.design()).replace(`"speed":490`, `"speed":0`)
