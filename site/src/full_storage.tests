@@ -1,8 +1,10 @@
 import json
-import test_tabs { BrowserTab, css, open_blank_tab }
+import random
+import test_tabs { BrowserTab, css, open_blank_tab, role, wait }
 import ./helpers { errors, load_example }
 import ./rules/design { Design }
 import ./rules/examples { Example }
+import ./rules/shelf { Shelf }
 
 with test_tabs
 
@@ -11,13 +13,16 @@ const quota = 5_242_880
 
 // Unlike `set_storage_full`, this is how a real browser is full: a text can still be replaced by
 // one that's no longer.
-fn fill_storage(tab: BrowserTab) {
+fn fill_storage(tab: BrowserTab, room: Int = 0) {
   tab.store(:local, "filler", "")
   used = tab.stored_keys(:local).sum(key => key.size + (tab.stored(:local, key) else "").size)
-  tab.store(:local, "filler", "x".repeat(quota - used))
+  tab.store(:local, "filler", "x".repeat(quota - used - room))
 }
 
-fn free_storage(tab: BrowserTab) { tab.store(:local, "filler", none) }
+fn free_storage(tab: BrowserTab) {
+  tab.set_storage_full(false)
+  tab.store(:local, "filler", none)
+}
 
 fn saved_design(tab: BrowserTab) -> Design? {
   json.try_decode<Design>(try tab.stored(:local, "design"))
@@ -73,4 +78,103 @@ test "a changed link isn't saved until there's room to keep one's own design" {
   tab.reload()
   expect (tab.value("Interval"), tab.value("Late by")) == ("12000", "1500")
   expect kept_summaries(tab) == ["44 m, 6 points, 15 seats, one every 21.0 s"]
+}
+
+// What would still be there if every tab were closed.
+fn stored_designs(tab: BrowserTab) -> List<Design> {
+  shelf = json.try_decode<Shelf>(tab.stored(:local, "shelf") else "") else Shelf()
+  if saved_design(tab) is some(saved) { shelf.designs + [saved] } else { shelf.designs }
+}
+
+// The interval tells all the designs here apart.
+fn shows_saved_design(tab: BrowserTab) -> Bool {
+  tab.value("Interval") == "{saved_design(tab)?.interval else 0}"
+}
+
+// After `fill` there's no room for another design, and after `block` nothing can be saved at all.
+type Step =
+  | example
+  | kept_design
+  | link
+  | change
+  | undo
+  | redo
+  | reload
+  | fill
+  | block
+  | free
+  | change_elsewhere
+  | link_elsewhere
+
+// Starts with one's own design saved, and the storage full.
+fn expect_nothing_lost(steps: [Step]) {
+  tab = open_mine_with_full_storage()
+  other = open_blank_tab()
+  other.set_frame_rate(1)
+  var has_room = false
+
+  // The designs that were saved when an example or a link was opened. Only
+  // changing one of them lets the page forget it.
+  var owed = List<Design>()
+  for i, step in steps {
+    before = saved_design(tab) else panic("a design is always saved")
+    if step == :change_elsewhere or (step == :change and shows_saved_design(tab)) {
+      owed.retain(design => design != before)
+    } else if step is (:example | :kept_design | :link) and not examples.designs.has(before) {
+      owed.push(before)
+    }
+
+    match step {
+      :example => load_example(tab, "Everyday")
+      :kept_design =>
+        load_example(tab, if kept_summaries(tab).is_empty() { "Everyday" } else { "Your design 1" })
+      :link => tab.visit(link_to(shared))
+      :change => tab.type("Interval", "{30_000 + 100 * i}")
+      :undo => tab.press("ctrl+z")
+      :redo => tab.press("ctrl+shift+z")
+      :reload => tab.reload()
+
+      // Once the page has saved, Stet has some notes in storage that a test can't list.
+      :fill => fill_storage(tab, room: 280)
+      :block => tab.set_storage_full(true)
+      :free => free_storage(tab)
+      :change_elsewhere => {
+        other.visit("/")
+        other.type("Interval", "{40_000 + 100 * i}")
+      }
+      :link_elsewhere => other.visit(link_to(shared))
+    }
+
+    wait(100ms)
+    if step is (:fill | :block | :free) { has_room = step == :free }
+    stored = stored_designs(tab)
+    expect owed.all(design => stored.has(design))
+
+    // The screen is saved, or can be had again from the address, or the page says that it isn't.
+    is_safe = shows_saved_design(tab) or tab.address().contains("design=")
+    expect is_safe or errors(tab) == [not_saved] or tab.count(role(:alert)) > 0
+    if is_safe { expect errors(tab) == [] }
+    if step == :change and has_room { expect shows_saved_design(tab) }
+  }
+}
+
+test "however the storage fills and empties, no example or link costs a design that was saved" {
+  set_time_limit(2m)
+  var rng = random.new(each(0..6))
+  likelier: List<Step> = [:example, :change, :undo, :fill]
+  choices = Step.all + likelier
+  expect_nothing_lost(List.filled_by(20, _ => choices[rng.below(choices.size)]))
+}
+
+test "nor does one that comes back by Undo or Redo, or that meets another tab's save" {
+  set_time_limit(2m)
+  expect_nothing_lost(
+    each<List<Step>>(
+      [:example, :undo, :redo, :change, :free, :change],
+      [:link, :change, :kept_design, :undo, :reload],
+      [:link, :free, :link_elsewhere, :change],
+      [:block, :change, :example, :free, :change],
+      [:block, :change, :free, :change_elsewhere, :example],
+    )
+  )
 }
