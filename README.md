@@ -40,6 +40,10 @@ only been tried in Chromium. It's for exploring, and isn't a safety assessment.
   and one that doesn't give "Late by" has 0.0 s.
 - **Go back to an earlier design.** When you open an example or a link, your saved design is
   kept at the foot of the Examples menu. If that list can't be read, the page says so.
+- **If the browser's storage is full,** and your design can't be kept, nothing from an example or a
+  link is saved over it. They still open and can be changed, but an error says that the screen isn't
+  saved, and a reload brings yours back. Once there's room, your next change, or "Try again", keeps
+  yours and saves the new one.
 
 ## What it checks
 
@@ -147,8 +151,8 @@ other part of the design.
 
 **An example or a link never costs you your own design.** Only the list of kept designs is proved:
 keeping a design adds it, unless it's an example or is there already, and never drops another. It's
-only tested that the page keeps yours before replacing it, and saves the list. When the browser's
-storage is full, this rule is broken today, and your design can be lost (see REVIEWS.md).
+only tested that the page saves that list before it replaces yours, and holds back if it can't. The
+tests take random steps in two tabs, while the browser's storage fills and empties.
 
 All else is only tested: that a handle goes where it's sent, passing the design on the screen to
 these rules, each stock cabin's dimensions, what the page draws and says, dragging, undo, saving and
@@ -180,6 +184,9 @@ finite number.
 - Where the numbers under the curve would touch each other or a handle, some are left out. Every
   cabin still has its mark there.
 - Kept designs can't be renamed or removed.
+- While there's no room to keep your design, Examples lists it until a reload, along with any that
+  you've made since and then replaced. You can go back to yours, and changes to it are saved as
+  usual. But Undo and Redo don't save over it, since they could bring back an example.
 - A list of kept designs that can't be read stays as it is until another design is kept.
 - A part of a seat goes to the nearest whole one, with a notice. A link's cabin has to be in whole
   centimeters, its rail in whole meters, and its "Late by" in tenths of a second.

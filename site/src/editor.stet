@@ -1,7 +1,7 @@
 // The design that's on the screen, its history, and the copy that's saved.
 //
 // A gesture changes the design many times, and then `settle`s, which makes it one step to undo.
-import json
+import json { Json }
 import router
 import storage
 import extra/undo
@@ -15,7 +15,7 @@ import ./rules/track { Point }
 live saved =
   storage.slot("design", Example.everyday.design(), on.outside_change: follow_other_tab())
 
-live shelf = storage.slot("shelf", Shelf())
+live shelf = storage.slot("shelf", Shelf(), shows_notice: false)
 pub live kept_designs = @shelf.value.designs
 
 pub var design = @saved.value
@@ -26,6 +26,14 @@ pub live rail_length = @design.track.length
 // The design as it was before the gesture that's under way.
 var settled = @saved.value
 var history = undo.History<Design>.new()
+
+// The design that was last to be saved, whether or not it could be.
+var own = @saved.value
+
+// Whether the screen has something from an example or a link, which hasn't been saved yet. It's
+// held back for as long as the designs that it replaces can't be kept.
+var is_borrowed = false
+live is_held_back = @is_borrowed and @shelf.has_failed
 
 var chosen: Handle? = none
 
@@ -72,29 +80,48 @@ pub fn apply(change: fn(edit Design)) {
   settle()
 }
 
+// What a reload would find. Once a slot's save has failed, its value is the one that didn't fit,
+// and it no longer follows other tabs.
+fn stored<T: Json + Owned>(key: Str) -> T? { json.try_decode<T>(try Storage.get(:local, key)) }
+
+// Puts a design on the shelf, along with any that there was no room for before.
+fn keep(design: Design?) {
+  before = stored<Shelf>("shelf") else Shelf()
+  var after = copy before
+  for earlier in @shelf.value.designs { after.keep(earlier) }
+  if design is some(latest) { after.keep(latest) }
+  if after != before or @shelf.has_failed { @shelf.set(after) }
+}
+
 // Undo doesn't outlast the tab, so it can't be all that holds a design that's being replaced.
-fn keep_own_design() {
-  own = @saved.value
-  @shelf.change(it => it.keep(own))
+fn borrow(take other: Design) {
+  keep(@own)
+  @history.record(@design)
+  replace_with(other)
+  @is_borrowed = true
 }
 
 pub fn load(other: Design) {
   settle()
-  keep_own_design()
-  apply(it => it = other)
   @chosen = none
+  if other == @design { return }
+  borrow(other)
+  save()
 }
 
 pub fn step_back() {
   settle()
-  if not @history.undo(edit @settled) { return }
-  replace_with(@settled)
-  save()
+  if @history.undo(edit @settled) { restore() }
 }
 
 pub fn step_forward() {
   settle()
-  if not @history.redo(edit @settled) { return }
+  if @history.redo(edit @settled) { restore() }
+}
+
+// What Undo or Redo brings back may be an example or a link that was held back.
+fn restore() {
+  if @shelf.has_failed and @shelf.value.designs.has(@saved.value) { @is_borrowed = true }
   replace_with(@settled)
   save()
 }
@@ -108,13 +135,21 @@ fn replace_with(take other: Design) {
 }
 
 fn save() {
-  @saved.set(@design)
+  @own = @settled
   leave_link()
+  replaced = stored<Design>("design")
+  if replaced == @own { @is_borrowed = false }
+  if @is_borrowed { keep(replaced) }
+  if @is_held_back { return }
+  @saved.set(@own)
+  if not @saved.has_failed { @is_borrowed = false }
 }
 
 // Undo would erase the other tab's work, so the history goes.
 fn follow_other_tab() {
   replace_with(@saved.value)
+  @own = @design
+  @is_borrowed = false
   @history.clear()
   leave_link()
 }
@@ -136,14 +171,22 @@ pub fn open_link() {
   }
 
   if shared == @design { return }
-  keep_own_design()
-  @history.record(@design)
-  replace_with(shared)
+  borrow(shared)
+  if @is_held_back { leave_link() }
   if @saved.is_unreadable {
     toasts.show("This is a shared design.")
   } else {
     toasts.show("This is a shared design. Undo brings back your own, and so does Examples.")
   }
+}
+
+// The error stays for as long as it's true. If it's dismissed, the next change brings it back.
+task report_held_back {
+  run while @is_held_back
+  restart on @settled
+
+  text = "What's on the screen isn't saved, since there's no room to keep your own design."
+  while await toasts.show_with_button(text, "Try again", kind: :error, duration: 0s) { save() }
 }
 
 // The text stays as it is until the next save. It may also come from another tab, at any time.

@@ -80,6 +80,55 @@ test "a changed link isn't saved until there's room to keep one's own design" {
   expect kept_summaries(tab) == ["44 m, 6 points, 15 seats, one every 21.0 s"]
 }
 
+test "a link that can't keep one's design says so at once, and a reload leaves it" {
+  set_time_limit(2m)
+  tab = open_mine_with_full_storage()
+  tab.visit(link_to(shared))
+  wait(1m)
+  expect tab.value("Interval") == "12000" and errors(tab) == [not_saved]
+  tab.reload()
+  expect tab.value("Interval") == "21000"
+}
+
+test "the error comes back with each change, until trying again finds room" {
+  set_time_limit(2m)
+  tab = open_mine_with_full_storage()
+  load_example(tab, "Everyday")
+  tab.click("Dismiss")
+  wait(1s)
+  expect errors(tab) == []
+  tab.type("Interval", "12000")
+  tab.click("Try again")
+  wait(1s)
+  expect errors(tab) == [not_saved] and saved_design(tab) == mine
+  free_storage(tab)
+  tab.click("Try again")
+  wait(1s)
+  expect errors(tab) == [] and stored_designs(tab) == [mine, shared]
+}
+
+test "with full storage, going back to one's own design lets its changes be saved again" {
+  set_time_limit(2m)
+  tab = open_mine_with_full_storage()
+  load_example(tab, "Everyday")
+  if each(false, true) { tab.click("Undo") } else { load_example(tab, "Your design 1") }
+  fill_storage(tab, room: 280)
+  tab.type("Interval", "22000")
+  expect stored_designs(tab) == [Design { ..mine, interval: 22_000 }] and errors(tab) == []
+  tab.click("Undo")
+  expect stored_designs(tab) == [mine] and errors(tab) == []
+}
+
+test "a changed example that was held back is kept too, when another takes its place" {
+  set_time_limit(2m)
+  tab = open_mine_with_full_storage()
+  load_example(tab, "Everyday")
+  tab.type("Interval", "12000")
+  free_storage(tab)
+  load_example(tab, "Rush hour")
+  expect stored_designs(tab) == [mine, shared, Example.rush_hour.design()]
+}
+
 // What would still be there if every tab were closed.
 fn stored_designs(tab: BrowserTab) -> List<Design> {
   shelf = json.try_decode<Shelf>(tab.stored(:local, "shelf") else "") else Shelf()

@@ -27,9 +27,9 @@ pub fn notices(tab: BrowserTab) -> List<Text> {
   tab.texts(css(".toast")).map(text => text.replace(" ×", ""))
 }
 
-// The text of each error, without its button's.
+// The text of each error, without its ×, or the hint of a key that leads to its button.
 pub fn errors(tab: BrowserTab) -> List<Text> {
-  tab.texts(css(".toast[data-kind=error]")).map(text => text.replace(" ×", ""))
+  tab.texts(css(".toast[data-kind=error]")).map(text => text.replace(" ×", "").replace(" F8", ""))
 }
 
 // Where a handle says that it is, with plain spaces, as the tab gives any other text.

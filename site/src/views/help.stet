@@ -78,6 +78,10 @@ pub view Help() {
       "be read, the page says so, and leaves it untouched until your next change. It also says if your "
       "kept designs, at the foot of Examples, can't be read."
     </p>
+    <p>
+      "If there's no room to keep your design, nothing from an example or a link is saved over it. "
+      "A reload brings yours back. Once there's room, your next change keeps it and saves the new one."
+    </p>
     <h3>"Keys"</h3>
     <p>
       "Tab to a handle and move it with the arrows, or ten times as far with Shift. "
