@@ -1,9 +1,11 @@
 import json
+import random
 import test_tabs { BrowserTab, css, open_blank_tab }
 import ./helpers { reading, text_of }
 import ./rules/boarding { Doors, Platform }
 import ./rules/design { Design }
-import ./rules/examples { Example }
+import ./rules/examples { Example, track_through }
+import ./rules/track { Place, Speed }
 import ./views/handles { name_of }
 
 with test_tabs
@@ -99,4 +101,62 @@ test "handles that are together at an end of the rail can be parted, by the midd
   // A handle goes to the nearest 0.1 m, which is under a pixel away.
   expect screen.middle_of(handle).0.is_near(x + direction * 80.0, 1.0)
   expect reading(screen.tab, other) == other_was
+}
+
+// Everything is bunched at one end of the rail or the other, at speeds that are much the same.
+fn crowded_design(edit rng: random.Rng) -> Design {
+  length = 30_000 + 1000 * rng.below(51)
+  start = if rng.below(2) == 0 { 0 } else { length - 8000 }
+  cable = 2000 + 50 * rng.below(10)
+  points: List<(Place, Speed)> =
+    List.filled_by(5, _ => (start + 500 * rng.below(17), cable - 200 * rng.below(2)))
+  at = start + 6000 * rng.below(2)
+  Design {
+    ..Example.everyday.design(),
+    track: track_through(cable, points, length: length),
+    doors: Doors { open_at: at + 500, close_at: at + 1000, travel: 3000 },
+    platform: Platform { start: at, end: at + 2000 },
+  }
+}
+
+test "at any width, a press within 12 px of any handle takes the one whose middle is nearest" {
+  set_time_limit(2m)
+  width = each(320, 390, 560, 800, 1024, 1600)
+  var rng = random.new(width)
+  design = crowded_design(edit rng)
+  screen = open_screen(design, width)
+  middles = handle_names(design).map(name => (name, screen.middle_of(name)))
+  for (name, (x, y)) in middles {
+    screen.expect_press_takes((x, y), name)
+    (angle, reach) = (6.283 * rng.float(), 4.0 + 7.0 * rng.float())
+    press = ((x + reach * angle.cos()).round(), (y + reach * angle.sin()).round())
+    by_distance = middles.sorted_by(((_, at)) => ((at.0 - press.0).hypot(at.1 - press.1), at.0))
+    screen.expect_press_takes(press, by_distance[0].0)
+  }
+}
+
+test "a press that's just between two handles takes the one nearer the entrance" {
+  set_time_limit(2m)
+  doors = Doors { open_at: 22_000, close_at: 22_500, travel: 3000 }
+  track = track_through(5000, [(20_000, 400), (20_600, 400)])
+  screen = open_screen(Design { ..Example.everyday.design(), track, doors }, each(390, 1280))
+  for (first, second) in [("Doors open", "Doors close"), ("Point 1", "Point 2")] {
+    ((left, y), (right, _)) = (screen.middle_of(first), screen.middle_of(second))
+    screen.expect_press_takes(((left + right) / 2.0 + 0.25, y), second)
+    screen.expect_press_takes(((left + right) / 2.0, y), first)
+  }
+}
+
+test "a handle that's alone is taken from 12 px away, and further along the curve adds a point" {
+  set_time_limit(2m)
+  screen = open_screen(Example.everyday.design(), each(390, 1280))
+  (x, y) = screen.middle_of("Point 1")
+  for (across, down) in [(-12.0, 0.0), (12.0, 0.0), (0.0, -12.0), (0.0, 12.0)] {
+    screen.tab.focus("Doors open")
+    screen.expect_press_takes((x + across, y + down), "Point 1")
+  }
+
+  screen.drag((x + 25.0, y), 0.0, 0.0)
+  expect screen.tab.count(css(".knob.point")) == 3
+  expect text_of(screen.tab, ".inspector strong") == "Point 2"
 }
