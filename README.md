@@ -28,6 +28,8 @@ only been tried in Chromium. It's for exploring, and isn't a safety assessment.
 - **Draw the track.** Drag a point, or press on the curve to add one. The pill on a level stretch
   moves all of it, and the squares at the ends set the cable's speed.
 - **Place the doors and the platform** by the handles under the curve.
+- **Take the handle that you press.** Where a press could mean several, it takes the one whose
+  middle is nearest, by finger or by mouse. A tie goes to the one nearer the entrance.
 - **Be exact.** A selected handle has number fields, which Enter goes to, and the arrow keys move
   it. Escape puts back a drag, and every change can be undone.
 - **Watch.** The page opens as the ninth cabin is due, or as much later as it takes for a cabin to
@@ -153,6 +155,10 @@ other part of the design.
 keeping a design adds it, unless it's an example or is there already, and never drops another. It's
 only tested that the page saves that list before it replaces yours, and holds back if it can't. The
 tests take random steps in two tabs, while the browser's storage fills and empties.
+
+**A press on a handle's middle takes that handle.** It's proved that of the handles' middles, the
+nearest to a press is chosen, or in a tie the one nearer the entrance. Measuring where they are on
+the screen, and then selecting and dragging that handle, are only tested, from 320 to 1600 px wide.
 
 All else is only tested: that a handle goes where it's sent, passing the design on the screen to
 these rules, each stock cabin's dimensions, what the page draws and says, dragging, undo, saving and

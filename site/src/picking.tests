@@ -72,9 +72,9 @@ test "on a phone, dragging one of Rush hour's points moves no other" {
   screen = open_screen(Example.rush_hour.design(), 390)
   screen.drag(screen.middle_of("Point 2"), 0.0, -20.0)
 
-  // 0.39 m/s is 76.05% down a lane of 176 px, and 20 px higher is 64.69%.
+  // 0.39 m/s is 76.05% down a lane of 220 px, and 20 px higher is 66.96%.
   expect List.filled_by(6, i => reading(screen.tab, "Point {i + 1}")) == [
-    "12.5 m, 0.39 m/s", "15.0 m, 0.85 m/s", "17.0 m, 0.49 m/s",
+    "12.5 m, 0.39 m/s", "15.0 m, 0.74 m/s", "17.0 m, 0.49 m/s",
     "27.0 m, 0.49 m/s", "29.0 m, 0.39 m/s", "31.5 m, 0.39 m/s",
   ]
 }
@@ -159,4 +159,32 @@ test "a handle that's alone is taken from 12 px away, and further along the curv
   screen.drag((x + 25.0, y), 0.0, 0.0)
   expect screen.tab.count(css(".knob.point")) == 3
   expect text_of(screen.tab, ".inspector strong") == "Point 2"
+}
+
+// The pill between Points 1 and 2 lies over Point 1, and is gone once their speeds differ.
+test "a drag that starts under a pill goes on outside the chart, and ends there" {
+  set_time_limit(2m)
+  screen = open_screen(Example.rush_hour.design(), each(390, 620))
+  (x, y) = screen.middle_of("Point 1")
+  box = screen.tab.bounding_box(css(".chart"))
+  (chart, across, down) = (css(".chart"), x + 1.0 - box.x, y - box.y)
+  screen.tab.point_at(chart, across, down)
+  screen.tab.pointer_down()
+  screen.tab.point_at(chart, across, down - 20.0)
+  screen.tab.point_at(chart, across, -30.0)
+  screen.tab.pointer_up()
+  screen.tab.point_at(chart, across, down - 40.0)
+  expect reading(screen.tab, "Point 1") == "12.5 m, 6.00 m/s"
+}
+
+test "a number that's being typed goes to its own handle, when one under another is pressed" {
+  set_time_limit(2m)
+  screen = open_screen(Example.rush_hour.design(), each(390, 620))
+  screen.tab.focus("Point 6")
+  screen.tab.type("Speed", "0.45")
+  (x, y) = screen.middle_of("Point 1")
+  screen.drag((x + 1.0, y), 0.0, 0.0)
+  expect text_of(screen.tab, ".inspector strong") == "Point 1" and screen.tab.is_focused("Point 1")
+  expect reading(screen.tab, "Point 6") == "31.5 m, 0.45 m/s"
+  expect reading(screen.tab, "Point 1") == "12.5 m, 0.39 m/s"
 }

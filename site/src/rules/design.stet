@@ -64,6 +64,10 @@ pub fn Design.track_handles(self) -> List<Handle> {
   handles + [:cable_out]
 }
 
+pub fn Design.handles(self) -> List<Handle> {
+  @track_handles() + [:doors_open, :doors_close, :platform_start, :platform_end]
+}
+
 // This is none for a handle that the design doesn't have.
 pub fn Design.place_of(self, handle: Handle) -> Int? {
   match handle {

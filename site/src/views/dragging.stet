@@ -3,6 +3,7 @@ import browser
 import page
 import ../editor
 import ../rules/design { Handle }
+import ../rules/picking { Spot, Target, nearest }
 import ../rules/track { Point }
 import ./handles
 import ./scales
@@ -68,8 +69,26 @@ pub fn finish_typing() {
   await next_draw()
 }
 
-pub fn grab(handle: Handle, event: PointerEvent) {
+fn target_of(handle: Handle) -> Target? {
+  box = try page.rect(page.id_selector(handles.id_of(handle)))
+  Target { handle, middle: Spot.at_pixel(box.x + box.width / 2.0, box.y + box.height / 2.0) }
+}
+
+// Handles overlap, and the browser gives an event to whichever is on top.
+fn handle_meant(event: PointerEvent) -> Handle? {
+  targets = editor.design.handles().filter_map(handle => target_of(handle))
+  nearest(targets, Spot.at_pixel(event.client_x, event.client_y))?.handle
+}
+
+pub fn grab(event: PointerEvent) {
   if not can_start(event) { return }
+  handle = handle_meant(event) else return
+
+  // The one on top may be a level's, which goes when one of its points is dragged.
+  if document.get_element_by_id(handles.id_of(handle)) is some(knob) {
+    knob.set_pointer_capture(event.id)
+  }
+
   await finish_typing()
   editor.settle()
   editor.select(handle)

@@ -79,6 +79,15 @@ fn go_to_fields(handle: Handle) {
   Window.focus(if handle.can_slide() { "place-field" } else { "speed-field" })
 }
 
+// The browser would give the focus, and so the selection, to this handle, though the press may have
+// taken one that's under it.
+fn leave_focus(handle: Handle, event: PointerEvent) {
+  if event.button == 0 and editor.selected is some(taken) and taken != handle {
+    event.prevent_default()
+    Window.focus(id_of(taken))
+  }
+}
+
 pub view Knob(handle: Handle) {
   live x = x_of(editor.design.place_of(handle) else 0, editor.rail_length)
   live y = editor.design.speed_of(handle).map(speed => y_of(F64(speed))) else 50.0
@@ -92,7 +101,8 @@ pub view Knob(handle: Handle) {
     aria-description={reading_of(handle)}
     style.left="{@x}%"
     style.top="{@y}%"
-    on.pointerdown={await dragging.grab(handle, event)}
+    on.pointerdown={await dragging.grab(event)}
+    on.mousedown={leave_focus(handle, event)}
     on.pointermove={}
     on.focus={editor.select(handle)}
     on.click={if event.click_count == 0 { go_to_fields(handle) }}
