@@ -188,3 +188,14 @@ test "a number that's being typed goes to its own handle, when one under another
   expect reading(screen.tab, "Point 6") == "31.5 m, 0.45 m/s"
   expect reading(screen.tab, "Point 1") == "12.5 m, 0.39 m/s"
 }
+
+test "the handle that swells under the mouse is the one that a press would take" {
+  set_time_limit(2m)
+  screen = open_screen(Example.rush_hour.design(), 620)
+  box = screen.tab.bounding_box(css(".chart"))
+  for name in ["Point 1", "Points 1 and 2", "Point 2"] {
+    (x, y) = screen.middle_of(name)
+    screen.tab.point_at(css(".chart"), x + 2.0 - box.x, y - box.y)
+    expect screen.tab.name_of(css(".aimed-at")) == name
+  }
+}

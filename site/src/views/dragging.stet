@@ -23,6 +23,9 @@ data Drag {
 
 var latest: Drag? = none
 
+// The handle that a press would take, as of when the pointer was last over any.
+pub var aimed_at: Handle? = none
+
 live current = if @latest is some(drag) and drag.gesture == editor.gestures_ended {
   @latest
 } else {
@@ -80,9 +83,14 @@ fn handle_meant(event: PointerEvent) -> Handle? {
   nearest(targets, Spot.at_pixel(event.client_x, event.client_y))?.handle
 }
 
+pub fn aim(event: PointerEvent) {
+  if @current is none { @aimed_at = handle_meant(event) }
+}
+
 pub fn grab(event: PointerEvent) {
   if not can_start(event) { return }
   handle = handle_meant(event) else return
+  @aimed_at = handle
 
   // The one on top may be a level's, which goes when one of its points is dragged.
   if document.get_element_by_id(handles.id_of(handle)) is some(knob) {

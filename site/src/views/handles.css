@@ -28,7 +28,11 @@
   transition: scale 100ms;
 }
 
-.knob:hover::before { scale: 1.2; }
+/* The one that swells is the one that a press would take, which may not be the one on top. */
+.aimed-at:hover::before,
+.aimed-at:has(~ .knob:hover)::before,
+.knob:hover ~ .aimed-at::before { scale: 1.2; }
+
 .knob:active { cursor: grabbing; }
 .knob.selected { z-index: 2; }
 .knob.selected::before { background: var(--ink); }

@@ -96,6 +96,7 @@ pub view Knob(handle: Handle) {
   <button
     class="plain knob {kind_of(handle)}"
     class.selected={@is_selected}
+    class.aimed-at={dragging.aimed_at == handle}
     id={id_of(handle)}
     aria-label={name_of(handle)}
     aria-description={reading_of(handle)}
@@ -103,7 +104,7 @@ pub view Knob(handle: Handle) {
     style.top="{@y}%"
     on.pointerdown={await dragging.grab(event)}
     on.mousedown={leave_focus(handle, event)}
-    on.pointermove={}
+    on.pointermove={dragging.aim(event)}
     on.focus={editor.select(handle)}
     on.click={if event.click_count == 0 { go_to_fields(handle) }}
     on.keydown={press(handle, event)}
