@@ -1,9 +1,12 @@
 import json
+import random
 import test_tabs { BrowserTab, css }
 import ./helpers { open_paused }
 import ./rules/boarding { Doors, Platform }
 import ./rules/design { Design }
 import ./rules/examples { Example, track_through }
+import ./rules/report { Report }
+import ./rules/track { Place, Speed }
 
 with test_tabs
 
@@ -17,6 +20,7 @@ fn corners_of(tab: BrowserTab, line: Str, design: Design) -> List<(F64, F64)> {
 fn place_on(corners: [(F64, F64)], age: F64) -> F64 {
   next = max(corners.partition_point(corner => corner.0 < age), 1)
   (from, to) = (corners[next - 1], corners[next])
+  if to.0 == from.0 { return to.1 }
   from.1 + (to.1 - from.1) * (age - from.0) / (to.0 - from.0)
 }
 
@@ -35,4 +39,49 @@ test "on a long journey, a cabin's line follows its braking and its speeding up"
   for (age, place) in [(1.0, 5.25), (2.4, 10.08), (3.9, 12.0), (leaves - 2.4, 69.92)] {
     expect place_on(corners, age).is_near(place, 0.1)
   }
+}
+
+// No cabin strays by more than a few millimeters between moments that are this close.
+const moment = 20
+
+fn expect_lines_follow_the_cabin(design: Design) {
+  tab = open_paused("/?design={json.encode(design)}")
+  report = Report(design)
+  boarding = report.timing.boarding()
+  var lines = [("path:first-child", 0, Int(report.motion.duration))].list()
+  if boarding.duration() > 0 { lines.push((".thick", boarding.from, boarding.to)) }
+  for (line, from, to) in lines {
+    corners = corners_of(tab, line, design)
+    expect (corners[0].0, corners[corners.size - 1].0) == (F64(from) / 1000.0, F64(to) / 1000.0)
+    for age in from..=to by moment {
+      place = F64(report.motion.place_at(age)) / 1000.0
+      expect place_on(corners, F64(age) / 1000.0).is_near(place, 0.097)
+    }
+  }
+}
+
+test "on any design, each line is within 0.1 m of its cabin all the way" (design: Design) {
+  set_time_limit(2m)
+  expect_lines_follow_the_cabin(design)
+}
+
+// People board nearly all the way, so that the thick line lurches too.
+fn lurching_design(edit rng: random.Rng, spacing: Int, quickest: Int) -> Design {
+  points: List<(Place, Speed)> = List.filled_by(79_500 / spacing, i => {
+    ((i + 1) * spacing, if rng.below(2) == 0 { 100 } else { 100 + rng.below(quickest - 99) })
+  })
+
+  Design {
+    ..long_journey,
+    track: track_through(6000, points, length: 80_000),
+    doors: Doors { open_at: 0, close_at: 80_000, travel: 1000 },
+    platform: Platform { start: 0, end: 80_000 },
+  }
+}
+
+test "so it is on the longest rail, however often and however hard the track lurches" {
+  set_time_limit(2m)
+  (spacing, quickest) = (each(500, 2000, 13_000), each(400, 6000))
+  var rng = random.new(spacing + quickest)
+  expect_lines_follow_the_cabin(lurching_design(edit rng, spacing, quickest))
 }
