@@ -34,6 +34,8 @@ only been tried in Chromium. It's for exploring, and isn't a safety assessment.
   it. Escape puts back a drag, and every change can be undone.
 - **Watch.** The page opens as the ninth cabin is due, or as much later as it takes for a cabin to
   have left. "Show me" pauses on the tightest pair, and the timetable pauses on any other moment.
+- **Look back.** In "The last 90 seconds", a line, thick or thin, is within 0.1 m of its cabin's
+  place at every moment.
 - **Start from an example.** Two of them are puzzles to mend.
 - **Keep and share.** The design is saved in the browser, and is the same in every tab. A copied
   link holds the whole design. Opening one only replaces your saved design once you change it. If
@@ -88,7 +90,8 @@ and never improves them.
 
 **A cabin moves as you drew it.** It's proved that from each point to the next, it takes as long as
 a steady change of speed would, rounded up to the millisecond, and is never 8 mm from where that
-would put it. That the chart's curve shows those speeds is only tested.
+would put it. That the chart's curve shows those speeds is only tested, as is that the lines of
+"The last 90 seconds" keep within 0.1 m.
 
 **Boarding time counts only while the doors are fully open beside the platform.** It's proved of the
 reported figure, with the design's own track, doors, platform and size of doorway. A millisecond

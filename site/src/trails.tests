@@ -20,7 +20,6 @@ fn corners_of(tab: BrowserTab, line: Str, design: Design) -> List<(F64, F64)> {
 fn place_on(corners: [(F64, F64)], age: F64) -> F64 {
   next = max(corners.partition_point(corner => corner.0 < age), 1)
   (from, to) = (corners[next - 1], corners[next])
-  if to.0 == from.0 { return to.1 }
   from.1 + (to.1 - from.1) * (age - from.0) / (to.0 - from.0)
 }
 

@@ -2,28 +2,25 @@
 import ../editor
 import ../playback
 import ../rules/motion { Age, Motion }
+import ../rules/trail { corners }
 import ./lanes { Axis }
 import ./scales { x_of }
 
 const seconds_shown = 90
-const pieces = 120
 
 // A part of the journey, with the age running upward in seconds. Every cabin has the same trail,
 // moved down by its own age.
-fn trail(motion: Motion, from: Age, to: Age) -> Text {
-  corners = List.filled_by(pieces + 1, i => {
-    age = from + (to - from) * i / pieces
-    "{x_of(motion.place_at(age), motion.track.length)} {F64(-age) / 1000.0}"
-  })
-
-  "M {corners.join(" L ")}"
+fn path_of(motion: Motion, from: Age, to: Age) -> Text {
+  points = corners(motion, from, to)
+    .map(corner => "{x_of(corner.place, motion.track.length)} {F64(-corner.age) / 1000.0}")
+  "M {points.join(" L ")}"
 }
 
 pub view Trails() {
   live motion = editor.report.motion
   live boarding = editor.report.timing.boarding()
-  live whole = trail(@motion, 0, @motion.duration)
-  live while_boarding = trail(@motion, @boarding.from, @boarding.to)
+  live whole = path_of(@motion, 0, @motion.duration)
+  live while_boarding = path_of(@motion, @boarding.from, @boarding.to)
 
   <section class="panel trails" aria-label="Trails">
     <h2>"The last {seconds_shown} seconds"</h2>
