@@ -101,7 +101,7 @@ test "a cabin that's 3.0 s late is run into, which changes no other result, and 
   others = text_of(tab, "#boarding, .results li, .journey td")
   tab.type("Late by", "3000")
   expect figures(tab) == ["Crash", "34.5 s", "300"]
-  expect text_of(tab, "#gap p").starts_with("They overlap by 0.07 m in the bend")
+  expect text_of(tab, "#gap p").starts_with("A cabin and the next overlap by 0.07 m in the bend")
   expect text_of(tab, "#boarding, .results li, .journey td") == others
   expect text_of(tab, "#capacity p").contains("You're sending 360.")
   tab.click("Undo")
@@ -137,7 +137,7 @@ test "cabins that are due before a late one are held behind it, and the page say
   // If cabin 6 could pass cabin 5, they'd be 10 m apart. It takes 0.8 s to keep the gap at 5 m/s.
   expect figures(tab)[0] == "Crash" and figures(tab)[2] == "529"
   expect text_of(tab, "#gap p")
-    == "Cabins are held behind a late one, and overlap by 2.00 m. You need 0.50 m. Show me"
+    == "Cabins are held behind a late one. A cabin and the next overlap by 2.00 m. You need 0.50 m. Show me"
   tab.click("Show me")
   expect text_of(tab, ".ruler.too-close") == "Crash"
   expect tab.texts(css(".cabin.too-close text")) == ["10", "11"]
@@ -250,4 +250,13 @@ test "the help explains a late cabin" {
   tab.click("How it works")
   expect tab.texts(css("dialog dt")).has("Late by")
   expect text_of(tab, "dialog dd").contains("Every fifth cabin lets go that long after it's due")
+}
+
+test "on the everyday track too, a held cabin's overlap is given as that with the next" {
+  tab = open_paused()
+  tab.type("Interval", "4000")
+  tab.type("Late by", "6000")
+  expect figures(tab)[0] == "Crash"
+  expect text_of(tab, "#gap p")
+    == "Cabins are held behind a late one. A cabin and the next overlap by 2.00 m. You need 0.50 m. Show me"
 }

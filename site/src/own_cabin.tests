@@ -41,7 +41,7 @@ test "one's own cabin starts from the current one, and changes no result" {
 test "the gap and the most cabins go by one's own body and seats" {
   tab = open_with_cabin(["20", "3", "2.4", "1.4"])
   expect figures(tab) == ["Crash", "34.5 s", "297"] and notices(tab) == []
-  expect text_of(tab, "#gap p").starts_with("They overlap by 0.11 m in the bend")
+  expect text_of(tab, "#gap p").starts_with("A cabin and the next overlap by 0.11 m in the bend")
   expect text_of(tab, "#capacity p").starts_with("That's one every 12.1 s, or 5,940 seats.")
   tab.click("Send one every 12.1\u{a0}s")
   expect figures(tab)[0] == "0.52 m" and verdict(tab) == "Every check passes"

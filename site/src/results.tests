@@ -49,7 +49,8 @@ test "cabins whose corners meet in the bend are reported and marked" {
   expect text_of(tab, ".results .badge") == "1 problem to mend"
 
   // The corners cross by 0.076 m, which is 0.068 m square to either body.
-  expect text_of(tab, "#gap.bad p").starts_with("They overlap by 0.07 m in the bend")
+  expect text_of(tab, "#gap.bad p")
+    .starts_with("A cabin and the next overlap by 0.07 m in the bend")
   tab.click("Show me")
   expect text_of(tab, ".ruler.too-close") == "Crash"
   expect tab.count(css(".cabin.too-close")) >= 2
@@ -226,4 +227,17 @@ test "the most cabins says that it only counts the gap just while another check 
     css("#capacity p"),
     "This only counts the gap. Mend the other problems first.",
   ) == (check != :gap)
+}
+
+// A cabin overlaps the next but one by 1.72 m here.
+test "in a pile-up, the overlap is given as that of a cabin and the next" {
+  tab = open_paused()
+  tab.type("Cabin", "own")
+  tab.type("Length", "4")
+  tab.type("Width", "1.2")
+  tab.press("enter")
+  tab.type("Interval", "2000")
+  expect (figures(tab)[0], figures(tab)[2]) == ("Crash", "305")
+  expect text_of(tab, "#gap p")
+    == "A cabin and the next overlap by 1.60 m in the bend, at 17.7 m. You need 0.50 m. Show me"
 }
