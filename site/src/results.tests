@@ -1,7 +1,14 @@
+import json
+import random
 import test_tabs { css, open_tab, wait }
 import ./helpers {
   enter, figures, load_example, open_paused, open_with_short_platform, problems, text_of,
 }
+import ./rules/bodies { gap_between }
+import ./rules/design { Design }
+import ./rules/examples { Example }
+import ./rules/models { Body }
+import ./rules/motion { Motion }
 import ./rules/report { Check }
 
 with test_tabs
@@ -240,4 +247,35 @@ test "in a pile-up, the overlap is given as that of a cabin and the next" {
   expect (figures(tab)[0], figures(tab)[2]) == ("Crash", "305")
   expect text_of(tab, "#gap p")
     == "A cabin and the next overlap by 1.60 m in the bend, at 17.7 m. You need 0.50 m. Show me"
+}
+
+// In meters. The lateness repeats every five cabins, so five pairs are all that there are.
+fn deepest_overlap_with_the_next(design: Design) -> F64 {
+  (motion, schedule, station) = (Motion(design.track), design.schedule(), design.station())
+  var gap = 0
+  for number in 1..=5 {
+    lead = schedule.lets_go(number + 1) - schedule.lets_go(number)
+    for age in 0..motion.duration by 10 {
+      gap = min(gap, gap_between(station, motion.place_at(age + lead), motion.place_at(age)))
+    }
+  }
+
+  F64(-gap) / 1000.0
+}
+
+test "any pile-up's overlap is that of the cabins that the page names, held or not" {
+  set_time_limit(2m)
+  var rng = random.new(each(0..8))
+  var design = Example.all[rng.below(5)].design()
+  (length, width) = (2000 + 100 * rng.below(21), 1200 + 100 * rng.below(24))
+  design.layout.model = :own(Body { seats: 10, length, width, doorway: 1000 })
+  design.interval = 2000 + 100 * rng.below(10)
+  design.late_by = each(0, 1500, 6000)
+  tab = open_paused("/?design={json.encode(design)}")
+  (_, said) = text_of(tab, "#gap p").cut_text("A cabin and the next overlap by ")
+  expect figures(tab)[0] == "Crash" and said is not none
+  overlap = (said else "").cut(' ').0.to_float() else 0.0
+
+  // The page rounds up to a centimeter.
+  expect (overlap - 0.005).is_near(deepest_overlap_with_the_next(design), 0.01)
 }
