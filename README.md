@@ -65,13 +65,15 @@ checks don't lower it, but while any of them fails, it says that it only counts 
 interval up to 60.0 s keeps the gap, it's 0, and the page says why. That's marked as bad, but isn't
 another problem to count.
 
-The gap's check has two limits:
+The gap's check has three limits:
 
 - **A millimeter is close enough.** The gap is measured at marks 5 cm apart. A design that only just
   passes can be 1 mm short between two of them, and the plan then marks those cabins for that
   moment.
 - **Rounding is toward caution.** A gap that's exactly 0.72 m on paper can show as 0.71 m, and one
   that's exactly on your limit can fail.
+- **An overlap is that of a cabin and the next.** In a pile-up, a cabin can overlap one that's
+  further on by more, and that figure isn't given.
 
 ## The rules that it keeps
 

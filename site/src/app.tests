@@ -34,6 +34,16 @@ test "the results' longest sentences don't move the chart or the sliders from un
   expect tab.bounding_boxes(css("#speed-lane, .settings")) == before
 }
 
+test "the sentence about held cabins doesn't move the sliders from under a finger" {
+  set_time_limit(2m)
+  tab = open_paused()
+  tab.resize(each(320, 360, 390), 800)
+  before = tab.bounding_box(css("#gap")).height
+  tab.type("Interval", "4000")
+  tab.type("Late by", "6000")
+  expect tab.has_text(css("#gap"), "held") and tab.bounding_box(css("#gap")).height == before
+}
+
 test "the help opens at its top, though it's longer than the window" {
   set_time_limit(2m)
   tab = open_paused()

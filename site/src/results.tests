@@ -249,11 +249,11 @@ test "in a pile-up, the overlap is given as that of a cabin and the next" {
     == "A cabin and the next overlap by 1.60 m in the bend, at 17.7 m. You need 0.50 m. Show me"
 }
 
-// In meters. The lateness repeats every five cabins, so five pairs are all that there are.
+// In meters. From the first late cabin on, the pairs repeat every five.
 fn deepest_overlap_with_the_next(design: Design) -> F64 {
   (motion, schedule, station) = (Motion(design.track), design.schedule(), design.station())
   var gap = 0
-  for number in 1..=5 {
+  for number in 5..10 {
     lead = schedule.lets_go(number + 1) - schedule.lets_go(number)
     for age in 0..motion.duration by 10 {
       gap = min(gap, gap_between(station, motion.place_at(age + lead), motion.place_at(age)))

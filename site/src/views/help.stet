@@ -37,7 +37,8 @@ pub view Help() {
       <dt>"Tightest gap"</dt>
       <dd>
         "The least distance between two cabin bodies. In the bend their inner corners swing "
-        "together, so try going a little faster there."
+        "together, so try going a little faster there. In a crash, the overlap is that of a cabin and "
+        "the next. Others in a pile-up can overlap by more."
       </dd>
       <dd>
         "It's measured at marks 5 cm apart, so a design that only just passes can be 1 mm short "

@@ -17,6 +17,10 @@ strong { font-size: 1.7rem; line-height: 1.2; font-variant-numeric: tabular-nums
 p { grid-column: 1 / -1; min-height: 2lh; margin: 0; color: var(--muted-foreground); }
 #capacity p { min-height: 4lh; }
 
+@media (width < 390px) {
+  #gap p { min-height: 3lh; }
+}
+
 /* One of the four findings has room to take a second line. */
 ul {
   min-height: calc(5lh + 1.5rem);

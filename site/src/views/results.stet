@@ -58,9 +58,9 @@ view Gap() {
   >
     if @found.tightest.reading is some(reading) {
       if editor.design.schedule().holds_cabins() {
-        "Cabins are held behind a late one, and overlap by {overlap_text(@gap)}. "
+        "Cabins are held behind a late one. A cabin and the next overlap by {overlap_text(@gap)}. "
       } else {
-        if @gap < 0 { "They overlap by {overlap_text(@gap)} " } else { "It's " }
+        if @gap < 0 { "A cabin and the next overlap by {overlap_text(@gap)} " } else { "It's " }
         "{whereabouts(editor.station, reading.place)}. "
       }
       "You need {@needed}. "
