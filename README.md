@@ -25,6 +25,9 @@ only been tried in Chromium. It's for exploring, and isn't a safety assessment.
 - **Allow for a late cabin.** "Late by" is 0.0 to 10.0 s, in tenths. Every fifth cabin lets go that
   long after it's due, and is tagged in the plan. The others are due just as before. The gap and the
   most cabins an hour are for this stream, and no other result changes.
+- **Cabins are held behind one that's later than a whole interval, and that's a crash.** They keep
+  their order, so any that's due meanwhile lets go with the late one, and the page says why. The most
+  cabins an hour never comes from such an interval.
 - **Draw the track.** Drag a point, or press on the curve to add one. The pill on a level stretch
   moves all of it, and the squares at the ends set the cable's speed.
 - **Place the doors and the platform** by the handles under the curve.
@@ -42,6 +45,8 @@ only been tried in Chromium. It's for exploring, and isn't a safety assessment.
   the saved design can't be read, the page says so, and leaves it untouched until your next change.
   A link or a saved design that breaks a limit is refused. One that doesn't give a rail has 44 m,
   and one that doesn't give "Late by" has 0.0 s.
+- **A tab that shows a link follows a save in another tab.** It takes that design, and the link goes
+  from its address.
 - **Go back to an earlier design.** When you open an example or a link, your saved design is
   kept at the foot of the Examples menu. If that list can't be read, the page says so.
 - **If the browser's storage is full,** and your design can't be kept, nothing from an example or a
@@ -51,7 +56,8 @@ only been tried in Chromium. It's for exploring, and isn't a safety assessment.
 
 ## What it checks
 
-- **The gap and the boarding time** are at least what you say that you need.
+- **The gap and the boarding time** are at least what you say that you need. Cabins that pass in
+  opposite directions count toward the gap, even where they only pass out of the preview's sight.
 - **The doors** are shut whenever the doorway is away from the platform.
 - **The pace** is at most 0.50 m/s from when the doors start to open until they're shut, beside the
   platform or not, and even if nobody boards.
@@ -71,9 +77,12 @@ The gap's check has three limits:
   passes can be 1 mm short between two of them, and the plan then marks those cabins for that
   moment.
 - **Rounding is toward caution.** A gap that's exactly 0.72 m on paper can show as 0.71 m, and one
-  that's exactly on your limit can fail.
+  that's exactly on your limit may fail.
 - **An overlap is that of a cabin and the next.** In a pile-up, a cabin can overlap one that's
   further on by more, and that figure isn't given.
+
+Boarding may read about a tenth of a second long, since each leg of the track is rounded up to a
+whole millisecond. It takes very many points to add that much.
 
 ## The rules that it keeps
 
@@ -173,23 +182,18 @@ finite number.
 
 ## What the brief left open
 
-- **A question for the owner: what if a cabin is later than a whole interval?** The next is then due
-  first, but cabins keep their order. So any that's due is held, and lets go with the late one.
-  That's a crash, and the page says why. The most cabins an hour never comes from such an interval.
 - The bend is in the middle of the rail. A wider bend has shorter straights.
 - A cabin is a rectangle that points along the rail, and doesn't swing. Between two points its
   acceleration is steady, which is why the lines on the chart are curved.
 - Doors start each movement at a place, and take a set time. If they're told to close while they're
   opening, they turn back. The doorway and the platform are both measured along the rail.
-- The tightest gap includes cabins that pass in opposite directions.
 - Cabins that would crash are drawn overlapping, in red, and carry on.
 - The preview runs intervals from 2 s to 60 s.
 - Only opening the page fills the station. After that, an edit or an example keeps the clock as it
   is.
 - The limits of 0.5 m/s and 1.5 m/s² are rules of thumb.
 - The rules count whole millimeters and milliseconds, and a gap is taken to the nearest millimeter.
-  From there, the results are rounded toward caution. The counting itself can make the boarding time
-  a few hundredths of a second longer than on paper, or about a tenth with very many points.
+  From there, the results are rounded toward caution.
 - An edit redraws the stream as if it had always followed the new design.
 - The preview's slider still covers one interval, though late cabins repeat every five.
 - Where the numbers under the curve would touch each other or a handle, some are left out. Every
@@ -208,8 +212,9 @@ finite number.
 
 site/src/rules has the rules and their claims, with no page in them. Read `track`, `motion`,
 `schedule` and `stream` first, then `models`, `bodies`, `survey`, `boarding` and `report`, which
-ties them to a design. site/src/editor.stet and playback.stet hold the state, and site/src/views
-draws it. The page tests are in site/src.
+ties them to a design. `picking` chooses the handle for a press, and `trail` the corners of a cabin's
+line. site/src/editor.stet and playback.stet hold the state, and site/src/views draws it. The page
+tests are in site/src.
 
 It uses Stet's look, icons, menus, dialog, toasts, tooltips, shortcuts, extra/undo and
 extra/data_table. These parts were left:
