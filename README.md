@@ -26,8 +26,8 @@ only been tried in Chromium. It's for exploring, and isn't a safety assessment.
   long after it's due, and is tagged in the plan. The others are due just as before. The gap and the
   most cabins an hour are for this stream, and no other result changes.
 - **Cabins are held behind one that's later than a whole interval, and that's a crash.** They keep
-  their order, so any that's due meanwhile lets go with the late one, and the page says why. The most
-  cabins an hour never comes from such an interval.
+  their order, so any that's due meanwhile lets go with the late one, and the page says why. The
+  most cabins an hour never comes from such an interval.
 - **Draw the track.** Drag a point, or press on the curve to add one. The pill on a level stretch
   moves all of it, and the squares at the ends set the cable's speed.
 - **Place the doors and the platform** by the handles under the curve.
@@ -212,9 +212,9 @@ finite number.
 
 site/src/rules has the rules and their claims, with no page in them. Read `track`, `motion`,
 `schedule` and `stream` first, then `models`, `bodies`, `survey`, `boarding` and `report`, which
-ties them to a design. `picking` chooses the handle for a press, and `trail` the corners of a cabin's
-line. site/src/editor.stet and playback.stet hold the state, and site/src/views draws it. The page
-tests are in site/src.
+ties them to a design. `picking` chooses the handle for a press, and `trail` the corners of a
+cabin's line. site/src/editor.stet and playback.stet hold the state, and site/src/views draws it.
+The page tests are in site/src.
 
 It uses Stet's look, icons, menus, dialog, toasts, tooltips, shortcuts, extra/undo and
 extra/data_table. These parts were left:
