@@ -1,6 +1,6 @@
 import json
-import test_tabs { css, open_blank_tab, open_tab }
-import ./helpers { enter, figures, is_inside, open_paused, text_of }
+import test_tabs { css, open_tab }
+import ./helpers { enter, figures, is_inside, open_from, open_paused, text_of, verdict }
 import ./rules/design { Design }
 
 with test_tabs
@@ -30,7 +30,7 @@ test "the results' longest sentences don't move the chart or the sliders from un
   before = tab.bounding_boxes(css("#speed-lane, .settings"))
   for _ in 0..2 { tab.press_in("Point 1", "delete") }
   enter(tab, "Cable in", "Speed", "6")
-  expect text_of(tab, ".results .badge") == "4 problems to mend"
+  expect verdict(tab) == "4 problems to mend"
   expect tab.bounding_boxes(css("#speed-lane, .settings")) == before
 }
 
@@ -61,9 +61,7 @@ test "clicking and typing at random breaks nothing" {
 
 test "any design can be drawn, and its tally counts the cabins on the chart" (design: Design) {
   set_time_limit(2m)
-  tab = open_blank_tab()
-  tab.store(:local, "design", json.encode(design))
-  tab.visit("/")
+  tab = open_from(:saved, json.encode(design))
   expect figures(tab).size == 3 and tab.count(css(".journey tbody tr")) >= 5
   expect tab.count(css(".knob.point")) == design.track.points.size
   expect text_of(tab, ".tally").contains("= {tab.count(css(".bead"))} inside")

@@ -1,6 +1,7 @@
-import json
 import test_tabs { BoundingBox, BrowserTab, css }
-import ./helpers { are_apart, is_inside, load_example, open_paused, open_with_short_platform }
+import ./helpers {
+  are_apart, is_inside, link_to, load_example, open_paused, open_with_short_platform,
+}
 import ./rules/design { Design }
 import ./rules/examples { Example, track_through }
 
@@ -171,7 +172,7 @@ test "numbers of three digits can be read too, and each cabin still has its mark
   set_time_limit(2m)
   track = track_through(5000, [(4000, 150), (76_000, 150)], length: 80_000)
   design = Design { ..Example.everyday.design(), track, interval: 2000 }
-  tab = open_paused("/?design={json.encode(design)}")
+  tab = open_paused(link_to(design))
   tab.resize(each(360, 1440), 800)
   expect_readable_numbers(tab)
   expect not tab.overflows_horizontally(css(".bead .number", text: "128"))

@@ -1,4 +1,4 @@
-import test_tabs { BrowserTab, css, open_blank_tab }
+import test_tabs { BrowserTab, css }
 import ./helpers { figures, open_paused, reading, text_of }
 
 with test_tabs
@@ -6,15 +6,6 @@ with test_tabs
 fn open_wide() -> BrowserTab {
   tab = open_paused()
   tab.resize(1440, 1000)
-  tab
-}
-
-fn open_with_touch_screen() -> BrowserTab {
-  tab = open_blank_tab()
-  tab.add_touch_screen()
-  tab.resize(1440, 1000)
-  tab.visit("/")
-  tab.click("Pause")
   tab
 }
 
@@ -114,7 +105,7 @@ test "Escape puts back a drag, and lets go" {
 }
 
 test "a second finger doesn't take over, and an interrupted touch changes nothing" {
-  tab = open_with_touch_screen()
+  tab = open_paused(width: 1440, has_touch_screen: true)
   lane = css("#speed-lane")
   (first, second, target) = (pixel(tab, 12.0, 0.4), pixel(tab, 32.0, 0.4), pixel(tab, 10.0, 0.3))
   tab.finger_down(lane, first.0, first.1)
@@ -184,7 +175,7 @@ test "any press on the chart enters a typed number first, just as Enter does" {
   set_time_limit(2m)
   (place, speed) = each((0.0, 5.0), (12.0, 0.4), (16.0, 0.4), (32.0, 0.4), (38.0, 3.55))
   by_finger = each(false, true)
-  tab = open_with_touch_screen()
+  tab = open_paused(width: 1440, has_touch_screen: true)
   entered = type_and_drag(tab, place, speed, by_finger, true)
   expect entered.has("32.0 m, 0.42 m/s")
   expect type_and_drag(tab, place, speed, by_finger, false) == entered
@@ -197,7 +188,7 @@ fn design_shown(tab: BrowserTab) -> List<Text> { figures(tab) + tab.texts(css(".
 test "any drag that's called off changes nothing, and its control then works again" {
   set_time_limit(2m)
   control = each("Point 1", "Doors open", "Interval", "Late by", "Rail length", "Boarding needed")
-  tab = open_with_touch_screen()
+  tab = open_paused(width: 1440, has_touch_screen: true)
   before = design_shown(tab)
   for how in CallOff.all {
     if how == :interruption {

@@ -1,7 +1,9 @@
 import json
 import random
-import test_tabs { BrowserTab, css, open_blank_tab, role, wait }
-import ./helpers { errors, load_example }
+import test_tabs { BrowserTab, open_blank_tab, role, wait }
+import ./helpers {
+  errors, kept_summaries, link_start, link_to, load_example, saved_design, shelf_text, store_design,
+}
 import ./rules/design { Design }
 import ./rules/examples { Example }
 import ./rules/shelf { Shelf }
@@ -24,12 +26,6 @@ fn free_storage(tab: BrowserTab) {
   tab.store(:local, "filler", none)
 }
 
-fn saved_design(tab: BrowserTab) -> Design? {
-  json.try_decode<Design>(try tab.stored(:local, "design"))
-}
-
-fn link_to(design: Design) -> Text { "/?design={json.encode(design)}" }
-
 const mine = Design { ..Example.step_free.design(), interval: 21_000 }
 const shared = Design { ..Example.everyday.design(), interval: 12_000 }
 
@@ -39,18 +35,10 @@ const not_saved =
 fn open_mine_with_full_storage() -> BrowserTab {
   tab = open_blank_tab()
   tab.set_frame_rate(1)
-  tab.store(:local, "design", json.encode(mine))
+  store_design(tab, mine)
   fill_storage(tab)
   tab.visit("/")
   tab
-}
-
-// The line under each kept design in the Examples menu.
-fn kept_summaries(tab: BrowserTab) -> List<Text> {
-  tab.click("Examples")
-  summaries = tab.texts(css(".example small"))
-  tab.press("escape")
-  summaries[Example.all.size..]
 }
 
 test "with full storage, an example opens and can be changed, and a reload brings back one's own" {
@@ -131,7 +119,7 @@ test "a changed example that was held back is kept too, when another takes its p
 
 // What would still be there if every tab were closed.
 fn stored_designs(tab: BrowserTab) -> List<Design> {
-  shelf = json.try_decode<Shelf>(tab.stored(:local, "shelf") else "") else Shelf()
+  shelf = json.try_decode<Shelf>(shelf_text(tab) else "") else Shelf()
   if saved_design(tab) is some(saved) { shelf.designs + [saved] } else { shelf.designs }
 }
 
@@ -200,7 +188,7 @@ fn expect_nothing_lost(steps: [Step]) {
     expect owed.all(design => stored.has(design))
 
     // The screen is saved, or can be had again from the address, or the page says that it isn't.
-    is_safe = shows_saved_design(tab) or tab.address().contains("design=")
+    is_safe = shows_saved_design(tab) or tab.address().contains(link_start)
     expect is_safe or errors(tab) == [not_saved] or tab.count(role(:alert)) > 0
     if is_safe { expect errors(tab) == [] }
     if step == :change and has_room { expect shows_saved_design(tab) }

@@ -1,10 +1,72 @@
-import test_tabs { BoundingBox, BrowserTab, css, open_tab }
+// What the page tests share.
+import json
+import test_tabs { BoundingBox, BrowserTab, css, open_blank_tab }
+import ./rules/design { Design }
+import ./rules/examples { Example }
 
 // No time passes before the pause, so the preview is at its first moment.
-pub fn open_paused(address: Str = "/") -> BrowserTab {
-  tab = open_tab(address)
+pub fn open_paused(
+  address: Str = "/",
+  saved: Design? = none,
+  width: Int? = none,
+  has_touch_screen: Bool = false,
+) -> BrowserTab {
+  tab = open_blank_tab()
+  if has_touch_screen { tab.add_touch_screen() }
+  if width is some(pixels) { tab.resize(pixels, 1000) }
+  if saved is some(design) { store_design(tab, design) }
+  tab.visit(address)
   tab.click("Pause")
   tab
+}
+
+// People's browsers and links already hold these names, so they aren't taken from the page's code.
+const design_key = "design"
+const shelf_key = "shelf"
+pub const link_start = "/?design="
+
+pub fn link_to(design: Design) -> Text { link_to_text(json.encode(design)) }
+pub fn link_to_text(text: Str) -> Text { "{link_start}{text}" }
+
+// Presses Copy link, and returns an address that another tab can open.
+pub fn copy_link(tab: BrowserTab) -> Text {
+  tab.click("Copy link")
+  (_, query) = (tab.copied() else "").cut('?')
+  "/?{query else ""}"
+}
+
+// A page that's open takes these as another tab's writes.
+pub fn store_design(tab: BrowserTab, design: Design) { store_design_text(tab, json.encode(design)) }
+pub fn store_design_text(tab: BrowserTab, text: Str) { tab.store(:local, design_key, text) }
+pub fn store_shelf_text(tab: BrowserTab, text: Str) { tab.store(:local, shelf_key, text) }
+
+// The text of a shelf that holds one design.
+pub fn shelf_of(design_text: Str) -> Text { `{"designs":[` + design_text + "]}" }
+
+pub fn saved_text(tab: BrowserTab) -> Text? { tab.stored(:local, design_key) }
+pub fn shelf_text(tab: BrowserTab) -> Text? { tab.stored(:local, shelf_key) }
+pub fn saved_design(tab: BrowserTab) -> Design? { json.try_decode<Design>(try saved_text(tab)) }
+
+// Where the page can find a design that it didn't make in this visit.
+pub type Source = saved | kept | link
+
+// The text needn't be one that the page can read.
+pub fn open_from(source: Source, text: Str) -> BrowserTab {
+  tab = open_blank_tab()
+  tab.set_frame_rate(1)
+  if source == :saved { store_design_text(tab, text) }
+  if source == :kept { store_shelf_text(tab, shelf_of(text)) }
+  tab.visit(if source == :link { link_to_text(text) } else { "/" })
+  if source == :kept { load_example(tab, "Your design 1") }
+  tab
+}
+
+// The line under each kept design in the Examples menu.
+pub fn kept_summaries(tab: BrowserTab) -> List<Text> {
+  tab.click("Examples")
+  summaries = tab.texts(css(".example small"))
+  tab.press("escape")
+  summaries[Example.all.size..]
 }
 
 pub fn text_of(tab: BrowserTab, selector: Str) -> Text { tab.texts(css(selector)).join(" | ") }

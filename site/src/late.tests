@@ -1,6 +1,9 @@
 import json
 import test_tabs { BrowserTab, css, open_blank_tab, open_tab, wait }
-import ./helpers { enter, figures, load_example, notices, open_paused, problems, text_of, verdict }
+import ./helpers {
+  Source, copy_link, enter, figures, link_to_text, load_example, notices, open_from, open_paused,
+  problems, store_design_text, text_of, verdict,
+}
 import ./rules/design { Design }
 import ./rules/examples { Example }
 
@@ -196,9 +199,7 @@ test "lateness goes with the design, to a reload, another tab, a link and the ke
   expect text_of(tab, "#capacity p").starts_with("That's one every 15.5 s, or 8,120 seats.")
   results = text_of(tab, ".results")
   wait(1s)
-  tab.click("Copy link")
-  (_, query) = (tab.copied() else "").cut('?')
-  friend = open_tab("/?{query else ""}", browser: "friend")
+  friend = open_tab(copy_link(tab), browser: "friend")
   tab.reload()
   for each_tab in [tab, other, friend] {
     expect lateness_shown(each_tab) == "1.2 s" and text_of(each_tab, ".results") == results
@@ -213,18 +214,8 @@ test "lateness goes with the design, to a reload, another tab, a link and the ke
 // The page wrote this before a cabin could be late. It's Everyday, with an interval of 9 s.
 const earlier_design = `{"track":{"length":44000,"cable":5000,"points":[{"place":12000,"speed":400},{"place":32000,"speed":400}]},"doors":{"open_at":14000,"close_at":29000,"travel":3000},"platform":{"start":13000,"end":31000},"layout":{"radius":3000,"model":{"own":{"seats":12,"length":2100,"width":2000,"doorway":1000}}},"interval":9000,"clearance":500,"boarding_needed":25000}`
 
-type Source = saved | kept | link
-
 test "an earlier page's saved design, kept design and link open on time" {
-  source = each(Source.all)
-  tab = open_blank_tab()
-  if source == :saved { tab.store(:local, "design", earlier_design) }
-  if source == :kept {
-    tab.store(:local, "shelf", `{"designs":[` + earlier_design + "]}")
-  }
-
-  tab.visit(if source == :link { "/?design={earlier_design}" } else { "/" })
-  if source == :kept { load_example(tab, "Your design 1") }
+  tab = open_from(each(Source.all), earlier_design)
   expect lateness_shown(tab) == "0.0 s" and figures(tab) == ["0.52 m", "34.5 s", "400"]
   expect tab.value("Seats") == "12" and tab.count(css(".toast[data-kind=error]")) == 0
 }
@@ -234,10 +225,10 @@ test "a link or a saved design is refused if it's early, or more than 10.0 s lat
   text = json.encode(design).replace(":1200,", each(":10100,", ":-100,"))
   tab = open_blank_tab()
   if each(true, false) {
-    tab.visit("/?design={text}")
+    tab.visit(link_to_text(text))
     expect notices(tab) == ["That link's design couldn't be read, so this is your own."]
   } else {
-    tab.store(:local, "design", text)
+    store_design_text(tab, text)
     tab.visit("/")
     expect notices(tab) == ["Your saved design couldn't be read. Your next change will replace it."]
   }

@@ -1,7 +1,8 @@
 import json
-import test_tabs { BrowserTab, css, open_blank_tab, open_tab, wait }
+import test_tabs { BrowserTab, css, open_tab, wait }
 import ./helpers {
-  enter, figures, load_example, notices, open_paused, problems, reading, text_of, verdict,
+  copy_link, enter, figures, kept_summaries, link_to_text, load_example, notices, open_paused,
+  problems, reading, text_of, verdict,
 }
 import ./rules/examples { Example }
 import ./rules/models { Body }
@@ -123,9 +124,7 @@ test "one's own rail and cabin are in a reload, another tab, a link and the kept
   expect figures(tab) == ["1.05 m", "34.5 s", "251"] and verdict(tab) == "Every check passes"
   expect text_of(tab, "#capacity p").contains("one every 14.3 s, or 8,785 seats")
   shown = text_of(tab, ".results, .settings")
-  tab.click("Copy link")
-  (_, query) = (tab.copied() else "").cut('?')
-  friend = open_tab("/?{query else ""}", browser: "friend")
+  friend = open_tab(copy_link(tab), browser: "friend")
   tab.reload()
   wait(100ms)
   for it in [tab, other, friend] {
@@ -135,16 +134,15 @@ test "one's own rail and cabin are in a reload, another tab, a link and the kept
 
   load_example(tab, "Rush hour")
   expect tab.value("Rail length") == "44000" and tab.value("Cabin") == "medium"
-  tab.click("Examples")
-  expect tab.texts(css(".example small")).last() == "70 m, 2 points, 35 seats, one every 16.0 s"
-  tab.click("Your design 1")
+  expect kept_summaries(tab) == ["70 m, 2 points, 35 seats, one every 16.0 s"]
+  load_example(tab, "Your design 1")
   expect text_of(tab, ".results, .settings") == shown
 }
 
 test "a link is refused if its doorway is too wide for its cabin" {
   var design = Example.everyday.design()
   design.layout.model = :own(Body { seats: 10, length: 2000, width: 2000, doorway: 1800 })
-  tab = open_paused("/?design={json.encode(design).replace("1800", "1900")}")
+  tab = open_paused(link_to_text(json.encode(design).replace("1800", "1900")))
   expect notices(tab) == ["That link's design couldn't be read, so this is your own."]
   expect tab.value("Cabin") == "medium"
 }
@@ -189,11 +187,7 @@ test "no cabins can be sent if the longest interval doesn't keep the gap" {
 test "a figure that's being typed is entered before a drag, which then goes on" {
   set_time_limit(2m)
   (control, by_finger) = (each("Doors open", "Rail length"), each(false, true))
-  tab = open_blank_tab()
-  tab.add_touch_screen()
-  tab.resize(1440, 1000)
-  tab.visit("/")
-  tab.click("Pause")
+  tab = open_paused(width: 1440, has_touch_screen: true)
   tab.type("Cabin", "own")
   tab.type("Seats", "12")
   if by_finger {

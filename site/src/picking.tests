@@ -1,7 +1,6 @@
-import json
 import random
-import test_tabs { BrowserTab, css, open_blank_tab }
-import ./helpers { reading, text_of }
+import test_tabs { BrowserTab, css }
+import ./helpers { open_paused, reading, text_of }
 import ./rules/boarding { Doors, Platform }
 import ./rules/design { Design }
 import ./rules/examples { Example, track_through }
@@ -14,14 +13,10 @@ with test_tabs
 data Screen { tab: BrowserTab, is_phone: Bool }
 
 fn open_screen(design: Design, width: Int) -> Screen {
-  screen = Screen { tab: open_blank_tab(), is_phone: width < 600 }
-  if screen.is_phone { screen.tab.add_touch_screen() }
-  screen.tab.resize(width, 1000)
-  screen.tab.set_frame_rate(1)
-  screen.tab.store(:local, "design", json.encode(design))
-  screen.tab.visit("/")
-  screen.tab.click("Pause")
-  screen
+  is_phone = width < 600
+  tab = open_paused(saved: design, width: width, has_touch_screen: is_phone)
+  tab.set_frame_rate(1)
+  Screen { tab, is_phone }
 }
 
 // In pixels from the window's corner.

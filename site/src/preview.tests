@@ -1,6 +1,9 @@
 import json
 import test_tabs { BrowserTab, css, open_blank_tab, open_tab, wait }
-import ./helpers { are_apart, enter, is_inside, open_paused, open_with_short_platform, text_of }
+import ./helpers {
+  Source, are_apart, enter, is_inside, link_to, open_from, open_paused, open_with_short_platform,
+  text_of,
+}
 import ./rules/design { Design }
 import ./rules/examples { Example, track_through }
 import ./rules/models { Body }
@@ -23,7 +26,7 @@ test "the page opens on a full station, with the cabins where the track puts the
 test "a link to a slow design with a short interval opens on a full station" {
   track = track_through(3000, [(4000, 150), (40_000, 150)])
   design = Design { ..Example.everyday.design(), track, interval: 4000 }
-  tab = open_paused("/?design={json.encode(design)}")
+  tab = open_paused(link_to(design))
 
   // A journey takes 245.08 s, so cabin 1 has left when cabin 63 arrives, at 248 s.
   expect text_of(tab, ".tally") == "63 arrived = 62 inside + 1 left"
@@ -35,15 +38,7 @@ test "a cabin has already left when the page opens, on a saved design or a link"
   (speed, interval) = each((100, 2000), (100, 60_000), (100, 50_000), (6000, 2000), (400, 7300))
   track = track_through(2000, [(500, speed), (43_500, speed)])
   text = json.encode(Design { ..Example.everyday.design(), track, interval })
-  tab = open_blank_tab()
-  tab.set_frame_rate(1)
-  if each(true, false) {
-    tab.store(:local, "design", text)
-    tab.visit("/")
-  } else {
-    tab.visit("/?design={text}")
-  }
-
+  tab = open_from(each(Source.saved, Source.link), text)
   [arrived, _, left] = tab.texts(css(".tally b")).filter_map(count => count.to_int()) else {
     panic("the tally has three numbers")
   }
@@ -171,7 +166,7 @@ test "one's own cabin is drawn with its body, its doorway and room for each of i
   )
   var design = Design { ..Example.everyday.design(), boarding_needed: 5000 }
   design.layout.model = :own(Body { seats, length, width, doorway })
-  tab = open_paused("/?design={json.encode(design)}")
+  tab = open_paused(link_to(design))
   sixth = ".cabin:nth-child(4 of .cabin)"
   (half_length, half_width) = (F64(length) / 20.0, F64(width) / 20.0)
   expect number_in(tab, "{sixth} .body", "width") == 2.0 * half_length
@@ -203,7 +198,7 @@ test "one's own cabin is drawn with its body, its doorway and room for each of i
 test "the leaves of a wide doorway stay within the body" {
   var design = Example.everyday.design()
   design.layout.model = :own(Body { seats: 10, length: 2700, width: 2000, doorway: 2500 })
-  tab = open_paused("/?design={json.encode(design)}")
+  tab = open_paused(link_to(design))
   expect tab.attribute(css(".cabin:nth-child(4 of .cabin) .leaves"), "d")
     == "M -125 97 h -10 M 125 97 h 10"
 }

@@ -1,6 +1,8 @@
-import json
-import test_tabs { BrowserTab, css, open_blank_tab }
-import ./helpers { enter, figures, load_example, notices, open_paused, problems, reading, text_of }
+import test_tabs { BrowserTab, css }
+import ./helpers {
+  enter, figures, load_example, notices, open_paused, problems, reading, saved_design, text_of,
+  verdict,
+}
 import ./rules/design { Design }
 import ./rules/examples { Example, track_through }
 
@@ -20,7 +22,7 @@ test "the straights grow and shrink at their outer ends, and going back gives th
   tab.type("Rail length", "60000")
   expect places(tab) == ["20.0", "40.0", "22.0", "37.0", "21.0", "39.0"]
   expect figures(tab) == ["0.82 m", "34.5 s", "400"]
-  expect text_of(tab, ".results .badge") == "Every check passes"
+  expect verdict(tab) == "Every check passes"
   expect text_of(tab, "#gap p").starts_with("It's in the bend, at 27.3 m.")
   expect text_of(tab, "#boarding p").contains("from 23.2 m to 37.0 m.")
   expect text_of(tab, "#check-comfort") == "Speed changes by up to 0.63 m/s²."
@@ -32,7 +34,7 @@ test "the straights grow and shrink at their outer ends, and going back gives th
   expect problems(tab) == ["Speed changes by 2.49 m/s². Keep it to 1.50."]
 
   tab.type("Rail length", "44000")
-  expect json.decode<Design>(tab.stored(:local, "design") else "") == Example.everyday.design()
+  expect saved_design(tab) == Example.everyday.design()
   tab.click("Undo")
   expect tab.value("Rail length") == "30000" and places(tab)[..2] == ["5.0", "25.0"]
 }
@@ -97,10 +99,7 @@ test "handles can be typed, dragged and added anywhere on a longer rail" {
 test "the slowest track on the longest rail opens full, but as a kept design leaves the clock alone" {
   set_time_limit(2m)
   track = track_through(2000, [(500, 100), (79_500, 100)], length: 80_000)
-  tab = open_blank_tab()
-  tab.store(:local, "design", json.encode(Design { ..Example.everyday.design(), track }))
-  tab.visit("/")
-  tab.click("Pause")
+  tab = open_paused(saved: Design { ..Example.everyday.design(), track })
 
   // A journey takes 790.95 s.
   expect text_of(tab, ".tally") == "81 arrived = 80 inside + 1 left"

@@ -1,8 +1,8 @@
-import json
 import random
 import test_tabs { css, open_tab, wait }
 import ./helpers {
-  enter, figures, load_example, open_paused, open_with_short_platform, problems, text_of,
+  enter, figures, link_to, load_example, open_paused, open_with_short_platform, problems, text_of,
+  verdict,
 }
 import ./rules/bodies { gap_between }
 import ./rules/design { Design }
@@ -17,7 +17,7 @@ with test_tabs
 test "the everyday design's results" {
   tab = open_paused()
   expect figures(tab) == ["0.82 m", "34.5 s", "400"]
-  expect text_of(tab, ".results .badge") == "Every check passes"
+  expect verdict(tab) == "Every check passes"
   expect text_of(tab, "#gap p").starts_with("It's in the bend, at ")
   expect text_of(tab, "#boarding p")
     == "The doors are fully open at the platform from 15.2 m to 29.0 m. You need 25.0 s."
@@ -53,7 +53,7 @@ test "cabins whose corners meet in the bend are reported and marked" {
 
   // The bend needs 3.566 m, which takes 10.2 s at 0.35 m/s.
   expect figures(tab) == ["Crash", "39.8 s", "352"]
-  expect text_of(tab, ".results .badge") == "1 problem to mend"
+  expect verdict(tab) == "1 problem to mend"
 
   // The corners cross by 0.076 m, which is 0.068 m square to either body.
   expect text_of(tab, "#gap.bad p")
@@ -75,7 +75,7 @@ test "late doors lose boarding time, and are open past the platform" {
     "The doors aren't shut by the platform's end.",
     "The doors are ajar at 2.99 m/s. Keep it to 0.50 m/s.",
   ]
-  expect text_of(tab, ".results .badge") == "3 problems to mend"
+  expect verdict(tab) == "3 problems to mend"
 }
 
 test "Show me pauses the preview on the gap that's reported" {
@@ -151,7 +151,7 @@ test "doors that are still closing as the cabin speeds up fail the pace check" {
   // These are shut just at 32 m, and the next a quarter of a second after it.
   tab.type("Door movement", "3000")
   enter(tab, "Doors close", "Place", "30.8")
-  expect text_of(tab, ".results .badge") == "Every check passes"
+  expect verdict(tab) == "Every check passes"
   enter(tab, "Doors close", "Place", "30.9")
   expect problems(tab) == ["The doors are ajar at 0.66 m/s. Keep it to 0.50 m/s."]
 }
@@ -190,7 +190,7 @@ test "cabins that are still braking as they enter the bend can be thrown sideway
   expect problems(tab) == ["The bend pulls sideways by 1.68 m/s². Keep it to 1.50."]
   enter(tab, "Point 1", "Place", "20.9")
   expect tab.texts(css(".results li")).last() == "The bend pulls sideways by up to 1.49 m/s²."
-  expect text_of(tab, ".results .badge") == "Every check passes"
+  expect verdict(tab) == "Every check passes"
 }
 
 test "cabins that never slow down are promised no closer than they can be sent" {
@@ -205,7 +205,7 @@ test "cabins that never slow down are promised no closer than they can be sent" 
     "The doors are ajar at 6.00 m/s. Keep it to 0.50 m/s.",
     "The bend pulls sideways by 12.00 m/s². Keep it to 1.50.",
   ]
-  expect text_of(tab, ".results .badge") == "4 problems to mend"
+  expect verdict(tab) == "4 problems to mend"
 }
 
 test "the most cabins says that it only counts the gap just while another check fails" {
@@ -271,7 +271,7 @@ test "any pile-up's overlap is that of the cabins that the page names, held or n
   design.layout.model = :own(Body { seats: 10, length, width, doorway: 1000 })
   design.interval = 2000 + 100 * rng.below(10)
   design.late_by = each(0, 1500, 6000)
-  tab = open_paused("/?design={json.encode(design)}")
+  tab = open_paused(link_to(design))
   (_, said) = text_of(tab, "#gap p").cut_text("A cabin and the next overlap by ")
   expect figures(tab)[0] == "Crash" and said is not none
   overlap = (said else "").cut(' ').0.to_float() else 0.0

@@ -1,7 +1,11 @@
 import json
 import random
-import test_tabs { BrowserTab, css, open_blank_tab, open_tab, wait }
-import ./helpers { errors, figures, load_example, open_paused }
+import test_tabs { css, open_blank_tab, open_tab, wait }
+import ./helpers {
+  Source, copy_link, errors, figures, kept_summaries, link_to, link_to_text, load_example,
+  open_from, open_paused, saved_design, saved_text, shelf_of, shelf_text, store_design_text,
+  store_shelf_text,
+}
 import ./rules/design { Design }
 import ./rules/examples { Example }
 
@@ -34,9 +38,9 @@ test "two tabs follow each other, and neither can undo the other's work" {
 test "a saved design that breaks a rule isn't used" {
   tab = open_paused()
   tab.type("Interval", "9000")
-  saved = tab.stored(:local, "design") else ""
+  saved = saved_text(tab) else ""
   expect saved.contains(`"speed":400`)
-  tab.store(:local, "design", saved.replace(`"speed":400`, `"speed":0`))
+  store_design_text(tab, saved.replace(`"speed":400`, `"speed":0`))
   tab.reload()
   expect figures(tab) == everyday
 }
@@ -45,11 +49,9 @@ const unreadable = "Your saved design couldn't be read. Your next change will re
 
 test "a saved design that can't be read is reported, and stays until the next change" {
   damaged = json.encode(Example.rush_hour.design()).replace(`"speed":490`, `"speed":0`)
-  tab = open_blank_tab()
-  tab.store(:local, "design", damaged)
-  tab.visit("/")
+  tab = open_from(:saved, damaged)
   expect figures(tab) == everyday and errors(tab) == [unreadable]
-  expect tab.stored(:local, "design") == damaged
+  expect saved_text(tab) == damaged
   tab.type("Interval", "9000")
   tab.reload()
   expect figures(tab)[0] == "0.52 m" and errors(tab) == []
@@ -58,10 +60,9 @@ test "a saved design that can't be read is reported, and stays until the next ch
 fn link_to_pinched_bend() -> Text {
   tab = open_tab("/", browser: "friend")
   load_example(tab, "Puzzle: the pinched bend")
-  tab.click("Copy link")
+  link = copy_link(tab)
   expect tab.is_visible("A link to this design is on your clipboard.")
-  (_, query) = (tab.copied() else "").cut('?')
-  "/?{query else ""}"
+  link
 }
 
 test "a link shows its design, without saving it over one's own" {
@@ -103,17 +104,17 @@ test "the page reports its saved text just when it can't be read, and leaves it 
   tab = open_blank_tab()
   tab.set_frame_rate(1)
   if arrival == :already_open { tab.visit("/") }
-  if text is some(saved) { tab.store(:local, "design", saved) }
+  if text is some(saved) { store_design_text(tab, saved) }
   match arrival {
     :plain => tab.visit("/")
-    :by_link => tab.visit(link_to(:quick))
-    :by_broken_link => tab.visit(link_to(:quick).first_bytes(60))
+    :by_link => tab.visit(link_to(Choice.quick.design()))
+    :by_broken_link => tab.visit(link_to(Choice.quick.design()).first_bytes(60))
     :already_open => {}
   }
 
   wait(100ms)
   expect errors(tab).count(error => error == unreadable) == if is_readable { 0 } else { 1 }
-  expect tab.stored(:local, "design") == text
+  expect saved_text(tab) == text
 
   // Nothing offers a design back that the page doesn't have.
   expect tab.texts(css(".toast")).any(toast => toast.contains("your own"))
@@ -123,7 +124,7 @@ test "the page reports its saved text just when it can't be read, and leaves it 
 test "the page reports its kept designs just when they can't be read" {
   set_time_limit(2m)
   own = json.encode(Design { ..Example.everyday.design(), interval: 20_000 })
-  good = `{"designs":[` + own + "]}"
+  good = shelf_of(own)
   (text, is_readable) = each<(Text?, Bool)>(
     (none, true),
     (good, true),
@@ -135,16 +136,16 @@ test "the page reports its kept designs just when they can't be read" {
   tab.set_frame_rate(1)
 
   // A link puts this design on the shelf, which mustn't hide that the shelf was unreadable.
-  tab.store(:local, "design", own)
+  store_design_text(tab, own)
   if arrival == :already_open { tab.visit("/") }
-  if text is some(saved) { tab.store(:local, "shelf", saved) }
+  if text is some(saved) { store_shelf_text(tab, saved) }
   if arrival != :already_open {
-    tab.visit(if arrival == :by_link { link_to(:quick) } else { "/" })
+    tab.visit(if arrival == :by_link { link_to(Choice.quick.design()) } else { "/" })
   }
 
   wait(100ms)
   expect errors(tab) == if is_readable { [] } else { ["Your kept designs couldn't be read."] }
-  if arrival != :by_link { expect tab.stored(:local, "shelf") == text }
+  if arrival != :by_link { expect shelf_text(tab) == text }
 }
 
 test "one's own design outlasts a look at an example and a reload" {
@@ -163,6 +164,8 @@ table Choice | interval: Int {
   usual      | 10_000
   slow       | 12_000
 }
+
+fn Choice.design(self) -> Design { Design { ..Example.everyday.design(), interval: @interval } }
 
 type Step = choose(Choice) | follow_link(Choice) | undo | redo | reload
 
@@ -207,10 +210,6 @@ fn ModelTab.take_step(edit self, step: Step, saved: Int?) -> Bool {
   true
 }
 
-fn link_to(choice: Choice) -> Text {
-  "/?design={json.encode(Design { ..Example.everyday.design(), interval: choice.interval })}"
-}
-
 // Each step says whether it's taken in the second tab.
 fn compare_with_model(steps: [(Bool, Step)]) {
   tabs = [open_blank_tab(), open_blank_tab()]
@@ -225,7 +224,7 @@ fn compare_with_model(steps: [(Bool, Step)]) {
     tab = tabs[index]
     match step {
       :choose(choice) => tab.type("Interval", "{choice.interval}")
-      :follow_link(choice) => tab.visit(link_to(choice))
+      :follow_link(choice) => tab.visit(link_to(choice.design()))
       :undo => tab.press("ctrl+z")
       :redo => tab.press("ctrl+shift+z")
       :reload => tab.reload()
@@ -237,8 +236,7 @@ fn compare_with_model(steps: [(Bool, Step)]) {
       models[1 - index] = opened(saved, none)
     }
 
-    stored = json.try_decode<Design>(tab.stored(:local, "design") else "")
-    expect stored.map(design => Int(design.interval)) == saved
+    expect saved_design(tab).map(design => Int(design.interval)) == saved
     for i, model in models {
       expect tabs[i].value("Interval") == "{model.shown}"
       expect tabs[i].is_disabled("Undo") == model.past.is_empty()
@@ -290,11 +288,11 @@ test "whatever replaces one's own design, it can be brought back once Undo has f
     match replacement {
       :example => load_example(second, "Rush hour")
       :changed_link => {
-        second.visit(link_to(:quick))
+        second.visit(link_to(Choice.quick.design()))
         second.type("Door movement", "2000")
       }
       :redone_link => {
-        second.visit(link_to(:slow))
+        second.visit(link_to(Choice.slow.design()))
         second.press("ctrl+z")
         second.press("ctrl+shift+z")
       }
@@ -317,21 +315,11 @@ test "whatever replaces one's own design, it can be brought back once Undo has f
 // The page wrote this before its rail could be chosen. It's Step-free, with an interval of 20 s.
 const earlier_design = `{"track":{"cable":4000,"points":[{"place":7000,"speed":200},{"place":13000,"speed":200},{"place":16000,"speed":450},{"place":28000,"speed":450},{"place":31000,"speed":200},{"place":37000,"speed":200}]},"doors":{"open_at":7800,"close_at":35400,"travel":4000},"platform":{"start":7000,"end":37000},"layout":{"radius":3500,"model":"large"},"interval":20000,"clearance":500,"boarding_needed":80000}`
 
-type Source = saved | kept | link
-
 test "an earlier page's saved design, kept design and link open on 44 m, as they were" {
   source = each(Source.all)
-  tab = open_blank_tab()
-  if source == :saved { tab.store(:local, "design", earlier_design) }
+  tab = open_from(source, earlier_design)
   if source == :kept {
-    tab.store(:local, "shelf", `{"designs":[` + earlier_design + "]}")
-  }
-
-  tab.visit(if source == :link { "/?design={earlier_design}" } else { "/" })
-  if source == :kept {
-    tab.click("Examples")
-    expect tab.texts(css(".example small")).last() == "44 m, 6 points, 15 seats, one every 20.0 s"
-    tab.click("Your design 1")
+    expect kept_summaries(tab) == ["44 m, 6 points, 15 seats, one every 20.0 s"]
   }
 
   expect figures(tab) == ["1.30 m", "89.1 s", "225"] and errors(tab) == []
@@ -342,7 +330,7 @@ test "an earlier page's saved design, kept design and link open on 44 m, as they
 test "a link is refused if its rail is too long, or too short for its points" {
   text = json.encode(Example.everyday.design()).replace("31000", "30000")
   (rail, is_refused) = each(("81000", true), ("30000", true), ("80000", false))
-  tab = open_paused("/?design={text.replace("44000", rail)}")
+  tab = open_paused(link_to_text(text.replace("44000", rail)))
   expect errors(tab)
     == if is_refused {
       ["That link's design couldn't be read, so this is your own."]

@@ -1,4 +1,4 @@
-import test_tabs { css, open_blank_tab }
+import test_tabs { css }
 import ./helpers { figures, open_paused, text_of }
 
 with test_tabs
@@ -64,10 +64,7 @@ test "Escape puts back a slider's drag, and lets go" {
 }
 
 test "an interrupted touch on a slider doesn't leave an unsaved design on the screen" {
-  tab = open_blank_tab()
-  tab.add_touch_screen()
-  tab.visit("/")
-  tab.click("Pause")
+  tab = open_paused(has_touch_screen: true)
   tab.finger_down("Interval", 80.0, 8.0)
   tab.finger_move("Interval", 110.0, 8.0)
   expect tab.value("Interval") != "10000"

@@ -1,7 +1,6 @@
-import json
 import random
 import test_tabs { BrowserTab, css }
-import ./helpers { open_paused }
+import ./helpers { link_to, open_paused }
 import ./rules/boarding { Doors, Platform }
 import ./rules/design { Design }
 import ./rules/examples { Example, track_through }
@@ -32,7 +31,7 @@ const long_journey = Design {
 }
 
 test "on a long journey, a cabin's line follows its braking and its speeding up" {
-  tab = open_paused("/?design={json.encode(long_journey)}")
+  tab = open_paused(link_to(long_journey))
   corners = corners_of(tab, "path:first-child", long_journey)
   leaves = corners[corners.size - 1].0
   for (age, place) in [(1.0, 5.25), (2.4, 10.08), (3.9, 12.0), (leaves - 2.4, 69.92)] {
@@ -44,7 +43,7 @@ test "on a long journey, a cabin's line follows its braking and its speeding up"
 const moment = 20
 
 fn expect_lines_follow_the_cabin(design: Design) {
-  tab = open_paused("/?design={json.encode(design)}")
+  tab = open_paused(link_to(design))
   report = Report(design)
   boarding = report.timing.boarding()
   var lines = [("path:first-child", 0, Int(report.motion.duration))].list()
