@@ -79,7 +79,12 @@ pub fn load_example(tab: BrowserTab, title: Str) {
 // The tightest gap, the boarding time and the most cabins an hour.
 pub fn figures(tab: BrowserTab) -> List<Text> { tab.texts(css(".figure strong")) }
 
+pub const everyday_figures: List<Text> = ["0.82 m", "34.5 s", "400"]
+pub const pinched_figures: List<Text> = ["Crash", "39.8 s", "352"]
+
 pub fn verdict(tab: BrowserTab) -> Text { text_of(tab, ".results .badge") }
+
+pub fn lateness_shown(tab: BrowserTab) -> Text { text_of(tab, "#setting-late_by + .amount") }
 
 // The title of each figure that fails, and then the line of each other check that does.
 pub fn problems(tab: BrowserTab) -> List<Text> { tab.texts(css(".figure.bad h3, .results li.bad")) }
@@ -93,6 +98,11 @@ pub fn notices(tab: BrowserTab) -> List<Text> {
 pub fn errors(tab: BrowserTab) -> List<Text> {
   tab.texts(css(".toast[data-kind=error]")).map(text => text.replace(" ×", "").replace(" F8", ""))
 }
+
+pub const unreadable_design =
+  "Your saved design couldn't be read. Your next change will replace it."
+
+pub const unreadable_link = "That link's design couldn't be read, so this is your own."
 
 // Where a handle says that it is, with plain spaces, as the tab gives any other text.
 pub fn reading(tab: BrowserTab, handle: Str) -> Text {
@@ -111,6 +121,23 @@ pub fn open_with_short_platform() -> BrowserTab {
   tab = open_paused()
   enter(tab, "Platform start", "Place", "18.5")
   enter(tab, "Platform end", "Place", "25.5")
+  tab
+}
+
+pub const cabin_fields: List<Text> = ["Seats", "Length", "Width", "Doorway"]
+
+pub fn own_figures(tab: BrowserTab) -> List<Text> { cabin_fields.map(field => tab.value(field)) }
+
+pub fn type_figure(tab: BrowserTab, field: Str, amount: Str) {
+  tab.type(field, amount)
+  tab.press("enter")
+}
+
+// Chooses "My own" cabin, and types into as many of its fields as there are amounts.
+pub fn open_with_cabin(amounts: [Str]) -> BrowserTab {
+  tab = open_paused()
+  tab.type("Cabin", "own")
+  for i, amount in amounts { type_figure(tab, cabin_fields[i], amount) }
   tab
 }
 

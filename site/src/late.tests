@@ -1,10 +1,7 @@
-import json
-import test_tabs { BrowserTab, css, open_blank_tab, open_tab, wait }
+import test_tabs { BrowserTab, css, open_tab, wait }
 import ./helpers {
-  Source, copy_link, enter, figures, link_to_text, load_example, notices, open_from, open_paused,
-  problems, store_design_text, text_of, verdict,
+  enter, figures, lateness_shown, load_example, open_paused, problems, text_of, verdict,
 }
-import ./rules/design { Design }
 import ./rules/examples { Example }
 
 with test_tabs
@@ -14,8 +11,6 @@ fn open_late_by(milliseconds: Int) -> BrowserTab {
   tab.type("Late by", "{milliseconds}")
   tab
 }
-
-fn lateness_shown(tab: BrowserTab) -> Text { text_of(tab, "#setting-late_by + .amount") }
 
 test "the examples are on time, and the results say nothing of a late cabin" {
   tab = open_paused()
@@ -178,62 +173,6 @@ test "the allowance doesn't move the sliders from under the pointer" {
 
   tab.type("Interval", "5000")
   expect tab.bounding_box(css(".results")).height == before
-}
-
-test "lateness goes with the design, to a reload, another tab, a link and the kept designs" {
-  set_time_limit(2m)
-  (tab, other) = (open_paused(), open_paused())
-  tab.type("Rail length", "70000")
-  tab.type("Bend radius", "5500")
-  tab.type("Interval", "16000")
-  tab.type("Cabin", "own")
-  for (field, amount) in [
-    ("Seats", "35"), ("Length", "3.8"), ("Width", "3.3"), ("Doorway", "1.4"),
-  ] {
-    tab.type(field, amount)
-    tab.press("enter")
-  }
-
-  tab.type("Late by", "1200")
-  expect (figures(tab)[0], figures(tab)[2]) == ("0.68 m", "232")
-  expect text_of(tab, "#capacity p").starts_with("That's one every 15.5 s, or 8,120 seats.")
-  results = text_of(tab, ".results")
-  wait(1s)
-  friend = open_tab(copy_link(tab), browser: "friend")
-  tab.reload()
-  for each_tab in [tab, other, friend] {
-    expect lateness_shown(each_tab) == "1.2 s" and text_of(each_tab, ".results") == results
-  }
-
-  load_example(tab, "Rush hour")
-  expect lateness_shown(tab) == "0.0 s"
-  load_example(tab, "Your design 1")
-  expect lateness_shown(tab) == "1.2 s" and text_of(tab, ".results") == results
-}
-
-// The page wrote this before a cabin could be late. It's Everyday, with an interval of 9 s.
-const earlier_design = `{"track":{"length":44000,"cable":5000,"points":[{"place":12000,"speed":400},{"place":32000,"speed":400}]},"doors":{"open_at":14000,"close_at":29000,"travel":3000},"platform":{"start":13000,"end":31000},"layout":{"radius":3000,"model":{"own":{"seats":12,"length":2100,"width":2000,"doorway":1000}}},"interval":9000,"clearance":500,"boarding_needed":25000}`
-
-test "an earlier page's saved design, kept design and link open on time" {
-  tab = open_from(each(Source.all), earlier_design)
-  expect lateness_shown(tab) == "0.0 s" and figures(tab) == ["0.52 m", "34.5 s", "400"]
-  expect tab.value("Seats") == "12" and tab.count(css(".toast[data-kind=error]")) == 0
-}
-
-test "a link or a saved design is refused if it's early, or more than 10.0 s late" {
-  design = Design { ..Example.everyday.design(), interval: 60_000, late_by: 1200 }
-  text = json.encode(design).replace(":1200,", each(":10100,", ":-100,"))
-  tab = open_blank_tab()
-  if each(true, false) {
-    tab.visit(link_to_text(text))
-    expect notices(tab) == ["That link's design couldn't be read, so this is your own."]
-  } else {
-    store_design_text(tab, text)
-    tab.visit("/")
-    expect notices(tab) == ["Your saved design couldn't be read. Your next change will replace it."]
-  }
-
-  expect lateness_shown(tab) == "0.0 s" and tab.value("Interval") == "10000"
 }
 
 test "the help explains a late cabin" {

@@ -1,29 +1,10 @@
-import json
-import test_tabs { BrowserTab, css, open_tab, wait }
+import test_tabs { css }
 import ./helpers {
-  copy_link, enter, figures, kept_summaries, link_to_text, load_example, notices, open_paused,
-  problems, reading, text_of, verdict,
+  cabin_fields, enter, figures, notices, open_paused, open_with_cabin, own_figures, problems,
+  reading, text_of, type_figure, verdict,
 }
-import ./rules/examples { Example }
-import ./rules/models { Body }
 
 with test_tabs
-
-const fields: List<Text> = ["Seats", "Length", "Width", "Doorway"]
-
-fn own_figures(tab: BrowserTab) -> List<Text> { fields.map(field => tab.value(field)) }
-
-fn type_figure(tab: BrowserTab, field: Str, amount: Str) {
-  tab.type(field, amount)
-  tab.press("enter")
-}
-
-fn open_with_cabin(amounts: [Str]) -> BrowserTab {
-  tab = open_paused()
-  tab.type("Cabin", "own")
-  for i, amount in amounts { type_figure(tab, fields[i], amount) }
-  tab
-}
 
 test "one's own cabin starts from the current one, and changes no result" {
   (model, amounts) = each<(Str, List<Text>)>(
@@ -78,7 +59,7 @@ test "a figure that isn't allowed stops at the nearest that is, and changes no o
   )
   var expected: List<Text> = ["20", "3.00", "2.40", "2.40"]
   tab = open_with_cabin(["20", "3", "2.4", "2.4"])
-  type_figure(tab, fields[index], typed)
+  type_figure(tab, cabin_fields[index], typed)
   expected[index] = shown
   expect own_figures(tab) == expected and notices(tab) == [notice]
 }
@@ -112,39 +93,6 @@ test "a stock cabin replaces one's own, and Undo brings it back, a figure at a t
   expect tab.value("Cabin") == "own" and own_figures(tab) == ["20", "3.00", "2.00", "1.00"]
   tab.click("Undo")
   expect own_figures(tab) == ["20", "2.10", "2.00", "1.00"]
-}
-
-test "one's own rail and cabin are in a reload, another tab, a link and the kept designs" {
-  set_time_limit(2m)
-  other = open_paused()
-  tab = open_with_cabin(["35", "3.8", "3.3", "1.4"])
-  tab.type("Rail length", "70000")
-  tab.type("Bend radius", "5500")
-  tab.type("Interval", "16000")
-  expect figures(tab) == ["1.05 m", "34.5 s", "251"] and verdict(tab) == "Every check passes"
-  expect text_of(tab, "#capacity p").contains("one every 14.3 s, or 8,785 seats")
-  shown = text_of(tab, ".results, .settings")
-  friend = open_tab(copy_link(tab), browser: "friend")
-  tab.reload()
-  wait(100ms)
-  for it in [tab, other, friend] {
-    expect text_of(it, ".results, .settings") == shown
-    expect own_figures(it) == ["35", "3.80", "3.30", "1.40"]
-  }
-
-  load_example(tab, "Rush hour")
-  expect tab.value("Rail length") == "44000" and tab.value("Cabin") == "medium"
-  expect kept_summaries(tab) == ["70 m, 2 points, 35 seats, one every 16.0 s"]
-  load_example(tab, "Your design 1")
-  expect text_of(tab, ".results, .settings") == shown
-}
-
-test "a link is refused if its doorway is too wide for its cabin" {
-  var design = Example.everyday.design()
-  design.layout.model = :own(Body { seats: 10, length: 2000, width: 2000, doorway: 1800 })
-  tab = open_paused(link_to_text(json.encode(design).replace("1800", "1900")))
-  expect notices(tab) == ["That link's design couldn't be read, so this is your own."]
-  expect tab.value("Cabin") == "medium"
 }
 
 test "no cabins can be sent if those that pass are too close" {
@@ -212,5 +160,5 @@ test "the fields have room for their figures, on a phone too" {
   tab = open_with_cabin(["35", "3.88", "3.33", "2.44"])
   tab.resize(each(320, 360, 1000), 740)
   expect not tab.overflows_horizontally(css("html"))
-  expect fields.all(field => not tab.overflows_horizontally(field))
+  expect cabin_fields.all(field => not tab.overflows_horizontally(field))
 }

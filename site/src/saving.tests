@@ -1,28 +1,26 @@
+// The saved design and the kept ones, while storage has room. full_storage.tests has the rest.
 import json
 import random
-import test_tabs { css, open_blank_tab, open_tab, wait }
+import test_tabs { css, open_blank_tab, wait }
 import ./helpers {
-  Source, copy_link, errors, figures, kept_summaries, link_to, link_to_text, load_example,
-  open_from, open_paused, saved_design, saved_text, shelf_of, shelf_text, store_design_text,
-  store_shelf_text,
+  errors, everyday_figures, figures, link_to, load_example, open_from, open_paused, pinched_figures,
+  saved_design, saved_text, shelf_of, shelf_text, store_design_text, store_shelf_text,
+  unreadable_design,
 }
 import ./rules/design { Design }
 import ./rules/examples { Example }
 
 with test_tabs
 
-const everyday: List<Text> = ["0.82 m", "34.5 s", "400"]
-const pinched: List<Text> = ["Crash", "39.8 s", "352"]
-
 test "a design is still there after a reload, and so is an undo" {
   tab = open_paused()
   load_example(tab, "Puzzle: the pinched bend")
   tab.reload()
-  expect figures(tab) == pinched
+  expect figures(tab) == pinched_figures
   load_example(tab, "Everyday")
   tab.click("Undo")
   tab.reload()
-  expect figures(tab) == pinched
+  expect figures(tab) == pinched_figures
 }
 
 test "two tabs follow each other, and neither can undo the other's work" {
@@ -42,50 +40,17 @@ test "a saved design that breaks a rule isn't used" {
   expect saved.contains(`"speed":400`)
   store_design_text(tab, saved.replace(`"speed":400`, `"speed":0`))
   tab.reload()
-  expect figures(tab) == everyday
+  expect figures(tab) == everyday_figures
 }
-
-const unreadable = "Your saved design couldn't be read. Your next change will replace it."
 
 test "a saved design that can't be read is reported, and stays until the next change" {
   damaged = json.encode(Example.rush_hour.design()).replace(`"speed":490`, `"speed":0`)
   tab = open_from(:saved, damaged)
-  expect figures(tab) == everyday and errors(tab) == [unreadable]
+  expect figures(tab) == everyday_figures and errors(tab) == [unreadable_design]
   expect saved_text(tab) == damaged
   tab.type("Interval", "9000")
   tab.reload()
   expect figures(tab)[0] == "0.52 m" and errors(tab) == []
-}
-
-fn link_to_pinched_bend() -> Text {
-  tab = open_tab("/", browser: "friend")
-  load_example(tab, "Puzzle: the pinched bend")
-  link = copy_link(tab)
-  expect tab.is_visible("A link to this design is on your clipboard.")
-  link
-}
-
-test "a link shows its design, without saving it over one's own" {
-  tab = open_paused()
-  tab.type("Interval", "9000")
-  tab.visit(link_to_pinched_bend())
-  expect figures(tab) == pinched
-  expect figures(open_paused())[0] == "0.52 m"
-  tab.click("Undo")
-  expect figures(tab)[0] == "0.52 m"
-}
-
-test "a change to a shared design is kept through a reload" {
-  tab = open_paused(link_to_pinched_bend())
-  tab.type("Door movement", "2000")
-  tab.reload()
-  expect figures(tab) == ["Crash", "40.8 s", "352"]
-}
-
-test "a link that's been cut short says so" {
-  tab = open_paused(link_to_pinched_bend().first_bytes(60))
-  expect figures(tab) == everyday
-  expect tab.count(css(".toast[data-kind=error]")) == 1
 }
 
 type Arrival = plain | by_link | by_broken_link | already_open
@@ -113,7 +78,7 @@ test "the page reports its saved text just when it can't be read, and leaves it 
   }
 
   wait(100ms)
-  expect errors(tab).count(error => error == unreadable) == if is_readable { 0 } else { 1 }
+  expect errors(tab).count(error => error == unreadable_design) == if is_readable { 0 } else { 1 }
   expect saved_text(tab) == text
 
   // Nothing offers a design back that the page doesn't have.
@@ -275,7 +240,7 @@ test "a tab that shows a link follows another tab's save, and doesn't go back to
   ])
 }
 
-type Replacement = example | changed_link | redone_link | earlier_design
+type Replacement = example | changed_link | redone_link | kept_design
 
 test "whatever replaces one's own design, it can be brought back once Undo has forgotten it" {
   set_time_limit(2m)
@@ -296,7 +261,7 @@ test "whatever replaces one's own design, it can be brought back once Undo has f
         second.press("ctrl+z")
         second.press("ctrl+shift+z")
       }
-      :earlier_design => load_example(second, "Your design 1")
+      :kept_design => load_example(second, "Your design 1")
     }
 
     wait(100ms)
@@ -310,31 +275,4 @@ test "whatever replaces one's own design, it can be brought back once Undo has f
     load_example(first, "Your design {i + 1}")
     expect first.value("Interval") == interval
   }
-}
-
-// The page wrote this before its rail could be chosen. It's Step-free, with an interval of 20 s.
-const earlier_design = `{"track":{"cable":4000,"points":[{"place":7000,"speed":200},{"place":13000,"speed":200},{"place":16000,"speed":450},{"place":28000,"speed":450},{"place":31000,"speed":200},{"place":37000,"speed":200}]},"doors":{"open_at":7800,"close_at":35400,"travel":4000},"platform":{"start":7000,"end":37000},"layout":{"radius":3500,"model":"large"},"interval":20000,"clearance":500,"boarding_needed":80000}`
-
-test "an earlier page's saved design, kept design and link open on 44 m, as they were" {
-  source = each(Source.all)
-  tab = open_from(source, earlier_design)
-  if source == :kept {
-    expect kept_summaries(tab) == ["44 m, 6 points, 15 seats, one every 20.0 s"]
-  }
-
-  expect figures(tab) == ["1.30 m", "89.1 s", "225"] and errors(tab) == []
-  expect tab.value("Cabin") == "large"
-  expect tab.texts(css(".journey td")).chunks(4).map(row => row[2]).last() == "44.0 m"
-}
-
-test "a link is refused if its rail is too long, or too short for its points" {
-  text = json.encode(Example.everyday.design()).replace("31000", "30000")
-  (rail, is_refused) = each(("81000", true), ("30000", true), ("80000", false))
-  tab = open_paused(link_to_text(text.replace("44000", rail)))
-  expect errors(tab)
-    == if is_refused {
-      ["That link's design couldn't be read, so this is your own."]
-    } else {
-      []
-    }
 }
