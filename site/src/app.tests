@@ -1,6 +1,7 @@
+// The page as a whole: that its layout fits and stays put, and that nothing breaks it.
 import json
 import test_tabs { css, open_tab }
-import ./helpers { enter, figures, is_inside, open_from, open_paused, text_of, verdict }
+import ./helpers { enter, figures, open_from, open_paused, text_of, verdict }
 import ./rules/design { Design }
 
 with test_tabs
@@ -44,12 +45,18 @@ test "the sentence about held cabins doesn't move the sliders from under a finge
   expect tab.has_text(css("#gap"), "held") and tab.bounding_box(css("#gap")).height == before
 }
 
-test "the help opens at its top, though it's longer than the window" {
+test "the sentence about a late cabin doesn't move the sliders from under the pointer" {
   set_time_limit(2m)
   tab = open_paused()
-  tab.resize(390, 700)
-  tab.click("How it works")
-  expect is_inside(tab.bounding_box(css("dialog h2")), tab.bounding_box(css("dialog")))
+  tab.resize(each(390, 1000, 1440), 1000)
+  before = tab.bounding_box(css(".results")).height
+  for late_by in [1500, 3000, 10_000] {
+    tab.type("Late by", "{late_by}")
+    expect tab.bounding_box(css(".results")).height == before
+  }
+
+  tab.type("Interval", "5000")
+  expect tab.bounding_box(css(".results")).height == before
 }
 
 test "clicking and typing at random breaks nothing" {

@@ -1,13 +1,11 @@
 import test_tabs { BoundingBox, BrowserTab, css }
 import ./helpers {
-  are_apart, is_inside, link_to, load_example, open_paused, open_with_short_platform,
+  are_apart, is_inside, link_to, load_example, open_paused, open_with_short_platform, path_of,
 }
 import ./rules/design { Design }
 import ./rules/examples { Example, track_through }
 
 with test_tabs
-
-fn path_of(tab: BrowserTab, selector: Str) -> Text { tab.attribute(css(selector), "d") else "" }
 
 fn style_of(tab: BrowserTab, selector: Str) -> Text {
   tab.attribute(css(selector), "style") else ""
@@ -105,7 +103,7 @@ test "at any width, the boarding bar has its whole label if that fits, or its ti
   expect labels.size == 3
 }
 
-test "on a longer rail, the lanes and the trails are percentages of all of it" {
+test "on a longer rail, the lanes are percentages of all of it" {
   tab = open_paused()
   tab.type("Rail length", "80000")
   expect path_of(tab, ".under + .leg").ends_with(" L 37.5 75.75")
@@ -114,10 +112,6 @@ test "on a longer rail, the lanes and the trails are percentages of all of it" {
   expect path_of(tab, ".gap-line").contains(" 50 57.8 ")
   expect style_of(tab, ".lanes .deck") == "left: 38.75%; width: 22.5%;"
   expect style_of(tab, ".bend") == "left: 44.11%; width: 11.78%;"
-
-  // Each 30 m of changing speed takes 11.112 s, and the creep still takes 50.
-  expect path_of(tab, ".trail:first-child path:first-child").ends_with(" L 100 -72.224")
-  expect tab.texts(css(".trails .axis span")) == ["0 m", "20 m", "40 m", "60 m", "80 m"]
 }
 
 test "on every rail, the scales run from end to end, and their labels don't touch" {

@@ -181,6 +181,29 @@ test "any press on the chart enters a typed number first, just as Enter does" {
   expect type_and_drag(tab, place, speed, by_finger, false) == entered
 }
 
+test "a figure of one's own cabin that's being typed is entered before a drag, which then goes on" {
+  set_time_limit(2m)
+  (control, by_finger) = (each("Doors open", "Rail length"), each(false, true))
+  tab = open_paused(width: 1440, has_touch_screen: true)
+  tab.type("Cabin", "own")
+  tab.type("Seats", "12")
+  if by_finger {
+    tab.finger_down(control, 10.0, 10.0)
+    tab.finger_move(control, 110.0, 10.0)
+    tab.finger_up()
+  } else {
+    tab.point_at(control, 10.0, 10.0)
+    tab.pointer_down()
+    tab.point_at(control, 110.0, 10.0)
+    tab.pointer_up()
+  }
+
+  expect (reading(tab, "Doors open").cut(' ').0.to_float() else 0.0) > 18.0
+  tab.click("Undo")
+  expect reading(tab, "Doors open") == "14.0 m" and tab.value("Seats") == "12"
+  expect text_of(tab, "#capacity p").contains("4,800 seats")
+}
+
 type CallOff = escape | undo | interruption
 
 fn design_shown(tab: BrowserTab) -> List<Text> { figures(tab) + tab.texts(css(".amount")) }

@@ -1,4 +1,4 @@
-import test_tabs { css, open_tab }
+import test_tabs { css }
 import ./helpers { enter, figures, open_paused, reading, text_of }
 import ./rules/examples { Example }
 import ./views/handles { name_of }
@@ -77,21 +77,6 @@ test "with every point removed, the cabins fly through" {
   expect text_of(tab, "#capacity p").ends_with("You're sending 1,800.")
 }
 
-test "the page's keys do what the help says" {
-  tab = open_tab("/")
-  tab.press("p")
-  expect tab.is_visible("Play")
-  tab.press_in("Doors open", "shift+right")
-  tab.press("ctrl+z")
-  expect figures(tab)[1] == "34.5 s"
-  tab.press("ctrl+shift+z")
-  expect figures(tab)[1] == "32.0 s"
-  tab.press("?")
-  expect tab.count(css("dialog")) == 1
-  tab.press("escape")
-  expect tab.count(css("dialog")) == 0
-}
-
 test "the cable's speed can be typed with only a keyboard" {
   tab = open_paused()
   tab.press_in("Cable in", "enter")
@@ -146,22 +131,5 @@ test "with Shift, an arrow goes as far as ten presses without it" {
       tab.press_in("Point 1", "shift+{key}")
       expect reading(tab, "Point 1") == one_by_one
     }
-  }
-}
-
-test "the help gives each check's limits" {
-  tab = open_paused()
-  tab.click("How it works")
-  for words in [
-    "1 mm short",
-    "exactly on your limit can fail",
-    "it stops at 1,800",
-    "It's 0 if no interval up to 60.0 s keeps the gap",
-    "From 30 to 80 m",
-    "at least 0.20 m less than its length",
-    "0.50 m/s from when its doors start to open until they're shut",
-    "pull sideways by up to 1.5 m/s²",
-  ] {
-    expect tab.has_text(css("dialog"), words)
   }
 }

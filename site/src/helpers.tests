@@ -71,6 +71,8 @@ pub fn kept_summaries(tab: BrowserTab) -> List<Text> {
 
 pub fn text_of(tab: BrowserTab, selector: Str) -> Text { tab.texts(css(selector)).join(" | ") }
 
+pub fn path_of(tab: BrowserTab, selector: Str) -> Text { tab.attribute(css(selector), "d") else "" }
+
 pub fn load_example(tab: BrowserTab, title: Str) {
   tab.click("Examples")
   tab.click(title)

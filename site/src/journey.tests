@@ -37,18 +37,7 @@ test "choosing a moment pauses the preview there" {
   expect tab.attribute(css(".cabin.boarding", text: "8"), "transform") == "translate(-208.8 300)"
 }
 
-test "each cabin's trail starts when it let go, and is thick while people board" {
-  tab = open_paused()
-  expect tab.count(css(".trail")) == 9
-  expect tab.attribute(css(".trail:first-child"), "transform") == "translate(0 80)"
-  expect tab.attribute(css(".trail:last-child"), "transform") == "translate(0 0)"
-
-  // Boarding goes from 15.2 m at 12.445 s to 29 m at 46.945 s.
-  thick = tab.attribute(css(".trail:first-child .thick"), "d") else ""
-  expect thick.starts_with("M 34.55 -12.445 ") and thick.ends_with(" 65.91 -46.945")
-}
-
-test "the timetable and the trails have boarding just while the doorway is at the platform" {
+test "the timetable has boarding just while the doorway is at the platform" {
   tab = open_with_short_platform()
   expect tab.texts(css(".journey td")).chunks(4).map(row => row.join(", "))[2..6] == [
     "Doors are fully open, 12.4 s, 15.2 m, 0.40 m/s",
@@ -56,6 +45,4 @@ test "the timetable and the trails have boarding just while the doorway is at th
     "Boarding ends, 36.9 s, 25.0 m, 0.40 m/s",
     "Doors start to close, 46.9 s, 29.0 m, 0.40 m/s",
   ]
-  thick = tab.attribute(css(".trail:first-child .thick"), "d") else ""
-  expect thick.starts_with("M 43.18 -21.945 ") and thick.ends_with(" 56.82 -36.948")
 }

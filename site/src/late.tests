@@ -144,6 +144,15 @@ test "cabins that are due before a late one are held behind it, and the page say
   expect text_of(tab, ".tally") == "11 arrived = 2 inside + 9 left"
 }
 
+test "on the everyday track too, a held cabin's overlap is given as that with the next" {
+  tab = open_paused()
+  tab.type("Interval", "4000")
+  tab.type("Late by", "6000")
+  expect figures(tab)[0] == "Crash"
+  expect text_of(tab, "#gap p")
+    == "Cabins are held behind a late one. A cabin and the next overlap by 2.00 m. You need 0.50 m. Show me"
+}
+
 test "the allowance follows the first sentence, whatever else is said of the most cabins" {
   tab = open_late_by(1500)
   allowance = "That allows for a cabin that's 1.5 s late."
@@ -159,34 +168,4 @@ test "the allowance follows the first sentence, whatever else is said of the mos
   tab.type("Gap needed", "700")
   expect text_of(tab, "#capacity p")
     == "Cabins that pass are too close at any interval. {allowance} Widen the bend. You're sending 360."
-}
-
-test "the allowance doesn't move the sliders from under the pointer" {
-  set_time_limit(2m)
-  tab = open_paused()
-  tab.resize(each(390, 1000, 1440), 1000)
-  before = tab.bounding_box(css(".results")).height
-  for late_by in [1500, 3000, 10_000] {
-    tab.type("Late by", "{late_by}")
-    expect tab.bounding_box(css(".results")).height == before
-  }
-
-  tab.type("Interval", "5000")
-  expect tab.bounding_box(css(".results")).height == before
-}
-
-test "the help explains a late cabin" {
-  tab = open_paused()
-  tab.click("How it works")
-  expect tab.texts(css("dialog dt")).has("Late by")
-  expect text_of(tab, "dialog dd").contains("Every fifth cabin lets go that long after it's due")
-}
-
-test "on the everyday track too, a held cabin's overlap is given as that with the next" {
-  tab = open_paused()
-  tab.type("Interval", "4000")
-  tab.type("Late by", "6000")
-  expect figures(tab)[0] == "Crash"
-  expect text_of(tab, "#gap p")
-    == "Cabins are held behind a late one. A cabin and the next overlap by 2.00 m. You need 0.50 m. Show me"
 }

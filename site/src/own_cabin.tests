@@ -1,7 +1,7 @@
 import test_tabs { css }
 import ./helpers {
   cabin_fields, enter, figures, notices, open_paused, open_with_cabin, own_figures, problems,
-  reading, text_of, type_figure, verdict,
+  text_of, type_figure, verdict,
 }
 
 with test_tabs
@@ -130,29 +130,6 @@ test "no cabins can be sent if the longest interval doesn't keep the gap" {
     == "No interval up to 60.0 s keeps the gap. You're sending 60."
   tab.type("Gap needed", "350")
   expect figures(tab)[2] == "60" and verdict(tab) == "Every check passes"
-}
-
-test "a figure that's being typed is entered before a drag, which then goes on" {
-  set_time_limit(2m)
-  (control, by_finger) = (each("Doors open", "Rail length"), each(false, true))
-  tab = open_paused(width: 1440, has_touch_screen: true)
-  tab.type("Cabin", "own")
-  tab.type("Seats", "12")
-  if by_finger {
-    tab.finger_down(control, 10.0, 10.0)
-    tab.finger_move(control, 110.0, 10.0)
-    tab.finger_up()
-  } else {
-    tab.point_at(control, 10.0, 10.0)
-    tab.pointer_down()
-    tab.point_at(control, 110.0, 10.0)
-    tab.pointer_up()
-  }
-
-  expect (reading(tab, "Doors open").cut(' ').0.to_float() else 0.0) > 18.0
-  tab.click("Undo")
-  expect reading(tab, "Doors open") == "14.0 m" and tab.value("Seats") == "12"
-  expect text_of(tab, "#capacity p").contains("4,800 seats")
 }
 
 test "the fields have room for their figures, on a phone too" {

@@ -1,8 +1,8 @@
 import json
 import test_tabs { BrowserTab, css, open_blank_tab, open_tab, wait }
 import ./helpers {
-  Source, are_apart, enter, is_inside, link_to, open_from, open_paused, open_with_short_platform,
-  text_of,
+  Source, are_apart, enter, is_inside, link_to, load_example, open_from, open_paused,
+  open_with_short_platform, text_of,
 }
 import ./rules/design { Design }
 import ./rules/examples { Example, track_through }
@@ -46,6 +46,21 @@ test "a cabin has already left when the page opens, on a saved design or a link"
   expect left >= 1 and arrived >= 9
   tab.click("Restart from empty")
   expect text_of(tab, ".tally") == "1 arrived = 1 inside + 0 left"
+}
+
+test "the slowest track on the longest rail opens full, but as a kept design leaves the clock alone" {
+  set_time_limit(2m)
+  track = track_through(2000, [(500, 100), (79_500, 100)], length: 80_000)
+  tab = open_paused(saved: Design { ..Example.everyday.design(), track })
+
+  // A journey takes 790.95 s.
+  expect text_of(tab, ".tally") == "81 arrived = 80 inside + 1 left"
+  load_example(tab, "Everyday")
+  tab.reload()
+  tab.click("Pause")
+  load_example(tab, "Your design 1")
+  expect tab.value("Rail length") == "80000"
+  expect text_of(tab, ".tally") == "9 arrived = 9 inside + 0 left"
 }
 
 test "only the cabins between the two door movements are boarding" {

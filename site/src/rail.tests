@@ -3,8 +3,7 @@ import ./helpers {
   enter, figures, load_example, notices, open_paused, problems, reading, saved_design, text_of,
   verdict,
 }
-import ./rules/design { Design }
-import ./rules/examples { Example, track_through }
+import ./rules/examples { Example }
 
 with test_tabs
 
@@ -94,19 +93,4 @@ test "handles can be typed, dragged and added anywhere on a longer rail" {
   tab.pointer_down()
   tab.pointer_up()
   expect reading(tab, "Point 2") == "65.0 m, 0.40 m/s"
-}
-
-test "the slowest track on the longest rail opens full, but as a kept design leaves the clock alone" {
-  set_time_limit(2m)
-  track = track_through(2000, [(500, 100), (79_500, 100)], length: 80_000)
-  tab = open_paused(saved: Design { ..Example.everyday.design(), track })
-
-  // A journey takes 790.95 s.
-  expect text_of(tab, ".tally") == "81 arrived = 80 inside + 1 left"
-  load_example(tab, "Everyday")
-  tab.reload()
-  tab.click("Pause")
-  load_example(tab, "Your design 1")
-  expect tab.value("Rail length") == "80000"
-  expect text_of(tab, ".tally") == "9 arrived = 9 inside + 0 left"
 }

@@ -1,6 +1,7 @@
+// The graph of "The last 90 seconds".
 import random
 import test_tabs { BrowserTab, css }
-import ./helpers { link_to, open_paused }
+import ./helpers { link_to, open_paused, open_with_short_platform, path_of }
 import ./rules/boarding { Doors, Platform }
 import ./rules/design { Design }
 import ./rules/examples { Example, track_through }
@@ -9,9 +10,35 @@ import ./rules/track { Place, Speed }
 
 with test_tabs
 
+test "each cabin's trail starts when it let go, and is thick while people board" {
+  tab = open_paused()
+  expect tab.count(css(".trail")) == 9
+  expect tab.attribute(css(".trail:first-child"), "transform") == "translate(0 80)"
+  expect tab.attribute(css(".trail:last-child"), "transform") == "translate(0 0)"
+
+  // Boarding goes from 15.2 m at 12.445 s to 29 m at 46.945 s.
+  thick = path_of(tab, ".trail:first-child .thick")
+  expect thick.starts_with("M 34.55 -12.445 ") and thick.ends_with(" 65.91 -46.945")
+}
+
+test "a trail is thick just while the doorway is at the platform" {
+  tab = open_with_short_platform()
+  thick = path_of(tab, ".trail:first-child .thick")
+  expect thick.starts_with("M 43.18 -21.945 ") and thick.ends_with(" 56.82 -36.948")
+}
+
+test "on a longer rail, the trails are percentages of all of it" {
+  tab = open_paused()
+  tab.type("Rail length", "80000")
+
+  // Each 30 m of changing speed takes 11.112 s, and the creep still takes 50.
+  expect path_of(tab, ".trail:first-child path:first-child").ends_with(" L 100 -72.224")
+  expect tab.texts(css(".trails .axis span")) == ["0 m", "20 m", "40 m", "60 m", "80 m"]
+}
+
 // The corners of a line, each as a cabin's age in seconds and its place in meters.
 fn corners_of(tab: BrowserTab, line: Str, design: Design) -> List<(F64, F64)> {
-  path = tab.attribute(css(".trail:first-child {line}"), "d") else ""
+  path = path_of(tab, ".trail:first-child {line}")
   numbers = path.words().list().filter_map(word => word.to_float())
   numbers.chunks(2).map(pair => (-pair[1], pair[0] * F64(design.track.length) / 100_000.0))
 }
