@@ -1,6 +1,9 @@
 import test_tabs { css }
-import ./helpers { enter, figures, open_paused, reading, text_of }
-import ./rules/examples { Example }
+import ./helpers {
+  enter, figures, kept_summaries, load_example, notices, open_paused, reading, text_of,
+}
+import ./rules/design { Design }
+import ./rules/examples { Example, track_through }
 import ./views/handles { name_of }
 
 with test_tabs
@@ -58,6 +61,41 @@ test "a point is added in the longest stretch, and pressing Delete twice removes
   tab.press("delete")
   tab.press("delete")
   expect tab.count(css(".knob.point")) == 2 and reading(tab, "Point 2") == "32.0 m, 0.40 m/s"
+}
+
+test "a track that has a point every half meter has no room for another" {
+  track = track_through(5000, List.filled_by(87, i => (500 * (i + 1), 400)))
+  tab = open_paused(saved: Design { ..Example.everyday.design(), track })
+  tab.click("Add a point")
+  expect notices(tab) == ["There's no room for another point."]
+  expect tab.count(css(".knob.point")) == 87 and tab.is_disabled("Undo")
+}
+
+test "a level stretch has a pill if it's at least 2.5 m long" {
+  tab = open_paused()
+  enter(tab, "Point 2", "Place", "14.5")
+  expect tab.name_of(css(".knob.level")) == "Points 1 and 2"
+  enter(tab, "Point 2", "Place", "14.4")
+  expect tab.count(css(".knob.level")) == 0
+}
+
+test "the plan rings the selected handle's place, until Backspace removes its point" {
+  tab = open_paused()
+  ring = css(".plan .selection")
+  expect tab.count(ring) == 0
+
+  // The plan counts centimeters from the bend's center. The bend ends at 26.712 m.
+  tab.focus("Points 1 and 2")
+  expect tab.attribute(ring, "transform") == "translate(300 0)"
+  tab.focus("Point 2")
+  expect tab.attribute(ring, "transform") == "translate(-528.8 -300)"
+  tab.press("backspace")
+  expect tab.count(ring) == 0 and tab.count(css(".knob.point")) == 1
+  expect reading(tab, "Point 1") == "12.0 m, 0.40 m/s"
+  load_example(tab, "Rush hour")
+  expect kept_summaries(tab) == ["44 m, 1 point, 10 seats, one every 10.0 s"]
+  load_example(tab, "Your design 1")
+  expect tab.count(css(".knob.point")) == 1
 }
 
 test "with every point removed, the cabins fly through" {

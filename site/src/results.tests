@@ -1,15 +1,16 @@
 import random
 import test_tabs { css, open_tab, wait }
 import ./helpers {
-  enter, figures, link_to, load_example, open_paused, open_with_short_platform, problems, text_of,
-  verdict,
+  enter, figures, link_to, load_example, open_paused, open_with_cabin, open_with_short_platform,
+  problems, text_of, verdict,
 }
 import ./rules/bodies { gap_between }
 import ./rules/design { Design }
-import ./rules/examples { Example }
+import ./rules/examples { Example, track_through }
 import ./rules/models { Body }
 import ./rules/motion { Motion }
 import ./rules/report { Check }
+import ./rules/track { Place, Speed }
 
 with test_tabs
 
@@ -112,6 +113,29 @@ test "a tight gap on a straight is placed on the right one" {
   // On paper that leaves 0.72 m. The leg's time is rounded up, which costs the gap a millimeter.
   expect figures(tab)[0] == "0.71 m"
   expect text_of(tab, "#gap p").starts_with("It's on the way out")
+}
+
+test "a tight gap that's out on the cable is placed at the entrance or the exit" {
+  (points, sentence) = each<(List<(Place, Speed)>, Str)>(
+    ([(500, 100), (1000, 100), (1500, 6000)], "It's at the entrance."),
+    ([(42_500, 6000), (43_000, 100), (43_500, 100)], "It's at the exit."),
+  )
+  track = track_through(2000, points)
+  tab = open_paused(saved: Design { ..Example.everyday.design(), track, interval: 7000 })
+  expect (figures(tab)[0], figures(tab)[2]) == ("1.89 m", "562")
+  expect text_of(tab, "#gap p") == "{sentence} You need 0.50 m. Show me"
+}
+
+test "cabins that only pass out of sight can fail the gap, and then there's no pair to show" {
+  tab = open_with_cabin(["10", "2.1", "3.5"])
+  for _ in 0..2 { tab.press_in("Point 1", "delete") }
+  tab.type("Interval", "60000")
+  tab.type("Bend radius", "2000")
+  tab.type("Gap needed", "1000")
+  expect text_of(tab, "#gap.bad strong") == "0.50 m" and figures(tab)[2] == "0"
+  expect text_of(tab, "#gap p")
+    == "It's between cabins that pass in opposite directions. You need 1.00 m."
+  expect not tab.is_visible("Show me")
 }
 
 test "a cabin that speeds up while people still board fails the pace check" {
