@@ -4,6 +4,7 @@ import widgets/toasts
 import widgets/tooltips
 import ./commands
 import ./editor
+import ./links
 import ./playback
 import ./views/chart { Chart }
 import ./views/help { Help }
@@ -16,8 +17,24 @@ import ./views/trails { Trails }
 
 // The link comes first, since it's that design's station that has to be full.
 task open_page {
-  editor.open_link()
+  open_link()
   playback.fill_station()
+}
+
+fn open_link() {
+  has_own = not editor.is_saved_design_unreadable
+  match links.in_address() {
+    :absent => {}
+    :unreadable => {
+      shown = if has_own { "your own" } else { "Everyday" }
+      toasts.show("That link's design couldn't be read, so this is {shown}.", kind: :error)
+    }
+    :shared(design) => if design != editor.design {
+      editor.visit_link(design)
+      way_back = if has_own { " Undo brings back your own, and so does Examples." } else { "" }
+      toasts.show("This is a shared design.{way_back}")
+    }
+  }
 }
 
 view Page() {

@@ -1,39 +1,25 @@
-// The design that's on the screen, its history, and the copy that's saved.
+// The design that's on the screen, its history, and the handle that's selected.
 //
-// A gesture changes the design many times, and then `settle`s, which makes it one step to undo.
-import json { Json }
-import router
-import storage
+// A gesture changes `design` many times, and then `settle`s, which makes it one step to undo. Each
+// settled design is passed to saving.stet, which decides whether to save it.
 import extra/undo
-import widgets/toasts
+import ./saving
 import ./rules/design { Design, Handle }
-import ./rules/examples { Example }
 import ./rules/report { Report }
-import ./rules/shelf { Shelf }
 import ./rules/track { Point }
 
-live saved =
-  storage.slot("design", Example.everyday.design(), on.outside_change: follow_other_tab())
+live saver = saving.saver(on.outside_change: follow_other_tab())
+pub live kept_designs = @saver.kept_designs
+pub live is_saved_design_unreadable = @saver.is_unreadable
 
-live shelf = storage.slot("shelf", Shelf(), shows_notice: false)
-pub live kept_designs = @shelf.value.designs
-
-pub var design = @saved.value
+pub var design = @saver.saved_design
 pub live report = Report(@design)
 pub live station = @design.station()
 pub live rail_length = @design.track.length
 
-// The design as it was before the gesture that's under way.
-var settled = @saved.value
+// This only differs from `design` during a gesture, when it's the design from before that.
+var settled = @saver.saved_design
 var history = undo.History<Design>.new()
-
-// The design that was last to be saved, whether or not it could be.
-var own = @saved.value
-
-// Whether the screen has something from an example or a link, which hasn't been saved yet. It's
-// held back for as long as the designs that it replaces can't be kept.
-var is_borrowed = false
-live is_held_back = @is_borrowed and @shelf.has_failed
 
 var chosen: Handle? = none
 
@@ -58,7 +44,7 @@ pub fn settle() {
   if @design == @settled { return }
   @history.record(@settled)
   @settled = @design
-  save()
+  @saver.receive(@settled, :change)
 }
 
 pub fn cancel() { replace_with(@settled) }
@@ -80,50 +66,39 @@ pub fn apply(change: fn(edit Design)) {
   settle()
 }
 
-// What a reload would find. Once a slot's save has failed, its value is the one that didn't fit,
-// and it no longer follows other tabs.
-fn stored<T: Json + Owned>(key: Str) -> T? { json.try_decode<T>(try Storage.get(:local, key)) }
-
-// Puts a design on the shelf, along with any that there was no room for before.
-fn keep(design: Design?) {
-  before = stored<Shelf>("shelf") else Shelf()
-  var after = copy before
-  for earlier in @shelf.value.designs { after.keep(earlier) }
-  if design is some(latest) { after.keep(latest) }
-  if after != before or @shelf.has_failed { @shelf.set(after) }
-}
-
-// Undo doesn't outlast the tab, so it can't be all that holds a design that's being replaced.
-fn borrow(take other: Design) {
-  keep(@own)
-  @history.record(@design)
-  replace_with(other)
-  @is_borrowed = true
-}
-
+// Opens an example or a kept design.
 pub fn load(other: Design) {
   settle()
   @chosen = none
   if other == @design { return }
-  borrow(other)
-  save()
+  @history.record(@design)
+  switch_to(other, :menu)
+}
+
+pub fn visit_link(shared: Design) {
+  @history.record(@design)
+  switch_to(shared, :link)
 }
 
 pub fn step_back() {
   settle()
-  if @history.undo(edit @settled) { restore() }
+  if @history.undo(edit @settled) { switch_to(@settled, :history) }
 }
 
 pub fn step_forward() {
   settle()
-  if @history.redo(edit @settled) { restore() }
+  if @history.redo(edit @settled) { switch_to(@settled, :history) }
 }
 
-// What Undo or Redo brings back may be an example or a link that was held back.
-fn restore() {
-  if @shelf.has_failed and @shelf.value.designs.has(@saved.value) { @is_borrowed = true }
-  replace_with(@settled)
-  save()
+// Undo would erase the other tab's work, so the history goes.
+fn follow_other_tab() {
+  @history.clear()
+  switch_to(@saver.saved_design, :other_tab)
+}
+
+fn switch_to(take other: Design, cause: saving.Cause) {
+  replace_with(other)
+  @saver.receive(@settled, cause)
 }
 
 // Points are known by their order, so with more or fewer of them, the selection could mean another.
@@ -132,72 +107,4 @@ fn replace_with(take other: Design) {
   @design = other
   @settled = @design
   @gestures_ended += 1
-}
-
-fn save() {
-  @own = @settled
-  leave_link()
-  replaced = stored<Design>("design")
-  if replaced == @own { @is_borrowed = false }
-  if @is_borrowed { keep(replaced) }
-  if @is_held_back { return }
-  @saved.set(@own)
-  if not @saved.has_failed { @is_borrowed = false }
-}
-
-// Undo would erase the other tab's work, so the history goes.
-fn follow_other_tab() {
-  replace_with(@saved.value)
-  @own = @design
-  @is_borrowed = false
-  @history.clear()
-  leave_link()
-}
-
-pub live link: Href = "?design={json.encode(@design)}"
-
-// The address would otherwise bring back the shared design at the next reload.
-fn leave_link() {
-  if router.query("design") is not none { router.replace("?") }
-}
-
-// Just looking at someone's design doesn't save it over one's own.
-pub fn open_link() {
-  text = router.query("design") else return
-  shared = json.try_decode<Design>(text) else {
-    shown = if @saved.is_unreadable { "Everyday" } else { "your own" }
-    toasts.show("That link's design couldn't be read, so this is {shown}.", kind: :error)
-    return
-  }
-
-  if shared == @design { return }
-  borrow(shared)
-  if @is_held_back { leave_link() }
-  if @saved.is_unreadable {
-    toasts.show("This is a shared design.")
-  } else {
-    toasts.show("This is a shared design. Undo brings back your own, and so does Examples.")
-  }
-}
-
-// The error stays for as long as it's true. If it's dismissed, the next change brings it back.
-task report_held_back {
-  run while @is_held_back
-  restart on @settled
-
-  text = "What's on the screen isn't saved, since there's no room to keep your own design."
-  while await toasts.show_with_button(text, "Try again", kind: :error, duration: 0s) { save() }
-}
-
-// The text stays as it is until the next save. It may also come from another tab, at any time.
-task report_unreadable {
-  run while @saved.is_unreadable
-
-  toasts.show("Your saved design couldn't be read. Your next change will replace it.", kind: :error)
-}
-
-task report_unreadable_shelf {
-  run while @shelf.is_unreadable
-
-  toasts.show("Your kept designs couldn't be read.", kind: :error)
 }

@@ -5,6 +5,7 @@ import widgets/menus
 import widgets/toasts
 import ../commands
 import ../editor
+import ../links
 import ../rules/design { Design }
 import ../rules/examples { Example }
 import ./units { rail_text, time_text }
@@ -12,7 +13,7 @@ import ./units { rail_text, time_text }
 action copy_link() {
   skip if running
 
-  address = URL(editor.link, window.location.href).href
+  address = URL(links.href(editor.design), window.location.href).href
   if await Clipboard.write(address) {
     toasts.show("A link to this design is on your clipboard.", kind: :success)
   } else {
