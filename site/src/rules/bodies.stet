@@ -1,10 +1,10 @@
 // The gap between two cabins' bodies, which are rectangles. In the bend their inner corners swing
 // toward each other, so the gap there is much less than the distance along the rail suggests.
-import ./geometry { Pose, Spot, Station }
+import ./geometry { Pose, PlanSpot, Station }
 import ./models { Body }
 
 // The shortest line from one body to another.
-pub data Span { from: Spot, to: Spot, length: F64 }
+pub data Span { from: PlanSpot, to: PlanSpot, length: F64 }
 
 // The inner corners come first, so that they're the ones drawn when there's a tie.
 const corners: List<(F64, F64)> = [(0.5, -0.5), (-0.5, -0.5), (0.5, 0.5), (-0.5, 0.5)]
@@ -44,8 +44,8 @@ pub fn shortest_span(body: Body, a: Pose, b: Pose) -> Span {
 fn span_from_corners(body: Body, cabin: Pose, other: Pose) -> Span {
   (length, width) = (F64(body.length), F64(body.width))
   var best = Span {
-    from: Spot { x: 0.0, y: 0.0 },
-    to: Spot { x: 0.0, y: 0.0 },
+    from: PlanSpot { x: 0.0, y: 0.0 },
+    to: PlanSpot { x: 0.0, y: 0.0 },
     length: F64.infinity(),
   }
 
@@ -69,7 +69,7 @@ fn distance_beyond_sides(body: Body, cabin: Pose, other: Pose) -> F64 {
   (half_length, half_width) = (F64(body.length) / 2.0, F64(body.width) / 2.0)
   cosine = (cabin.ahead_x * other.ahead_x + cabin.ahead_y * other.ahead_y).abs()
   sine = (cabin.ahead_x * other.ahead_y - cabin.ahead_y * other.ahead_x).abs()
-  (ahead, outward) = cabin.locate(Spot { x: other.x, y: other.y })
+  (ahead, outward) = cabin.locate(PlanSpot { x: other.x, y: other.y })
   max(
     ahead.abs() - half_length - (half_length * cosine + half_width * sine),
     outward.abs() - half_width - (half_length * sine + half_width * cosine),

@@ -53,10 +53,10 @@ test "cabins that pass each other are apart by the lanes' spacing less their wid
 }
 
 // Spots all round a body's edge, with the corners among them and less than 30 mm between.
-fn edge_of(station: Station, place: Int) -> List<Spot> {
+fn edge_of(station: Station, place: Int) -> List<PlanSpot> {
   pose = station.pose_at(place)
   (length, width) = (F64(station.body.length), F64(station.body.width))
-  var spots = List<Spot>()
+  var spots = List<PlanSpot>()
   for step in 0..=100 {
     share = F64(step) / 100.0 - 0.5
     for side in [-0.5, 0.5] {

@@ -23,7 +23,9 @@ pub fn Layout.on_rail(self, rail_length: RailLength) -> Station {
 
 // A place, and a direction of length 1.
 pub data Pose { x: F64, y: F64, ahead_x: F64, ahead_y: F64 }
-pub data Spot { x: F64, y: F64 }
+
+// In millimeters from the center of the bend.
+pub data PlanSpot { x: F64, y: F64 }
 
 pub fn Station.bend_start(self) -> F64 { (F64(@rail_length) - pi * F64(@radius)) / 2.0 }
 pub fn Station.bend_end(self) -> F64 { F64(@rail_length) - @bend_start() }
@@ -59,24 +61,24 @@ pub fn Station.pose_at(self, place: Int) -> Pose {
 }
 
 // The spot that's this far ahead of a pose, and this far toward the outside of the station.
-pub fn Pose.offset(self, ahead: F64, outward: F64) -> Spot {
-  Spot {
+pub fn Pose.offset(self, ahead: F64, outward: F64) -> PlanSpot {
+  PlanSpot {
     x: @x + ahead * @ahead_x - outward * @ahead_y,
     y: @y + ahead * @ahead_y + outward * @ahead_x,
   }
 }
 
 // The reverse of `offset`.
-pub fn Pose.locate(self, spot: Spot) -> (F64, F64) {
+pub fn Pose.locate(self, spot: PlanSpot) -> (F64, F64) {
   (x, y) = (spot.x - @x, spot.y - @y)
   (x * @ahead_x + y * @ahead_y, y * @ahead_x - x * @ahead_y)
 }
 
-pub fn Spot.halfway_to(self, other: Spot) -> Spot {
-  Spot { x: (@x + other.x) / 2.0, y: (@y + other.y) / 2.0 }
+pub fn PlanSpot.halfway_to(self, other: PlanSpot) -> PlanSpot {
+  PlanSpot { x: (@x + other.x) / 2.0, y: (@y + other.y) / 2.0 }
 }
 
-pub fn Spot.distance_to(self, other: Spot) -> F64 {
+pub fn PlanSpot.distance_to(self, other: PlanSpot) -> F64 {
   (x, y) = (other.x - @x, other.y - @y)
   (x * x + y * y).sqrt()
 }

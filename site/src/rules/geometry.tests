@@ -20,7 +20,7 @@ test "on a longer rail, the bend is still in the middle, and each straight has h
 test "the rail has no jumps, and a cabin points along it" (station: Station) {
   for place in -1000..station.rail_length + 1000 by 10 {
     next = station.pose_at(place + 10)
-    (ahead, outward) = station.pose_at(place).locate(Spot { x: next.x, y: next.y })
+    (ahead, outward) = station.pose_at(place).locate(PlanSpot { x: next.x, y: next.y })
     expect ahead.is_near(10.0, 0.001) and outward.is_near(0.0, 0.03)
   }
 }

@@ -28,7 +28,7 @@ pub fn Lineup.new(station: Station, take cabins: List<Cabin>) -> Lineup {
   Lineup { station, cabins, pairs }
 }
 
-pub fn Lineup.is_too_close(self, index: Size, clearance: Int) -> Bool {
+pub fn Lineup.is_too_close_to_neighbor(self, index: Size, clearance: Int) -> Bool {
   // This is so just when it's either one of a pair that's too close.
   claim result == any behind in 1..@cabins.size {
     (index == behind or index == behind - 1)
@@ -46,13 +46,13 @@ pub fn Lineup.is_marked(self, index: Size, clearance: Int) -> Bool {
   require index < @cabins.size
 
   claim result
-    == (@is_too_close(index, clearance)
+    == (@is_too_close_to_neighbor(index, clearance)
       or (bodies.passing_gap(@station) < clearance and any other, cabin in @cabins {
         other != index
           and bodies.gap_for_claims(@station, @cabins[index].place, cabin.place) < clearance
       }))
 
-  if @is_too_close(index, clearance) { return true }
+  if @is_too_close_to_neighbor(index, clearance) { return true }
   if bodies.passing_gap(@station) >= clearance { return false }
   for other, cabin in @cabins {
     if other != index

@@ -9,21 +9,21 @@ const furthest = 1_000_000_000
 type Coordinate = Int where -furthest <= it <= furthest
 
 // The entrance is on the left.
-pub data Spot { x: Coordinate, y: Coordinate }
-pub data Target { handle: Handle, middle: Spot }
+pub data ScreenSpot { x: Coordinate, y: Coordinate }
+pub data Target { handle: Handle, middle: ScreenSpot }
 
-pub fn Spot.at_pixel(x: F64, y: F64) -> Spot {
-  Spot {
+pub fn ScreenSpot.at_pixel(x: F64, y: F64) -> ScreenSpot {
+  ScreenSpot {
     x: (x * parts).round().to_int_clamped(-furthest, furthest),
     y: (y * parts).round().to_int_clamped(-furthest, furthest),
   }
 }
 
-fn squared_distance(a: Spot, b: Spot) -> Int {
+fn squared_distance(a: ScreenSpot, b: ScreenSpot) -> Int {
   (a.x - b.x) * (a.x - b.x) + (a.y - b.y) * (a.y - b.y)
 }
 
-pub fn nearest(targets: [Target], press: Spot) -> Target? {
+pub fn nearest(targets: [Target], press: ScreenSpot) -> Target? {
   claim (result is none) == targets.is_empty()
   claim if result is some(taken) {
     targets.has(taken) and every other in targets {

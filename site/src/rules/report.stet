@@ -22,7 +22,9 @@ pub type Report {
   pub readonly timing: Timing,
   pub readonly tightest: Tightest,
   pub readonly profile: List<Reading>,
-  pub readonly shortest_interval: Interval?,
+
+  // The shortest interval that keeps the gap, which gives the most cabins an hour.
+  pub readonly capacity_interval: Interval?,
   survey: Survey,
 }
   claim @motion.track == @design.track
@@ -30,9 +32,9 @@ pub type Report {
   claim @survey.station == @design.station() and @survey.motion == @motion
   claim @tightest == @survey.tightest(@design.schedule())
   claim @survey.is_tightest(@tightest, @design.schedule())
-  claim @shortest_interval == @survey.shortest_interval(@design.clearance, @design.late_by)
-  claim (@shortest_interval is none) == @survey.never_keeps(@design.clearance, @design.late_by)
-  claim if @shortest_interval is none and @design.interval % 100 == 0 {
+  claim @capacity_interval == @survey.shortest_that_keeps(@design.clearance, @design.late_by)
+  claim (@capacity_interval is none) == @survey.never_keeps(@design.clearance, @design.late_by)
+  claim if @capacity_interval is none and @design.interval % 100 == 0 {
     @tightest.gap < @design.clearance
   }
 
@@ -47,11 +49,11 @@ spec fn Report.can_board(self, age: Age) -> Bool {
 pub fn Report.new(design: Design) -> Report {
   claim result.design == design
 
-  // With the design's late cabins, the shortest interval keeps the clearance at every mark, and in
+  // With the design's late cabins, `capacity_interval` keeps the clearance at every mark, and in
   // passing. With a tenth of a second less, it can't be run, or two cabins are too close at some
   // moment.
   spec late_by = design.late_by
-  claim if result.shortest_interval is some(interval) {
+  claim if result.capacity_interval is some(interval) {
     result.survey.all_keep(design.clearance, Schedule { interval, late_by })
       and bodies.passing_gap(design.station()) >= design.clearance
       and (interval == 2000 or result.survey.comes_within(design.clearance, Schedule {
@@ -76,7 +78,7 @@ pub fn Report.new(design: Design) -> Report {
     timing: Timing(motion, design.doors, design.platform, design.station().body.doorway),
     tightest,
     profile: survey.profile(tightest.lead),
-    shortest_interval: survey.shortest_interval(design.clearance, design.late_by),
+    capacity_interval: survey.shortest_that_keeps(design.clearance, design.late_by),
     survey,
   }
 }
@@ -91,8 +93,8 @@ pub fn Report.boarding_time(self) -> Int {
 }
 
 pub fn Report.most_cabins(self) -> Int {
-  // It's the whole cabins in an hour, at the shortest interval.
-  claim if @shortest_interval is some(interval) {
+  // It's the whole cabins in an hour, at `capacity_interval`.
+  claim if @capacity_interval is some(interval) {
     result * interval <= 3_600_000 < (result + 1) * interval and 2000 <= interval <= 60_000
   }
 
@@ -104,7 +106,7 @@ pub fn Report.most_cabins(self) -> Int {
   // So it's never 0 beside a gap that passes, at any interval that the slider can choose.
   claim if @design.interval % 100 == 0 and @passes(:gap) { result > 0 }
 
-  interval = @shortest_interval else return 0
+  interval = @capacity_interval else return 0
   cabins_an_hour(interval)
 }
 

@@ -6,6 +6,7 @@
 import ./motion { Age, Motion, never_rolls_back, on_the_rail_for_its_duration }
 import ./schedule { Lead, Schedule }
 
+// The limits on the intervals that can be run, whatever the design.
 pub const shortest_interval = 2000
 pub const longest_interval = 60_000
 

@@ -4,7 +4,7 @@ import ./bodies
 import ./geometry { Layout, Station }
 import ./motion { Motion, NearAge, moves_as_drawn }
 import ./schedule { Lateness, Lead, Schedule }
-import ./stream { Interval, longest_interval }
+import ./stream { Interval, longest_interval, shortest_interval }
 
 // The gap is measured whenever either cabin passes a mark, and the marks are this far apart.
 const mark_spacing = 50
@@ -224,8 +224,7 @@ fn Survey.longest_that_keeps(self, clearance: Int, late_by: Lateness) -> Interva
 
   if clearance > bodies.passing_gap(@station) { return none }
   var suspect = 0
-  for steps in reverse stream.shortest_interval / interval_step
-      ..longest_interval / interval_step + 1 {
+  for steps in reverse shortest_interval / interval_step..longest_interval / interval_step + 1 {
     // Each interval that it has passed over is too tight.
     invariant every tenths in steps..=600 { @rules_out(clearance, 100 * tenths, late_by) }
 
@@ -247,12 +246,12 @@ fn Survey.longest_that_keeps(self, clearance: Int, late_by: Lateness) -> Interva
 
 // The shortest interval that can be run and keeps the clearance with these late cabins, by the
 // measure that's reported.
-pub fn Survey.shortest_interval(self, clearance: Int, late_by: Lateness) -> Interval? {
+pub fn Survey.shortest_that_keeps(self, clearance: Int, late_by: Lateness) -> Interval? {
   claim (result is none) == @never_keeps(clearance, late_by)
   claim if result is some(interval) {
     interval % interval_step == 0
       and @tightest(Schedule { interval, late_by }).gap >= clearance
-      and (interval == stream.shortest_interval
+      and (interval == shortest_interval
         or @tightest(Schedule { interval: interval - interval_step, late_by }).gap < clearance)
   }
 
@@ -260,17 +259,17 @@ pub fn Survey.shortest_interval(self, clearance: Int, late_by: Lateness) -> Inte
   claim if result is some(interval) {
     @all_keep(clearance, Schedule { interval, late_by })
       and clearance <= bodies.passing_gap(@station)
-      and (interval == stream.shortest_interval
+      and (interval == shortest_interval
         or @comes_within(clearance, Schedule { interval: interval - interval_step, late_by }))
   }
 
-  var too_short = stream.shortest_interval - interval_step
+  var too_short = shortest_interval - interval_step
   var long_enough = try @longest_that_keeps(clearance, late_by)
   while long_enough - too_short > interval_step {
     invariant too_short % interval_step == 0 and long_enough % interval_step == 0
 
     // The prover can find these two itself, but they say what the search keeps true.
-    invariant too_short < stream.shortest_interval
+    invariant too_short < shortest_interval
       or @tightest(Schedule { interval: too_short, late_by }).gap < clearance
 
     // The other end of the search always keeps it.

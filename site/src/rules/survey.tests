@@ -23,7 +23,7 @@ test "on a plain track, the tightest gap is in the bend" {
 test "the shortest interval allows for the bend" {
   // A gap of 0.5 m takes 3.566 m of the bend, which is 8.91 s at 0.4 m/s. A straight would need
   // 6.5.
-  expect Survey(usual, Motion(plain_track())).shortest_interval(500, 0) == 9000
+  expect Survey(usual, Motion(plain_track())).shortest_that_keeps(500, 0) == 9000
   expect cabins_an_hour(9000) == 400 and cabins_an_hour(8900) == 404
 }
 
@@ -33,11 +33,12 @@ test "there's no shortest interval for a gap that even the longest doesn't keep"
   // At 60 s they're 6 m apart, and nearest just before the second enters the bend.
   survey = Survey(usual, Motion(crawl))
   expect gap_by_the_millisecond(survey, 60_000) == 2219
-  expect survey.shortest_interval(2219, 0) == 60_000 and survey.shortest_interval(2220, 0) is none
+  expect survey.shortest_that_keeps(2219, 0) == 60_000
+    and survey.shortest_that_keeps(2220, 0) is none
 
   // These are 12 m apart at 2 s, so they never share the bend. Cabins that pass are 4 m apart.
   sprint = Survey(usual, Motion(Track(6000, [])))
-  expect sprint.shortest_interval(4000, 0) == 2000 and sprint.shortest_interval(4001, 0) is none
+  expect sprint.shortest_that_keeps(4000, 0) == 2000 and sprint.shortest_that_keeps(4001, 0) is none
 }
 
 test "cabins that never slow down come nearest to those that go the other way" {
@@ -146,7 +147,7 @@ test "the intervals that can be run and keep the clearance are those from the sh
   interval = tenths * interval_step
   late_by = each(0, lateness)
   expect (interval >= 2000 and gap_with(survey, interval, late_by) >= clearance)
-    == (survey.shortest_interval(clearance, late_by) is some(shortest) and interval >= shortest)
+    == (survey.shortest_that_keeps(clearance, late_by) is some(shortest) and interval >= shortest)
 }
 
 type Tenths = Int where 1 <= it <= 600
@@ -179,7 +180,7 @@ test "on a lurching track, no millisecond is tighter than the reported gap" {
   motion = Motion(lurching_track(seed))
   survey = Survey(layout, motion)
   clearance = each(least_clearance, 500, most_clearance)
-  interval = survey.shortest_interval(clearance, 0) else longest_interval
+  interval = survey.shortest_that_keeps(clearance, 0) else longest_interval
   expect survey.tightest_at(interval).gap - gap_by_the_millisecond(survey, interval) <= 5
 }
 
@@ -195,7 +196,7 @@ test "each interval keeps every clearance that a shorter one does, and the searc
   expect gaps == gaps.sorted()
   for clearance in least_clearance..=most_clearance by 50 {
     first = (gaps.count(gap => gap < clearance) + 1) * 100
-    expect survey.shortest_interval(clearance, 0) == max(first, 2000)
+    expect survey.shortest_that_keeps(clearance, 0) == max(first, 2000)
   }
 }
 
@@ -216,7 +217,7 @@ test "with any rail and cabin, no millisecond is tighter than the reported gap" 
   set_time_limit(2m)
   survey = odd_survey(each(0..48))
   interval =
-    survey.shortest_interval(each(least_clearance, most_clearance), 0) else longest_interval
+    survey.shortest_that_keeps(each(least_clearance, most_clearance), 0) else longest_interval
   expect survey.tightest_at(interval).gap - gap_by_the_millisecond(survey, interval) <= 1
 }
 
@@ -227,7 +228,7 @@ test "with any rail and cabin, the search finds the first interval that keeps th
   expect gaps == gaps.sorted()
   for clearance in least_clearance..=most_clearance by 50 {
     first = gaps.find_where(gap => gap >= clearance).map(i => 2000 + i * 100)
-    expect survey.shortest_interval(clearance, 0) == first
+    expect survey.shortest_that_keeps(clearance, 0) == first
   }
 }
 
@@ -288,7 +289,7 @@ test "the tightest pair is a late cabin and the one behind it" {
 
   // They're 8.5 s or 3.4 m apart: 2 × (2 sin 0.567 - 1.05 cos 0.567) = 0.375.
   expect found.lead == 8500 and found.gap / 10 == 37
-  expect survey.shortest_interval(500, 1500) == 10_500
+  expect survey.shortest_that_keeps(500, 1500) == 10_500
 }
 
 test "a cabin that's a whole interval late is a crash, so no such interval is offered" {
@@ -296,13 +297,14 @@ test "a cabin that's a whole interval late is a crash, so no such interval is of
   survey = each(Survey(usual, Motion(Track(6000, []))), odd_survey(1), odd_survey(2), odd_survey(4))
   for late_by in [2000, 2100, 5000, 9900, 10_000] {
     for interval in 2000..=late_by by 700 { expect gap_with(survey, interval, late_by) < 0 }
-    expect (survey.shortest_interval(least_clearance, late_by) else longest_interval) > late_by
+    expect (survey.shortest_that_keeps(least_clearance, late_by) else longest_interval) > late_by
   }
 }
 
 test "a late cabin can leave no interval that keeps the gap" {
   survey = Survey(usual, Motion(track_through(5000, [(12_000, 100), (32_000, 100)])))
-  expect survey.shortest_interval(2219, 0) == 60_000 and survey.shortest_interval(2219, 100) is none
+  expect survey.shortest_that_keeps(2219, 0) == 60_000
+    and survey.shortest_that_keeps(2219, 100) is none
 }
 
 // They're 4 m long and 1.2 m wide, so two that are askew in the bend are deeper in each other.
@@ -320,6 +322,6 @@ test "with late cabins, the search finds the first interval that keeps the gap, 
   gaps = List.filled_by(581, i => gap_with(survey, 2000 + i * 100, late_by))
   for clearance in least_clearance..=most_clearance by 100 {
     first = gaps.find_where(gap => gap >= clearance).map(i => 2000 + i * 100)
-    expect survey.shortest_interval(clearance, late_by) == first
+    expect survey.shortest_that_keeps(clearance, late_by) == first
   }
 }

@@ -5,8 +5,8 @@ import ../playback
 import ./scales { x_of, y_of }
 
 // The coordinates are percentages of the lane.
-data Spot { x: F64, y: F64 }
-data Bead { key number: Int, rank: Int, spot: Spot }
+data LaneSpot { x: F64, y: F64 }
+data Bead { key number: Int, rank: Int, spot: LaneSpot }
 
 // A number's height, and how far below the curve a handle can be and still cover it. Both are
 // percentages of the lowest that the lane gets, which is 11rem.
@@ -23,7 +23,7 @@ fn rank_of(number: Int) -> Int { number & -number }
 
 // How far it is across to the nearest handle that could cover a number, or to the nearest number
 // that it has to give way to.
-fn room_of(bead: Bead, beads: [Bead], handles: [Spot]) -> F64 {
+fn room_of(bead: Bead, beads: [Bead], handles: [LaneSpot]) -> F64 {
   var room = 100.0
   for other in beads {
     comes_first = other.rank > bead.rank or (other.rank == bead.rank and other.number < bead.number)
@@ -41,8 +41,8 @@ fn room_of(bead: Bead, beads: [Bead], handles: [Spot]) -> F64 {
   room.round_to(2)
 }
 
-fn spot_at(place: Int) -> Spot {
-  Spot { x: x_of(place, editor.rail_length), y: y_of(editor.design.track.speed_at(place)) }
+fn spot_at(place: Int) -> LaneSpot {
+  LaneSpot { x: x_of(place, editor.rail_length), y: y_of(editor.design.track.speed_at(place)) }
 }
 
 pub view Beads() {

@@ -21,7 +21,7 @@ live seats = List
   })
   .join(" ")
 
-pub view CabinPicture(cabin: Cabin, is_too_close: Bool, zoom: F64) {
+pub view CabinPicture(cabin: Cabin, is_marked: Bool, zoom: F64) {
   live timing = editor.report.timing
   live pose = editor.station.pose_at(cabin.place)
   live length = cm(F64(@body.length))
@@ -44,7 +44,7 @@ pub view CabinPicture(cabin: Cabin, is_too_close: Bool, zoom: F64) {
 
   <g
     class="cabin paint-{cabin.number % 5}"
-    class.too-close={is_too_close}
+    class.too-close={is_marked}
     class.boarding={@boarding.has(cabin.age)}
     transform="translate({cm(@pose.x)} {cm(@pose.y)})"
   >

@@ -3,7 +3,7 @@ import browser
 import page
 import ../editor
 import ../rules/design { Handle }
-import ../rules/picking { Spot, Target, nearest }
+import ../rules/picking { ScreenSpot, Target, nearest }
 import ../rules/track { Point }
 import ./handles
 import ./scales
@@ -74,13 +74,13 @@ pub fn finish_typing() {
 
 fn target_of(handle: Handle) -> Target? {
   box = try page.rect(page.id_selector(handles.id_of(handle)))
-  Target { handle, middle: Spot.at_pixel(box.x + box.width / 2.0, box.y + box.height / 2.0) }
+  Target { handle, middle: ScreenSpot.at_pixel(box.x + box.width / 2.0, box.y + box.height / 2.0) }
 }
 
 // Handles overlap, and the browser gives an event to whichever is on top.
 fn handle_meant(event: PointerEvent) -> Handle? {
   targets = editor.design.handles().filter_map(handle => target_of(handle))
-  nearest(targets, Spot.at_pixel(event.client_x, event.client_y))?.handle
+  nearest(targets, ScreenSpot.at_pixel(event.client_x, event.client_y))?.handle
 }
 
 pub fn aim(event: PointerEvent) {

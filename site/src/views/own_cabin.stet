@@ -2,7 +2,7 @@
 import widgets/toasts
 import ../editor
 import ../rules/models { Body, Figure, door_frame, size_step }
-import ./units { gap_text, rounded_down }
+import ./units { own_size_text, rounded_down }
 
 table label_of(figure: Figure) -> Str {
   :seats   => "Seats"
@@ -69,10 +69,10 @@ fn enter_size(figure: Figure, typed: Str) {
   size = body.figure(figure)
   if size == wanted { return }
 
-  var notice = "The nearest {figure.name} that it can have is {gap_text(size)}."
-  is_held_back = (figure == :length and size > wanted) or (figure == :doorway and size < wanted)
-  if is_held_back and body.length == body.doorway + door_frame {
-    notice.add(" The doorway must be at least {gap_text(door_frame)} less than the length.")
+  var notice = "The nearest {figure.name} that it can have is {own_size_text(size)}."
+  narrows_frame = (figure == :length and size > wanted) or (figure == :doorway and size < wanted)
+  if narrows_frame and body.length == body.doorway + door_frame {
+    notice.add(" The doorway must be at least {own_size_text(door_frame)} less than the length.")
   }
 
   toasts.show(notice)

@@ -140,7 +140,7 @@ view Cabins() {
   for i, cabin in @lineup.cabins {
     <CabinPicture
       cabin={cabin}
-      is_too_close={@lineup.is_marked(i, editor.design.clearance)}
+      is_marked={@lineup.is_marked(i, editor.design.clearance)}
       zoom={@zoom}
     />
   }

@@ -120,7 +120,7 @@ view Capacity() {
     amount={@found.most_cabins().with_commas()}
     is_bad={@found.most_cabins() == 0}
   >
-    if @found.shortest_interval is some(quickest) {
+    if @found.capacity_interval is some(quickest) {
       "That's one every {time_text(quickest)}, or {@seats.with_commas()} seats. {@allowance}"
       if @found.failures().any(check => check != :gap) {
         "This only counts the gap. Mend the other problems first. "
@@ -131,7 +131,7 @@ view Capacity() {
       "No interval up to {time_text(longest_interval)} keeps the gap. {@allowance}"
     }
     "You're sending {@running.with_commas()}. "
-    if @found.shortest_interval is some(quickest) and quickest != editor.design.interval {
+    if @found.capacity_interval is some(quickest) and quickest != editor.design.interval {
       <button class="link" on.click={set_interval(quickest)}>
         "Send one every {time_text(quickest)}"
       </button>

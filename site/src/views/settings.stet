@@ -11,7 +11,7 @@ import ../rules/survey { interval_step }
 import ../rules/track { longest_rail, rail_step, shortest_rail }
 import ./dragging
 import ./own_cabin { OwnCabin }
-import ./units { gap_text, place_text, rail_text, time_text }
+import ./units { gap_text, radius_text, rail_text, stock_size_text, time_text }
 
 table Setting | label: Str        | least: Int        | most: Int        | step: Int {
   interval    | "Interval"        | shortest_interval | longest_interval | interval_step
@@ -50,7 +50,7 @@ fn Setting.set(self, edit design: Design, amount: Int) {
 fn Setting.describe(self, amount: Int) -> Text {
   match self {
     :rail => rail_text(amount)
-    :radius => place_text(amount)
+    :radius => radius_text(amount)
     :clearance => gap_text(amount)
     :interval | :late_by | :travel | :boarding => time_text(amount)
   }
@@ -74,7 +74,7 @@ pub view Settings() {
         for model in models.stock key model.name {
           body = model.body()
           <option value={model.name}>
-            "{body.seats} seats, {place_text(body.length)} × {place_text(body.width)}"
+            "{body.seats} seats, {stock_size_text(body.length)} × {stock_size_text(body.width)}"
           </option>
         }
         <option value="own">"My own"</option>

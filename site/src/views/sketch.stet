@@ -1,12 +1,12 @@
 // Turns the station's geometry into SVG. The plan's units are centimeters.
-import ../rules/geometry { Pose, Spot, Station }
+import ../rules/geometry { Pose, PlanSpot, Station }
 import ../rules/motion { Motion }
 
 pub fn cm(millimeters: F64) -> F64 { (millimeters / 10.0).round_to(1) }
-pub fn pair(spot: Spot) -> Text { "{cm(spot.x)} {cm(spot.y)}" }
+pub fn pair(spot: PlanSpot) -> Text { "{cm(spot.x)} {cm(spot.y)}" }
 
 // The spot that's this far outside the rail.
-pub fn beside(station: Station, place: Int, outward: Int) -> Spot {
+pub fn beside(station: Station, place: Int, outward: Int) -> PlanSpot {
   station.pose_at(place).offset(0.0, F64(outward))
 }
 

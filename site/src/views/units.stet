@@ -16,9 +16,15 @@ pub fn rounded_up(thousandths: Int, places: Int) -> Text {
   rounded_down(thousandths.ceil_div(step) * step, places)
 }
 
-pub fn place_text(millimeters: Int) -> Text { "{rounded_down(millimeters + 50, 1)}{space}m" }
+fn to_nearest_tenth(millimeters: Int) -> Text { "{rounded_down(millimeters + 50, 1)}{space}m" }
+fn to_whole_centimeters(millimeters: Int) -> Text { "{rounded_down(millimeters, 2)}{space}m" }
+
+pub fn place_text(millimeters: Int) -> Text { to_nearest_tenth(millimeters) }
+pub fn radius_text(millimeters: Int) -> Text { to_nearest_tenth(millimeters) }
+pub fn stock_size_text(millimeters: Int) -> Text { to_nearest_tenth(millimeters) }
+pub fn own_size_text(millimeters: Int) -> Text { to_whole_centimeters(millimeters) }
+pub fn gap_text(millimeters: Int) -> Text { to_whole_centimeters(millimeters) }
 pub fn rail_text(millimeters: Int) -> Text { "{millimeters / 1000}{space}m" }
-pub fn gap_text(millimeters: Int) -> Text { "{rounded_down(millimeters, 2)}{space}m" }
 pub fn overlap_text(gap: Int) -> Text { "{rounded_up(-gap, 2)}{space}m" }
 pub fn time_text(milliseconds: Int) -> Text { "{rounded_down(milliseconds, 1)}{space}s" }
 pub fn speed_text(speed: Int) -> Text { "{rounded_up(speed, 2)} m/s" }
