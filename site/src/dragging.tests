@@ -72,6 +72,16 @@ test "pressing the curve adds a point and picks it up, as one step" {
   expect tab.count(css(".knob.selected")) == 0
 }
 
+test "a new point's drag goes on outside the chart, and ends there" {
+  tab = open_wide()
+  press_at(tab, 18.0, 0.4)
+  (x, y) = pixel(tab, 18.0, 0.4)
+  tab.point_at(css("#speed-lane"), x, -100.0)
+  tab.pointer_up()
+  tab.point_at(css("#speed-lane"), x, y)
+  expect reading(tab, "Point 2") == "18.0 m, 6.00 m/s"
+}
+
 test "the doors, the platform and the cable are dragged too" {
   tab = open_wide()
   drag_to(tab, "Doors open", 18.0, 0.0)

@@ -51,12 +51,12 @@ pub fn cancel() { replace_with(@settled) }
 
 pub fn select(handle: Handle?) { @chosen = handle }
 
-// Starts a gesture with a new point, which is selected. Returns false if there's no room for it.
-pub fn begin_with_point(point: Point) -> Bool {
+// Starts a gesture with a new point, which is selected. It's none if there's no room for it.
+pub fn begin_with_point(point: Point) -> Handle? {
   settle()
-  index = @design.track.add(point) else return false
+  index = try @design.track.add(point)
   @chosen = :point(index)
-  true
+  @chosen
 }
 
 // Makes a change as a step of its own.

@@ -1,12 +1,12 @@
-// Moving the chart's handles with a pointer.
+// All that a pointer does to the chart's handles, from the press to the release.
 import browser
 import page
 import ../editor
 import ../rules/design { Handle }
 import ../rules/picking { ScreenSpot, Target, nearest }
-import ../rules/track { Point }
 import ./handles
 import ./scales
+import ./typing { finish_typing }
 
 // A press that moves fewer pixels than this only selects.
 const slack = 3.0
@@ -63,15 +63,6 @@ fn hold(handle: Handle, event: PointerEvent) {
   }
 }
 
-// A press comes before the focus moves, so a number that's being typed hasn't been entered yet. Its
-// field has to say so before another selection removes it, and before the drag that it would end.
-// No input comes during this wait.
-pub fn finish_typing() {
-  field = document.query_selector("input[inputmode]:focus") else return
-  field.blur()
-  await next_draw()
-}
-
 fn target_of(handle: Handle) -> Target? {
   box = try page.rect(page.id_selector(handles.id_of(handle)))
   Target { handle, middle: ScreenSpot.at_pixel(box.x + box.width / 2.0, box.y + box.height / 2.0) }
@@ -87,6 +78,7 @@ pub fn aim(event: PointerEvent) {
   if @current is none { @aimed_at = handle_meant(event) }
 }
 
+// A press on a handle is two events. This is for its pointerdown, and the next for its mousedown.
 pub fn grab(event: PointerEvent) {
   if not can_start(event) { return }
   handle = handle_meant(event) else return
@@ -103,15 +95,21 @@ pub fn grab(event: PointerEvent) {
   hold(handle, event)
 }
 
+// The browser would give the focus, and so the selection, to the handle on top, though `grab` may
+// have taken one that's under it.
+pub fn focus_grabbed(on_top: Handle, event: PointerEvent) {
+  if event.button == 0 and editor.selected is some(grabbed) and grabbed != on_top {
+    event.prevent_default()
+    handles.focus(grabbed)
+  }
+}
+
 // Adds a point on the curve, and picks it up.
 pub fn draw_point(event: PointerEvent) {
   if not can_start(event) { return }
   await finish_typing()
   ((x, _), _) = locate(event) else return
-  place = scales.place_at(x, editor.rail_length)
-  speed = scales.round_speed(editor.design.track.speed_at(place))
-  if not editor.begin_with_point(Point { place, speed }) { return }
-  handle = editor.selected else return
+  handle = handles.begin_point_at(scales.place_at(x, editor.rail_length)) else return
   hold(handle, event)
 }
 
@@ -136,7 +134,7 @@ pub fn release(event: PointerEvent) {
   editor.settle()
 
   // A point that has just been drawn can then be moved or removed by the keys.
-  Window.focus(handles.id_of(drag.handle))
+  handles.focus(drag.handle)
 }
 
 // The browser has taken the pointer away, so the planner never chose where the handle was left.

@@ -3,7 +3,6 @@ import icons { Icon }
 import widgets/toasts
 import ../editor
 import ../rules/design { Handle }
-import ../rules/track { Point }
 import ./handles
 import ./scales
 import ./units { place_text, speed_text }
@@ -80,12 +79,11 @@ fn enter_speed(handle: Handle, meters_a_second: F64) {
 
 fn add_point() {
   place = scales.snapped(editor.design.track.roomiest_place(), scales.place_step)
-  speed = scales.round_speed(editor.design.track.speed_at(place))
-  if not editor.begin_with_point(Point { place, speed }) {
+  handle = handles.begin_point_at(place) else {
     toasts.show("There's no room for another point.")
     return
   }
 
   editor.settle()
-  if editor.selected is some(handle) { Window.focus(handles.id_of(handle)) }
+  handles.focus(handle)
 }

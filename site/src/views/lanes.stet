@@ -4,7 +4,8 @@ import ../rules/report { acceleration, comfortable_acceleration }
 import ./beads { Beads }
 import ./curves
 import ./dragging
-import ./handles { Knob }
+import ./handles
+import ./knob { Knob }
 import ./scales { y_of }
 import ./units { gap_text, time_text }
 
@@ -39,6 +40,8 @@ pub view SpeedLane() {
           d="M {curves.speed_curve(@track, from, to)}"
         />
       }
+      // Stet only follows a pointer beyond an element that has both of these handlers. So the empty
+      // one lets a new point be dragged outside the chart, whose own handler hears the moves.
       <path
         class="reach"
         d="M {@curve}"

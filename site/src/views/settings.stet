@@ -9,8 +9,8 @@ import ../rules/schedule { lateness_step, most_lateness }
 import ../rules/stream { longest_interval, shortest_interval }
 import ../rules/survey { interval_step }
 import ../rules/track { longest_rail, rail_step, shortest_rail }
-import ./dragging
 import ./own_cabin { OwnCabin }
+import ./typing { finish_typing }
 import ./units { gap_text, radius_text, rail_text, stock_size_text, time_text }
 
 table Setting | label: Str        | least: Int        | most: Int        | step: Int {
@@ -81,7 +81,7 @@ pub view Settings() {
       </select>
     </div>
     if editor.design.layout.model is :own(body) { <OwnCabin body={body}/> }
-    <Slider setting={:rail}/>
+    <RailSlider/>
     <Slider setting={:radius}/>
     <Slider setting={:travel}/>
     <h2>"Your limits"</h2>
@@ -90,30 +90,39 @@ pub view Settings() {
   </section>
 }
 
-// The whole of a drag is one step to undo.
-view Slider(setting: Setting) {
+// The rail stops at the shortest length that holds every handle.
+view RailSlider() {
+  // A drag goes on asking for too short a rail, and is only told once.
+  var warned_in: Int? = none
+
+  fn warn_if_too_short(wanted: Int) {
+    if wanted >= editor.rail_length or @warned_in == editor.gestures_ended { return }
+    @warned_in = editor.gestures_ended
+    shortest = rail_text(editor.rail_length)
+    toasts.show(
+      "The rail can't be shorter than {shortest}. Move the handles nearest its ends first."
+    )
+  }
+
+  <Slider setting={:rail} on.slide={warn_if_too_short(value)}/>
+}
+
+// The whole of a drag is one step to undo. After each move, `on.slide` gets what was asked for.
+view Slider(setting: Setting, on.slide: Int) {
   // The gesture in which a pointer took hold. The browser drags on after Escape has ended that.
   var held_in: Int? = none
   live is_called_off = @held_in is some(gesture) and gesture != editor.gestures_ended
   live amount = setting.amount(editor.design)
 
-  // A drag goes on asking for too short a rail, and is only told once.
-  var warned_in: Int? = none
-
   fn take_hold() {
-    await dragging.finish_typing()
+    await finish_typing()
     @held_in = editor.gestures_ended
   }
 
   fn slide(wanted: Int) {
     if @is_called_off { return }
     editor.adjust(design => setting.set(edit design, wanted))
-    if setting == :rail and @amount > wanted and @warned_in != editor.gestures_ended {
-      @warned_in = editor.gestures_ended
-      toasts.show(
-        "The rail can't be shorter than {rail_text(@amount)}. Move the handles nearest its ends first."
-      )
-    }
+    on.slide(wanted)
   }
 
   fn let_go() {
