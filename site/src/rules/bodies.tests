@@ -94,7 +94,7 @@ test "the gap is the same from either cabin" (station: Station, first: Place, se
 }
 
 // This is why it's enough to measure from each cabin to the next, and why a longer interval is
-// never worse than a shorter one.
+// never worse than a shorter one. It takes any overlap as 0, since one further on can be deeper.
 test "a cabin that's further ahead is no nearer, until it's as far as one that passes" {
   station = Station {
     rail_length: 44_000,

@@ -40,8 +40,9 @@ pub fn Lineup.is_too_close_to_neighbor(self, index: Size, clearance: Int) -> Boo
   min(gap_ahead, gap_behind) < clearance
 }
 
-// Cabins that aren't next to each other are never nearer than a pair that is, or than cabins that
-// pass. So they only need measuring when those that pass are too close.
+// Whether the plan shows a cabin as too close. In a pile-up it can overlap one that's further on by
+// more than its neighbor, but then it's too close to that neighbor as well. So the others only need
+// measuring when cabins that pass are too close. That this misses no cabin is only tested.
 pub fn Lineup.is_marked(self, index: Size, clearance: Int) -> Bool {
   require index < @cabins.size
 

@@ -12,8 +12,9 @@ type Elapsed = Int where 0 <= it <= 900_000
 // A place on the rail, or on the cable near it.
 pub type NearPlace = Int where -100_000 <= it <= 100_000
 
-// The age of a cabin that's at such a place.
-pub type NearAge = Int where -200_000 <= it <= 1_100_000
+// The age of a cabin that's at such a place. The cable adds under 200 seconds to the rail's 900.
+pub const oldest_near_age = 1_100_000
+pub type NearAge = Int where -200_000 <= it <= oldest_near_age
 
 // The stretch between two points of the track, on which the acceleration is steady.
 data Leg {

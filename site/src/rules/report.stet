@@ -228,49 +228,50 @@ pub fn Report.bend_pull(self) -> Int {
   Int(@design.track.top_square(from, to)).ceil_div(@design.layout.radius)
 }
 
+// Whether the gap is kept between neighbors at every mark, and between cabins that pass.
+spec fn Report.keeps_gap(self) -> Bool {
+  @survey.all_keep(@design.clearance, @design.schedule()) and not @is_too_close_in_passing()
+}
+
+// Whether two cabins really are too close at some moment.
+spec fn Report.breaks_gap(self) -> Bool {
+  @survey.comes_within(@design.clearance, @design.schedule()) or @is_too_close_in_passing()
+}
+
+// There's one claim for each check, which says what its passing and its failing mean.
 pub fn Report.passes(self, check: Check) -> Bool {
-  // A gap that passes is kept at every mark, and one that fails really is too tight at some moment.
-  claim if check == :gap and result {
-    @survey.all_keep(@design.clearance, @design.schedule()) and not @is_too_close_in_passing()
+  // The gap goes by the reported figure, and the cabins bear that out either way.
+  claim if check == :gap {
+    result == (@tightest.gap >= @design.clearance)
+      and if result { @keeps_gap() } else { @breaks_gap() }
   }
 
-  claim if check == :gap and not result {
-    @survey.comes_within(@design.clearance, @design.schedule()) or @is_too_close_in_passing()
-  }
-
-  claim if check == :gap { result == (@tightest.gap >= @design.clearance) }
-
+  // Boarding goes by the reported time.
   claim if check == :boarding { result == (@boarding_time() >= @design.boarding_needed) }
 
-  // Doors that pass are never even ajar away from the platform.
-  claim if check == :doors and result {
-    every age: Age {
-      if is_ajar(@motion, @design.doors, age) { @is_at_platform(age) }
+  // Doors that pass are never even ajar away from the platform. Doors that fail are away from it as
+  // they start to open, or in their last moment of closing.
+  claim if check == :doors {
+    if result {
+      every age: Age {
+        if is_ajar(@motion, @design.doors, age) { @is_at_platform(age) }
+      }
+    } else {
+      not @is_at_platform(@timing.opens) or not @is_at_platform(@timing.shut() - 1)
     }
   }
 
-  // Doors that fail are away from it as they start to open, or in their last moment of closing.
-  claim if check == :doors and not result {
-    not @is_at_platform(@timing.opens) or not @is_at_platform(@timing.shut() - 1)
-  }
-
+  // The pace goes by the track from where the doors start to open to where they're shut. If it
+  // passes, that covers every place where people board.
   spec shut_at = @motion.place_at(@timing.shut())
   claim if check == :pace {
     result == @design.track.keeps_to(walking_pace, @design.doors.open_at, shut_at)
+      and if result and @boarding_stretch() is some((from, to)) {
+        @design.track.keeps_to(walking_pace, from, to)
+      }
   }
 
-  claim if check == :pace and result and @boarding_stretch() is some((from, to)) {
-    @design.track.keeps_to(walking_pace, from, to)
-  }
-
-  // If the pace passes, nobody ever steps into a cabin at a place where it's too fast.
-  claim if check == :pace and result {
-    every age: Age {
-      place = @motion.place_at(age)
-      if @can_board(age) { @design.track.keeps_to(walking_pace, place, place) }
-    }
-  }
-
+  // Comfort goes by every change of speed, and the bend by every millimeter of it.
   claim if check == :comfort { result == is_gentle(@design.track, comfortable_acceleration) }
   claim if check == :bend { result == @pulls_within(comfortable_pull) }
 

@@ -142,7 +142,7 @@ test "a pull that's a hair over the limit fails, and one that's on it passes" {
   expect Report(design).passes(:comfort)
 }
 
-// A design as the page wrote it before it had a rail or a cabin of one's own.
+// A design in the page's first format, which gives no rail or lateness, and has a stock cabin.
 fn earlier_text(seed: Int) -> Text {
   var rng = random.new(seed)
   var place = 0, points = List<Text>()
@@ -167,8 +167,8 @@ fn earlier_text(seed: Int) -> Text {
   "\{{parts.join(",")}}"
 }
 
-// The page that wrote such designs gave these totals.
-test "designs from before the rail could be chosen give the results that they did" {
+// The page that wrote this format gave these totals, and people may rely on those results.
+test "designs in the page's first format give the results that they did" {
   set_time_limit(2m)
   var totals = [0; 8]
   for seed in 0..200 {

@@ -31,8 +31,8 @@ pub proof fn only_fifth_cabins_are_late(schedule: Schedule, number: Int) {
   claim if number % 5 != 0 and not schedule.holds_cabins() { time == due }
   claim schedule.is_late(number) == (number % 5 == 0 and time > due)
 
-  // With no lateness, the stream is what it always was. With any, no cabin is early, later than
-  // was asked for, or ahead of one with a lower number.
+  // With no lateness, every cabin is on time. With any, no cabin is early, later than was asked
+  // for, or ahead of one with a lower number.
   claim if schedule.late_by == 0 { time == due }
   claim due <= time <= due + schedule.late_by and schedule.time_of(number - 1) <= time
 }

@@ -18,7 +18,7 @@ test "cabins that are due before a late one has let go are held, and go with it"
     == [0, 3000, 6000, 9000, 19_000, 19_000, 19_000, 21_000, 24_000, 34_000]
 }
 
-// Sends the cabins one by one, as the ticket tells it.
+// Sends the cabins one by one. Each goes when it's ready, but never before the one ahead of it.
 fn times_by_hand(schedule: Schedule, count: Int) -> List<Int> {
   var times: List<Int> = [0]
   for number in 2..=count {

@@ -2,7 +2,7 @@
 // Pairs with the same lead all do just the same, so one of them speaks for the rest.
 import ./bodies
 import ./geometry { Layout, Station }
-import ./motion { Motion, NearAge, moves_as_drawn }
+import ./motion { Motion, NearAge, moves_as_drawn, oldest_near_age }
 import ./schedule { Lateness, Lead, Schedule }
 import ./stream { Interval, longest_interval, shortest_interval }
 
@@ -131,7 +131,7 @@ fn tighter(take best: Reading, take other: Reading) -> Reading {
 
 fn Survey.closest_at_marks(self, lead: Lead) -> Reading {
   claim @is_true(result, lead) and @keeps_at_marks(result.gap, lead)
-  claim result.age.abs() <= 1_100_000
+  claim result.age.abs() <= oldest_near_age
 
   ages = @mark_ages + @extra_ages
   var best = @read(0, lead)
@@ -147,20 +147,26 @@ fn Survey.closest_at_marks(self, lead: Lead) -> Reading {
   best
 }
 
+// Each round of homing in tries moments on both sides of the best so far, this many milliseconds
+// apart. So no round moves further than `homing_reach`, which keeps every age a `SurveyedAge`.
+const homing_steps = [64, 8, 1]
+const steps_each_way = 8
+const homing_reach = steps_each_way * homing_steps[0]
+
 // The closest moment is usually between two marks, so this homes in on it, down to the millisecond.
 fn Survey.closest_near(self, start: Reading, lead: Lead) -> Reading {
-  proved require @is_true(start, lead) and start.age.abs() <= 1_100_000
+  proved require @is_true(start, lead) and start.age.abs() <= oldest_near_age
 
   claim @is_true(result, lead) and result.gap <= start.gap
 
   var best = start
-  for round, step in [64, 8, 1] {
+  for round, step in homing_steps {
     invariant @is_true(best, lead) and best.gap <= start.gap
-    invariant best.age.abs() <= 1_100_000 + 512 * round
+    invariant best.age.abs() <= oldest_near_age + homing_reach * round
 
     center = best.age
-    for i in -8..9 {
-      invariant (best.age - center).abs() <= 512
+    for i in -steps_each_way..steps_each_way + 1 {
+      invariant (best.age - center).abs() <= homing_reach
 
       best = tighter(best, @read(center + i * step, lead))
     }

@@ -7,7 +7,7 @@ pub const shortest_rail = 30_000
 pub const longest_rail = 80_000
 pub const rail_step = 1000
 
-// The examples have this much rail, and so does a design from before it could be chosen.
+// The examples have this much rail, and so does a saved design or a link that gives no length.
 pub const usual_rail = 44_000
 
 pub type RailLength = Int where shortest_rail <= it <= longest_rail and it % rail_step == 0
