@@ -64,6 +64,20 @@ test "cabins whose corners meet in the bend are reported and marked" {
   expect tab.count(css(".cabin.too-close")) >= 2
 }
 
+test "README.md's example runs as it's shown" {
+  tab = open_tab("/")
+  load_example(tab, "Puzzle: the pinched bend")
+  expect figures(tab) == ["Crash", "39.8 s", "352"] and verdict(tab) == "1 problem to mend"
+  expect text_of(tab, "#gap p").contains("overlap by 0.07 m in the bend")
+  tab.click("Show me")
+  expect tab.is_visible("Play") and text_of(tab, ".ruler") == "Crash"
+  tab.click("Points 2 and 3")
+  expect tab.value("Speed") == "0.35"
+  tab.type("Speed", "0.48")
+  tab.press("enter")
+  expect figures(tab) == ["0.70 m", "28.9 s", "480"] and verdict(tab) == "Every check passes"
+}
+
 test "late doors lose boarding time, and are open past the platform" {
   tab = open_paused()
   load_example(tab, "Puzzle: the late doors")
