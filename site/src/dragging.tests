@@ -1,5 +1,5 @@
 import test_tabs { BrowserTab, css }
-import ./helpers { figures, open_paused, reading, text_of }
+import ./helpers { everyday_figures, figures, open_paused, reading, text_of }
 
 with test_tabs
 
@@ -43,7 +43,7 @@ test "the results follow a drag, and all of it is one step to undo" {
   expect reading(tab, "Point 1") == "12.0 m, 0.50 m/s"
   expect figures(tab) == ["1.54 m", "27.0 s", "500"]
   tab.click("Undo")
-  expect figures(tab) == ["0.82 m", "34.5 s", "400"] and tab.is_disabled("Undo")
+  expect figures(tab) == everyday_figures and tab.is_disabled("Undo")
 }
 
 test "a point can't be dragged past its neighbor, or down to a stop" {
@@ -110,7 +110,7 @@ test "Escape puts back a drag, and lets go" {
   tab.press("escape")
   point_at(tab, 15.0, 3.0)
   tab.pointer_up()
-  expect figures(tab) == ["0.82 m", "34.5 s", "400"] and tab.is_disabled("Undo")
+  expect figures(tab) == everyday_figures and tab.is_disabled("Undo")
   expect tab.count(css(".knob.point")) == 2
 }
 

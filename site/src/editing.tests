@@ -1,6 +1,7 @@
 import test_tabs { css }
 import ./helpers {
-  enter, figures, kept_summaries, load_example, notices, open_paused, reading, text_of,
+  enter, everyday_figures, figures, kept_summaries, load_example, notices, open_paused, reading,
+  text_of,
 }
 import ./rules/design { Design }
 import ./rules/examples { Example, track_through }
@@ -57,7 +58,7 @@ test "a point is added in the longest stretch, and pressing Delete twice removes
   tab = open_paused()
   tab.click("Add a point")
   expect tab.is_focused("Point 2") and reading(tab, "Point 2") == "22.0 m, 0.40 m/s"
-  expect figures(tab) == ["0.82 m", "34.5 s", "400"]
+  expect figures(tab) == everyday_figures
   tab.press("delete")
   tab.press("delete")
   expect tab.count(css(".knob.point")) == 2 and reading(tab, "Point 2") == "32.0 m, 0.40 m/s"

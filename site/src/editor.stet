@@ -75,6 +75,7 @@ pub fn load(other: Design) {
   switch_to(other, :menu)
 }
 
+// Shows a link's design as the page opens.
 pub fn visit_link(shared: Design) {
   @history.record(@design)
   switch_to(shared, :link)

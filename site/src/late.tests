@@ -1,6 +1,7 @@
 import test_tabs { BrowserTab, css, open_tab, wait }
 import ./helpers {
-  enter, figures, lateness_shown, load_example, open_paused, problems, text_of, verdict,
+  enter, everyday_figures, figures, lateness_shown, load_example, open_paused, problems, text_of,
+  verdict,
 }
 import ./rules/examples { Example }
 
@@ -14,7 +15,7 @@ fn open_late_by(milliseconds: Int) -> BrowserTab {
 
 test "the examples are on time, and the results say nothing of a late cabin" {
   tab = open_paused()
-  expect lateness_shown(tab) == "0.0 s" and figures(tab) == ["0.82 m", "34.5 s", "400"]
+  expect lateness_shown(tab) == "0.0 s" and figures(tab) == everyday_figures
   expect not text_of(tab, ".results").contains(" late")
   expect ["min", "max", "step"].map(name => tab.attribute("Late by", name) else "")
     == ["0", "10000", "100"]

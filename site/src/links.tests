@@ -1,10 +1,10 @@
 // Copying a link to a design, and opening one.
 import json
-import test_tabs { css, open_tab }
+import test_tabs { open_tab }
 import ./helpers {
   copy_link, errors, everyday_figures, figures, kept_summaries, link_to, load_example, notices,
   open_from, open_paused, pinched_figures, saved_design, saved_text, shelf_of, shelf_text,
-  unreadable_design,
+  unreadable_design, unreadable_link,
 }
 import ./rules/design { Design }
 import ./rules/examples { Example }
@@ -53,7 +53,7 @@ test "a change to a shared design is kept through a reload" {
 test "a link that's been cut short says so" {
   tab = open_paused(link_to_pinched_bend().first_bytes(60))
   expect figures(tab) == everyday_figures
-  expect tab.count(css(".toast[data-kind=error]")) == 1
+  expect errors(tab) == [unreadable_link]
 }
 
 test "if neither a link nor the saved design can be read, the page shows Everyday and says both" {

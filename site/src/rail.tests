@@ -1,7 +1,7 @@
 import test_tabs { BrowserTab, css }
 import ./helpers {
-  enter, figures, load_example, notices, open_paused, problems, reading, saved_design, text_of,
-  verdict,
+  enter, everyday_figures, figures, load_example, notices, open_paused, problems, reading,
+  saved_design, text_of, verdict,
 }
 import ./rules/examples { Example }
 
@@ -20,7 +20,7 @@ test "the straights grow and shrink at their outer ends, and going back gives th
   tab = open_paused()
   tab.type("Rail length", "60000")
   expect places(tab) == ["20.0", "40.0", "22.0", "37.0", "21.0", "39.0"]
-  expect figures(tab) == ["0.82 m", "34.5 s", "400"]
+  expect figures(tab) == everyday_figures
   expect verdict(tab) == "Every check passes"
   expect text_of(tab, "#gap p").starts_with("It's in the bend, at 27.3 m.")
   expect text_of(tab, "#boarding p").contains("from 23.2 m to 37.0 m.")

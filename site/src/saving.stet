@@ -42,6 +42,7 @@ pub helper saver(on.outside_change) {
     else => none
   }
 
+  // The saved design has been put on the shelf, but the shelf isn't in storage.
   live cannot_keep_saved = @shelf.has_failed and @kept_designs.has(@saved_design)
 
   // The editor calls this with each design that it settles on.
